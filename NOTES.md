@@ -1,0 +1,19 @@
+# Notes
+
+## Open questions
+SPEC.md is a brief, so these were decided without its owner.
+
+- **How do a player's scores combine?** They are added up. A player's score is the sum of the points from the last period, and not the best single result.
+- **Is a score part of a row?** The spec sends only rows that "entered, left or changed rank", so a row is a rank and a name, and points that move nobody send nothing.
+- **Must a viewer see every step?** No. Changes that come close together are sent as one update, so a slow viewer skips ahead and doesn't hold up the rest.
+- **Should scores survive a restart?** The spec doesn't ask for it, so nothing is saved.
+- **Who may post a score?** Only a caller with a token, or any player who can watch could cheat. Anyone who can reach the server may watch.
+
+## Rules that must always hold
+1. **My view is right.** It equals the same slice of a freshly sorted table, even while it follows a player up and down.
+2. **Ties are fair and steady.** Tied players share a rank, and always appear in the same order.
+3. **I miss nothing.** When my view changes, I'm sent exactly the rows that entered, left or changed rank.
+4. **I'm not bothered.** If my rows and ranks haven't changed, I get no update.
+5. **My points count for the whole period, and no longer.** Each score counts once, for the player who earned it.
+6. **Nobody can cheat.** A caller without a token can't change the table.
+7. **A slow viewer hurts nobody else.**
