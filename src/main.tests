@@ -1,0 +1,51 @@
+// These tests run the real main on a simulated network and clock.
+import tasks
+import server/scenarios { checkpoint, send_sigterm, write_bytes }
+
+with scenarios
+
+fn with_server(scenario: fn()) {
+  scenarios.run(main, settings: ["--listen", "127.0.0.1:8090"], scenario)
+}
+
+// Sends text on the named connection, which stays open, and returns what arrives within a second.
+fn send(connection: Str, text: Str) -> Text {
+  write_bytes(connection, text, 1s).bytes().utf8_lossy()
+}
+
+fn receive(connection: Str) -> Text { send(connection, "") }
+
+test "a player's points add up, whichever game posts them" {
+  with_server(() => {
+    expect send("game", "score ann 2\nscore bob 1\nscore ann 3\n") == "ok 2\nok 1\nok 5\n"
+    expect send("other game", "score ann 1\r\n") == "ok 6\n"
+  })
+}
+
+test "games that post at once each get a different total" {
+  with_server(() => {
+    replies = simulate(only: [], () => tasks.map_index(3, i => send("game-{i}", "score ann 1\n")))
+    expect replies.sorted() == ["ok 1\n", "ok 2\n", "ok 3\n"]
+  })
+}
+
+test "a line that isn't a command closes the connection" {
+  with_server(() => {
+    reply = write_bytes("a", "hello\nscore ann 1\n", 1s)
+    expect reply.bytes() == "bye bad-command\n" and reply.is_closed()
+
+    long_reply = write_bytes("b", "x".repeat(9000), 1s)
+    expect long_reply.bytes() == "bye line-too-long\n" and long_reply.is_closed()
+  })
+}
+
+test "a shutdown doesn't wait for an idle client" {
+  with_server(() => {
+    expect send("game", "score ann 1\n") == "ok 1\n"
+    since = checkpoint()
+    send_sigterm()
+    expect since.exit_codes() == [0]
+    expect checkpoint().at - since.at < 1000
+    expect receive("game") == "bye stopping\n"
+  })
+}

@@ -1,0 +1,12 @@
+// What the rest of the program knows about a player.
+
+pub const max_points = 1_000_000_000
+
+// A client that keeps its numbers in floats can still hold any score exactly.
+pub const max_score = (1 << 53) - 1
+
+// What one result is worth.
+pub type Points = Int where 0 <= it <= max_points
+
+// The sum of a player's points.
+pub type Score = Int where 0 <= it <= max_score
