@@ -10,3 +10,5 @@ pub type Points = Int where 0 <= it <= max_points
 
 // The sum of a player's points.
 pub type Score = Int where 0 <= it <= max_score
+
+pub data Player { name: Text, score: Score }
