@@ -12,3 +12,8 @@ pub type Points = Int where 0 <= it <= max_points
 pub type Score = Int where 0 <= it <= max_score
 
 pub data Player { name: Text, score: Score }
+
+// The order of the table. Ties go by name, so their order doesn't depend on who scored first.
+pub fn Player.is_ahead_of(self, other: Player) -> Bool {
+  @score > other.score or (@score == other.score and @name < other.name)
+}

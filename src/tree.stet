@@ -9,7 +9,12 @@ import ./players { Player }
 
 pub type Tree = empty | node(Node)
 
-pub type Node { left: Tree, player: Player, right: Tree, count: Size }
+pub type Node {
+  pub readonly left: Tree,
+  pub readonly player: Player,
+  pub readonly right: Tree,
+  count: Size,
+}
   claim @count == items(@left).size + 1 + items(@right).size
   claim is_balanced(items(@left).size, items(@right).size)
 
