@@ -1,4 +1,4 @@
-// leaderboard --listen HOST:PORT
+// leaderboard --listen HOST:PORT [--period DURATION]
 //
 // Keeps many small views of one ranking current. README.md describes the protocol.
 import cli
@@ -8,14 +8,17 @@ import server/listener
 import ./hub { Hub }
 import ./talk
 
+type Period = Duration where it > 0s, "has to be more than 0"
+
 data Options is cli.Cli {
   listen: net.Address,  // where clients connect
+  period: Period = 1h,  // how long each score counts for
 }
 
 // The exit code is 2 for a bad option, and 1 for any other failure.
 fn main() {
-  Options { listen: address } = cli.read<Options>("leaderboard")
-  with Hub = hub.new() {
+  Options { listen: address, period } = cli.read<Options>("leaderboard")
+  with Hub = hub.new(period) {
     has_listened = listener.serve(
       address.host,
       address.port,
@@ -23,6 +26,7 @@ fn main() {
       port => Console.line("listening on {address.line_with_port(port)}"),
       connection => talk.handle_connection(edit connection),
       talk.send_goodbye,
+      background: hub.expire_scores,
     )
     if not has_listened { tasks.quit(1) }
   }

@@ -1,11 +1,11 @@
 // These tests run the real main on a simulated network and clock.
 import tasks
-import server/scenarios { checkpoint, send_sigterm, write_bytes }
+import server/scenarios { checkpoint, send_sigterm, wait, write_bytes }
 
 with scenarios
 
 fn with_server(scenario: fn()) {
-  scenarios.run(main, settings: ["--listen", "127.0.0.1:8090"], scenario)
+  scenarios.run(main, settings: ["--listen", "127.0.0.1:8090", "--period", "1m"], scenario)
 }
 
 // Sends text on the named connection, which stays open, and returns what arrives within a second.
@@ -19,6 +19,16 @@ test "a player's points add up, whichever game posts them" {
   with_server(() => {
     expect send("game", "score ann 2\nscore bob 1\nscore ann 3\n") == "ok 2\nok 1\nok 5\n"
     expect send("other game", "score ann 1\r\n") == "ok 6\n"
+  })
+}
+
+test "points stop counting after the period" {
+  with_server(() => {
+    expect send("a", "score ann 100\n") == "ok 100\n"
+    wait(58s)
+    expect send("b", "score ann 10\n") == "ok 110\n"
+    wait(2s)
+    expect send("b", "score ann 1\n") == "ok 11\n"
   })
 }
 

@@ -17,3 +17,6 @@ pub data Player { name: Text, score: Score }
 pub fn Player.is_ahead_of(self, other: Player) -> Bool {
   @score > other.score or (@score == other.score and @name < other.name)
 }
+
+// One change to the table. A score of none means that the player isn't in it.
+pub data Move { name: Text, from: Score?, to: Score? }
