@@ -1,9 +1,10 @@
-// leaderboard --listen HOST:PORT [--period DURATION]
+// TOKENS=NAME:TOKEN,… leaderboard --listen HOST:PORT [--period DURATION]
 //
 // Keeps many small views of one ranking current. README.md describes the protocol.
 import cli
 import net
 import tasks
+import server/config
 import server/listener
 import ./hub { Hub }
 import ./talk
@@ -18,13 +19,14 @@ data Options is cli.Cli {
 // The exit code is 2 for a bad option, and 1 for any other failure.
 fn main() {
   Options { listen: address, period } = cli.read<Options>("leaderboard")
+  tokens = config.tokens_from_env("TOKENS")  // The games that may post scores.
   with Hub = hub.new(period) {
     has_listened = listener.serve(
       address.host,
       address.port,
       talk.options,
       port => Console.line("listening on {address.line_with_port(port)}"),
-      connection => talk.handle_connection(edit connection),
+      connection => talk.handle_connection(edit connection, tokens),
       talk.send_goodbye,
       background: hub.expire_scores,
     )

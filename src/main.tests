@@ -4,9 +4,21 @@ import server/scenarios { checkpoint, send_sigterm, wait, write_bytes }
 
 with scenarios
 
+const token = "a-token-for-the-tests"
+
+// Starts the server, and signs in the connection named "game".
 fn with_server(scenario: fn()) {
-  scenarios.run(main, settings: ["--listen", "127.0.0.1:8090", "--period", "1m"], scenario)
+  scenarios.run(
+    main,
+    settings: ["TOKENS=game:{token}", "--listen", "127.0.0.1:8090", "--period", "1m"],
+    () => {
+      sign_in("game")
+      scenario()
+    },
+  )
 }
+
+fn sign_in(connection: Str) { expect send(connection, "auth {token}\n") == "ok\n" }
 
 // Sends text on the named connection, which stays open, and returns what arrives within a second.
 fn send(connection: Str, text: Str) -> Text {
@@ -18,24 +30,35 @@ fn receive(connection: Str) -> Text { send(connection, "") }
 test "a player's points add up, whichever game posts them" {
   with_server(() => {
     expect send("game", "score ann 2\nscore bob 1\nscore ann 3\n") == "ok 2\nok 1\nok 5\n"
+    sign_in("other game")
     expect send("other game", "score ann 1\r\n") == "ok 6\n"
   })
 }
 
 test "points stop counting after the period" {
   with_server(() => {
-    expect send("a", "score ann 100\n") == "ok 100\n"
+    expect send("game", "score ann 100\n") == "ok 100\n"
     wait(58s)
-    expect send("b", "score ann 10\n") == "ok 110\n"
+    expect send("game", "score ann 10\n") == "ok 110\n"
     wait(2s)
-    expect send("b", "score ann 1\n") == "ok 11\n"
+    expect send("game", "score ann 1\n") == "ok 11\n"
   })
 }
 
 test "games that post at once each get a different total" {
   with_server(() => {
+    for i in 0..3 { sign_in("game-{i}") }
     replies = simulate(only: [], () => tasks.map_index(3, i => send("game-{i}", "score ann 1\n")))
     expect replies.sorted() == ["ok 1\n", "ok 2\n", "ok 3\n"]
+  })
+}
+
+test "a caller without a token can't post a score" {
+  with_server(() => {
+    expect send("cheat", "score ann 100\n") == "error denied\n"
+    reply = write_bytes("cheat", "auth a-guess\nscore ann 100\n", 1s)
+    expect reply.bytes() == "bye bad-token\n" and reply.is_closed()
+    expect send("game", "score ann 1\n") == "ok 1\n"
   })
 }
 

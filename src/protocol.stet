@@ -6,10 +6,11 @@ import ./players { Points }
 pub const max_line_size = 8192
 const max_name_size = 64
 
-pub type Command = score(name: Text, points: Points)
+pub type Command = auth(token: Text) | score(name: Text, points: Points)
 
 pub fn parse_command(line: [u8]) -> Command? {
   match (try line.utf8()).words().list() {
+    ["auth", token] => :auth(token)
     ["score", name, points] if is_name(name) =>
       :score(name, try Points.of(try points.parse_digits(10)))
     else => none

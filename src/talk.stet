@@ -1,5 +1,6 @@
 // Handles one connection: it reads each line, runs the command, and sends the reply.
 import net
+import server/auth_throttle
 import server/config
 import server/listener
 import ./hub { Hub }
@@ -7,11 +8,16 @@ import ./players { Points }
 import ./protocol { max_line_size }
 
 pub const options: listener.Options = listener.Options {
+  read_timeout: 60s,
   shutdown_timeout: 4s,
   files_per_connection: 0,
 }
 
-pub fn handle_connection(edit connection: listener.Connection) {
+pub fn handle_connection(edit connection: listener.Connection, tokens: config.Tokens) {
+  // Only a connection that has shown a valid token can post a score.
+  claim before Hub.add_score(_, _) { auth_throttle.verify_token_text returned :valid(_) }
+
+  var is_signed_in = false
   loop {
     connection.mark_idle()  // A shutdown doesn't wait for a connection that is between requests.
     line = connection.read_line(max_line_size)
@@ -19,7 +25,18 @@ pub fn handle_connection(edit connection: listener.Connection) {
     // A bad line closes the connection, since the client may be speaking some other protocol.
     command = protocol.parse_command(line) else return connection.send("bye bad-command\n")
     match command {
-      :score(name, points) => connection.send(add_score(name, points))
+      :auth(token) => {
+        match auth_throttle.verify_token_text(connection.socket, token, tokens) {
+          :valid(_) => is_signed_in = true
+          :invalid => return connection.send("bye bad-token\n")
+          :try_later => return connection.send("bye try-later\n")
+        }
+
+        connection.idle_timeout = forever  // A game may go a long time between scores.
+        connection.send("ok\n")
+      }
+      :score(name, points) =>
+        connection.send(if is_signed_in { add_score(name, points) } else { "error denied\n" })
     }
   }
 }

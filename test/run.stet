@@ -5,16 +5,28 @@ import net
 import settings
 import unix
 
+const token = "a-token-for-the-tests"
+
 fn main() {
   program = Env.get("PROGRAM") else panic("PROGRAM isn't set")
   port = settings.port("PORT") else panic("PORT isn't set")
   command = exec.any_program(program, ["--listen", "127.0.0.1:{port}"])
-  :started(server) = exec.start(command, exec.Start { output: :pipe, error: :inherit })
-    else panic("the server didn't start")
+  start = exec.Start {
+    output: :pipe,
+    error: :inherit,
+    settings: [exec.EnvVar { name: "TOKENS", value: "game:a-token-for-the-tests" }],
+  }
+
+  :started(server) = exec.start(command, start) else panic("the server didn't start")
   if Exec.stream(server, :output)?.next() is none { panic("the server didn't start") }
 
   var clients = List<net.Conn>(), totals = List<Int>()
   for _ in 0..100 { clients.push(net.connect("127.0.0.1", port)) }
+  for client in clients {
+    client.add("auth {token}\n".bytes)
+    if client.next() != "ok\n".bytes { panic("not signed in") }
+  }
+
   for client in clients { client.add("score ann 1\n".bytes) }
   for client in clients {
     totals.push(
