@@ -45,6 +45,33 @@ test "points stop counting after the period" {
   })
 }
 
+test "a view starts with its rows, and sync sends what has changed" {
+  with_server(() => {
+    _ = send("game", "score ann 9\nscore bob 5\n")
+    expect send("fan", "watch top 2\n") == "view 1 2\nenter 1 ann\nenter 2 bob\n"
+    expect send("fan", "sync\n") == "ok\n"
+    _ = send("game", "score cy 10\n")
+    expect send("fan", "sync\n") == "update 1 3\nleave bob\nenter 1 cy\nchange 2 ann\nok\n"
+  })
+}
+
+test "a view that's closed gets nothing more, and only its owner can close it" {
+  with_server(() => {
+    expect send("fan", "watch top 1\nwatch friends ann\n") == "view 1 0\nview 2 0\n"
+    expect send("stranger", "unwatch 2\n") == "error no-such-view\n"
+    expect send("fan", "unwatch 1\nunwatch 1\n") == "ok\nerror no-such-view\n"
+    _ = send("game", "score ann 1\n")
+    expect send("fan", "sync\n") == "update 2 1\nenter 1 ann\nok\n"
+  })
+}
+
+test "a connection can have 64 views at a time" {
+  with_server(() => {
+    expect send("fan", "watch top 1\n".repeat(65)).ends_with("view 64 0\nerror too-many-views\n")
+    expect send("fan", "unwatch 7\nwatch top 1\n") == "ok\nview 65 0\n"
+  })
+}
+
 test "games that post at once each get a different total" {
   with_server(() => {
     for i in 0..3 { sign_in("game-{i}") }

@@ -1,18 +1,40 @@
 // The text of the protocol. README.md describes it for the authors of clients.
-must not panic
+must only panic explicitly
 
+import ./board { Notice }
 import ./players { Points }
+import ./queries { Friends, Query, Radius, TopCount }
 
 pub const max_line_size = 8192
 const max_name_size = 64
 
-pub type Command = auth(token: Text) | score(name: Text, points: Points)
+pub type Command =
+  | auth(token: Text)
+  | score(name: Text, points: Points)
+  | watch(query: Query)
+  | unwatch(number: Int)
+  | sync
 
 pub fn parse_command(line: [u8]) -> Command? {
-  match (try line.utf8()).words().list() {
+  words = (try line.utf8()).words().list()
+  match words {
     ["auth", token] => :auth(token)
     ["score", name, points] if is_name(name) =>
       :score(name, try Points.of(try points.parse_digits(10)))
+    ["watch", ..] => :watch(try parse_query(words[1..]))
+    ["unwatch", number] => :unwatch(try number.parse_digits(10))
+    ["sync"] => :sync
+    else => none
+  }
+}
+
+fn parse_query(words: [Str]) -> Query? {
+  match words {
+    ["top", count] => :top(try TopCount.of(try count.parse_digits(10)))
+    ["around", name, radius] if is_name(name) =>
+      :around(name, try Radius.of(try radius.parse_digits(10)))
+    ["friends", ..] if words[1..].all(is_name) =>
+      :friends(try Friends.of(Set.of(words[1..].map(name => Text(name)))))
     else => none
   }
 }
@@ -20,4 +42,22 @@ pub fn parse_command(line: [u8]) -> Command? {
 // Viewers are sent other people's names, so one mustn't be able to break a line or a word.
 fn is_name(word: Str) -> Bool {
   1 <= word.size <= max_name_size and word.bytes.all(byte => byte is '!'..='~')
+}
+
+// The reply to `watch`.
+pub fn view_text(notice: Notice) -> Text { notice_text("view", notice) }
+
+pub fn updates_text(notices: [Notice]) -> Text {
+  notices.map(notice => notice_text("update", notice)).join("")
+}
+
+// The first line says how many follow, so that a client can apply them all at once.
+fn notice_text(heading: Str, notice: Notice) -> Text {
+  update = notice.update
+  var text =
+    "{heading} {notice.number} {update.left.size + update.entered.size + update.changed.size}\n"
+  for name in update.left { text.add("leave {name}\n") }
+  for line in update.entered { text.add("enter {line.rank} {line.name}\n") }
+  for line in update.changed { text.add("change {line.rank} {line.name}\n") }
+  text
 }

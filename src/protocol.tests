@@ -11,3 +11,19 @@ test "a name is up to 64 visible ASCII characters" {
   name = each("a".repeat(65), "zoë", "a\x1bb", "a\x7f")
   expect parse_command("score {name} 1") is none
 }
+
+expect parse_command("watch top 101") == :watch(:top(101))
+expect parse_command("watch around ann 50") == :watch(:around("ann", 50))
+expect parse_command("watch friends bob ann bob") == :watch(:friends(Set.of(["ann", "bob"])))
+
+test "a view has to be small, and to name its players properly" {
+  query =
+    each("", "top", "top 0", "top 102", "around ann 51", "around é 1", "friends", "friends a é")
+  expect parse_command("watch {query}") is none
+}
+
+test "the largest circle of friends fits on a line" {
+  line = "watch friends {List.filled_by(101, i => i.zero_pad(64)).join(" ")}"
+  expect line.size <= max_line_size and parse_command(line) is not none
+  expect parse_command("{line} one-more") is none
+}

@@ -3,9 +3,11 @@ import net
 import server/auth_throttle
 import server/config
 import server/listener
+import ./board { ViewerId }
 import ./hub { Hub }
 import ./players { Points }
 import ./protocol { max_line_size }
+import ./queries { Query }
 
 pub const options: listener.Options = listener.Options {
   read_timeout: 60s,
@@ -17,6 +19,8 @@ pub fn handle_connection(edit connection: listener.Connection, tokens: config.To
   // Only a connection that has shown a valid token can post a score.
   claim before Hub.add_score(_, _) { auth_throttle.verify_token_text returned :valid(_) }
 
+  membership = Hub.join()
+  viewer = membership.viewer
   var is_signed_in = false
   loop {
     connection.mark_idle()  // A shutdown doesn't wait for a connection that is between requests.
@@ -37,6 +41,10 @@ pub fn handle_connection(edit connection: listener.Connection, tokens: config.To
       }
       :score(name, points) =>
         connection.send(if is_signed_in { add_score(name, points) } else { "error denied\n" })
+      :watch(query) => connection.send(watch(viewer, query))
+      :unwatch(number) =>
+        connection.send(if Hub.unwatch(viewer, number) { "ok\n" } else { "error no-such-view\n" })
+      :sync => connection.send("{protocol.updates_text(Hub.catch_up(viewer))}ok\n")
     }
   }
 }
@@ -45,6 +53,11 @@ fn add_score(name: Str, points: Points) -> Text {
   if not config.has_memory_for_growth() { return "error full\n" }
   score = Hub.add_score(name, points) else return "error score-too-large\n"
   "ok {score}\n"
+}
+
+fn watch(viewer: ViewerId, query: Query) -> Text {
+  if not config.has_memory_for_growth() { return "error full\n" }
+  protocol.view_text(Hub.watch(viewer, query) else return "error too-many-views\n")
 }
 
 // The listener calls this whenever a connection ends, unless handle_connection returned normally.
