@@ -22,7 +22,7 @@ pub spec fn shows(table: [Player], query: Query, rows: [Row]) -> Bool {
   }
 }
 
-spec fn shows_around(table: [Player], name: Text, radius: Int, rows: [Row]) -> Bool {
+pub spec fn shows_around(table: [Player], name: Text, radius: Int, rows: [Row]) -> Bool {
   (rows.size == 0 or any player in table { player.name == name }) and every at, player in table {
     if player.name == name {
       is_slice(table, rows, max(at - radius, 0), min(at + radius + 1, table.size))
@@ -30,7 +30,7 @@ spec fn shows_around(table: [Player], name: Text, radius: Int, rows: [Row]) -> B
   }
 }
 
-spec fn shows_friends(table: [Player], names: Set<Text>, rows: [Row]) -> Bool {
+pub spec fn shows_friends(table: [Player], names: Set<Text>, rows: [Row]) -> Bool {
   every row in rows {
     names.has(row.name) and any player in table { is_row_of(table, row, player) }
   }

@@ -1,7 +1,7 @@
 // The table: every player in order, with their ranks.
 must only panic explicitly
 
-import ./players { Player, Score }
+import ./players { Move, Player, Score }
 import ./tree { Tree, items }
 
 pub data Row { rank: Int, name: Text, score: Score }
@@ -33,6 +33,33 @@ pub spec fn is_slice(table: [Player], rows: [Row], start: Int, end: Int) -> Bool
   0 <= start <= end <= table.size
     and rows.size == end - start
     and every i, row in rows { is_row_of(table, row, table[start + i]) }
+}
+
+// `after` differs from `before` by that move, and nothing else.
+pub spec fn is_move(before: [Player], after: [Player], move: Move) -> Bool {
+  changes_only_mover(before, after, move) and keeps_rows_outside_span(before, after, move)
+}
+
+spec fn changes_only_mover(before: [Player], after: [Player], move: Move) -> Bool {
+  every player: Player {
+    if player.name == move.name {
+      before.has(player) == (move.from == player.score)
+        and after.has(player) == (move.to == player.score)
+    } else {
+      before.has(player) == after.has(player)
+    }
+  }
+}
+
+spec fn keeps_rows_outside_span(before: [Player], after: [Player], move: Move) -> Bool {
+  (move.low() == players.below_the_table or after.size == before.size)
+    and every at, player in before {
+      if player.score < move.low() or player.score > move.high() {
+        at < after.size
+          and after[at] == player
+          and rank_in(after, player.score) == rank_in(before, player.score)
+      }
+    }
 }
 
 pub spec fn Ranking.table(self) -> [Player] { items(@tree) }
@@ -88,21 +115,47 @@ pub fn Ranking.row(self, player: Player) -> Row {
   Row { rank: @rank(player.score), name: player.name, score: player.score }
 }
 
-pub fn Ranking.add(edit self, take player: Player) {
-  proved require not @table().has(player)
-  claim every other: Player {
-    @table().has(other) == (other == player or (old self).table().has(other))
+pub fn Ranking.apply(edit self, move: Move) {
+  proved require every player: Player {
+    if player.name == move.name { @table().has(player) == (move.from == player.score) }
   }
+
+  claim is_move((old self).table(), @table(), move)
+
+  if move.from is some(score) { @remove(Player { name: move.name, score }) }
+  if move.to is some(score) { @add(Player { name: move.name, score }) }
+}
+
+// `longer` is `shorter` with the player added in the right place.
+spec fn is_insertion(shorter: [Player], longer: [Player], player: Player) -> Bool {
+  longer.size == shorter.size + 1
+    and every other: Player { longer.has(other) == (other == player or shorter.has(other)) }
+    and every at, other in shorter {
+      longer[if other.is_ahead_of(player) { at } else { at + 1 }] == other
+    }
+    and every at, other in longer {
+      if other.is_ahead_of(player) {
+        at < shorter.size and shorter[at] == other
+      } else if other != player {
+        at > 0 and shorter[at - 1] == other
+      }
+    }
+    and every score: Score {
+      rank_in(longer, score) == rank_in(shorter, score) + Int(player.score > score)
+    }
+}
+
+fn Ranking.add(edit self, take player: Player) {
+  proved require not @table().has(player)
+  claim is_insertion((old self).table(), @table(), player)
 
   at = @position(player)
   @tree = tree.inserted(replace(edit @tree, :empty), at, player)
 }
 
-pub fn Ranking.remove(edit self, player: Player) {
+fn Ranking.remove(edit self, player: Player) {
   proved require @table().has(player)
-  claim every other: Player {
-    @table().has(other) == (other != player and (old self).table().has(other))
-  }
+  claim is_insertion(@table(), (old self).table(), player) and not @table().has(player)
 
   at = @position(player)
   @tree = tree.removed(replace(edit @tree, :empty), at).0

@@ -2,7 +2,7 @@
 must only panic explicitly
 
 import ./players { Move, Player, Points, Score }
-import ./ranking { Ranking }
+import ./ranking { Ranking, is_move }
 
 // Points that a player has earned. They stop counting at `expires`.
 pub data Award { name: Text, points: Points, expires: MonotonicTime }
@@ -44,18 +44,6 @@ pub spec fn count_of(awards: [Award], name: Text) -> Int {
   awards.count(award => award.name == name)
 }
 
-// `after` differs from `before` by that move, and nothing else.
-pub spec fn is_move(before: [Player], after: [Player], move: Move) -> Bool {
-  every player: Player {
-    if player.name == move.name {
-      before.has(player) == (move.from == player.score)
-        and after.has(player) == (move.to == player.score)
-    } else {
-      before.has(player) == after.has(player)
-    }
-  }
-}
-
 pub fn Standings.new(period: Duration) -> Standings {
   claim result.period == period and result.awards.is_empty()
 
@@ -84,7 +72,7 @@ pub fn Standings.add(edit self, name: Str, points: Points, now: MonotonicTime) -
   move = Move { name, from: @score_of(name), to: score }
   @awards.push_back(Award { name, points, expires })
   @tallies[name] = Tally { score, award_count: before.award_count + 1 }
-  apply(edit @ranking, move)
+  @ranking.apply(move)
   move
 }
 
@@ -113,17 +101,6 @@ pub fn Standings.expire_one(edit self, now: MonotonicTime) -> Move? {
   if to is none { @tallies.swap_remove(award.name) }
 
   move = Move { name: award.name, from, to }
-  apply(edit @ranking, move)
+  @ranking.apply(move)
   move
-}
-
-fn apply(edit ranking: Ranking, move: Move) {
-  proved require every player: Player {
-    if player.name == move.name { ranking.table().has(player) == (move.from == player.score) }
-  }
-
-  claim is_move((old ranking).table(), ranking.table(), move)
-
-  if move.from is some(score) { ranking.remove(Player { name: move.name, score }) }
-  if move.to is some(score) { ranking.add(Player { name: move.name, score }) }
 }
