@@ -5,17 +5,17 @@ import ./players { Points, Score }
 import ./queries { Query }
 import ./ranking { Row }
 import ./standings { Standings }
-import ./updates { Update }
+import ./updates { Detail, Update }
 
 const max_views_per_viewer = 64
 
 pub type ViewerId = distinct Int
 
 // An update for the viewer's view that has this number.
-pub data Notice { number: Int, update: Update }
+pub data Notice { number: Int, detail: Detail, update: Update }
 
 // `rows` is what the viewer was last told.
-data View { query: Query, rows: List<Row> }
+data View { query: Query, detail: Detail, rows: List<Row> }
 data Viewer { views: Map<Int, View> = Map(), views_opened: Int = 0 }
 
 pub type Board {
@@ -49,16 +49,22 @@ pub fn Board.leave(edit self, viewer: ViewerId) { @viewers.swap_remove(viewer) }
 
 // Opens a view, and returns an update in which all of its rows enter. Returns none if the viewer
 // has too many.
-pub fn Board.watch(edit self, viewer: ViewerId, take query: Query, now: MonotonicTime) -> Notice? {
+pub fn Board.watch(
+  edit self,
+  viewer: ViewerId,
+  take query: Query,
+  detail: Detail,
+  now: MonotonicTime,
+) -> Notice? {
   @expire(now)
   edit owner = @viewers.get_or_insert(viewer, Viewer {})
   if owner.views.size >= max_views_per_viewer { return none }
 
   rows = query.rows(@standings)
-  update = Update { left: [], entered: updates.lines_of(rows), changed: [] }
+  update = Update { left: [], entered: rows, changed: [] }
   owner.views_opened += 1
-  owner.views[owner.views_opened] = View { query, rows }
-  Notice { number: owner.views_opened, update }
+  owner.views[owner.views_opened] = View { query, detail, rows }
+  Notice { number: owner.views_opened, detail, update }
 }
 
 // Returns false if the viewer has no such view.
@@ -74,8 +80,8 @@ pub fn Board.catch_up(edit self, viewer: ViewerId, now: MonotonicTime) -> List<N
   var notices = List<Notice>()
   for number, edit view in owner.views {
     before = replace(edit view.rows, view.query.rows(@standings))
-    if updates.between(updates.lines_of(before), updates.lines_of(view.rows)) is some(update) {
-      notices.push(Notice { number, update })
+    if updates.between(before, view.rows, view.detail) is some(update) {
+      notices.push(Notice { number, detail: view.detail, update })
     }
   }
 

@@ -6,6 +6,7 @@ import tasks
 import ./board { Board, Notice, ViewerId }
 import ./players { Points, Score }
 import ./queries { Query }
+import ./updates { Detail }
 
 pub shared port Hub = State { add_score, expire, join, leave, watch, unwatch, catch_up }
 
@@ -31,8 +32,8 @@ pub fn State.join(edit self) -> Membership { Membership { viewer: @board.join() 
 
 pub fn State.leave(edit self, viewer: ViewerId) { @board.leave(viewer) }
 
-pub fn State.watch(edit self, viewer: ViewerId, take query: Query) -> Notice? {
-  @board.watch(viewer, query, Clock.monotonic())
+pub fn State.watch(edit self, viewer: ViewerId, take query: Query, detail: Detail) -> Notice? {
+  @board.watch(viewer, query, detail, Clock.monotonic())
 }
 
 pub fn State.unwatch(edit self, viewer: ViewerId, number: Int) -> Bool {

@@ -55,6 +55,16 @@ test "a view starts with its rows, and sync sends what has changed" {
   })
 }
 
+test "points that move nobody are sent only to a view with scores" {
+  with_server(() => {
+    _ = send("game", "score ann 9\n")
+    expect send("fan", "watch top 1\n") == "view 1 1\nenter 1 ann\n"
+    expect send("fan", "watch-scores top 1\n") == "view 2 1\nenter 1 ann 9\n"
+    _ = send("game", "score ann 1\n")
+    expect send("fan", "sync\n") == "update 2 1\nchange 1 ann 10\nok\n"
+  })
+}
+
 test "a view that's closed gets nothing more, and only its owner can close it" {
   with_server(() => {
     expect send("fan", "watch top 1\nwatch friends ann\n") == "view 1 0\nview 2 0\n"

@@ -4,6 +4,8 @@ must only panic explicitly
 import ./board { Notice }
 import ./players { Points }
 import ./queries { Friends, Query, Radius, TopCount }
+import ./ranking { Row }
+import ./updates { Detail }
 
 pub const max_line_size = 8192
 const max_name_size = 64
@@ -11,7 +13,7 @@ const max_name_size = 64
 pub type Command =
   | auth(token: Text)
   | score(name: Text, points: Points)
-  | watch(query: Query)
+  | watch(query: Query, detail: Detail)
   | unwatch(number: Int)
   | sync
 
@@ -21,7 +23,8 @@ pub fn parse_command(line: [u8]) -> Command? {
     ["auth", token] => :auth(token)
     ["score", name, points] if is_name(name) =>
       :score(name, try Points.of(try points.parse_digits(10)))
-    ["watch", ..] => :watch(try parse_query(words[1..]))
+    ["watch", ..] => :watch(try parse_query(words[1..]), :ranks)
+    ["watch-scores", ..] => :watch(try parse_query(words[1..]), :ranks_and_scores)
     ["unwatch", number] => :unwatch(try number.parse_digits(10))
     ["sync"] => :sync
     else => none
@@ -57,7 +60,14 @@ fn notice_text(heading: Str, notice: Notice) -> Text {
   var text =
     "{heading} {notice.number} {update.left.size + update.entered.size + update.changed.size}\n"
   for name in update.left { text.add("leave {name}\n") }
-  for line in update.entered { text.add("enter {line.rank} {line.name}\n") }
-  for line in update.changed { text.add("change {line.rank} {line.name}\n") }
+  for row in update.entered { add_row(edit text, "enter", row, notice.detail) }
+  for row in update.changed { add_row(edit text, "change", row, notice.detail) }
   text
+}
+
+fn add_row(edit text: Text, verb: Str, row: Row, detail: Detail) {
+  match detail {
+    :ranks => text.add("{verb} {row.rank} {row.name}\n")
+    :ranks_and_scores => text.add("{verb} {row.rank} {row.name} {row.score}\n")
+  }
 }

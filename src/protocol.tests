@@ -12,9 +12,12 @@ test "a name is up to 64 visible ASCII characters" {
   expect parse_command("score {name} 1") is none
 }
 
-expect parse_command("watch top 101") == :watch(:top(101))
-expect parse_command("watch around ann 50") == :watch(:around("ann", 50))
-expect parse_command("watch friends bob ann bob") == :watch(:friends(Set.of(["ann", "bob"])))
+expect parse_command("watch top 101") == :watch(:top(101), :ranks)
+expect parse_command("watch-scores top 1") == :watch(:top(1), :ranks_and_scores)
+expect parse_command("watch around ann 50") == :watch(:around("ann", 50), :ranks)
+
+expect parse_command("watch friends bob ann bob")
+  == :watch(:friends(Set.of(["ann", "bob"])), :ranks)
 
 test "a view has to be small, and to name its players properly" {
   query =

@@ -8,6 +8,7 @@ import ./hub { Hub }
 import ./players { Points }
 import ./protocol { max_line_size }
 import ./queries { Query }
+import ./updates { Detail }
 
 pub const options: listener.Options = listener.Options {
   read_timeout: 60s,
@@ -41,7 +42,7 @@ pub fn handle_connection(edit connection: listener.Connection, tokens: config.To
       }
       :score(name, points) =>
         connection.send(if is_signed_in { add_score(name, points) } else { "error denied\n" })
-      :watch(query) => connection.send(watch(viewer, query))
+      :watch(query, detail) => connection.send(watch(viewer, query, detail))
       :unwatch(number) =>
         connection.send(if Hub.unwatch(viewer, number) { "ok\n" } else { "error no-such-view\n" })
       :sync => connection.send("{protocol.updates_text(Hub.catch_up(viewer))}ok\n")
@@ -55,9 +56,9 @@ fn add_score(name: Str, points: Points) -> Text {
   "ok {score}\n"
 }
 
-fn watch(viewer: ViewerId, query: Query) -> Text {
+fn watch(viewer: ViewerId, query: Query, detail: Detail) -> Text {
   if not config.has_memory_for_growth() { return "error full\n" }
-  protocol.view_text(Hub.watch(viewer, query) else return "error too-many-views\n")
+  protocol.view_text(Hub.watch(viewer, query, detail) else return "error too-many-views\n")
 }
 
 // The listener calls this whenever a connection ends, unless handle_connection returned normally.

@@ -3,49 +3,61 @@ must only panic explicitly
 
 import ./ranking { Row }
 
-// A row as a viewer sees it.
-pub data Line { rank: Int, name: Text }
+// What a viewer sees of each row, besides the name.
+pub type Detail = ranks | ranks_and_scores
 
-pub data Update { left: List<Text>, entered: List<Line>, changed: List<Line> }
+pub data Update { left: List<Text>, entered: List<Row>, changed: List<Row> }
 
-pub fn lines_of(take rows: List<Row>) -> List<Line> {
-  claim result.size == rows.size
-  claim every i, line in result { line.rank == rows[i].rank and line.name == rows[i].name }
-
-  rows.map(row => Line { rank: row.rank, name: row.name })
+// The viewer couldn't tell `current` from what it's been shown.
+pub spec fn looks_unchanged(shown: [Row], current: [Row], detail: Detail) -> Bool {
+  every row in current { is_known(shown, row, detail) }
+    and every row in shown { mentions(current, row.name) }
 }
 
-// Returns none if there's nothing to tell.
-pub fn between(shown: [Line], current: [Line]) -> Update? {
-  // A viewer whose rows and ranks haven't changed gets no update, and any other viewer gets one.
-  claim (result is none)
-    == (every line in current { shown.has(line) }
-      and every line in shown { mentions(current, line.name) })
-
-  // An update has every row that left, entered or changed, and no others.
-  claim if result is some(update) {
-    every name: Text {
-      update.left.has(name) == (mentions(shown, name) and not mentions(current, name))
-    }
-      and every line: Line {
-        update.entered.has(line) == (current.has(line) and not mentions(shown, line.name))
-          and update.changed.has(line)
-            == (current.has(line) and mentions(shown, line.name) and not shown.has(line))
-      }
+// The update has every row that left, entered or changed, and no others.
+pub spec fn is_difference(update: Update, shown: [Row], current: [Row], detail: Detail) -> Bool {
+  every name: Text {
+    update.left.has(name) == (mentions(shown, name) and not mentions(current, name))
   }
+    and every row: Row {
+      update.entered.has(row) == (current.has(row) and not mentions(shown, row.name))
+        and update.changed.has(row)
+          == (current.has(row) and mentions(shown, row.name) and not is_known(shown, row, detail))
+    }
+}
 
-  left = shown.filter(line => not has_name(current, line.name)).map(line => copy line.name)
-  news = current.filter(line => not shown.has(line))
+spec fn mentions(rows: [Row], name: Text) -> Bool {
+  any row in rows { row.name == name }
+}
+
+spec fn is_known(shown: [Row], row: Row, detail: Detail) -> Bool {
+  any seen in shown {
+    seen.name == row.name
+      and seen.rank == row.rank
+      and (detail is :ranks or seen.score == row.score)
+  }
+}
+
+// Returns none if there's nothing to tell. Views are small, so this searches their lists.
+pub fn between(shown: [Row], current: [Row], detail: Detail) -> Update? {
+  claim (result is none) == looks_unchanged(shown, current, detail)
+  claim if result is some(update) { is_difference(update, shown, current, detail) }
+
+  left = shown.filter(row => not has_name(current, row.name)).map(row => copy row.name)
+  news = current.filter(row => not shown.any(seen => looks_alike(seen, row, detail)))
   if left.is_empty() and news.is_empty() { return none }
   Update {
     left,
-    entered: news.filter(line => not has_name(shown, line.name)),
-    changed: news.filter(line => has_name(shown, line.name)),
+    entered: news.filter(row => not has_name(shown, row.name)),
+    changed: news.filter(row => has_name(shown, row.name)),
   }
 }
 
-spec fn mentions(lines: [Line], name: Text) -> Bool {
-  any line in lines { line.name == name }
-}
+fn has_name(rows: [Row], name: Str) -> Bool { rows.any(row => row.name == name) }
 
-fn has_name(lines: [Line], name: Str) -> Bool { lines.any(line => line.name == name) }
+fn looks_alike(a: Row, b: Row, detail: Detail) -> Bool {
+  match detail {
+    :ranks => a.rank == b.rank and a.name == b.name
+    :ranks_and_scores => a == b
+  }
+}
