@@ -1,27 +1,81 @@
 // The table, and everyone's views of it. Nothing here waits or reads the clock.
+//
+// A change only notes which views it may have disturbed. Their updates are worked out when the
+// viewer catches up, so nothing piles up for a viewer that's slow.
 must only panic explicitly
 
-import ./players { Points, Score }
-import ./queries { Query }
-import ./ranking { Row }
-import ./standings { Standings }
-import ./updates { Detail, Update }
+import ./index { Index, ViewId, ViewerId }
+import ./players { Move, Player, Points, Score }
+import ./queries { Query, shows }
+import ./ranking { Row, is_in_order, is_move }
+import ./standings { Award, Standings, points_of }
+import ./triggers { covers, is_tripped }
+import ./updates { Detail, Update, is_difference, looks_unchanged }
 
 const max_views_per_viewer = 64
 
-pub type ViewerId = distinct Int
-
 // An update for the viewer's view that has this number.
-pub data Notice { number: Int, detail: Detail, update: Update }
+pub data Notice { number: Size, detail: Detail, update: Update }
 
-// `rows` is what the viewer was last told.
-data View { query: Query, detail: Detail, rows: List<Row> }
-data Viewer { views: Map<Int, View> = Map(), views_opened: Int = 0 }
+// `rows` is how the view stood when its viewer last caught up.
+pub data View { query: Query, detail: Detail, rows: List<Row> }
+
+data Viewer { numbers: List<Size> = [], views_opened: Size = 0 }
 
 pub type Board {
   pub readonly standings: Standings,
+  pub readonly views: Map<ViewId, View> = Map(),
+  pub readonly disturbed: Set<ViewerId> = Set(),  // The viewers that need to catch up.
+  index: Index = Index(),
   viewers: Map<ViewerId, Viewer> = Map(),
-  viewers_joined: Int = 0,
+  viewers_joined: Size = 0,
+}
+  // No change goes unnoticed: each view is right, or else its viewer is listed as disturbed.
+  claim armed_views_are_right(@views, @index, @standings.ranking.table())
+  claim every id, _ in @views { @index.armed.has(id) or @disturbed.has(id.viewer) }
+  claim every id, _ in @views {
+    @viewers.get(id.viewer) is some(owner)
+      and owner.numbers.has(id.number)
+      and id.number <= owner.views_opened
+  }
+
+spec fn armed_views_are_right(views: Map<ViewId, View>, index: Index, table: [Player]) -> Bool {
+  every id, view in views {
+    if index.armed.get(id) is some(triggers) {
+      shows(table, view.query, view.rows) and covers(triggers, view.query, view.rows)
+    }
+  }
+}
+
+// The notice takes a viewer from one state of a view to another that looks different.
+spec fn tells(notice: Notice, before: View, after: View) -> Bool {
+  notice.detail == before.detail
+    and is_difference(notice.update, before.rows, after.rows, before.detail)
+    and not looks_unchanged(before.rows, after.rows, before.detail)
+}
+
+spec fn is_reported(
+  notices: [Notice],
+  viewer: ViewerId,
+  id: ViewId,
+  before: View,
+  after: View,
+) -> Bool {
+  if id.viewer != viewer { return identical(after, before) }
+  identical(after.query, before.query)
+    and after.detail == before.detail
+    and notices.count(notice => notice.number == id.number)
+      == Int(not looks_unchanged(before.rows, after.rows, before.detail))
+    and every notice in notices {
+      if notice.number == id.number { tells(notice, before, after) }
+    }
+}
+
+// `left` has the awards that still count at this time, and no others.
+spec fn is_what_remains(all: [Award], left: [Award], now: MonotonicTime) -> Bool {
+  left.size <= all.size
+    and left == all[all.size - left.size..]
+    and every i, award in all { (i < all.size - left.size) == (award.expires <= now) }
 }
 
 pub fn Board.new(period: Duration) -> Board { Board { standings: Standings(period) } }
@@ -30,12 +84,88 @@ pub fn Board.new(period: Duration) -> Board { Board { standings: Standings(perio
 
 // Returns the player's new score, or none if it would be too large.
 pub fn Board.add_score(edit self, name: Str, points: Points, now: MonotonicTime) -> Score? {
+  claim if result is some(score) {
+    awards = @standings.awards.items()
+    awards.last() == Award { name, points, expires: now + @standings.period }
+      and is_what_remains((old @standings).awards.items(), awards[..awards.size - 1], now)
+      and score == points_of(awards, name)
+  }
+
+  claim identical(@views, old @views)
+
   @expire(now)
-  @standings.add(name, points, now)?.to
+  spec before = @standings.ranking.table()
+  spec armed = @index
+  move = try @standings.add(name, points, now)
+  disturb(edit @index, edit @disturbed, move)
+  proof untripped_views_stay_right(@views, armed, @index, before, @standings.ranking.table(), move)
+  move.to
 }
 
 pub fn Board.expire(edit self, now: MonotonicTime) {
-  while @standings.expire_one(now) is not none {}
+  claim is_what_remains((old @standings).awards.items(), @standings.awards.items(), now)
+  claim identical(@views, old @views) and @standings.period == (old @standings).period
+
+  spec all = @standings.awards.items()
+  loop {
+    invariant @standings.awards.size <= all.size
+    invariant @standings.awards.items() == all[all.size - @standings.awards.size..]
+    invariant every i in 0..all.size - @standings.awards.size { all[i].expires <= now }
+
+    spec before = @standings.ranking.table()
+    spec armed = @index
+    move = @standings.expire_one(now) else return
+    disturb(edit @index, edit @disturbed, move)
+    proof untripped_views_stay_right(
+      @views,
+      armed,
+      @index,
+      before,
+      @standings.ranking.table(),
+      move,
+    )
+  }
+}
+
+fn disturb(edit index: Index, edit disturbed: Set<ViewerId>, move: Move) {
+  claim every id, triggers in index.armed {
+    (old index).armed.get(id) == triggers and not is_tripped(triggers, move)
+  }
+
+  claim every id, _ in (old index).armed { index.armed.has(id) or disturbed.has(id.viewer) }
+  claim every viewer in old disturbed { disturbed.has(viewer) }
+
+  for id in index.trip(move) { disturbed.add(id.viewer) }
+}
+
+proof fn untripped_views_stay_right(
+  views: Map<ViewId, View>,
+  armed: Index,
+  untripped: Index,
+  before: [Player],
+  after: [Player],
+  move: Move,
+) {
+  require is_in_order(before), is_in_order(after), is_move(before, after, move)
+  require armed_views_are_right(views, armed, before)
+  require every id, triggers in untripped.armed {
+    armed.armed.get(id) == triggers and not is_tripped(triggers, move)
+  }
+
+  claim armed_views_are_right(views, untripped, after)
+
+  prove every id, view in views {
+    if untripped.armed.has(id) { shows(after, view.query, view.rows) }
+  } by {
+    triggers.untripped_view_stays_right(
+      before,
+      after,
+      move,
+      view.query,
+      view.rows,
+      untripped.armed[id],
+    )
+  }
 }
 
 // ## Viewers
@@ -45,7 +175,24 @@ pub fn Board.join(edit self) -> ViewerId {
   ViewerId(@viewers_joined)
 }
 
-pub fn Board.leave(edit self, viewer: ViewerId) { @viewers.swap_remove(viewer) }
+pub fn Board.leave(edit self, viewer: ViewerId) {
+  claim every id, _ in @views { id.viewer != viewer }
+  claim every id: ViewId {
+    id.viewer == viewer or identical(@views.get(id), (old @views).get(id))
+  }
+
+  numbers = @numbers_of(viewer)
+  for at, number in numbers {
+    invariant every id, _ in @views { id.viewer != viewer or numbers[at..].has(id.number) }
+
+    _ = @unwatch(ViewId { viewer, number })
+  }
+
+  @viewers.swap_remove(viewer)
+  @disturbed.swap_remove(viewer)
+}
+
+fn Board.numbers_of(self, viewer: ViewerId) -> List<Size> { @viewers.get(viewer)?.numbers else [] }
 
 // Opens a view, and returns an update in which all of its rows enter. Returns none if the viewer
 // has too many.
@@ -56,34 +203,105 @@ pub fn Board.watch(
   detail: Detail,
   now: MonotonicTime,
 ) -> Notice? {
+  claim every id, view in old @views { identical(@views.get(id), view) }
+  claim is_what_remains((old @standings).awards.items(), @standings.awards.items(), now)
+  claim if result is some(notice) {
+    @views.get(ViewId { viewer, number: notice.number }) is some(view)
+      and view == View { query, detail, rows: notice.update.entered }
+      and shows(@standings.ranking.table(), query, notice.update.entered)
+  }
+
   @expire(now)
   edit owner = @viewers.get_or_insert(viewer, Viewer {})
-  if owner.views.size >= max_views_per_viewer { return none }
-
-  rows = query.rows(@standings)
-  update = Update { left: [], entered: rows, changed: [] }
+  if owner.numbers.size >= max_views_per_viewer { return none }
   owner.views_opened += 1
-  owner.views[owner.views_opened] = View { query, detail, rows }
-  Notice { number: owner.views_opened, detail, update }
+  number = owner.views_opened
+  owner.numbers.push(number)
+
+  id = ViewId { viewer, number }
+  rows = query.rows(@standings)
+  @index.arm(id, triggers.for_view(query, rows))
+  @views[id] = View { query, detail, rows }
+  Notice { number, detail, update: Update { left: [], entered: rows, changed: [] } }
 }
 
-// Returns false if the viewer has no such view.
-pub fn Board.unwatch(edit self, viewer: ViewerId, number: Int) -> Bool {
-  edit owner = @viewers.get(viewer) else return false
-  owner.views.swap_remove(number) is not none
+// Returns false if there's no such view.
+pub fn Board.unwatch(edit self, id: ViewId) -> Bool {
+  claim result == (old @views).has(id) and not @views.has(id)
+  claim every other: ViewId {
+    other == id or identical(@views.get(other), (old @views).get(other))
+  }
+
+  if @views.swap_remove(id) is none { return false }
+  @index.disarm(id)
+  edit owner = @viewers.get(id.viewer) else never
+  owner.numbers.retain(number => number != id.number)
+  true
 }
 
 // Brings the viewer's views up to date, and returns an update for each one that has changed.
 pub fn Board.catch_up(edit self, viewer: ViewerId, now: MonotonicTime) -> List<Notice> {
-  @expire(now)
-  edit owner = @viewers.get(viewer) else return []
-  var notices = List<Notice>()
-  for number, edit view in owner.views {
-    before = replace(edit view.rows, view.query.rows(@standings))
-    if updates.between(before, view.rows, view.detail) is some(update) {
-      notices.push(Notice { number, detail: view.detail, update })
-    }
+  // Each of the viewer's views is then the right slice of the table as it stands now.
+  claim is_what_remains((old @standings).awards.items(), @standings.awards.items(), now)
+  claim every id, view in @views {
+    if id.viewer == viewer { shows(@standings.ranking.table(), view.query, view.rows) }
   }
 
+  // A view that looks different has one notice, which says just how. No other view has any.
+  claim every id, before in old @views {
+    @views.get(id) is some(after) and is_reported(result, viewer, id, before, after)
+  }
+
+  claim every notice in result { (old @views).has(ViewId { viewer, number: notice.number }) }
+
+  @expire(now)
+  spec start = self
+  var notices = List<Notice>()
+  numbers = @numbers_of(viewer)
+  for at, number in numbers {
+    invariant identical(@standings, start.standings) and identical(@viewers, start.viewers)
+    invariant every done in numbers[..at] { @index.armed.has(ViewId { viewer, number: done }) }
+    invariant every id, before in start.views {
+      @views.get(id) is some(after)
+        and is_reported(notices, viewer, id, before, after)
+        and (@index.armed.has(id) or identical(after, before))
+    }
+
+    invariant every notice in notices { start.views.has(ViewId { viewer, number: notice.number }) }
+    invariant every id, _ in @views { start.views.has(id) }
+
+    if @refresh(ViewId { viewer, number }) is some(notice) { notices.push(notice) }
+  }
+
+  @disturbed.swap_remove(viewer)
   notices
+}
+
+fn Board.refresh(edit self, id: ViewId) -> Notice? {
+  claim @index.armed.has(id) and every other, _ in (old @index).armed { @index.armed.has(other) }
+  claim identical(@standings, old @standings) and identical(@viewers, old @viewers)
+  claim every other: ViewId {
+    other == id or identical(@views.get(other), (old @views).get(other))
+  }
+
+  claim if (old @index).armed.has(id) {
+    result is none and identical(@views, old @views)
+  } else {
+    (old @views).get(id) is some(before)
+      and @views.get(id) is some(after)
+      and identical(after.query, before.query)
+      and after.detail == before.detail
+      and if result is some(notice) {
+        notice.number == id.number and tells(notice, before, after)
+      } else {
+        looks_unchanged(before.rows, after.rows, before.detail)
+      }
+  }
+
+  if @index.armed.has(id) { return none }
+  edit view = @views.get(id) else panic("a viewer's numbers are those of its open views")
+  before = replace(edit view.rows, view.query.rows(@standings))
+  @index.arm(id, triggers.for_view(view.query, view.rows))
+  update = try updates.between(before, view.rows, view.detail)
+  Notice { number: id.number, detail: view.detail, update }
 }

@@ -3,7 +3,8 @@
 must only panic explicitly
 
 import tasks
-import ./board { Board, Notice, ViewerId }
+import ./board { Board, Notice }
+import ./index { ViewId, ViewerId }
 import ./players { Points, Score }
 import ./queries { Query }
 import ./updates { Detail }
@@ -36,9 +37,7 @@ pub fn State.watch(edit self, viewer: ViewerId, take query: Query, detail: Detai
   @board.watch(viewer, query, detail, Clock.monotonic())
 }
 
-pub fn State.unwatch(edit self, viewer: ViewerId, number: Int) -> Bool {
-  @board.unwatch(viewer, number)
-}
+pub fn State.unwatch(edit self, id: ViewId) -> Bool { @board.unwatch(id) }
 
 pub fn State.catch_up(edit self, viewer: ViewerId) -> List<Notice> {
   @board.catch_up(viewer, Clock.monotonic())

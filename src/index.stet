@@ -8,10 +8,12 @@ import sorted { SortedMap }
 import ./players { Move }
 import ./triggers { Triggers, is_tripped }
 
-pub data ViewId { viewer: Size, number: Size }
+pub type ViewerId = distinct Size
+
+pub data ViewId { viewer: ViewerId, number: Size }
 pub ViewId is Ordered
 
-const first_id = ViewId { viewer: 0, number: 0 }
+const first_id = ViewId { viewer: ViewerId(0), number: 0 }
 
 pub type Index {
   pub readonly armed: Map<ViewId, Triggers> = Map(),
@@ -35,7 +37,6 @@ pub fn Index.new() -> Index {
 }
 
 pub fn Index.arm(edit self, id: ViewId, take triggers: Triggers) {
-  proved require not @armed.has(id)
   claim @armed.get(id) == triggers
   claim every other: ViewId { other == id or @armed.get(other) == (old @armed).get(other) }
 

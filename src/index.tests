@@ -1,6 +1,6 @@
 import ./players { Score, below_the_table }
 
-fn view(number: Size) -> ViewId { ViewId { viewer: 1, number } }
+fn view(number: Size) -> ViewId { ViewId { viewer: ViewerId(1), number } }
 
 // Views 0 to 9 each show a row with ten times that score, 10 has room, and 11 waits for cy.
 fn sample() -> Index {

@@ -14,7 +14,7 @@ pub type Command =
   | auth(token: Text)
   | score(name: Text, points: Points)
   | watch(query: Query, detail: Detail)
-  | unwatch(number: Int)
+  | unwatch(number: Size)
   | sync
 
 pub fn parse_command(line: [u8]) -> Command? {
@@ -25,7 +25,7 @@ pub fn parse_command(line: [u8]) -> Command? {
       :score(name, try Points.of(try points.parse_digits(10)))
     ["watch", ..] => :watch(try parse_query(words[1..]), :ranks)
     ["watch-scores", ..] => :watch(try parse_query(words[1..]), :ranks_and_scores)
-    ["unwatch", number] => :unwatch(try number.parse_digits(10))
+    ["unwatch", number] => :unwatch(try Size.of(try number.parse_digits(10)))
     ["sync"] => :sync
     else => none
   }

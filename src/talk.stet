@@ -3,8 +3,8 @@ import net
 import server/auth_throttle
 import server/config
 import server/listener
-import ./board { ViewerId }
 import ./hub { Hub }
+import ./index { ViewId, ViewerId }
 import ./players { Points }
 import ./protocol { max_line_size }
 import ./queries { Query }
@@ -43,8 +43,10 @@ pub fn handle_connection(edit connection: listener.Connection, tokens: config.To
       :score(name, points) =>
         connection.send(if is_signed_in { add_score(name, points) } else { "error denied\n" })
       :watch(query, detail) => connection.send(watch(viewer, query, detail))
-      :unwatch(number) =>
-        connection.send(if Hub.unwatch(viewer, number) { "ok\n" } else { "error no-such-view\n" })
+      :unwatch(number) => {
+        was_open = Hub.unwatch(ViewId { viewer, number })
+        connection.send(if was_open { "ok\n" } else { "error no-such-view\n" })
+      }
       :sync => connection.send("{protocol.updates_text(Hub.catch_up(viewer))}ok\n")
     }
   }
