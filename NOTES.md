@@ -5,7 +5,7 @@ SPEC.md is a brief, so these were decided without its owner.
 
 - **How do a player's scores combine?** They are added up. A player's score is the sum of the points from the last period, and not the best single result.
 - **Is a score part of a row?** The spec sends only rows that "entered, left or changed rank", so a row is a rank and a name, and points that move nobody send nothing. A view that wants scores too asks with `watch-scores`, and then a new score counts as a changed row.
-- **Must a viewer see every step?** No. Changes that come close together are sent as one update, so a slow viewer skips ahead and doesn't hold up the rest.
+- **Must a viewer see every step?** No. Changes within one tick (50 ms by default) are sent as one update, so a slow viewer skips ahead and doesn't hold up the rest.
 - **Should scores survive a restart?** The spec doesn't ask for it, so nothing is saved.
 - **Who may post a score?** Only a caller with a token, or any player who can watch could cheat. Anyone who can reach the server may watch.
 

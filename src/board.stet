@@ -192,6 +192,10 @@ pub fn Board.leave(edit self, viewer: ViewerId) {
   @disturbed.swap_remove(viewer)
 }
 
+pub fn Board.is_watching(self, viewer: ViewerId) -> Bool {
+  @viewers.get(viewer) is some(owner) and not owner.numbers.is_empty()
+}
+
 fn Board.numbers_of(self, viewer: ViewerId) -> List<Size> { @viewers.get(viewer)?.numbers else [] }
 
 // Opens a view, and returns an update in which all of its rows enter. Returns none if the viewer

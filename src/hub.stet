@@ -9,9 +9,24 @@ import ./players { Points, Score }
 import ./queries { Query }
 import ./updates { Detail }
 
-pub shared port Hub = State { add_score, expire, join, leave, watch, unwatch, catch_up }
+const viewer_woken = tasks.Notify.new()
 
-pub type State { board: Board }
+pub shared port Hub = State {
+  add_score,
+  join,
+  leave,
+  watch,
+  unwatch,
+  catch_up,
+  is_watching,
+  tick,
+  is_due,
+}
+
+pub type State {
+  board: Board,
+  due: Set<ViewerId> = Set(),  // The viewers that have been woken, and have yet to catch up.
+}
 
 pub fn new(period: Duration) -> State { State { board: Board(period) } }
 
@@ -19,19 +34,15 @@ pub fn State.add_score(edit self, name: Str, points: Points) -> Score? {
   @board.add_score(name, points, Clock.monotonic())
 }
 
-// Takes away the points that have expired, and returns how long it will be until any more do.
-pub fn State.expire(edit self) -> Duration {
-  now = Clock.monotonic()
-  @board.expire(now)
-  (@board.standings.next_expiry() else now + @board.standings.period) - now
-}
-
 // However a connection ends, even in a panic, its Membership is dropped, which closes its views.
 pub unique type Membership { pub readonly viewer: ViewerId } cleanup Hub.leave(viewer)
 
 pub fn State.join(edit self) -> Membership { Membership { viewer: @board.join() } }
 
-pub fn State.leave(edit self, viewer: ViewerId) { @board.leave(viewer) }
+pub fn State.leave(edit self, viewer: ViewerId) {
+  @due.swap_remove(viewer)
+  @board.leave(viewer)
+}
 
 pub fn State.watch(edit self, viewer: ViewerId, take query: Query, detail: Detail) -> Notice? {
   @board.watch(viewer, query, detail, Clock.monotonic())
@@ -39,11 +50,33 @@ pub fn State.watch(edit self, viewer: ViewerId, take query: Query, detail: Detai
 
 pub fn State.unwatch(edit self, id: ViewId) -> Bool { @board.unwatch(id) }
 
+pub fn State.is_watching(self, viewer: ViewerId) -> Bool { @board.is_watching(viewer) }
+
 pub fn State.catch_up(edit self, viewer: ViewerId) -> List<Notice> {
+  @due.swap_remove(viewer)
   @board.catch_up(viewer, Clock.monotonic())
 }
 
-// Runs until the server stops.
-pub fn expire_scores() {
-  while tasks.sleep(Hub.expire()) is :woke {}
+// ## Pushing updates
+
+// Disturbed viewers are woken once in a tick, and not at each score. Otherwise one score could cost
+// thousands of writes before the next was read, and the table would fall behind.
+pub fn tick_every(interval: Duration) {
+  loop {
+    Hub.tick()
+
+    // The viewers go first, so that scores have the whole interval however long those take.
+    if tasks.sleep(0s) is not :woke or tasks.sleep(interval) is not :woke { return }
+  }
 }
+
+pub fn State.tick(edit self) {
+  @board.expire(Clock.monotonic())
+  for viewer in @board.disturbed {
+    if @due.add(viewer) { became_due(viewer).wake_all() }
+  }
+}
+
+pub fn State.is_due(self, viewer: ViewerId) -> Bool { @due.has(viewer) }
+
+pub fn became_due(viewer: ViewerId) -> tasks.Notify { viewer_woken.derive(Int(viewer)) }

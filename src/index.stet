@@ -8,7 +8,7 @@ import sorted { SortedMap }
 import ./players { Move }
 import ./triggers { Triggers, is_tripped }
 
-pub type ViewerId = distinct Size
+pub type ViewerId = distinct Int where Int(it) >= 0
 
 pub data ViewId { viewer: ViewerId, number: Size }
 pub ViewId is Ordered

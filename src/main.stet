@@ -1,4 +1,4 @@
-// TOKENS=NAME:TOKEN,… leaderboard --listen HOST:PORT [--period DURATION]
+// TOKENS=NAME:TOKEN,… leaderboard --listen HOST:PORT [--period DURATION] [--tick DURATION]
 //
 // Keeps many small views of one ranking current. README.md describes the protocol.
 import cli
@@ -9,16 +9,17 @@ import server/listener
 import ./hub { Hub }
 import ./talk
 
-type Period = Duration where it > 0s, "has to be more than 0"
+type Interval = Duration where it > 0s, "has to be more than 0"
 
 data Options is cli.Cli {
-  listen: net.Address,  // where clients connect
-  period: Period = 1h,  // how long each score counts for
+  listen: net.Address,    // where clients connect
+  period: Interval = 1h,  // how long each score counts for
+  tick: Interval = 50ms,  // how long changes are gathered before viewers are told
 }
 
 // The exit code is 2 for a bad option, and 1 for any other failure.
 fn main() {
-  Options { listen: address, period } = cli.read<Options>("leaderboard")
+  Options { listen: address, period, tick } = cli.read<Options>("leaderboard")
   tokens = config.tokens_from_env("TOKENS")  // The games that may post scores.
   with Hub = hub.new(period) {
     has_listened = listener.serve(
@@ -28,7 +29,7 @@ fn main() {
       port => Console.line("listening on {address.line_with_port(port)}"),
       connection => talk.handle_connection(edit connection, tokens),
       talk.send_goodbye,
-      background: hub.expire_scores,
+      background: () => hub.tick_every(tick),
     )
     if not has_listened { tasks.quit(1) }
   }

@@ -7,10 +7,20 @@ with scenarios
 const token = "a-token-for-the-tests"
 
 // Starts the server, and signs in the connection named "game".
-fn with_server(scenario: fn()) {
+fn with_server(scenario: fn()) { with_tick("50ms", scenario) }
+
+fn with_tick(tick: Str, scenario: fn()) {
   scenarios.run(
     main,
-    settings: ["TOKENS=game:{token}", "--listen", "127.0.0.1:8090", "--period", "1m"],
+    settings: [
+      "TOKENS=game:{token}",
+      "--listen",
+      "127.0.0.1:8090",
+      "--period",
+      "1m",
+      "--tick",
+      tick,
+    ],
     () => {
       sign_in("game")
       scenario()
@@ -45,13 +55,77 @@ test "points stop counting after the period" {
   })
 }
 
-test "a view starts with its rows, and sync sends what has changed" {
-  with_server(() => {
+test "a view starts with its rows, and sync sends what has changed without waiting for a tick" {
+  with_tick("1h", () => {
     _ = send("game", "score ann 9\nscore bob 5\n")
     expect send("fan", "watch top 2\n") == "view 1 2\nenter 1 ann\nenter 2 bob\n"
     expect send("fan", "sync\n") == "ok\n"
     _ = send("game", "score cy 10\n")
     expect send("fan", "sync\n") == "update 1 3\nleave bob\nenter 1 cy\nchange 2 ann\nok\n"
+  })
+}
+
+test "a view follows its player up the table, and down again as the points expire" {
+  with_server(() => {
+    expect send("fan", "watch around dee 1\n") == "view 1 0\n"
+    _ = send("game", "score dee 100\n")
+    expect receive("fan") == "update 1 1\nenter 1 dee\n"
+
+    wait(30s)
+    _ = send("game", "score ann 9\nscore bob 7\nscore cy 5\nscore dee 5\n")
+    expect receive("fan") == "update 1 1\nenter 2 ann\n"
+
+    wait(30s)
+    expect receive("fan") == "update 1 3\nleave ann\nenter 3 cy\nchange 3 dee\n"
+    wait(30s)
+    expect receive("fan") == "update 1 2\nleave cy\nleave dee\n"
+  })
+}
+
+test "a viewer whose rows and ranks haven't changed hears nothing" {
+  with_server(() => {
+    _ = send("game", "score ann 9\nscore bob 7\nscore cy 5\nscore dee 1\n")
+    _ = send("top", "watch top 2\n")
+    _ = send("middle", "watch friends cy\n")
+    _ = send("bottom", "watch around dee 0\n")
+
+    _ = send("game", "score bob 2\n")
+    expect receive("top") == "update 1 1\nchange 1 bob\n"
+    expect receive("middle") == "" and receive("bottom") == ""
+
+    _ = send("game", "score eve 5\n")
+    expect receive("bottom") == "update 1 1\nchange 5 dee\n"
+    expect receive("top") == "" and receive("middle") == ""
+  })
+}
+
+test "a change that's undone within a tick sends nothing" {
+  with_tick("1h", () => {
+    _ = send("game", "score ann 2\nscore bob 1\n")
+    _ = send("fan", "watch top 2\n")
+    _ = send("game", "score bob 5\nscore ann 5\n")
+    expect send("fan", "sync\n") == "ok\n"
+  })
+}
+
+test "updates go on while a command is half sent" {
+  with_server(() => {
+    expect send("fan", "watch top 1\nsy") == "view 1 0\n"
+    _ = send("game", "score ann 1\n")
+    expect receive("fan") == "update 1 1\nenter 1 ann\n"
+    expect send("fan", "nc\n") == "ok\n"
+  })
+}
+
+test "a silent connection is kept only if it's watching or signed in" {
+  with_tick("1s", () => {
+    _ = send("fan", "watch top 1\n")
+    _ = send("former fan", "watch top 1\nunwatch 1\n")
+    wait(5m)
+    expect receive("former fan") == "bye idle\n"
+    expect send("game", "score ann 1\n") == "ok 1\n"
+    wait(1s)
+    expect receive("fan") == "update 1 1\nenter 1 ann\n"
   })
 }
 
@@ -61,7 +135,7 @@ test "points that move nobody are sent only to a view with scores" {
     expect send("fan", "watch top 1\n") == "view 1 1\nenter 1 ann\n"
     expect send("fan", "watch-scores top 1\n") == "view 2 1\nenter 1 ann 9\n"
     _ = send("game", "score ann 1\n")
-    expect send("fan", "sync\n") == "update 2 1\nchange 1 ann 10\nok\n"
+    expect receive("fan") == "update 2 1\nchange 1 ann 10\n"
   })
 }
 
@@ -71,7 +145,7 @@ test "a view that's closed gets nothing more, and only its owner can close it" {
     expect send("stranger", "unwatch 2\n") == "error no-such-view\n"
     expect send("fan", "unwatch 1\nunwatch 1\n") == "ok\nerror no-such-view\n"
     _ = send("game", "score ann 1\n")
-    expect send("fan", "sync\n") == "update 2 1\nenter 1 ann\nok\n"
+    expect receive("fan") == "update 2 1\nenter 1 ann\n"
   })
 }
 

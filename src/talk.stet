@@ -10,6 +10,8 @@ import ./protocol { max_line_size }
 import ./queries { Query }
 import ./updates { Detail }
 
+const idle_timeout = 60s
+
 pub const options: listener.Options = listener.Options {
   read_timeout: 60s,
   shutdown_timeout: 4s,
@@ -24,12 +26,11 @@ pub fn handle_connection(edit connection: listener.Connection, tokens: config.To
   viewer = membership.viewer
   var is_signed_in = false
   loop {
-    connection.mark_idle()  // A shutdown doesn't wait for a connection that is between requests.
-    line = connection.read_line(max_line_size)
+    line = next_line(edit connection, viewer, is_signed_in)
 
     // A bad line closes the connection, since the client may be speaking some other protocol.
     command = protocol.parse_command(line) else return connection.send("bye bad-command\n")
-    match command {
+    reply = match command {
       :auth(token) => {
         match auth_throttle.verify_token_text(connection.socket, token, tokens) {
           :valid(_) => is_signed_in = true
@@ -37,20 +38,45 @@ pub fn handle_connection(edit connection: listener.Connection, tokens: config.To
           :try_later => return connection.send("bye try-later\n")
         }
 
-        connection.idle_timeout = forever  // A game may go a long time between scores.
-        connection.send("ok\n")
+        "ok\n"
       }
-      :score(name, points) =>
-        connection.send(if is_signed_in { add_score(name, points) } else { "error denied\n" })
-      :watch(query, detail) => connection.send(watch(viewer, query, detail))
-      :unwatch(number) => {
-        was_open = Hub.unwatch(ViewId { viewer, number })
-        connection.send(if was_open { "ok\n" } else { "error no-such-view\n" })
+      :score(name, points) => if is_signed_in { add_score(name, points) } else { "error denied\n" }
+      :watch(query, detail) => watch(viewer, query, detail)
+      :unwatch(number) => if Hub.unwatch(ViewId { viewer, number }) {
+        "ok\n"
+      } else {
+        "error no-such-view\n"
       }
-      :sync => connection.send("{protocol.updates_text(Hub.catch_up(viewer))}ok\n")
+      :sync => "{catch_up(viewer)}ok\n"
     }
+
+    connection.send(reply)
   }
 }
+
+// Waits for the client's next line, and meanwhile pushes its updates. Only this task writes to the
+// socket, so updates and replies stay in order, and a client that's slow to read delays only
+// itself.
+fn next_line(
+  edit connection: listener.Connection,
+  viewer: ViewerId,
+  is_signed_in: Bool,
+) -> List<u8> {
+  // A viewer may only listen, and a game may go a long time between scores.
+  is_watching = Hub.is_watching(viewer)
+  connection.idle_timeout = if is_watching or is_signed_in { forever } else { idle_timeout }
+  loop {
+    if Hub.is_due(viewer) { connection.send(catch_up(viewer)) }
+    connection.mark_idle()  // A shutdown doesn't wait for a connection that is between requests.
+
+    // `read_line_or` gives way to other tasks after every line, which would slow a burst of scores.
+    if not is_watching { return connection.read_line(max_line_size) }
+    return connection.read_line_or(max_line_size, hub.became_due(viewer), () => Hub.is_due(viewer))
+      else continue
+  }
+}
+
+fn catch_up(viewer: ViewerId) -> Text { protocol.updates_text(Hub.catch_up(viewer)) }
 
 fn add_score(name: Str, points: Points) -> Text {
   if not config.has_memory_for_growth() { return "error full\n" }
