@@ -1,6 +1,7 @@
 // These tests run the real main on a simulated network and clock.
 import tasks
-import server/scenarios { checkpoint, send_sigterm, wait, write_bytes }
+import server/scenarios { checkpoint, close, send_sigterm, wait, write_bytes }
+import /test/client { Cell, Client }
 
 with scenarios
 
@@ -161,6 +162,57 @@ test "games that post at once each get a different total" {
     for i in 0..3 { sign_in("game-{i}") }
     replies = simulate(only: [], () => tasks.map_index(3, i => send("game-{i}", "score ann 1\n")))
     expect replies.sorted() == ["ok 1\n", "ok 2\n", "ok 3\n"]
+  })
+}
+
+test "viewers that arrive while games are posting end up with the same view" {
+  with_server(() => {
+    sign_in("other game")
+    commands = [
+      ("game", "score ann 3\nscore bob 1\n"),
+      ("early fan", "watch top 2\n"),
+      ("other game", "score bob 2\nscore cy 2\n"),
+      ("late fan", "watch around ann 1\nsync\n"),
+    ]
+
+    replies = simulate(only: [], () => tasks.map(commands, ((name, text)) => send(name, text)))
+    for fan in [1, 3] {
+      var client = Client()
+      client.receive(replies[fan] + receive(commands[fan].0))
+      expect client.views[1] == Map.of_pairs([("ann", Cell { rank: 1 }), ("bob", Cell { rank: 1 })])
+    }
+  })
+}
+
+test "a viewer that stops reading holds nobody up, and later skips ahead" {
+  with_server(() => {
+    var slow = Client()
+    slow.receive(send("slow", "watch-scores top 101\n".repeat(64)))
+    _ = send("fan", "watch-scores top 1\n")
+
+    // Each round has far more for the slow viewer than its socket can hold.
+    names = List.filled_by(30, i => i.zero_pad(64))
+    for round in 1..=8 {
+      expect send("game", names.map(name => "score {name} 1\n").join(""))
+        == "ok {round}\n".repeat(30)
+      expect receive("fan").ends_with(" 1 {names[0]} {round}\n")
+    }
+
+    slow.receive(send("slow", "sync\n"))
+    expect slow.replies == ["ok"] and slow.update_count == 2 * 64
+    for _, view in slow.views {
+      expect view == Map.of(names, name => (name, Cell { rank: 1, score: 8 }))
+    }
+  })
+}
+
+test "a viewer that hangs up doesn't affect the others" {
+  with_server(() => {
+    for name in ["gone", "fan"] { _ = send(name, "watch top 1\nwatch around bob 1\n") }
+    close("gone")
+    _ = send("game", "score ann 1\n")
+    expect receive("fan") == "update 1 1\nenter 1 ann\n"
+    expect send("gone", "sync\nwatch friends bob\n") == "ok\nview 1 0\n"
   })
 }
 
