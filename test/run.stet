@@ -1,16 +1,102 @@
-// A short check of the built server, on real sockets. The program's path is in PROGRAM, and a free
-// port is in PORT.
+// Runs the built server on real sockets, with thousands of views of a large table, and compares
+// every view with a freshly sorted one. The program's path is in PROGRAM, and a free port in PORT.
+import error
 import exec
 import net
+import random
 import settings
+import tasks
 import unix
+import ./client { Cell, Client }
 
-const token = "a-token-for-the-tests"
+const player_count = 100_000
+const viewer_count = 500
+const views_per_viewer = 10
 
-fn main() {
+type Query = top(Int) | around(Text, Int) | friends(List<Text>)
+type Viewer { socket: net.Conn, queries: List<Query>, client: Client = Client() }
+
+// The table, with each player's position in it.
+type Table { rows: List<(Text, Cell)>, positions: Map<Text, Int> }
+
+fn sorted_table(scores: Map<Text, Int>) -> Table {
+  var rows = List<(Text, Cell)>(), positions = Map<Text, Int>(), rank = 1
+  sorted = scores.entry_list().sorted_by(entry => (-entry.value, entry.key[..]))
+  for at, entry in sorted {
+    if at > 0 and entry.value != sorted[at - 1].value { rank = at + 1 }
+    rows.push((entry.key, Cell { rank, score: entry.value }))
+    positions[entry.key] = at
+  }
+
+  Table { rows, positions }
+}
+
+fn Table.view(self, query: Query) -> Map<Text, Cell> {
+  match query {
+    :top(count) => Map.of_pairs(@rows.first_items(count))
+    :around(name, radius) => {
+      at = @positions.get(name) else return Map()
+      Map.of_pairs(@rows[max(at - radius, 0)..min(at + radius + 1, @rows.size)])
+    }
+    :friends(names) => Map.of_pairs(names.filter_map(name => copy @rows[try @positions.get(name)]))
+  }
+}
+
+// Names are as long as they may be.
+fn any_name(edit rng: random.Rng) -> Text { rng.below(player_count).zero_pad(64) }
+
+fn any_query(edit rng: random.Rng, size: Int) -> Query {
+  match rng.below(3) {
+    0 => :top(size)
+    1 => :around(any_name(edit rng), size / 2)
+    else => :friends(List.filled_by(size, _ => any_name(edit rng)))
+  }
+}
+
+fn new_viewer(port: net.Port, take queries: List<Query>) -> Viewer {
+  socket = net.connect("127.0.0.1", port)
+  commands = queries.map(query => match query {
+    :top(count) => "watch-scores top {count}\n"
+    :around(name, radius) => "watch-scores around {name} {radius}\n"
+    :friends(names) => "watch-scores friends {names.join(" ")}\n"
+  })
+
+  socket.add(commands.join(""))
+  Viewer { socket, queries }
+}
+
+fn read_some(socket: net.Conn) -> Text {
+  bytes = tasks.limit_waits(30s, () => socket.next()) else panic("the server hung up")
+  bytes.utf8_lossy()
+}
+
+// The viewer asks for nothing, so this times out unless every change is pushed.
+fn Viewer.wait_for(edit self, table: Table) {
+  expected = Map.of(List.filled_by(@queries.size, i => i), i => (i + 1, table.view(@queries[i])))
+  while @client.views != expected { @client.receive(read_some(@socket)) }
+}
+
+// Posts the scores, and checks each total that comes back.
+fn post(game: net.Conn, edit scores: Map<Text, Int>, edit rng: random.Rng, count: Int) {
+  for _ in 0..count by 1000 {
+    var commands = "", expected = "", replies = ""
+    for _ in 0..1000 {
+      (name, points) = (any_name(edit rng), rng.below(1000))
+      scores.get_or_insert(name, 0) += points
+      commands.add("score {name} {points}\n")
+      expected.add("ok {scores[name]}\n")
+    }
+
+    game.add(commands)
+    while replies.size < expected.size { replies.add(read_some(game)) }
+    if replies != expected { panic("a total is wrong") }
+  }
+}
+
+// Runs `check` with a new server, and a connection to it that has signed in.
+fn with_server(port: net.Port, period: Str, check: fn(net.Conn) fails error.Error) {
   program = Env.get("PROGRAM") else panic("PROGRAM isn't set")
-  port = settings.port("PORT") else panic("PORT isn't set")
-  command = exec.any_program(program, ["--listen", "127.0.0.1:{port}"])
+  command = exec.any_program(program, ["--listen", "127.0.0.1:{port}", "--period", period])
   start = exec.Start {
     output: :pipe,
     error: :inherit,
@@ -20,25 +106,45 @@ fn main() {
   :started(server) = exec.start(command, start) else panic("the server didn't start")
   if Exec.stream(server, :output)?.next() is none { panic("the server didn't start") }
 
-  var clients = List<net.Conn>(), totals = List<Int>()
-  for _ in 0..100 { clients.push(net.connect("127.0.0.1", port)) }
-  for client in clients {
-    client.add("auth {token}\n".bytes)
-    if client.next() != "ok\n".bytes { panic("not signed in") }
-  }
-
-  for client in clients { client.add("score ann 1\n".bytes) }
-  for client in clients {
-    totals.push(
-      (client.next() else []).utf8_lossy().trim_prefix("ok ").trim().to_int() else panic("no total")
-    )
-  }
-
-  if totals.sorted() != List.filled_by(100, i => i + 1) { panic("wrong totals") }
+  game = net.connect("127.0.0.1", port)
+  game.add("auth a-token-for-the-tests\n")
+  if read_some(game) != "ok\n" { panic("the token was refused") }
+  check(game)
 
   // On Windows, :term is a kill.
-  stopped = exec.stop(server, :term, 10s)
-  if stopped is not :exited(0) and Process.system() is not :windows {
+  if exec.stop(server, :term, 10s) is not :exited(0) and Process.system() is not :windows {
     panic("the server didn't stop cleanly")
   }
+}
+
+fn check_many_views(port: net.Port, game: net.Conn) {
+  var rng = random.new(1), scores = Map<Text, Int>()
+  var viewers = List.filled_by(
+    viewer_count,
+    _ => new_viewer(port, List.filled_by(views_per_viewer, _ => any_query(edit rng, 10))),
+  )
+
+  // This one has as many views as it may, and each is as large as it may be.
+  viewers.push(new_viewer(port, List.filled_by(64, _ => any_query(edit rng, 101))))
+
+  for count in [1000, 200_000, 1000, 1000, 20_000] {
+    post(game, edit scores, edit rng, count)
+    table = sorted_table(scores)
+    for edit viewer in viewers { viewer.wait_for(table) }
+  }
+}
+
+fn check_expiry(port: net.Port, game: net.Conn) {
+  var rng = random.new(2), scores = Map<Text, Int>()
+  var viewer = new_viewer(port, [:top(10)])
+  viewer.wait_for(sorted_table(scores))
+  post(game, edit scores, edit rng, 1000)
+  viewer.wait_for(sorted_table(scores))
+  viewer.wait_for(sorted_table(Map()))
+}
+
+fn main() {
+  port = settings.port("PORT") else panic("PORT isn't set")
+  with_server(port, "1h", game => check_many_views(port, game))
+  with_server(port, "3s", game => check_expiry(port, game))
 }
