@@ -63,10 +63,12 @@ pub fn State.catch_up(edit self, viewer: ViewerId) -> List<Notice> {
 // thousands of writes before the next was read, and the table would fall behind.
 pub fn tick_every(interval: Duration) {
   loop {
+    started = Clock.monotonic()
     Hub.tick()
+    if tasks.sleep(0s) is not :woke { return }  // The viewers that were woken run now.
 
-    // The viewers go first, so that scores have the whole interval however long those take.
-    if tasks.sleep(0s) is not :woke or tasks.sleep(interval) is not :woke { return }
+    // However many views there are, scores get at least half of the time.
+    if tasks.sleep(max(interval, Clock.monotonic() - started)) is not :woke { return }
   }
 }
 

@@ -16,6 +16,9 @@ pub const options: listener.Options = listener.Options {
   read_timeout: 60s,
   shutdown_timeout: 4s,
   files_per_connection: 0,
+
+  // Sessions here are long and light. In a line, a crowd of 10,000 took 6 s to get in.
+  queues_new_callers: false,
 }
 
 pub fn handle_connection(edit connection: listener.Connection, tokens: config.Tokens) {
