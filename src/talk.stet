@@ -1,5 +1,6 @@
 // Handles one connection: it reads each line, runs the command, and sends the reply.
 import net
+import runtime
 import server/auth_throttle
 import server/config
 import server/listener
@@ -16,6 +17,7 @@ pub const options: listener.Options = listener.Options {
   read_timeout: 60s,
   shutdown_timeout: 4s,
   files_per_connection: 0,
+  memory_per_connection: 64 << 10,  // This is room for a few small views.
 
   // Sessions here are long and light. In a line, a crowd of 10,000 took 6 s to get in.
   queues_new_callers: false,
@@ -88,7 +90,9 @@ fn add_score(name: Str, points: Points) -> Text {
 }
 
 fn watch(viewer: ViewerId, query: Query, detail: Detail) -> Text {
-  if not config.has_memory_for_growth() { return "error full\n" }
+  // Anyone may watch, so views are refused while a tenth of the memory is still there for scores.
+  reserve = if runtime.read(:memory_limit) is some(limit) { limit / 10 } else { 0 }
+  if not config.has_memory_for_growth(reserve) { return "error full\n" }
   protocol.view_text(Hub.watch(viewer, query, detail) else return "error too-many-views\n")
 }
 

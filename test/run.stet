@@ -5,6 +5,7 @@ import exec
 import net
 import random
 import settings
+import system
 import tasks
 import unix
 import ./client { Cell, Client }
@@ -94,13 +95,21 @@ fn post(game: net.Conn, edit scores: Map<Text, Int>, edit rng: random.Rng, count
 }
 
 // Runs `check` with a new server, and a connection to it that has signed in.
-fn with_server(port: net.Port, period: Str, check: fn(net.Conn) fails error.Error) {
+fn with_server(
+  port: net.Port,
+  period: Str,
+  memory: system.Setting,
+  check: fn(net.Conn) fails error.Error,
+) {
   program = Env.get("PROGRAM") else panic("PROGRAM isn't set")
   command = exec.any_program(program, ["--listen", "127.0.0.1:{port}", "--period", period])
   start = exec.Start {
     output: :pipe,
     error: :inherit,
-    settings: [exec.EnvVar { name: "TOKENS", value: "game:a-token-for-the-tests" }],
+    settings: [
+      exec.EnvVar { name: "TOKENS", value: "game:a-token-for-the-tests" },
+      exec.EnvVar { name: "STET_MEMORY", value: memory },
+    ],
   }
 
   :started(server) = exec.start(command, start) else panic("the server didn't start")
@@ -143,8 +152,42 @@ fn check_expiry(port: net.Port, game: net.Conn) {
   viewer.wait_for(sorted_table(Map()))
 }
 
+// Returns false if the server had no room for the view.
+fn try_to_watch(socket: net.Conn) -> Bool {
+  socket.add("watch top 101\nsync\n")
+  var client = Client()
+  while not client.replies.has("ok") { client.receive(read_some(socket)) }
+  not client.replies.has("error full")
+}
+
+// Viewers that take all the memory they can don't stop the scores, and give it back as they leave.
+fn check_full_memory(port: net.Port, game: net.Conn) {
+  var rng = random.new(3), scores = Map<Text, Int>(), crowd = List<net.Conn>()
+  post(game, edit scores, edit rng, 1000)
+
+  var is_full = false
+  while not is_full {
+    if crowd.size == 200 { panic("the views were never refused") }
+    socket = net.connect("127.0.0.1", port)
+    for _ in 0..64 { is_full = is_full or not try_to_watch(socket) }
+    crowd.push(socket)
+  }
+
+  post(game, edit scores, edit rng, 1000)
+
+  crowd.clear()
+  latecomer = net.connect("127.0.0.1", port)
+  for _ in 0..300 {
+    if try_to_watch(latecomer) { return }
+    _ = tasks.sleep(100ms)
+  }
+
+  panic("the views of those who left were kept")
+}
+
 fn main() {
   port = settings.port("PORT") else panic("PORT isn't set")
-  with_server(port, "1h", game => check_many_views(port, game))
-  with_server(port, "3s", game => check_expiry(port, game))
+  with_server(port, "1h", "1G", game => check_many_views(port, game))
+  with_server(port, "3s", "1G", game => check_expiry(port, game))
+  with_server(port, "1h", "100M", game => check_full_memory(port, game))
 }
