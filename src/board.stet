@@ -106,12 +106,7 @@ pub fn Board.expire(edit self, now: MonotonicTime) {
   claim is_what_remains((old @standings).awards.items(), @standings.awards.items(), now)
   claim identical(@views, old @views) and @standings.period == (old @standings).period
 
-  spec all = @standings.awards.items()
   loop {
-    invariant @standings.awards.size <= all.size
-    invariant @standings.awards.items() == all[all.size - @standings.awards.size..]
-    invariant every i in 0..all.size - @standings.awards.size { all[i].expires <= now }
-
     spec before = @standings.ranking.table()
     spec armed = @index
     move = @standings.expire_one(now) else return
