@@ -47,30 +47,6 @@ spec fn armed_views_are_right(views: Map<ViewId, View>, index: Index, table: [Pl
   }
 }
 
-// The notice takes a viewer from one state of a view to another that looks different.
-spec fn tells(notice: Notice, before: View, after: View) -> Bool {
-  notice.detail == before.detail
-    and is_difference(notice.update, before.rows, after.rows, before.detail)
-    and not looks_unchanged(before.rows, after.rows, before.detail)
-}
-
-spec fn is_reported(
-  notices: [Notice],
-  viewer: ViewerId,
-  id: ViewId,
-  before: View,
-  after: View,
-) -> Bool {
-  if id.viewer != viewer { return identical(after, before) }
-  identical(after.query, before.query)
-    and after.detail == before.detail
-    and notices.count(notice => notice.number == id.number)
-      == Int(not looks_unchanged(before.rows, after.rows, before.detail))
-    and every notice in notices {
-      if notice.number == id.number { tells(notice, before, after) }
-    }
-}
-
 // `left` has the awards that still count at this time, and no others.
 spec fn is_what_remains(all: [Award], left: [Award], now: MonotonicTime) -> Bool {
   left.size <= all.size
@@ -89,6 +65,9 @@ pub fn Board.add_score(edit self, name: Str, points: Points, now: MonotonicTime)
     awards.last() == Award { name, points, expires: now + @standings.period }
       and is_what_remains((old @standings).awards.items(), awards[..awards.size - 1], now)
       and score == points_of(awards, name)
+  } else {
+    is_what_remains((old @standings).awards.items(), @standings.awards.items(), now)
+      and points_of(@standings.awards.items(), name) + points > players.max_score
   }
 
   claim identical(@views, old @views)
@@ -238,69 +217,63 @@ pub fn Board.unwatch(edit self, id: ViewId) -> Bool {
   true
 }
 
-// Brings the viewer's views up to date, and returns an update for each one that has changed.
-pub fn Board.catch_up(edit self, viewer: ViewerId, now: MonotonicTime) -> List<Notice> {
-  // Each of the viewer's views is then the right slice of the table as it stands now.
+// ## Catching up
+// A viewer calls `stale_views`, then `refresh` for each of those, and then `settle`. It can send
+// each update before it asks for the next, so it never holds all of them at once.
+
+// Returns those of the viewer's views that may have changed.
+pub fn Board.stale_views(edit self, viewer: ViewerId, now: MonotonicTime) -> List<ViewId> {
   claim is_what_remains((old @standings).awards.items(), @standings.awards.items(), now)
+  claim identical(@views, old @views)
+  claim every id in result { id.viewer == viewer }
   claim every id, view in @views {
-    if id.viewer == viewer { shows(@standings.ranking.table(), view.query, view.rows) }
+    if id.viewer == viewer and not result.has(id) {
+      shows(@standings.ranking.table(), view.query, view.rows)
+    }
   }
-
-  // A view that looks different has one notice, which says just how. No other view has any.
-  claim every id, before in old @views {
-    @views.get(id) is some(after) and is_reported(result, viewer, id, before, after)
-  }
-
-  claim every notice in result { (old @views).has(ViewId { viewer, number: notice.number }) }
 
   @expire(now)
-  spec start = self
-  var notices = List<Notice>()
-  numbers = @numbers_of(viewer)
-  for at, number in numbers {
-    invariant identical(@standings, start.standings) and identical(@viewers, start.viewers)
-    invariant every done in numbers[..at] { @index.armed.has(ViewId { viewer, number: done }) }
-    invariant every id, before in start.views {
-      @views.get(id) is some(after)
-        and is_reported(notices, viewer, id, before, after)
-        and (@index.armed.has(id) or identical(after, before))
-    }
-
-    invariant every notice in notices { start.views.has(ViewId { viewer, number: notice.number }) }
-    invariant every id, _ in @views { start.views.has(id) }
-
-    if @refresh(ViewId { viewer, number }) is some(notice) { notices.push(notice) }
-  }
-
-  @disturbed.swap_remove(viewer)
-  notices
+  @numbers_of(viewer)
+    .map(number => ViewId { viewer, number })
+    .filter(id => not @index.armed.has(id))
 }
 
-fn Board.refresh(edit self, id: ViewId) -> Notice? {
-  claim @index.armed.has(id) and every other, _ in (old @index).armed { @index.armed.has(other) }
-  claim identical(@standings, old @standings) and identical(@viewers, old @viewers)
+// Brings an open view up to date, and returns an update if it looks any different.
+pub fn Board.refresh(edit self, id: ViewId, now: MonotonicTime) -> Notice? {
+  // The view is then the right slice of the table as it stands now.
+  claim is_what_remains((old @standings).awards.items(), @standings.awards.items(), now)
+  claim @views.get(id) is some(view) and shows(@standings.ranking.table(), view.query, view.rows)
+
+  claim (old @views).get(id) is some(before) and is_reported(result, id, before, @views[id])
   claim every other: ViewId {
     other == id or identical(@views.get(other), (old @views).get(other))
   }
 
-  claim if (old @index).armed.has(id) {
-    result is none and identical(@views, old @views)
-  } else {
-    (old @views).get(id) is some(before)
-      and @views.get(id) is some(after)
-      and identical(after.query, before.query)
-      and after.detail == before.detail
-      and if result is some(notice) {
-        notice.number == id.number and tells(notice, before, after)
-      } else {
-        looks_unchanged(before.rows, after.rows, before.detail)
-      }
-  }
-
-  if @index.armed.has(id) { return none }
-  edit view = @views.get(id) else panic("a viewer's numbers are those of its open views")
+  @expire(now)
+  edit view = @views.get(id) else panic("only an open view is refreshed")
   before = replace(edit view.rows, view.query.rows(@standings))
   @index.arm(id, triggers.for_view(view.query, view.rows))
   update = try updates.between(before, view.rows, view.detail)
   Notice { number: id.number, detail: view.detail, update }
+}
+
+// There's a notice exactly if the view looks different, and it says just how.
+spec fn is_reported(outcome: Notice?, id: ViewId, before: View, after: View) -> Bool {
+  identical(after.query, before.query)
+    and after.detail == before.detail
+    and (outcome is none) == looks_unchanged(before.rows, after.rows, before.detail)
+    and if outcome is some(notice) {
+      notice.number == id.number
+        and notice.detail == before.detail
+        and is_difference(notice.update, before.rows, after.rows, before.detail)
+    }
+}
+
+// Stops listing the viewer as disturbed, unless a view has been disturbed since it was refreshed.
+pub fn Board.settle(edit self, viewer: ViewerId) {
+  claim identical(@views, old @views)
+
+  if @numbers_of(viewer).all(number => @index.armed.has(ViewId { viewer, number })) {
+    @disturbed.swap_remove(viewer)
+  }
 }

@@ -13,6 +13,7 @@ type Step =
   | unwatch(Seat, Small)
   | reconnect(Seat)
   | catch_up(Seat)
+  | catch_up_partly(Seat)
 
 const period = 5s
 
@@ -118,19 +119,30 @@ fn World.run(edit self, step: Step) {
       @clients[seat] = Client { id: @board.join() }
     }
     :catch_up(seat) => @catch_up(seat)
+    :catch_up_partly(seat) => {
+      viewer = @clients[seat].id
+      if @board.stale_views(viewer, @now).first() is some(id) { @refresh(seat, id) }
+      @board.settle(viewer)
+    }
   }
+}
+
+fn World.refresh(edit self, seat: Seat, id: ViewId) {
+  notice = @board.refresh(id, @now) else return
+  edit window = @clients[seat].windows.get(notice.number) else panic("that view isn't open")
+  before = copy window.picture
+  window.apply(notice.update)
+  expect window.picture != before
 }
 
 fn World.catch_up(edit self, seat: Seat) {
   // As in the server, only a viewer that's listed as disturbed gets its updates.
   @board.expire(@now)
-  if @board.disturbed.has(@clients[seat].id) {
-    for notice in @board.catch_up(@clients[seat].id, @now) {
-      edit window = @clients[seat].windows.get(notice.number) else panic("that view isn't open")
-      before = copy window.picture
-      window.apply(notice.update)
-      expect window.picture != before
-    }
+  viewer = @clients[seat].id
+  if @board.disturbed.has(viewer) {
+    for id in @board.stale_views(viewer, @now) { @refresh(seat, id) }
+    @board.settle(viewer)
+    expect not @board.disturbed.has(viewer)
   }
 
   for _, window in @clients[seat].windows {

@@ -17,7 +17,9 @@ pub shared port Hub = State {
   leave,
   watch,
   unwatch,
-  catch_up,
+  stale_views,
+  refresh,
+  settle,
   is_watching,
   tick,
   is_due,
@@ -52,10 +54,14 @@ pub fn State.unwatch(edit self, id: ViewId) -> Bool { @board.unwatch(id) }
 
 pub fn State.is_watching(self, viewer: ViewerId) -> Bool { @board.is_watching(viewer) }
 
-pub fn State.catch_up(edit self, viewer: ViewerId) -> List<Notice> {
+pub fn State.stale_views(edit self, viewer: ViewerId) -> List<ViewId> {
   @due.swap_remove(viewer)
-  @board.catch_up(viewer, Clock.monotonic())
+  @board.stale_views(viewer, Clock.monotonic())
 }
+
+pub fn State.refresh(edit self, id: ViewId) -> Notice? { @board.refresh(id, Clock.monotonic()) }
+
+pub fn State.settle(edit self, viewer: ViewerId) { @board.settle(viewer) }
 
 // ## Pushing updates
 

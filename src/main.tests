@@ -199,7 +199,11 @@ test "a viewer that stops reading holds nobody up, and later skips ahead" {
     }
 
     slow.receive(send("slow", "sync\n"))
-    expect slow.replies == ["ok"] and slow.update_count == 2 * 64
+    expect slow.replies == ["ok"]
+
+    // Half of the first round's updates fit in the socket. Then each view gets one for all the
+    // rest.
+    expect slow.update_count == 32 + 64
     for _, view in slow.views {
       expect view == Map.of(names, name => (name, Cell { rank: 1, score: 8 }))
     }

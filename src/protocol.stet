@@ -50,9 +50,7 @@ fn is_name(word: Str) -> Bool {
 // The reply to `watch`.
 pub fn view_text(notice: Notice) -> Text { notice_text("view", notice) }
 
-pub fn updates_text(notices: [Notice]) -> Text {
-  notices.map(notice => notice_text("update", notice)).join("")
-}
+pub fn update_text(notice: Notice) -> Text { notice_text("update", notice) }
 
 // The first line says how many follow, so that a client can apply them all at once.
 fn notice_text(heading: Str, notice: Notice) -> Text {

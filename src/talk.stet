@@ -12,12 +12,13 @@ import ./queries { Query }
 import ./updates { Detail }
 
 const idle_timeout = 60s
+const write_size = 16 << 10
 
 pub const options: listener.Options = listener.Options {
   read_timeout: 60s,
   shutdown_timeout: 4s,
   files_per_connection: 0,
-  memory_per_connection: 64 << 10,  // This is room for a few small views.
+  memory_per_connection: 64 << 10,
 
   // Sessions here are long and light. In a line, a crowd of 10,000 took 6 s to get in.
   queues_new_callers: false,
@@ -52,7 +53,10 @@ pub fn handle_connection(edit connection: listener.Connection, tokens: config.To
       } else {
         "error no-such-view\n"
       }
-      :sync => "{catch_up(viewer)}ok\n"
+      :sync => {
+        catch_up(edit connection, viewer)
+        "ok\n"
+      }
     }
 
     connection.send(reply)
@@ -71,7 +75,7 @@ fn next_line(
   is_watching = Hub.is_watching(viewer)
   connection.idle_timeout = if is_watching or is_signed_in { forever } else { idle_timeout }
   loop {
-    if Hub.is_due(viewer) { connection.send(catch_up(viewer)) }
+    if Hub.is_due(viewer) { catch_up(edit connection, viewer) }
     connection.mark_idle()  // A shutdown doesn't wait for a connection that is between requests.
 
     // `read_line_or` gives way to other tasks after every line, which would slow a burst of scores.
@@ -81,7 +85,17 @@ fn next_line(
   }
 }
 
-fn catch_up(viewer: ViewerId) -> Text { protocol.updates_text(Hub.catch_up(viewer)) }
+// Small updates share a write, but a client that has stopped reading leaves little waiting here.
+fn catch_up(edit connection: listener.Connection, viewer: ViewerId) {
+  var text = ""
+  for id in Hub.stale_views(viewer) {
+    text.add(protocol.update_text(Hub.refresh(id) else continue))
+    if text.size >= write_size { connection.send(replace(edit text, "")) }
+  }
+
+  Hub.settle(viewer)
+  connection.send(text)
+}
 
 fn add_score(name: Str, points: Points) -> Text {
   if not config.has_memory_for_growth() { return "error full\n" }

@@ -160,29 +160,35 @@ fn try_to_watch(socket: net.Conn) -> Bool {
   not client.replies.has("error full")
 }
 
-// Viewers that take all the memory they can don't stop the scores, and give it back as they leave.
-fn check_full_memory(port: net.Port, game: net.Conn) {
-  var rng = random.new(3), scores = Map<Text, Int>(), crowd = List<net.Conn>()
-  post(game, edit scores, edit rng, 1000)
-
-  var is_full = false
-  while not is_full {
-    if crowd.size == 200 { panic("the views were never refused") }
+// Opens views until the server has no room for more, and returns their connections.
+fn crowd_in(port: net.Port) -> List<net.Conn> {
+  var crowd = List<net.Conn>()
+  while crowd.size < 200 {
     socket = net.connect("127.0.0.1", port)
-    for _ in 0..64 { is_full = is_full or not try_to_watch(socket) }
+    for _ in 0..64 {
+      if not try_to_watch(socket) { return crowd }
+    }
+
     crowd.push(socket)
   }
 
+  panic("the views were never refused")
+}
+
+// Viewers that take all the memory they can don't stop the scores, and give it back as they leave.
+fn check_full_memory(port: net.Port, game: net.Conn) {
+  var rng = random.new(3), scores = Map<Text, Int>()
+  post(game, edit scores, edit rng, 1000)
+  crowd = crowd_in(port)
   post(game, edit scores, edit rng, 1000)
 
-  crowd.clear()
-  latecomer = net.connect("127.0.0.1", port)
-  for _ in 0..300 {
-    if try_to_watch(latecomer) { return }
-    _ = tasks.sleep(100ms)
+  // The server closes its side once it has dropped the connection's views.
+  for socket in crowd {
+    _ = Net.shutdown(socket)
+    while tasks.limit_waits(30s, () => socket.next()) is not none {}
   }
 
-  panic("the views of those who left were kept")
+  if crowd_in(port).size <= crowd.size / 2 { panic("the views of those who left were kept") }
 }
 
 fn main() {
