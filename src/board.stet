@@ -1,7 +1,8 @@
 // The table, and everyone's views of it. Nothing here waits or reads the clock.
 //
-// A change only notes which views it may have disturbed. Their updates are worked out when the
-// viewer catches up, so nothing piles up for a viewer that's slow.
+// A change to the table only records its move. `find_disturbed` later looks those up in the index,
+// and a view's update is worked out when its viewer catches up. So a score costs the same however
+// many are watching, and nothing piles up for a viewer that's slow.
 must only panic explicitly
 
 import ./index { Index, ViewId, ViewerId }
@@ -26,12 +27,14 @@ pub type Board {
   pub readonly standings: Standings,
   pub readonly views: Map<ViewId, View> = Map(),
   pub readonly disturbed: Set<ViewerId> = Set(),  // The viewers that need to catch up.
+  moves: List<Move> = [],                         // Those that have yet to be looked up.
   index: Index = Index(),
   viewers: Map<ViewerId, Viewer> = Map(),
   viewers_joined: Size = 0,
 }
-  // No change goes unnoticed: each view is right, or else its viewer is listed as disturbed.
-  claim armed_views_are_right(@views, @index, @standings.ranking.table())
+  // No change goes unnoticed. A view is right, or a recorded move will trip it, or else its viewer
+  // is listed as disturbed.
+  claim armed_views_are_tracked(@views, @index, @moves, @standings.ranking.table())
   claim every id, _ in @views { @index.armed.has(id) or @disturbed.has(id.viewer) }
   claim every id, _ in @views {
     @viewers.get(id.viewer) is some(owner)
@@ -39,10 +42,17 @@ pub type Board {
       and id.number <= owner.views_opened
   }
 
-spec fn armed_views_are_right(views: Map<ViewId, View>, index: Index, table: [Player]) -> Bool {
+spec fn armed_views_are_tracked(
+  views: Map<ViewId, View>,
+  index: Index,
+  moves: [Move],
+  table: [Player],
+) -> Bool {
   every id, view in views {
     if index.armed.get(id) is some(triggers) {
-      shows(table, view.query, view.rows) and covers(triggers, view.query, view.rows)
+      covers(triggers, view.query, view.rows)
+        and (shows(table, view.query, view.rows)
+          or any move in moves { is_tripped(triggers, move) })
     }
   }
 }
@@ -74,31 +84,69 @@ pub fn Board.add_score(edit self, name: Str, points: Points, now: MonotonicTime)
 
   @expire(now)
   spec before = @standings.ranking.table()
-  spec armed = @index
   move = try @standings.add(name, points, now)
-  disturb(edit @index, edit @disturbed, move)
-  proof untripped_views_stay_right(@views, armed, @index, before, @standings.ranking.table(), move)
+  proof recording_keeps_track(@views, @index, @moves, before, @standings.ranking.table(), move)
+  @moves.push(move)
   move.to
 }
 
-pub fn Board.expire(edit self, now: MonotonicTime) {
+fn Board.expire(edit self, now: MonotonicTime) {
   claim is_what_remains((old @standings).awards.items(), @standings.awards.items(), now)
   claim identical(@views, old @views) and @standings.period == (old @standings).period
 
   loop {
     spec before = @standings.ranking.table()
-    spec armed = @index
     move = @standings.expire_one(now) else return
-    disturb(edit @index, edit @disturbed, move)
-    proof untripped_views_stay_right(
-      @views,
-      armed,
-      @index,
-      before,
-      @standings.ranking.table(),
-      move,
-    )
+    proof recording_keeps_track(@views, @index, @moves, before, @standings.ranking.table(), move)
+    @moves.push(move)
   }
+}
+
+proof fn recording_keeps_track(
+  views: Map<ViewId, View>,
+  index: Index,
+  moves: [Move],
+  before: [Player],
+  after: [Player],
+  move: Move,
+) {
+  require is_in_order(before), is_in_order(after), is_move(before, after, move)
+  require armed_views_are_tracked(views, index, moves, before)
+  claim armed_views_are_tracked(views, index, moves + [move], after)
+
+  prove every id, view in views {
+    if index.armed.get(id) is some(armed)
+        and shows(before, view.query, view.rows)
+        and not is_tripped(armed, move) {
+      shows(after, view.query, view.rows)
+    }
+  } by {
+    triggers.untripped_view_stays_right(before, after, move, view.query, view.rows, index.armed[id])
+  }
+}
+
+// Brings `disturbed` up to date.
+pub fn Board.find_disturbed(edit self, now: MonotonicTime) {
+  claim is_what_remains((old @standings).awards.items(), @standings.awards.items(), now)
+  claim identical(@views, old @views) and @moves.is_empty()
+  claim every id, view in @views {
+    @disturbed.has(id.viewer) or shows(@standings.ranking.table(), view.query, view.rows)
+  }
+
+  @expire(now)
+  spec start = @index
+  for at, move in @moves {
+    invariant every id, triggers in @index.armed {
+      start.armed.get(id) == triggers
+        and every done in @moves[..at] { not is_tripped(triggers, done) }
+    }
+
+    invariant every id, _ in @views { @index.armed.has(id) or @disturbed.has(id.viewer) }
+
+    disturb(edit @index, edit @disturbed, move)
+  }
+
+  @moves = []
 }
 
 fn disturb(edit index: Index, edit disturbed: Set<ViewerId>, move: Move) {
@@ -110,36 +158,6 @@ fn disturb(edit index: Index, edit disturbed: Set<ViewerId>, move: Move) {
   claim every viewer in old disturbed { disturbed.has(viewer) }
 
   for id in index.trip(move) { disturbed.add(id.viewer) }
-}
-
-proof fn untripped_views_stay_right(
-  views: Map<ViewId, View>,
-  armed: Index,
-  untripped: Index,
-  before: [Player],
-  after: [Player],
-  move: Move,
-) {
-  require is_in_order(before), is_in_order(after), is_move(before, after, move)
-  require armed_views_are_right(views, armed, before)
-  require every id, triggers in untripped.armed {
-    armed.armed.get(id) == triggers and not is_tripped(triggers, move)
-  }
-
-  claim armed_views_are_right(views, untripped, after)
-
-  prove every id, view in views {
-    if untripped.armed.has(id) { shows(after, view.query, view.rows) }
-  } by {
-    triggers.untripped_view_stays_right(
-      before,
-      after,
-      move,
-      view.query,
-      view.rows,
-      untripped.armed[id],
-    )
-  }
 }
 
 // ## Viewers
@@ -232,7 +250,7 @@ pub fn Board.stale_views(edit self, viewer: ViewerId, now: MonotonicTime) -> Lis
     }
   }
 
-  @expire(now)
+  @find_disturbed(now)
   @numbers_of(viewer)
     .map(number => ViewId { viewer, number })
     .filter(id => not @index.armed.has(id))
@@ -269,7 +287,7 @@ spec fn is_reported(outcome: Notice?, id: ViewId, before: View, after: View) -> 
     }
 }
 
-// Stops listing the viewer as disturbed, unless a view has been disturbed since it was refreshed.
+// Stops listing the viewer as disturbed, unless one of its views has been tripped again.
 pub fn Board.settle(edit self, viewer: ViewerId) {
   claim identical(@views, old @views)
 

@@ -137,7 +137,7 @@ fn World.refresh(edit self, seat: Seat, id: ViewId) {
 
 fn World.catch_up(edit self, seat: Seat) {
   // As in the server, only a viewer that's listed as disturbed gets its updates.
-  @board.expire(@now)
+  @board.find_disturbed(@now)
   viewer = @clients[seat].id
   if @board.disturbed.has(viewer) {
     for id in @board.stale_views(viewer, @now) { @refresh(seat, id) }
@@ -177,11 +177,13 @@ test "a move disturbs only the viewers that are near it" {
   now = MonotonicTime.distant_past()
   var board = Board(period)
   for number in 0..1000 { _ = board.add_score("p{number}", 10 * number, now) }
+  board.find_disturbed(now)
   viewers = List.filled_by(1000, _ => board.join())
   for number, viewer in viewers {
     _ = board.watch(viewer, :around("p{number}", 1), :ranks, now)
   }
 
   _ = board.add_score("p500", 15, now)  // This passes p501.
+  board.find_disturbed(now)
   expect board.disturbed == Set.of(viewers[499..503])
 }

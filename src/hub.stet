@@ -69,17 +69,15 @@ pub fn State.settle(edit self, viewer: ViewerId) { @board.settle(viewer) }
 // thousands of writes before the next was read, and the table would fall behind.
 pub fn tick_every(interval: Duration) {
   loop {
-    started = Clock.monotonic()
     Hub.tick()
-    if tasks.sleep(0s) is not :woke { return }  // The viewers that were woken run now.
 
-    // However many views there are, scores get at least half of the time.
-    if tasks.sleep(max(interval, Clock.monotonic() - started)) is not :woke { return }
+    // The viewers that were woken get a turn before the interval starts.
+    if tasks.sleep(0s) is not :woke or tasks.sleep(interval) is not :woke { return }
   }
 }
 
 pub fn State.tick(edit self) {
-  @board.expire(Clock.monotonic())
+  @board.find_disturbed(Clock.monotonic())
   for viewer in @board.disturbed {
     if @due.add(viewer) { became_due(viewer).wake_all() }
   }

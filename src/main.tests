@@ -46,6 +46,16 @@ test "a player's points add up, whichever game posts them" {
   })
 }
 
+test "a burst of scores keeps its place among other commands" {
+  with_server(() => {
+    burst =
+      "score ann 1\r\nscore ann 1\r\nwatch-scores top 1\nscore ann 1\nsync\nscore ann 1\nscore an"
+    expect send("game", burst)
+      == "ok 1\nok 2\nview 1 1\nenter 1 ann 2\nok 3\nupdate 1 1\nchange 1 ann 3\nok\nok 4\nupdate 1 1\nchange 1 ann 4\n"
+    expect send("game", "n 1\nscore ann\nscore ann 1\n") == "ok 5\nbye bad-command\n"
+  })
+}
+
 test "points stop counting after the period" {
   with_server(() => {
     expect send("game", "score ann 100\n") == "ok 100\n"
