@@ -17,3 +17,14 @@ SPEC.md is a brief, so these were decided without its owner.
 5. **My points count for the whole period, and no longer.** Each score counts once, for the player who earned it.
 6. **Nobody can cheat.** A caller without a token can't change the table.
 7. **A slow viewer hurts nobody else.**
+
+## Other rules
+- Each posting of points expires by itself, one period after it arrived. A player leaves the table when their last one does, even if it was for 0 points.
+- A score has no id, so a game that sends one again after losing its connection may have it counted twice.
+- A view never grows to take in a whole tie. The top ten has at most ten rows.
+- A view around a player is cut short at either end of the table. It's empty while that player isn't in the table, and fills when they return.
+- Friends who aren't in the table have no row until they score.
+- Each update is right at the moment that it's worked out, so two views on one connection may briefly show different moments.
+- Views are numbered from 1 on each connection, and end with it. A number isn't used twice.
+- A connection that's neither watching nor signed in is closed after 60 s of silence. Any connection is closed if it stops for 60 s partway through a line, or reads nothing for 60 s while output is waiting.
+- As memory runs out, new views are refused before scores are.

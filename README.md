@@ -1,6 +1,85 @@
 # Moving leaderboard windows
 
-A TCP server that keeps thousands of small views of one ranking current. SPEC.md describes it.
+A TCP server that keeps thousands of small views of one ranking current. Games post points, which count for a rolling period. Viewers watch the top of the table, a circle of friends or the rows around one player, and are sent only the rows that enter, leave or change rank.
 
     stet build
-    tmp/main --listen 127.0.0.1:7000
+    TOKENS=arena:replace-this-with-a-secret tmp/main --listen 127.0.0.1:7000
+
+| Setting | Meaning |
+|-|-|
+| `TOKENS` | The games that may post scores, as `name:token` pairs with commas between them |
+| `--listen HOST:PORT` | Where clients connect |
+| `--period 1h` | How long each score counts for |
+| `--tick 50ms` | How long changes are gathered before viewers are told |
+
+Nothing is saved, so a restart empties the table. There's no TLS, so tokens need a private network or a proxy that adds it.
+
+## The protocol
+Commands and replies are lines of words. In this session, the client's lines are marked with `>`.
+
+    > auth replace-this-with-a-secret
+    ok
+    > score ann 90
+    ok 90
+    > score bob 70
+    ok 70
+    > watch around bob 1
+    view 1 2
+    enter 1 ann
+    enter 2 bob
+    > score cy 80
+    ok 80
+    update 1 3
+    leave ann
+    enter 2 cy
+    change 3 bob
+
+| Command | What it does | Reply |
+|-|-|-|
+| `auth TOKEN` | Lets this connection post scores | `ok` |
+| `score NAME POINTS` | Adds 0 to 1,000,000,000 points | `ok SCORE`, with the player's new total |
+| `watch top COUNT` | Watches the first 1 to 101 rows | `view NUMBER N`, and N `enter` lines |
+| `watch around NAME RADIUS` | Follows a player, with 0 to 50 rows on each side | The same |
+| `watch friends NAME…` | Watches 1 to 101 players, with their ranks in the whole table | The same |
+| `watch-scores …` | Like `watch`, but each row ends with its score, and a new score is a change | The same |
+| `unwatch NUMBER` | Closes a view | `ok` |
+| `sync` | Sends any updates now, without waiting for the tick | Those, and then `ok` |
+
+- **Updates** can arrive before any reply, but never inside one. Each is `update NUMBER N`, and then N lines of `leave NAME`, `enter RANK NAME` or `change RANK NAME`. Apply all N, and show the rows in order of rank and then name.
+- **Ties** share a rank, as in 1, 2, 2, 4, and are in the byte order of their names. A name is 1 to 64 visible ASCII characters, and case matters.
+- **A refusal** changes nothing. It's `error` and one of `denied`, `score-too-large` (over 2^53 − 1), `too-many-views` (over 64 on a connection), `no-such-view` or `full` (out of memory).
+- **When the server hangs up,** it says why if it can, with `bye` and one of `bad-command`, `line-too-long` (over 8,192 bytes), `bad-token`, `try-later`, `idle`, `full` or `stopping`. A number or a name that's out of range makes a bad command.
+
+## How it's built
+| In src/ | Has |
+|-|-|
+| tree, ranking | The counted tree, and the table's order and ranks |
+| standings | The points that still count, and their expiry |
+| queries, updates | Each kind of view's rows, and the difference between two sets of them |
+| triggers, index | Which moves can disturb a view, and how to find those views |
+| board | All of that together, with no waiting and no clock |
+| hub, talk, protocol, main | The shared state and its tick, each connection, the text, and the settings |
+
+A move can only disturb rows whose scores lie between the player's old score and the new one. So views are indexed by the scores that they show, and only those that a move reaches are read again.
+
+It runs on one core. These were measured on loopback, with a million players (210 MB) and one view of about ten rows on each connection. The scores went to random players, and disturbed nearly every view that wasn't at the top.
+
+| Viewers | Scores a second | From a score to its update (median) |
+|-:|-:|-:|
+| 1,000 | 5,000 | 60 ms |
+| 10,000 | 5,000 | 280 ms |
+| 10,000 | 15,000, the most that it took | 330 ms |
+
+## What's proved
+These hold for the board, which is everything but the text, the sockets and the timer.
+
+- The table has exactly the players with points from the last period, each with the sum of those points. It's in order of score and then name, and a rank is one more than the number of higher scores. The tree stays balanced.
+- When a view is opened or refreshed, its rows and ranks are that slice of the table at that moment.
+- No change goes unnoticed. At each tick, every view is still right or its viewer is listed as disturbed, and the list of a viewer's stale views has all that are wrong.
+- A refresh gives an update exactly when the view looks different. It has the rows that left, entered or changed, and no others.
+
+A connection is also proved to post scores only after the library has accepted its token.
+
+**Checked at run time:** the clock never goes back, only an open view is refreshed, and counters don't overflow. A failure of one would stop the server.
+
+**Only tested:** parsing and writing the lines, waking the disturbed viewers and sending their updates, that no update repeats a row, that far-off views are left unread, the limits, and that a slow viewer holds nobody up. The board is compared with a model that sorts the whole table, and the built server with another, over 5,000 views.
