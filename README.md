@@ -73,7 +73,7 @@ It runs on one core. These were measured on loopback, with a million players (21
 ## What's proved
 These hold for the board, which is everything but the text, the sockets and the timer.
 
-- The table has exactly the players with points from the last period, each with the sum of those points. It's in order of score and then name, and a rank is one more than the number of higher scores. The tree stays balanced.
+- The table has exactly the players with points from the last period, each with the sum of those points. It's in order of score and then name, and a rank is one more than the number of higher scores. A score is refused only if the total would be too large. The tree stays balanced.
 - When a view is opened or refreshed, its rows and ranks are that slice of the table at that moment.
 - No change goes unnoticed. At each tick, every view is still right or its viewer is listed as disturbed, and the list of a viewer's stale views has all that are wrong.
 - A refresh gives an update exactly when the view looks different. It has the rows that left, entered or changed, and no others.
@@ -82,4 +82,4 @@ A connection is also proved to post scores only after the library has accepted i
 
 **Checked at run time:** the clock never goes back, only an open view is refreshed, and counters don't overflow. A failure of one would stop the server.
 
-**Only tested:** parsing and writing the lines, waking the disturbed viewers and sending their updates, that no update repeats a row, that far-off views are left unread, the limits, and that a slow viewer holds nobody up. The board is compared with a model that sorts the whole table, and the built server with another, over 5,000 views.
+**Only tested:** parsing and writing the lines, waking the disturbed viewers and sending their updates, that no update repeats a row, that far-off views are left unread, the limits on names, lines, views and memory, and that a slow viewer holds nobody up. The board is compared with a model that sorts the whole table, and the built server with another, over 5,000 views.

@@ -41,6 +41,7 @@ pub type Board {
       and owner.numbers.has(id.number)
       and id.number <= owner.views_opened
   }
+  claim every method { @standings.period == (old @standings).period }
 
 spec fn armed_views_are_tracked(
   views: Map<ViewId, View>,
@@ -64,7 +65,11 @@ spec fn is_what_remains(all: [Award], left: [Award], now: MonotonicTime) -> Bool
     and every i, award in all { (i < all.size - left.size) == (award.expires <= now) }
 }
 
-pub fn Board.new(period: Duration) -> Board { Board { standings: Standings(period) } }
+pub fn Board.new(period: Duration) -> Board {
+  claim result.standings.period == period and result.standings.awards.is_empty()
+
+  Board { standings: Standings(period) }
+}
 
 // ## Scores
 
@@ -92,7 +97,7 @@ pub fn Board.add_score(edit self, name: Str, points: Points, now: MonotonicTime)
 
 fn Board.expire(edit self, now: MonotonicTime) {
   claim is_what_remains((old @standings).awards.items(), @standings.awards.items(), now)
-  claim identical(@views, old @views) and @standings.period == (old @standings).period
+  claim identical(@views, old @views)
 
   loop {
     spec before = @standings.ranking.table()
@@ -163,11 +168,14 @@ fn disturb(edit index: Index, edit disturbed: Set<ViewerId>, move: Move) {
 // ## Viewers
 
 pub fn Board.join(edit self) -> ViewerId {
+  claim identical(@standings, old @standings) and identical(@views, old @views)
+
   @viewers_joined += 1
   ViewerId(@viewers_joined)
 }
 
 pub fn Board.leave(edit self, viewer: ViewerId) {
+  claim identical(@standings, old @standings)
   claim every id, _ in @views { id.viewer != viewer }
   claim every id: ViewId {
     id.viewer == viewer or identical(@views.get(id), (old @views).get(id))
@@ -223,6 +231,7 @@ pub fn Board.watch(
 
 // Returns false if there's no such view.
 pub fn Board.unwatch(edit self, id: ViewId) -> Bool {
+  claim identical(@standings, old @standings)
   claim result == (old @views).has(id) and not @views.has(id)
   claim every other: ViewId {
     other == id or identical(@views.get(other), (old @views).get(other))
@@ -289,7 +298,7 @@ spec fn is_reported(outcome: Notice?, id: ViewId, before: View, after: View) -> 
 
 // Stops listing the viewer as disturbed, unless one of its views has been tripped again.
 pub fn Board.settle(edit self, viewer: ViewerId) {
-  claim identical(@views, old @views)
+  claim identical(@standings, old @standings) and identical(@views, old @views)
 
   if @numbers_of(viewer).all(number => @index.armed.has(ViewId { viewer, number })) {
     @disturbed.swap_remove(viewer)
