@@ -4,6 +4,7 @@ must only panic explicitly
 
 import tasks
 import ./board { Board, Notice }
+import ./guests { Guests }
 import ./index { ViewId, ViewerId }
 import ./players { Points, Score }
 import ./queries { Query }
@@ -15,6 +16,8 @@ pub shared port Hub = State {
   add_score,
   join,
   leave,
+  admit_guest,
+  release_guest,
   watch,
   unwatch,
   stale_views,
@@ -27,10 +30,13 @@ pub shared port Hub = State {
 
 pub type State {
   board: Board,
+  guests: Guests,
   due: Set<ViewerId> = Set(),  // The viewers that have been woken, and have yet to catch up.
 }
 
-pub fn new(period: Duration) -> State { State { board: Board(period) } }
+pub fn new(period: Duration, max_connections: Size) -> State {
+  State { board: Board(period), guests: Guests(max_connections) }
+}
 
 pub fn State.add_score(edit self, name: Str, points: Points) -> Score? {
   @board.add_score(name, points, Clock.monotonic())
@@ -43,8 +49,13 @@ pub fn State.join(edit self) -> Membership { Membership { viewer: @board.join() 
 
 pub fn State.leave(edit self, viewer: ViewerId) {
   @due.swap_remove(viewer)
+  @guests.release(viewer)
   @board.leave(viewer)
 }
+
+pub fn State.admit_guest(edit self, viewer: ViewerId) -> Bool { @guests.admit(viewer) }
+
+pub fn State.release_guest(edit self, viewer: ViewerId) { @guests.release(viewer) }
 
 pub fn State.watch(edit self, viewer: ViewerId, take query: Query, detail: Detail) -> Notice? {
   @board.watch(viewer, query, detail, Clock.monotonic())

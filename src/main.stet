@@ -18,14 +18,16 @@ data Options is cli.Cli {
 }
 
 // The exit code is 2 for a bad option, and 1 for any other failure.
-fn main() {
+fn main() { serve(talk.options) }
+
+fn serve(limits: listener.Options) {
   Options { listen: address, period, tick } = cli.read<Options>("leaderboard")
   tokens = config.tokens_from_env("TOKENS")  // The games that may post scores.
-  with Hub = hub.new(period) {
+  with Hub = hub.new(period, limits.effective_max_connections()) {
     has_listened = listener.serve(
       address.host,
       address.port,
-      talk.options,
+      limits,
       port => Console.line("listening on {address.line_with_port(port)}"),
       connection => talk.handle_connection(edit connection, tokens),
       talk.send_goodbye,

@@ -6,27 +6,20 @@ import /test/client { Cell, Client }
 with scenarios
 
 const token = "a-token-for-the-tests"
+const tokens_setting = "TOKENS=game:{token}"
 
 // Starts the server, and signs in the connection named "game".
 fn with_server(scenario: fn()) { with_tick("50ms", scenario) }
 
 fn with_tick(tick: Str, scenario: fn()) {
-  scenarios.run(
-    main,
-    settings: [
-      "TOKENS=game:{token}",
-      "--listen",
-      "127.0.0.1:8090",
-      "--period",
-      "1m",
-      "--tick",
-      tick,
-    ],
-    () => {
-      sign_in("game")
-      scenario()
-    },
-  )
+  scenarios.run(main, settings: settings_with(tick), () => {
+    sign_in("game")
+    scenario()
+  })
+}
+
+fn settings_with(tick: Str) -> List<Str> {
+  [tokens_setting, "--listen", "127.0.0.1:8090", "--period", "1m", "--tick", tick]
 }
 
 fn sign_in(connection: Str) { expect send(connection, "auth {token}\n") == "ok\n" }
@@ -227,6 +220,58 @@ test "a viewer that hangs up doesn't affect the others" {
     _ = send("game", "score ann 1\n")
     expect receive("fan") == "update 1 1\nenter 1 ann\n"
     expect send("gone", "sync\nwatch friends bob\n") == "ok\nview 1 0\n"
+  })
+}
+
+// Starts a server that has room for ten connections, and takes all nine places for guests.
+fn with_nine_guests(first_line: Str, scenario: fn()) {
+  scenarios.run(serve_ten, settings: settings_with("1s"), () => {
+    for i in 0..9 {
+      expect not write_bytes("guest-{i}", first_line, 1s).is_closed()
+    }
+
+    scenario()
+  })
+}
+
+fn serve_ten() -> u8 {
+  serve(listener.Options { ..talk.options, max_connections: 10 }) catch _ { return 1 }
+  0
+}
+
+test "callers without a token can't take the connections that are kept for games" {
+  line = each("watch friends nobody\n", "sync\n", "unwatch 1\n", "score ann 1\n")
+  with_nine_guests(line, () => {
+    reply = write_bytes("late", line, 1s)
+    expect reply.bytes() == "bye full\n" and reply.is_closed()
+
+    sign_in("game")
+    expect send("game", "score ann 1\nwatch top 1\n") == "ok 1\nview 1 1\nenter 1 ann\n"
+    for i in 0..9 { expect send("guest-{i}", "sync\n") == "ok\n" }
+  })
+}
+
+test "a caller that hasn't finished its first line gives way to a game" {
+  with_nine_guests("watch friends nobody\n", () => {
+    piece = each("", "w")
+    for _ in 0..6 { expect send("lurker", piece) == "" }
+    sign_in("game")
+  })
+}
+
+test "a guest's place is free again once it hangs up or signs in" {
+  with_nine_guests("watch friends nobody\n", () => {
+    if each(true, false) { close("guest-0") } else { sign_in("guest-0") }
+    expect send("late", "watch top 1\n") == "view 1 0\n"
+  })
+}
+
+test "guests that arrive at once can't share the last place" {
+  with_nine_guests("watch friends nobody\n", () => {
+    close("guest-0")
+    wait(1s)
+    replies = simulate(only: [], () => tasks.map_index(3, i => send("late-{i}", "sync\n")))
+    expect replies.sorted() == ["bye full\n", "bye full\n", "ok\n"]
   })
 }
 

@@ -36,6 +36,13 @@ pub fn handle_connection(edit connection: listener.Connection, tokens: config.To
 
     // A bad line closes the connection, since the client may be speaking some other protocol.
     command = protocol.parse_command(line) else return connection.send("bye bad-command\n")
+
+    // Until its first line has arrived, a connection gives way to a newer one if the listener is
+    // full. From then on it has to be a game or a guest.
+    if not is_signed_in and command is not :auth(_) and not Hub.admit_guest(viewer) {
+      return connection.send("bye full\n")
+    }
+
     reply = match command {
       :auth(token) => {
         match auth_throttle.verify_token_text(connection.socket, token, tokens) {
@@ -44,6 +51,7 @@ pub fn handle_connection(edit connection: listener.Connection, tokens: config.To
           :try_later => return connection.send("bye try-later\n")
         }
 
+        Hub.release_guest(viewer)
         "ok\n"
       }
       :score(name, points) => if is_signed_in { add_score(name, points) } else { "error denied\n" }

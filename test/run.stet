@@ -94,6 +94,13 @@ fn post(game: net.Conn, edit scores: Map<Text, Int>, edit rng: random.Rng, count
   }
 }
 
+fn sign_in(port: net.Port) -> net.Conn {
+  game = net.connect("127.0.0.1", port)
+  game.add("auth a-token-for-the-tests\n")
+  if read_some(game) != "ok\n" { panic("a game couldn't sign in") }
+  game
+}
+
 // Runs `check` with a new server, and a connection to it that has signed in.
 fn with_server(
   port: net.Port,
@@ -115,10 +122,7 @@ fn with_server(
   :started(server) = exec.start(command, start) else panic("the server didn't start")
   if Exec.stream(server, :output)?.next() is none { panic("the server didn't start") }
 
-  game = net.connect("127.0.0.1", port)
-  game.add("auth a-token-for-the-tests\n")
-  if read_some(game) != "ok\n" { panic("the token was refused") }
-  check(game)
+  check(sign_in(port))
 
   // On Windows, :term is a kill.
   if exec.stop(server, :term, 10s) is not :exited(0) and Process.system() is not :windows {
@@ -191,9 +195,39 @@ fn check_full_memory(port: net.Port, game: net.Conn) {
   if crowd_in(port).size <= crowd.size / 2 { panic("the views of those who left were kept") }
 }
 
+// Connects viewers until one is turned away, and returns those that got in.
+fn take_every_connection(port: net.Port) -> List<net.Conn> {
+  var crowd = List<net.Conn>()
+  while crowd.size < 1000 {
+    socket = net.connect("127.0.0.1", port)
+    socket.add("watch friends nobody\n")
+    reply = read_some(socket)
+    if reply == "bye full\n" { return crowd }
+    if reply != "view 1 0\n" { panic("a viewer got the wrong reply") }
+    crowd.push(socket)
+  }
+
+  panic("the viewers were never turned away")
+}
+
+// Viewers take all the connections that they can, and silent callers take the rest.
+fn check_full_listener(port: net.Port) {
+  crowd = take_every_connection(port)
+  if crowd.size < 700 { panic("too few viewers got in") }
+  _lurkers = List.filled_by(100, _ => net.connect("127.0.0.1", port))
+
+  game = sign_in(port)
+  game.add("score nobody 1\n")
+  if read_some(game) != "ok 1\n" { panic("the score was refused") }
+  for socket in crowd {
+    if read_some(socket) != "update 1 1\nenter 1 nobody\n" { panic("a viewer lost its place") }
+  }
+}
+
 fn main() {
   port = settings.port("PORT") else panic("PORT isn't set")
   with_server(port, "1h", "1G", game => check_many_views(port, game))
   with_server(port, "3s", "1G", game => check_expiry(port, game))
   with_server(port, "1h", "100M", game => check_full_memory(port, game))
+  with_server(port, "1h", "100M", _ => check_full_listener(port))
 }
