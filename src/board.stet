@@ -27,7 +27,8 @@ pub type Board {
   pub readonly standings: Standings,
   pub readonly views: Map<ViewId, View> = Map(),
   pub readonly disturbed: Set<ViewerId> = Set(),  // The viewers that need to catch up.
-  moves: List<Move> = [],                         // Those that have yet to be looked up.
+  pub readonly row_capacity: Int = 0,  // The most rows that all the views can come to have.
+  moves: List<Move> = [],  // Those that have yet to be looked up.
   index: Index = Index(),
   viewers: Map<ViewerId, Viewer> = Map(),
   viewers_joined: Size = 0,
@@ -41,6 +42,7 @@ pub type Board {
       and owner.numbers.has(id.number)
       and id.number <= owner.views_opened
   }
+  claim @row_capacity == @views.values().sum(view => view.query.capacity())
   claim every method { @standings.period == (old @standings).period }
 
 spec fn armed_views_are_tracked(
@@ -225,6 +227,7 @@ pub fn Board.watch(
   id = ViewId { viewer, number }
   rows = query.rows(@standings)
   @index.arm(id, triggers.for_view(query, rows))
+  @row_capacity += query.capacity()
   @views[id] = View { query, detail, rows }
   Notice { number, detail, update: Update { left: [], entered: rows, changed: [] } }
 }
@@ -237,7 +240,8 @@ pub fn Board.unwatch(edit self, id: ViewId) -> Bool {
     other == id or identical(@views.get(other), (old @views).get(other))
   }
 
-  if @views.swap_remove(id) is none { return false }
+  view = @views.swap_remove(id) else return false
+  @row_capacity -= view.query.capacity()
   @index.disarm(id)
   edit owner = @viewers.get(id.viewer) else never
   owner.numbers.retain(number => number != id.number)

@@ -171,6 +171,7 @@ test "every client's picture matches a freshly sorted table" (
   for client in world.clients { world.board.leave(client.id) }
   expect world.board.views.is_empty() and world.board.viewers.is_empty()
   expect world.board.index.armed.is_empty() and world.board.disturbed.is_empty()
+  expect world.board.row_capacity == 0
 }
 
 test "a move disturbs only the viewers that are near it" {

@@ -24,6 +24,7 @@ pub shared port Hub = State {
   refresh,
   settle,
   is_watching,
+  row_capacity,
   tick,
   is_due,
 }
@@ -64,6 +65,8 @@ pub fn State.watch(edit self, viewer: ViewerId, take query: Query, detail: Detai
 pub fn State.unwatch(edit self, id: ViewId) -> Bool { @board.unwatch(id) }
 
 pub fn State.is_watching(self, viewer: ViewerId) -> Bool { @board.is_watching(viewer) }
+
+pub fn State.row_capacity(self) -> Int { @board.row_capacity }
 
 pub fn State.stale_views(edit self, viewer: ViewerId) -> List<ViewId> {
   @due.swap_remove(viewer)

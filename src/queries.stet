@@ -45,8 +45,20 @@ pub spec fn shows_friends(table: [Player], names: Set<Text>, rows: [Row]) -> Boo
     }
 }
 
+// The most rows that a view can come to have.
+pub fn Query.capacity(self) -> Int {
+  claim 1 <= result <= max_rows
+
+  match self {
+    :top(count) => count
+    :around(_, radius) => 2 * radius + 1
+    :friends(names) => names.size
+  }
+}
+
 pub fn Query.rows(self, standings: Standings) -> List<Row> {
   claim shows(standings.ranking.table(), self, result)
+  claim result.size <= @capacity()
 
   match self {
     :top(count) => standings.ranking.rows(0, min(count, standings.ranking.size()))

@@ -14,6 +14,9 @@ import ./updates { Detail }
 const idle_timeout = 60s
 const write_size = 16 << 10
 
+// A row with the longest name was measured at 163 bytes, with its trigger.
+const memory_per_row = 256
+
 pub const options: listener.Options = listener.Options {
   read_timeout: 60s,
   shutdown_timeout: 4s,
@@ -113,8 +116,10 @@ fn add_score(name: Str, points: Points) -> Text {
 
 fn watch(viewer: ViewerId, query: Query, detail: Detail) -> Text {
   // Anyone may watch, so views are refused while a tenth of the memory is still there for scores.
-  reserve = if runtime.read(:memory_limit) is some(limit) { limit / 10 } else { 0 }
-  if not config.has_memory_for_growth(reserve) { return "error full\n" }
+  // A view that's empty now may fill up later, so room is also kept for every view to grow.
+  for_scores = if runtime.read(:memory_limit) is some(limit) { limit / 10 } else { 0 }
+  for_growth = memory_per_row * Hub.row_capacity()
+  if not config.has_memory_for_growth(for_scores + for_growth) { return "error full\n" }
   protocol.view_text(Hub.watch(viewer, query, detail) else return "error too-many-views\n")
 }
 

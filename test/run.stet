@@ -195,6 +195,23 @@ fn check_full_memory(port: net.Port, game: net.Conn) {
   if crowd_in(port).size <= crowd.size / 2 { panic("the views of those who left were kept") }
 }
 
+// Views of an empty table are small, so many fit. They mustn't stop the scores once they fill up.
+fn check_growing_views(port: net.Port, game: net.Conn) {
+  var rng = random.new(4), scores = Map<Text, Int>()
+  crowd = crowd_in(port)
+  if crowd.size < 10 { panic("too few views were let in") }
+  post(game, edit scores, edit rng, 1000)
+
+  for socket in crowd {
+    socket.add("sync\n")
+    var text = ""
+    while not text.ends_with("ok\n") { text.add(read_some(socket)) }
+    if not text.contains("update 64 ") { panic("a view didn't fill up") }
+  }
+
+  post(game, edit scores, edit rng, 10_000)
+}
+
 // Connects viewers until one is turned away, and returns those that got in.
 fn take_every_connection(port: net.Port) -> List<net.Conn> {
   var crowd = List<net.Conn>()
@@ -229,5 +246,6 @@ fn main() {
   with_server(port, "1h", "1G", game => check_many_views(port, game))
   with_server(port, "3s", "1G", game => check_expiry(port, game))
   with_server(port, "1h", "100M", game => check_full_memory(port, game))
+  with_server(port, "1h", "100M", game => check_growing_views(port, game))
   with_server(port, "1h", "100M", _ => check_full_listener(port))
 }
