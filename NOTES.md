@@ -27,5 +27,5 @@ SPEC.md is a brief, so these were decided without its owner.
 - Each update is right at the moment that it's worked out, so two views on one connection may briefly show different moments.
 - Views are numbered from 1 on each connection, and end with it. A number isn't used twice.
 - A connection that's neither watching nor signed in is closed after 60 s of silence. Any connection is closed if it stops for 60 s partway through a line, or reads nothing for 60 s while output is waiting.
-- A tenth of the connections that fit are kept for games. Once callers without a token have the rest, another gets `bye full` at its first command, unless that's `auth`. So a game should sign in before anything else. If every connection is taken, a new caller may take the place of one that hasn't finished its first line.
+- One connection fits for each 256 KB of the memory limit, and a tenth of those are kept for games. Once callers without a token have the rest, another gets `bye full` at its first command, unless that's `auth`. So a game should sign in before anything else. If every connection is taken, a new caller may take the place of one that hasn't finished its first line.
 - As memory runs out, new views are refused before scores are. Room is kept for every open view to fill up, on top of what it holds now.

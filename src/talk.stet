@@ -21,7 +21,10 @@ pub const options: listener.Options = listener.Options {
   read_timeout: 60s,
   shutdown_timeout: 4s,
   files_per_connection: 0,
-  memory_per_connection: 64 << 10,
+
+  // A client that sends a burst of commands and reads nothing was measured at 87 KB. If this were
+  // any less than that, a crowd of them would run the server out of memory.
+  memory_per_connection: 128 << 10,
 
   // Sessions here are long and light. In a line, a crowd of 10,000 took 6 s to get in.
   queues_new_callers: false,

@@ -230,7 +230,7 @@ fn take_every_connection(port: net.Port) -> List<net.Conn> {
 // Viewers take all the connections that they can, and silent callers take the rest.
 fn check_full_listener(port: net.Port) {
   crowd = take_every_connection(port)
-  if crowd.size < 700 { panic("too few viewers got in") }
+  if crowd.size < 350 { panic("too few viewers got in") }
   _lurkers = List.filled_by(100, _ => net.connect("127.0.0.1", port))
 
   game = sign_in(port)
@@ -241,6 +241,32 @@ fn check_full_listener(port: net.Port) {
   }
 }
 
+// Viewers take every connection that they can, ask for far more than their sockets hold, and read
+// none of it. What the server holds for them mustn't cost the game its connection or its scores.
+fn check_stalled_crowd(port: net.Port, game: net.Conn) {
+  var rng = random.new(5), scores = Map<Text, Int>()
+  post(game, edit scores, edit rng, 1000)
+  var fan = new_viewer(port, [:top(101)])
+  fan.wait_for(sorted_table(scores))
+
+  crowd = take_every_connection(port)
+  churn = List.filled_by(3000, i => "watch top 101\nunwatch {i + 4}\n").join("")
+  for socket in crowd {
+    _ = Net.write_some(socket, "watch top 101\n".repeat(2) + churn)
+  }
+
+  for _ in 0..20 {
+    post(game, edit scores, edit rng, 1000)
+    fan.wait_for(sorted_table(scores))
+    _ = tasks.sleep(100ms)
+  }
+
+  // At the memory limit, whichever connection allocates next is cut off, and any could be a game.
+  for socket in crowd {
+    if Net.write_some(socket, "\n") is :closed { panic("the server ran out of memory") }
+  }
+}
+
 fn main() {
   port = settings.port("PORT") else panic("PORT isn't set")
   with_server(port, "1h", "1G", game => check_many_views(port, game))
@@ -248,4 +274,5 @@ fn main() {
   with_server(port, "1h", "100M", game => check_full_memory(port, game))
   with_server(port, "1h", "100M", game => check_growing_views(port, game))
   with_server(port, "1h", "100M", _ => check_full_listener(port))
+  with_server(port, "1h", "100M", game => check_stalled_crowd(port, game))
 }
