@@ -147,6 +147,48 @@ fn check_many_views(port: net.Port, game: net.Conn) {
   }
 }
 
+// Each score disturbs 6,400 of the largest views, which take several ticks to read again. A game
+// that waits for each reply still has to get many scores in between two rounds of updates. That's
+// counted in rounds, and not in seconds, so that it holds on a slow machine too.
+fn check_busy_crowd(port: net.Port, game: net.Conn) {
+  var rng = random.new(6), scores = Map<Text, Int>()
+  post(game, edit scores, edit rng, 1000)
+  first_table = sorted_table(scores)
+  leader = first_table.rows[0].0
+
+  // The crowd sees only ranks, which won't change, so no full socket ever spares the server.
+  crowd = List.filled_by(100, _ => net.connect("127.0.0.1", port))
+  for socket in crowd {
+    replies = ask_and_sync(socket, "watch top 101\n".repeat(64))
+    if replies.count("view ") != 64 { panic("a view was refused") }
+  }
+
+  // This one sees the leader's score, so it gets one update in each round.
+  var probe = new_viewer(port, [:top(1)])
+  probe.wait_for(first_table)
+
+  for posted in 1..=2000 {
+    scores.increment(leader)
+    game.add("score {leader} 1\n")
+    if read_some(game) != "ok {scores[leader]}\n" { panic("a total is wrong") }
+    while Net.peek(probe.socket) is :has_input { probe.client.receive(read_some(probe.socket)) }
+    if probe.client.update_count > 10 + posted / 25 { panic("the viewers held up the scores") }
+  }
+
+  probe.wait_for(sorted_table(scores))
+  for socket in crowd {
+    if ask_and_sync(socket, "") != "ok\n" { panic("a viewer was bothered for nothing") }
+  }
+}
+
+// Returns all that arrives up to the reply to `sync`.
+fn ask_and_sync(socket: net.Conn, commands: Str) -> Text {
+  socket.add("{commands}sync\n")
+  var text = ""
+  while not text.ends_with("ok\n") { text.add(read_some(socket)) }
+  text
+}
+
 fn check_expiry(port: net.Port, game: net.Conn) {
   var rng = random.new(2), scores = Map<Text, Int>()
   var viewer = new_viewer(port, [:top(10)])
@@ -203,10 +245,7 @@ fn check_growing_views(port: net.Port, game: net.Conn) {
   post(game, edit scores, edit rng, 1000)
 
   for socket in crowd {
-    socket.add("sync\n")
-    var text = ""
-    while not text.ends_with("ok\n") { text.add(read_some(socket)) }
-    if not text.contains("update 64 ") { panic("a view didn't fill up") }
+    if not ask_and_sync(socket, "").contains("update 64 ") { panic("a view didn't fill up") }
   }
 
   post(game, edit scores, edit rng, 10_000)
@@ -270,6 +309,7 @@ fn check_stalled_crowd(port: net.Port, game: net.Conn) {
 fn main() {
   port = settings.port("PORT") else panic("PORT isn't set")
   with_server(port, "1h", "1G", game => check_many_views(port, game))
+  with_server(port, "1h", "1G", game => check_busy_crowd(port, game))
   with_server(port, "3s", "1G", game => check_expiry(port, game))
   with_server(port, "1h", "100M", game => check_full_memory(port, game))
   with_server(port, "1h", "100M", game => check_growing_views(port, game))
