@@ -42,8 +42,15 @@ pub type Board {
       and owner.numbers.has(id.number)
       and id.number <= owner.views_opened
   }
+  claim every viewer, owner in @viewers {
+    owner.numbers.size == view_count(@views, viewer) and every number in owner.numbers {
+      @views.has(ViewId { viewer, number }) and owner.numbers.count_of(number) == 1
+    }
+  }
   claim @row_capacity == @views.values().sum(view => view.query.capacity())
-  claim every method { @standings.period == (old @standings).period }
+  claim every method {
+    @standings.period == (old @standings).period and @viewers_joined >= old @viewers_joined
+  }
 
 spec fn armed_views_are_tracked(
   views: Map<ViewId, View>,
@@ -58,6 +65,10 @@ spec fn armed_views_are_tracked(
           or any move in moves { is_tripped(triggers, move) })
     }
   }
+}
+
+pub spec fn view_count(views: Map<ViewId, View>, viewer: ViewerId) -> Int {
+  views.keys().count(id => id.viewer == viewer)
 }
 
 // `left` has the awards that still count at this time, and no others.
@@ -172,6 +183,9 @@ fn disturb(edit index: Index, edit disturbed: Set<ViewerId>, move: Move) {
 pub fn Board.join(edit self) -> ViewerId {
   claim identical(@standings, old @standings) and identical(@views, old @views)
 
+  // No two connections get the same id, since `viewers_joined` never goes down.
+  claim old @viewers_joined < Int(result) <= @viewers_joined
+
   @viewers_joined += 1
   ViewerId(@viewers_joined)
 }
@@ -195,6 +209,8 @@ pub fn Board.leave(edit self, viewer: ViewerId) {
 }
 
 pub fn Board.is_watching(self, viewer: ViewerId) -> Bool {
+  claim result == (view_count(@views, viewer) > 0)
+
   @viewers.get(viewer) is some(owner) and not owner.numbers.is_empty()
 }
 
@@ -209,12 +225,13 @@ pub fn Board.watch(
   detail: Detail,
   now: MonotonicTime,
 ) -> Notice? {
-  claim every id, view in old @views { identical(@views.get(id), view) }
   claim is_what_remains((old @standings).awards.items(), @standings.awards.items(), now)
+  claim (result is none) == (view_count(old @views, viewer) >= 64)
   claim if result is some(notice) {
-    @views.get(ViewId { viewer, number: notice.number }) is some(view)
-      and view == View { query, detail, rows: notice.update.entered }
+    is_opened(notice, viewer, query, detail, old @views, @views)
       and shows(@standings.ranking.table(), query, notice.update.entered)
+  } else {
+    identical(@views, old @views)
   }
 
   @expire(now)
@@ -232,6 +249,26 @@ pub fn Board.watch(
   Notice { number, detail, update: Update { left: [], entered: rows, changed: [] } }
 }
 
+// There's one new view, as it was asked for, and the notice has all of its rows entering.
+pub spec fn is_opened(
+  notice: Notice,
+  viewer: ViewerId,
+  query: Query,
+  detail: Detail,
+  before: Map<ViewId, View>,
+  after: Map<ViewId, View>,
+) -> Bool {
+  id = ViewId { viewer, number: notice.number }
+  not before.has(id)
+    and after.get(id) == View { query, detail, rows: notice.update.entered }
+    and every other: ViewId {
+      other == id or identical(after.get(other), before.get(other))
+    }
+    and notice.detail == detail
+    and notice.update.left.is_empty()
+    and notice.update.changed.is_empty()
+}
+
 // Returns false if there's no such view.
 pub fn Board.unwatch(edit self, id: ViewId) -> Bool {
   claim identical(@standings, old @standings)
@@ -244,7 +281,13 @@ pub fn Board.unwatch(edit self, id: ViewId) -> Bool {
   @row_capacity -= view.query.capacity()
   @index.disarm(id)
   edit owner = @viewers.get(id.viewer) else never
+  spec numbers = owner.numbers
   owner.numbers.retain(number => number != id.number)
+  prove owner.numbers.size == numbers.size - numbers.count_of(id.number)
+  prove every viewer: ViewerId {
+    view_count(@views, viewer) == view_count(old @views, viewer) - Int(viewer == id.viewer)
+  }
+
   true
 }
 
@@ -256,7 +299,7 @@ pub fn Board.unwatch(edit self, id: ViewId) -> Bool {
 pub fn Board.stale_views(edit self, viewer: ViewerId, now: MonotonicTime) -> List<ViewId> {
   claim is_what_remains((old @standings).awards.items(), @standings.awards.items(), now)
   claim identical(@views, old @views)
-  claim every id in result { id.viewer == viewer }
+  claim every id in result { id.viewer == viewer and @views.has(id) }
   claim every id, view in @views {
     if id.viewer == viewer and not result.has(id) {
       shows(@standings.ranking.table(), view.query, view.rows)
@@ -303,6 +346,8 @@ spec fn is_reported(outcome: Notice?, id: ViewId, before: View, after: View) -> 
 // Stops listing the viewer as disturbed, unless one of its views has been tripped again.
 pub fn Board.settle(edit self, viewer: ViewerId) {
   claim identical(@standings, old @standings) and identical(@views, old @views)
+  claim @disturbed.has(viewer)
+    == any id, _ in @views { id.viewer == viewer and not @index.armed.has(id) }
 
   if @numbers_of(viewer).all(number => @index.armed.has(ViewId { viewer, number })) {
     @disturbed.swap_remove(viewer)
