@@ -8,10 +8,10 @@ must only panic explicitly
 import ./index { Index, ViewId, ViewerId }
 import ./players { Move, Player, Points, Score }
 import ./queries { Query, shows }
-import ./ranking { Row, is_in_order, is_move }
+import ./ranking { Row, has_no_repeats, is_in_order, is_move }
 import ./standings { Award, Standings, points_of }
 import ./triggers { covers, is_tripped }
-import ./updates { Detail, Update, is_difference, looks_unchanged }
+import ./updates { Detail, Update, is_difference, leads_to, looks_unchanged, names_each_once }
 
 const max_views_per_viewer = 64
 
@@ -47,6 +47,7 @@ pub type Board {
       @views.has(ViewId { viewer, number }) and owner.numbers.count_of(number) == 1
     }
   }
+  claim every _, view in @views { has_no_repeats(view.rows) }
   claim @row_capacity == @views.values().sum(view => view.query.capacity())
   claim every method {
     @standings.period == (old @standings).period and @viewers_joined >= old @viewers_joined
@@ -267,6 +268,7 @@ pub spec fn is_opened(
     and notice.detail == detail
     and notice.update.left.is_empty()
     and notice.update.changed.is_empty()
+    and has_no_repeats(notice.update.entered)
 }
 
 // Returns false if there's no such view.
@@ -340,6 +342,8 @@ spec fn is_reported(outcome: Notice?, id: ViewId, before: View, after: View) -> 
       notice.number == id.number
         and notice.detail == before.detail
         and is_difference(notice.update, before.rows, after.rows, before.detail)
+        and names_each_once(notice.update)
+        and leads_to(notice.update, before.rows, after.rows, before.detail)
     }
 }
 

@@ -2,7 +2,7 @@
 must only panic explicitly
 
 import ./players { Player }
-import ./ranking { Row, is_row_of, is_slice }
+import ./ranking { Row, has_no_repeats, is_row_of, is_slice }
 import ./standings { Standings }
 
 pub const max_rows = 101
@@ -58,7 +58,7 @@ pub fn Query.capacity(self) -> Int {
 
 pub fn Query.rows(self, standings: Standings) -> List<Row> {
   claim shows(standings.ranking.table(), self, result)
-  claim result.size <= @capacity()
+  claim result.size <= @capacity() and has_no_repeats(result)
 
   match self {
     :top(count) => standings.ranking.rows(0, min(count, standings.ranking.size()))
@@ -86,7 +86,7 @@ fn rows_around(standings: Standings, name: Text, radius: Radius) -> List<Row> {
 }
 
 fn rows_of_friends(standings: Standings, names: Set<Text>) -> List<Row> {
-  claim shows_friends(standings.ranking.table(), names, result)
+  claim shows_friends(standings.ranking.table(), names, result) and has_no_repeats(result)
 
   var friends = names.filter_map(name => Player { name, score: try standings.score_of(name) })
   prove every i in 0..friends.size {

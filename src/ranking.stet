@@ -35,6 +35,12 @@ pub spec fn is_slice(table: [Player], rows: [Row], start: Int, end: Int) -> Bool
     and every i, row in rows { is_row_of(table, row, table[start + i]) }
 }
 
+pub spec fn has_no_repeats(rows: [Row]) -> Bool {
+  every i in 0..rows.size {
+    every j in i + 1..rows.size { rows[i].name != rows[j].name }
+  }
+}
+
 // `after` differs from `before` by that move, and nothing else.
 pub spec fn is_move(before: [Player], after: [Player], move: Move) -> Bool {
   changes_only_mover(before, after, move) and keeps_rows_outside_span(before, after, move)

@@ -1,7 +1,7 @@
 // What a viewer has to be told, to get from the rows that it has to the current ones.
 must only panic explicitly
 
-import ./ranking { Row }
+import ./ranking { Row, has_no_repeats }
 
 // What a viewer sees of each row, besides the name.
 pub type Detail = ranks | ranks_and_scores
@@ -26,6 +26,40 @@ pub spec fn is_difference(update: Update, shown: [Row], current: [Row], detail: 
     }
 }
 
+// No player is in the update twice, whether in one of its lists or in two.
+pub spec fn names_each_once(update: Update) -> Bool {
+  every i in 0..update.left.size {
+    every j in i + 1..update.left.size { update.left[i] != update.left[j] }
+  }
+    and has_no_repeats(update.entered)
+    and has_no_repeats(update.changed)
+    and every name in update.left {
+      not mentions(update.entered, name) and not mentions(update.changed, name)
+    }
+    and every row in update.entered { not mentions(update.changed, row.name) }
+}
+
+// A client that has `shown`, and applies the update as README.md says, ends up seeing `current`.
+pub spec fn leads_to(update: Update, shown: [Row], current: [Row], detail: Detail) -> Bool {
+  every name: Text {
+    applied = if update.left.has(name) {
+      none
+    } else {
+      sight_of(update.entered, name, detail)
+        else sight_of(update.changed, name, detail)
+        else sight_of(shown, name, detail)
+    }
+
+    applied == sight_of(current, name, detail)
+  }
+}
+
+// The rank that a viewer sees beside this name, and the score if it sees those.
+spec fn sight_of(rows: [Row], name: Text, detail: Detail) -> (Int, Int?)? {
+  row = rows[try rows.find_where(row => row.name == name)]
+  (row.rank, if detail is :ranks { none } else { row.score })
+}
+
 spec fn mentions(rows: [Row], name: Text) -> Bool {
   any row in rows { row.name == name }
 }
@@ -40,8 +74,11 @@ spec fn is_known(shown: [Row], row: Row, detail: Detail) -> Bool {
 
 // Returns none if there's nothing to tell. Views are small, so this searches their lists.
 pub fn between(shown: [Row], current: [Row], detail: Detail) -> Update? {
+  proved require has_no_repeats(shown) and has_no_repeats(current)
   claim (result is none) == looks_unchanged(shown, current, detail)
   claim if result is some(update) { is_difference(update, shown, current, detail) }
+  claim if result is some(update) { names_each_once(update) }
+  claim if result is some(update) { leads_to(update, shown, current, detail) }
 
   left = shown.filter(row => not has_name(current, row.name)).map(row => copy row.name)
   news = current.filter(row => not shown.any(seen => looks_alike(seen, row, detail)))
