@@ -18,6 +18,8 @@ pub type Command =
   | sync
 
 pub fn parse_command(line: [u8]) -> Command? {
+  claim if result is some(:score(name, _)) { is_one_word(name) }
+
   words = (try line.utf8()).words().list()
   match words {
     ["auth", token] => :auth(token)
@@ -48,24 +50,95 @@ fn is_name(word: Str) -> Bool {
 }
 
 // The reply to `watch`.
-pub fn view_text(notice: Notice) -> Text { notice_text("view", notice) }
+pub fn view_text(notice: Notice) -> Text {
+  claim result == spelled("view", notice)
 
-pub fn update_text(notice: Notice) -> Text { notice_text("update", notice) }
+  notice_text("view", notice)
+}
+
+pub fn update_text(notice: Notice) -> Text {
+  claim result == spelled("update", notice)
+
+  notice_text("update", notice)
+}
 
 // The first line says how many follow, so that a client can apply them all at once.
 fn notice_text(heading: Str, notice: Notice) -> Text {
+  claim result == spelled(heading, notice)
+
   update = notice.update
   var text =
     "{heading} {notice.number} {update.left.size + update.entered.size + update.changed.size}\n"
-  for name in update.left { text.add("leave {name}\n") }
-  for row in update.entered { add_row(edit text, "enter", row, notice.detail) }
-  for row in update.changed { add_row(edit text, "change", row, notice.detail) }
+  add_leavers(edit text, update.left)
+  add_rows(edit text, "enter", update.entered, notice.detail)
+  add_rows(edit text, "change", update.changed, notice.detail)
   text
 }
 
-fn add_row(edit text: Text, verb: Str, row: Row, detail: Detail) {
-  match detail {
-    :ranks => text.add("{verb} {row.rank} {row.name}\n")
-    :ranks_and_scores => text.add("{verb} {row.rank} {row.name} {row.score}\n")
+fn add_leavers(edit text: Text, names: [Text]) {
+  claim text == old text + joined(names.map(name => spaced("leave", name)))
+
+  for at, name in names {
+    invariant text == old text + joined(names[..at].map(done => spaced("leave", done)))
+
+    text.add("leave {name}\n")
+  }
+}
+
+fn add_rows(edit text: Text, verb: Str, rows: [Row], detail: Detail) {
+  claim text == old text + joined(rows.map(row => row_line(verb, row, detail)))
+
+  for at, row in rows {
+    invariant text == old text + joined(rows[..at].map(done => row_line(verb, done, detail)))
+
+    match detail {
+      :ranks => text.add("{verb} {row.rank} {row.name}\n")
+      :ranks_and_scores => text.add("{verb} {row.rank} {row.name} {row.score}\n")
+    }
+  }
+}
+
+// ## What the text has to say
+
+pub spec fn spelled(heading: [u8], notice: Notice) -> [u8] { joined(lines_of(heading, notice)) }
+
+spec fn joined(lines: [[u8]]) -> [u8] { lines.flat_map(line => line + ['\n']) }
+
+// A notice's lines, as README.md describes them.
+spec fn lines_of(heading: [u8], notice: Notice) -> [[u8]] {
+  body = notice.update.left.map(name => spaced("leave", name))
+    + notice.update.entered.map(row => row_line("enter", row, notice.detail))
+    + notice.update.changed.map(row => row_line("change", row, notice.detail))
+  [spaced(spaced(heading, signed_decimal(notice.number)), signed_decimal(body.size))] + body
+}
+
+spec fn row_line(verb: [u8], row: Row, detail: Detail) -> [u8] {
+  line = spaced(spaced(verb, signed_decimal(row.rank)), row.name)
+  if detail is :ranks { line } else { spaced(line, signed_decimal(row.score)) }
+}
+
+spec fn spaced(first: [u8], second: [u8]) -> [u8] { first + [' '] + second }
+
+pub spec fn is_one_word(bytes: [u8]) -> Bool {
+  bytes.size > 0 and every byte in bytes { byte > ' ' }
+}
+
+// A client that splits the text at each line feed gets just those lines. So no player's name can
+// forge a row or a reply, or put the count in the first line out.
+pub proof fn lines_read_back(heading: [u8], notice: Notice) {
+  require is_one_word(heading), every name in notice.update.left { is_one_word(name) }
+  require every row in notice.update.entered + notice.update.changed { is_one_word(row.name) }
+  claim spelled(heading, notice).parts('\n') == lines_of(heading, notice) + [[]]
+
+  splitting_undoes_joining(lines_of(heading, notice))
+}
+
+proof fn splitting_undoes_joining(lines: [[u8]]) {
+  require every line in lines { not line.has('\n') }
+  claim joined(lines).parts('\n') == lines + [[]]
+
+  if lines.size > 0 {
+    splitting_undoes_joining(lines[1..])
+    parts_join(lines[0], '\n', joined(lines[1..]))
   }
 }
