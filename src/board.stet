@@ -73,7 +73,7 @@ pub spec fn view_count(views: Map<ViewId, View>, viewer: ViewerId) -> Int {
 }
 
 // `left` has the awards that still count at this time, and no others.
-spec fn is_what_remains(all: [Award], left: [Award], now: MonotonicTime) -> Bool {
+pub spec fn is_what_remains(all: [Award], left: [Award], now: MonotonicTime) -> Bool {
   left.size <= all.size
     and left == all[all.size - left.size..]
     and every i, award in all { (i < all.size - left.size) == (award.expires <= now) }
@@ -334,7 +334,7 @@ pub fn Board.refresh(edit self, id: ViewId, now: MonotonicTime) -> Notice? {
 }
 
 // There's a notice exactly if the view looks different, and it says just how.
-spec fn is_reported(outcome: Notice?, id: ViewId, before: View, after: View) -> Bool {
+pub spec fn is_reported(outcome: Notice?, id: ViewId, before: View, after: View) -> Bool {
   identical(after.query, before.query)
     and after.detail == before.detail
     and (outcome is none) == looks_unchanged(before.rows, after.rows, before.detail)

@@ -3,11 +3,12 @@
 must only panic explicitly
 
 import tasks
-import ./board { Board, Notice }
+import ./board { Board, Notice, is_opened, is_reported, view_count }
 import ./guests { Guests }
 import ./index { ViewId, ViewerId }
 import ./players { Points, Score }
-import ./queries { Query }
+import ./queries { Query, shows }
+import ./standings { Award, points_of }
 import ./updates { Detail }
 
 const viewer_woken = tasks.Notify.new()
@@ -34,12 +35,42 @@ pub type State {
   guests: Guests,
   due: Set<ViewerId> = Set(),  // The viewers that have been woken, and have yet to catch up.
 }
+  // Nobody becomes due without being woken.
+  claim every method {
+    every viewer in @due { (old @due).has(viewer) or was_woken(viewer) }
+  }
+
+spec fn was_woken(viewer: ViewerId) -> Bool {
+  any tasks.Tasks.wake(key, _) returned _ { key == became_due(viewer).to_int() }
+}
+
+spec fn State.is_right(self, id: ViewId) -> Bool {
+  @board.views.get(id) is some(view)
+    and shows(@board.standings.ranking.table(), view.query, view.rows)
+}
+
+// The clock has just been read, and the table has no points that had expired by then.
+spec fn State.is_current(self) -> Bool {
+  last Clock.monotonic() returned now
+    and every award in @board.standings.awards { now < award.expires }
+}
 
 pub fn new(period: Duration, max_connections: Size) -> State {
+  claim result.board.standings.period == period
+
   State { board: Board(period), guests: Guests(max_connections) }
 }
 
 pub fn State.add_score(edit self, name: Str, points: Points) -> Score? {
+  claim if result is some(score) {
+    standings = @board.standings
+    last Clock.monotonic() returned now
+      and standings.awards.last() == Award { name, points, expires: now + standings.period }
+      and score == points_of(standings.awards.items(), name)
+  } else {
+    points_of(@board.standings.awards.items(), name) + points > players.max_score
+  }
+
   @board.add_score(name, points, Clock.monotonic())
 }
 
@@ -49,6 +80,10 @@ pub unique type Membership { pub readonly viewer: ViewerId } cleanup Hub.leave(v
 pub fn State.join(edit self) -> Membership { Membership { viewer: @board.join() } }
 
 pub fn State.leave(edit self, viewer: ViewerId) {
+  claim view_count(@board.views, viewer) == 0
+    and not @due.has(viewer)
+    and not @guests.admitted.has(viewer)
+
   @due.swap_remove(viewer)
   @guests.release(viewer)
   @board.leave(viewer)
@@ -59,6 +94,13 @@ pub fn State.admit_guest(edit self, viewer: ViewerId) -> Bool { @guests.admit(vi
 pub fn State.release_guest(edit self, viewer: ViewerId) { @guests.release(viewer) }
 
 pub fn State.watch(edit self, viewer: ViewerId, take query: Query, detail: Detail) -> Notice? {
+  claim (result is none) == (view_count((old @board).views, viewer) >= 64)
+  claim if result is some(notice) {
+    is_opened(notice, viewer, query, detail, (old @board).views, @board.views)
+      and @is_right(ViewId { viewer, number: notice.number })
+      and @is_current()
+  }
+
   @board.watch(viewer, query, detail, Clock.monotonic())
 }
 
@@ -69,11 +111,25 @@ pub fn State.is_watching(self, viewer: ViewerId) -> Bool { @board.is_watching(vi
 pub fn State.row_capacity(self) -> Int { @board.row_capacity }
 
 pub fn State.stale_views(edit self, viewer: ViewerId) -> List<ViewId> {
+  // A viewer stops being due only as it's given every view of its own that's wrong.
+  claim every other: ViewerId {
+    @due.has(other) == (other != viewer and (old @due).has(other))
+  }
+
+  claim every id, _ in @board.views { id.viewer != viewer or result.has(id) or @is_right(id) }
+  claim @is_current()
+
   @due.swap_remove(viewer)
   @board.stale_views(viewer, Clock.monotonic())
 }
 
-pub fn State.refresh(edit self, id: ViewId) -> Notice? { @board.refresh(id, Clock.monotonic()) }
+pub fn State.refresh(edit self, id: ViewId) -> Notice? {
+  claim @is_right(id) and @is_current()
+  claim (old @board).views.get(id) is some(before)
+    and is_reported(result, id, before, @board.views[id])
+
+  @board.refresh(id, Clock.monotonic())
+}
 
 pub fn State.settle(edit self, viewer: ViewerId) { @board.settle(viewer) }
 
@@ -91,6 +147,10 @@ pub fn tick_every(interval: Duration) {
 }
 
 pub fn State.tick(edit self) {
+  // The owner of every view that's wrong is due.
+  claim every id, _ in @board.views { @is_right(id) or @due.has(id.viewer) }
+  claim @is_current()
+
   @board.find_disturbed(Clock.monotonic())
   for viewer in @board.disturbed {
     if @due.add(viewer) { became_due(viewer).wake_all() }
