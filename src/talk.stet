@@ -7,7 +7,7 @@ import server/listener
 import ./hub { Hub }
 import ./index { ViewId, ViewerId }
 import ./players { Points }
-import ./protocol { max_line_size }
+import ./protocol { max_line_size, spelled }
 import ./queries { Query }
 import ./updates { Detail }
 
@@ -99,16 +99,67 @@ fn next_line(
   }
 }
 
-// Small updates share a write, but a client that has stopped reading leaves little waiting here.
 fn catch_up(edit connection: listener.Connection, viewer: ViewerId) {
-  var text = ""
-  for id in Hub.stale_views(viewer) {
-    text.add(protocol.update_text(Hub.refresh(id) else continue))
-    if text.size >= write_size { connection.send(replace(edit text, "")) }
+  // Every stale view is refreshed, and the viewer is then settled.
+  claim if succeeds {
+    last Hub.stale_views(asker) returned ids
+      and asker == viewer
+      and Hub.refresh.calls.map(call => call.args.id) == ids
+      and Hub.settle(viewer: viewer) called
+  }
+
+  // Each batch is sent once, before the next is made, and nothing else is sent.
+  claim before listener.Connection.send(_, bytes) {
+    listener.Connection.send.calls.size + 1 == next_batch.calls.size
+      and last next_batch returned batch
+      and bytes == batch.text
+  }
+
+  claim if succeeds { listener.Connection.send.calls.size == next_batch.calls.size }
+
+  stale = Hub.stale_views(viewer)
+  var done = 0
+  while done < stale.size {
+    invariant 0 <= done <= stale.size
+    invariant Hub.refresh.calls.map(call => call.args.id) == stale[..done]
+    invariant listener.Connection.send.calls.size == next_batch.calls.size
+
+    batch = next_batch(stale[done..])
+    connection.send(batch.text)
+    done += batch.view_count
   }
 
   Hub.settle(viewer)
-  connection.send(text)
+}
+
+data Batch { text: Text, view_count: Size }
+
+// Refreshes the first of these views, until their updates fill a write. Small updates share one,
+// but a client that has stopped reading leaves little waiting here.
+fn next_batch(stale: [ViewId]) -> Batch {
+  claim result.view_count <= stale.size
+  claim Hub.refresh.calls.map(call => call.args.id) == stale[..result.view_count]
+  claim result.text == updates_from(Hub.refresh.calls)
+
+  var text = ""
+  for at, id in stale {
+    invariant Hub.refresh.calls.map(call => call.args.id) == stale[..at]
+    invariant text == updates_from(Hub.refresh.calls)
+
+    if text.size >= write_size { return Batch { text, view_count: at } }
+    text.add(protocol.update_text(Hub.refresh(id) else continue))
+  }
+
+  Batch { text, view_count: stale.size }
+}
+
+// The lines of every update that these calls gave, in order.
+spec fn updates_from(calls: [CallOf<Hub.refresh>]) -> [u8] {
+  calls.flat_map(call => if call.result is some(some(notice)) {
+    spelled("update", notice)
+  } else {
+    []
+  })
 }
 
 fn add_score(name: Str, points: Points) -> Text {
