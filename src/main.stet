@@ -9,6 +9,9 @@ import server/listener
 import ./hub { Hub }
 import ./talk
 
+// A score has no other way to the table than through the check of its connection's token.
+claim never uses Hub.add_score except [talk.handle_connection]
+
 type Interval = Duration where it > 0s, "has to be more than 0"
 
 data Options is cli.Cli {

@@ -7,7 +7,7 @@ import server/listener
 import ./hub { Hub }
 import ./index { ViewId, ViewerId }
 import ./players { Points }
-import ./protocol { max_line_size, spelled }
+import ./protocol { Command, max_line_size, spelled }
 import ./queries { Query }
 import ./updates { Detail }
 
@@ -34,10 +34,32 @@ pub fn handle_connection(edit connection: listener.Connection, tokens: config.To
   // Only a connection that has shown a valid token can post a score.
   claim before Hub.add_score(_, _) { auth_throttle.verify_token_text returned :valid(_) }
 
+  // A score or a view is the one that the latest line asked for, and its reply is sent.
+  claim before add_score(name, points) {
+    last protocol.parse_command returned command and command == Command.score(name, points)
+  }
+
+  claim before watch(_, query, detail) {
+    last protocol.parse_command returned command and command == Command.watch(query, detail)
+  }
+
+  claim after add_score(_, _) returned reply { listener.Connection.send(bytes: reply) called }
+  claim after watch(_, _, _) returned reply { listener.Connection.send(bytes: reply) called }
+
+  // A connection that has neither a token nor a guest's place never gets to a second line.
+  claim before next_line(_, _, _) {
+    next_line never called
+      or auth_throttle.verify_token_text returned :valid(_)
+      or last Hub.admit_guest returned true
+  }
+
   membership = Hub.join()
   viewer = membership.viewer
   var is_signed_in = false
   loop {
+    invariant next_line never called or is_signed_in or last Hub.admit_guest returned true
+    invariant if is_signed_in { auth_throttle.verify_token_text returned :valid(_) }
+
     line = next_line(edit connection, viewer, is_signed_in)
 
     // A bad line closes the connection, since the client may be speaking some other protocol.
@@ -85,6 +107,13 @@ fn next_line(
   viewer: ViewerId,
   is_signed_in: Bool,
 ) -> List<u8> {
+  // A connection that has a view waits only where its own wake-up can reach it.
+  claim if succeeds {
+    Hub.is_watching(viewer: viewer) returned false or listener.Connection.read_line_or called
+  }
+
+  claim before listener.Connection.read_line_or(_, _, key, _) { key == hub.became_due(viewer) }
+
   // A viewer may only listen, and a game may go a long time between scores.
   is_watching = Hub.is_watching(viewer)
   connection.idle_timeout = if is_watching or is_signed_in { forever } else { idle_timeout }
@@ -163,12 +192,44 @@ spec fn updates_from(calls: [CallOf<Hub.refresh>]) -> [u8] {
 }
 
 fn add_score(name: Str, points: Points) -> Text {
+  // The points are posted once if there's memory for them, and otherwise not at all.
+  claim Hub.add_score.calls.size == Int(config.has_memory_for_growth returned true)
+  claim config.has_memory_for_growth called
+  claim before Hub.add_score(who, amount) { who == name and amount == points }
+
+  // The reply says what became of them.
+  claim if Hub.add_score never called { result == "error full\n" }
+  claim every Hub.add_score(_, _) returned outcome {
+    if outcome is some(score) {
+      result == "ok {score}\n"
+    } else {
+      result == "error score-too-large\n"
+    }
+  }
+
   if not config.has_memory_for_growth() { return "error full\n" }
   score = Hub.add_score(name, points) else return "error score-too-large\n"
   "ok {score}\n"
 }
 
 fn watch(viewer: ViewerId, query: Query, detail: Detail) -> Text {
+  // The view is asked for once if there's memory for it, and otherwise not at all.
+  claim Hub.watch.calls.size == Int(config.has_memory_for_growth returned true)
+  claim config.has_memory_for_growth called
+  claim before Hub.watch(owner, wanted, shown) {
+    owner == viewer and wanted == query and shown == detail
+  }
+
+  // The reply has the view's rows, or says why there's no view.
+  claim if Hub.watch never called { result == "error full\n" }
+  claim every Hub.watch(_, _, _) returned outcome {
+    if outcome is some(notice) {
+      result == spelled("view", notice)
+    } else {
+      result == "error too-many-views\n"
+    }
+  }
+
   // Anyone may watch, so views are refused while a tenth of the memory is still there for scores.
   // A view that's empty now may fill up later, so room is also kept for every view to grow.
   for_scores = if runtime.read(:memory_limit) is some(limit) { limit / 10 } else { 0 }
