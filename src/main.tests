@@ -133,6 +133,49 @@ test "a silent connection is kept only if it's watching or signed in" {
   })
 }
 
+test "a connection may be silent for a minute between lines, and no longer" {
+  with_tick("1s", () => {
+    expect send("visitor", "sync\n") == "ok\n"
+    wait(58s)
+    expect receive("visitor") == ""
+    wait(1s)
+    expect receive("visitor") == "bye idle\n"
+  })
+}
+
+test "even a viewer or a game may stop for only a minute partway through a line" {
+  with_tick("1s", () => {
+    sign_in("other game")
+    _ = send("fan", "watch friends nobody\n")
+    name = each("fan", "other game")
+    expect send(name, "sy") == ""
+    wait(57s)
+    expect receive(name) == ""
+    wait(1s)
+    expect receive(name) == "bye idle\n"
+  })
+}
+
+test "a viewer may leave its updates unread for a minute, and no longer" {
+  with_tick("1s", () => {
+    _ = send("slow", "watch top 101\n".repeat(64))
+    _ = send("game", List.filled_by(30, i => "score {i.zero_pad(64)} 1\n").join(""))
+    (pause, is_dropped) = each((57s, false), (63s, true))
+    wait(pause)
+    expect write_bytes("slow", "", 1s).is_closed() == is_dropped
+  })
+}
+
+test "a viewer that has caught up isn't woken again until something changes" {
+  with_server(() => {
+    _ = send("fan", "watch top 1\n")
+    _ = send("game", "score ann 1\n")
+    expect receive("fan") == "update 1 1\nenter 1 ann\n"
+    wait(5s)
+    expect Hub.stale_views.calls.size == 1
+  })
+}
+
 test "points that move nobody are sent only to a view with scores" {
   with_server(() => {
     _ = send("game", "score ann 9\n")
@@ -281,6 +324,28 @@ test "a caller without a token can't post a score" {
     reply = write_bytes("cheat", "auth a-guess\nscore ann 100\n", 1s)
     expect reply.bytes() == "bye bad-token\n" and reply.is_closed()
     expect send("game", "score ann 1\n") == "ok 1\n"
+  })
+}
+
+// Wrong tokens are only limited for a public address, and a scene has none of those. So once the
+// listener has let this caller in, its address is said to be public.
+fn send_from_the_internet(connection: Str, text: Str) -> scenarios.Reply {
+  expect send(connection, "sync\n") == "ok\n"
+  Net.peer_key.answer_next(net.PeerKey { network: 1, subnet: 1, is_public: true })
+  write_bytes(connection, text, 1s)
+}
+
+test "an address that keeps guessing has to wait, and still can't post a score" {
+  with_tick("1s", () => {
+    replies =
+      List.filled_by(40, i => send_from_the_internet("cheat-{i}", "auth a-guess\nscore ann 9\n"))
+    expect replies.all(reply => reply.is_closed())
+    expect replies[..30].all(reply => reply.bytes() == "bye bad-token\n")
+    expect replies[30..].any(reply => reply.bytes() == "bye try-later\n")
+
+    // A game at the same address isn't locked out.
+    expect send_from_the_internet("other game", "auth {token}\nscore ann 1\n").bytes()
+      == "ok\nok 1\n"
   })
 }
 

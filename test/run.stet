@@ -237,6 +237,25 @@ fn check_full_memory(port: net.Port, game: net.Conn) {
   if crowd_in(port).size <= crowd.size / 2 { panic("the views of those who left were kept") }
 }
 
+// Scores that fill the memory are refused in words, and the game stays connected.
+fn check_full_table(game: net.Conn) {
+  for first in 0..1_000_000 by 1000 {
+    names = List.filled_by(1000, i => (first + i).zero_pad(64))
+    replies = ask_and_sync(game, names.map(name => "score {name} 1\n").join(""))
+      .lines()[..1000]
+      .map(line => Text(line))
+    if not replies.all(reply => reply == "ok 1" or reply == "error full") {
+      panic("a score got the wrong reply")
+    }
+
+    if not replies.has("error full") { continue }
+    if first < 100_000 { panic("scores were refused too soon") }
+    return
+  }
+
+  panic("the scores were never refused")
+}
+
 // Views of an empty table are small, so many fit. They mustn't stop the scores once they fill up.
 fn check_growing_views(port: net.Port, game: net.Conn) {
   var rng = random.new(4), scores = Map<Text, Int>()
@@ -312,6 +331,7 @@ fn main() {
   with_server(port, "1h", "1G", game => check_busy_crowd(port, game))
   with_server(port, "3s", "1G", game => check_expiry(port, game))
   with_server(port, "1h", "100M", game => check_full_memory(port, game))
+  with_server(port, "1h", "100M", check_full_table)
   with_server(port, "1h", "100M", game => check_growing_views(port, game))
   with_server(port, "1h", "100M", _ => check_full_listener(port))
   with_server(port, "1h", "100M", game => check_stalled_crowd(port, game))
