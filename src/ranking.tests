@@ -1,4 +1,6 @@
 fn ranking_of(scores: [(Str, Score)]) -> Ranking {
+  require Set.of(scores.map(((name, _)) => Text(name))).size == scores.size
+
   var ranking = Ranking()
   for (name, score) in scores { ranking.add(Player { name, score }) }
   ranking
