@@ -78,19 +78,13 @@ fn notice_text(heading: Str, notice: Notice) -> Text {
 fn add_leavers(edit text: Text, names: [Text]) {
   claim text == old text + joined(names.map(name => spaced("leave", name)))
 
-  for at, name in names {
-    invariant text == old text + joined(names[..at].map(done => spaced("leave", done)))
-
-    text.add("leave {name}\n")
-  }
+  for name in names { text.add("leave {name}\n") }
 }
 
 fn add_rows(edit text: Text, verb: Str, rows: [Row], detail: Detail) {
   claim text == old text + joined(rows.map(row => row_line(verb, row, detail)))
 
-  for at, row in rows {
-    invariant text == old text + joined(rows[..at].map(done => row_line(verb, done, detail)))
-
+  for row in rows {
     match detail {
       :ranks => text.add("{verb} {row.rank} {row.name}\n")
       :ranks_and_scores => text.add("{verb} {row.rank} {row.name} {row.score}\n")

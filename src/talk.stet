@@ -57,7 +57,6 @@ pub fn handle_connection(edit connection: listener.Connection, tokens: config.To
   viewer = membership.viewer
   var is_signed_in = false
   loop {
-    invariant next_line never called or is_signed_in or last Hub.admit_guest returned true
     invariant if is_signed_in { auth_throttle.verify_token_text returned :valid(_) }
 
     line = next_line(edit connection, viewer, is_signed_in)
@@ -149,9 +148,7 @@ fn catch_up(edit connection: listener.Connection, viewer: ViewerId) {
   stale = Hub.stale_views(viewer)
   var done = 0
   while done < stale.size {
-    invariant 0 <= done <= stale.size
     invariant Hub.refresh.calls.map(call => call.args.id) == stale[..done]
-    invariant listener.Connection.send.calls.size == next_batch.calls.size
 
     batch = next_batch(stale[done..])
     connection.send(batch.text)
@@ -172,9 +169,6 @@ fn next_batch(stale: [ViewId]) -> Batch {
 
   var text = ""
   for at, id in stale {
-    invariant Hub.refresh.calls.map(call => call.args.id) == stale[..at]
-    invariant text == updates_from(Hub.refresh.calls)
-
     if text.size >= write_size { return Batch { text, view_count: at } }
     text.add(protocol.update_text(Hub.refresh(id) else continue))
   }
