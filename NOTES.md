@@ -8,6 +8,7 @@ SPEC.md is a brief, so these were decided without its owner.
 - **Must a viewer see every step?** No. Changes within one tick (50 ms by default) are sent as one update, so a slow viewer skips ahead and doesn't hold up the rest.
 - **Should scores survive a restart?** The spec doesn't ask for it, so nothing is saved.
 - **Who may post a score?** Only a caller with a token, or any player who can watch could cheat. Anyone who can reach the server may watch.
+- **How many connections may viewers take?** Nine tenths, so that a game can still get in. Games and viewers share one port, so a flood of new connections can still compete with a game's. Ruling that out would take a port for games alone.
 
 ## Rules that must always hold
 1. **My view is right.** It equals the same slice of a freshly sorted table, even while it follows a player up and down.
@@ -27,5 +28,5 @@ SPEC.md is a brief, so these were decided without its owner.
 - Each update is right at the moment that it's worked out, so two views on one connection may briefly show different moments.
 - Views are numbered from 1 on each connection, and end with it. A number isn't used twice.
 - A connection that's neither watching nor signed in is closed after 60 s of silence. Any connection is closed if it stops for 60 s partway through a line, or reads nothing for 60 s while output is waiting.
-- One connection fits for each 256 KB of the memory limit, and a tenth of those are kept for games. Once callers without a token have the rest, another gets `bye full` at its first command, unless that's `auth`. So a game should sign in before anything else. If every connection is taken, a new caller may take the place of one that hasn't finished its first line.
+- One connection fits for each 256 KB of the memory limit, up to three quarters of the limit on open files, and a tenth of those are kept for games. Once callers without a token have the rest, another gets `bye full` at its first command, unless that's `auth`. So a game should sign in before anything else. If every connection is taken, a new caller may take the place of one that hasn't finished its first line.
 - As memory runs out, new views are refused before scores are. Room is kept for every open view to fill up, on top of what it holds now.

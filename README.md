@@ -8,6 +8,7 @@ A TCP server that keeps thousands of small views of one ranking current. Games p
 | Setting | Meaning |
 |-|-|
 | `TOKENS` | The games that may post scores, as `name:token` pairs with commas between them |
+| `STET_MEMORY` | The memory limit, such as `3G`, which is enough for 10,000 viewers. By default it's the container's or the machine's |
 | `--listen HOST:PORT` | Where clients connect |
 | `--period 1h` | How long each score counts for |
 | `--tick 50ms` | How long changes are gathered before viewers are told |
@@ -72,15 +73,33 @@ It runs on one core. These were measured on loopback, with a million players (21
 | 10,000 | 15,000, the most that it took | 330 ms |
 
 ## What's proved
-These hold for the board, which is everything but the text, the sockets and the timer.
+**The table**
+- It has exactly the players with points from the last period, each with the sum of those points. It's in order of score and then name, and a rank is one more than the number of higher scores. The board refuses a score only if the total would be too large. The tree stays balanced.
 
-- The table has exactly the players with points from the last period, each with the sum of those points. It's in order of score and then name, and a rank is one more than the number of higher scores. A score is refused only if the total would be too large. The tree stays balanced.
+**Views and updates**
 - When a view is opened or refreshed, its rows and ranks are that slice of the table at that moment.
-- No change goes unnoticed. At each tick, every view is still right or its viewer is listed as disturbed, and the list of a viewer's stale views has all that are wrong.
-- A refresh gives an update exactly when the view looks different. It has the rows that left, entered or changed, and no others.
+- The board refuses a view exactly when its viewer has 64. Otherwise it opens the view that was asked for, and the first notice has each of its rows entering, and nothing else.
+- A refresh gives an update exactly when the view looks different. It has the rows that left, entered or changed, and no others, and names no player twice. A client that applies it to the rows that it had gets the new ones.
+- No view has more rows than the room that's counted for it.
 
-A connection is also proved to post scores only after the library has accepted its token.
+**The way to the viewer**
+- After each tick, every view is right or its viewer is due, and nobody becomes due without being woken.
+- When a viewer catches up, each of its views that's wrong is refreshed. Unless the connection fails, the text of each update is handed to it once and in order, with nothing else in between.
+- That text is a first line with the view's number and the count, and then one line for each row, as described above. If each name is one word, none can break a line, and the parser accepts a score only for such a name.
+
+These stop at the runtime and the listener. That a tick happens, that a woken connection then catches up, and that the bytes reach the socket are only tested.
+
+**Commands**
+- A score gets to the table only from a connection whose token the library has accepted.
+- A `score` or a `watch` gives the board what the parser returned, and only if the library says that there's memory. Its reply is the total, the rows or the refusal that really came of it.
+- A connection without a token gets to a second line only if it was given a guest's place. Those are at most nine tenths of the connections, and a guest is refused only when all are taken.
 
 **Checked at run time:** the clock never goes back, only an open view is refreshed, and counters don't overflow. A failure of one would stop the server.
 
-**Only tested:** parsing and writing the lines, waking the disturbed viewers and sending their updates, that no update repeats a row, that far-off views are left unread, the limits on names, lines, views and memory, and that a slow viewer holds nobody up. The board is compared with a model that sorts the whole table, and the built server with another, over 5,000 views.
+**Only tested**
+- The rest of the parser, that each command runs once and for its own connection, the other replies, and that a view's number isn't used again.
+- That far-off views are left unread, the timeouts, the limit on wrong tokens, and when a guest's place is given back.
+- That viewers hold nobody up. The built server takes scores past 6,400 of the largest views, and past crowds that take every connection, fill the memory, open views that grow later, or stop reading. The memory for a row and for a connection are measured figures, and not proved bounds.
+- The whole: the board is compared with a model that sorts the table afresh, and the built server with another, over 5,000 views.
+
+**Neither:** games and viewers share a port and a core. So a flood of new connections or commands can still slow a game or turn it away for a time, and one caller on the local network can take every guest's place. The checks on memory don't count what connections hold, so keep the table under a fifth of the limit if a whole crowd might stop reading at once.
