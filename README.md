@@ -102,4 +102,4 @@ These stop at the runtime and the listener. That a tick happens, that a woken co
 - That viewers hold nobody up. The built server takes scores past 6,400 of the largest views, and past crowds that take every connection, fill the memory, open views that grow later, or stop reading. The memory for a row and for a connection are measured figures, and not proved bounds.
 - The whole: the board is compared with a model that sorts the table afresh, and the built server with another, over 5,000 views.
 
-**Neither:** games and viewers share a port and a core. So a flood of new connections or commands can still slow a game or turn it away for a time, and one caller on the local network can take every guest's place. The checks on memory don't count what connections hold, so keep the table under a fifth of the limit if a whole crowd might stop reading at once.
+**Neither:** games and viewers share a port and a core. So a flood of new connections or commands can still slow a game or turn it away for a time, and one caller on the local network can take every guest's place. Connections may hold up to half of the memory, besides the table and the views. With the table at a quarter of the limit, a full crowd that sent bursts and read nothing still reached the limit in one run of three, and there any connection may be cut.
