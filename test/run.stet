@@ -237,23 +237,33 @@ fn check_full_memory(port: net.Port, game: net.Conn) {
   if crowd_in(port).size <= crowd.size / 2 { panic("the views of those who left were kept") }
 }
 
-// Scores that fill the memory are refused in words, and the game stays connected.
-fn check_full_table(game: net.Conn) {
-  for first in 0..1_000_000 by 1000 {
-    names = List.filled_by(1000, i => (first + i).zero_pad(64))
-    replies = ask_and_sync(game, names.map(name => "score {name} 1\n").join(""))
-      .lines()[..1000]
-      .map(line => Text(line))
-    if not replies.all(reply => reply == "ok 1" or reply == "error full") {
-      panic("a score got the wrong reply")
+// Gives a point to each of this many players in turn, until the memory is full, and returns about
+// how many scores were taken. The rest have to be refused in words, and the game stay connected.
+fn fill_table(game: net.Conn, players: Int = 1_000_000, name_size: Size = 64) -> Int {
+  for first in 0..2_000_000 by 1000 {
+    commands = List.filled_by(1000, i => "score {((first + i) % players).zero_pad(name_size)} 1\n")
+    replies = ask_and_sync(game, commands.join(""))
+    for i, reply in replies.lines()[..1000] {
+      if reply != "ok {(first + i) / players + 1}" and reply != "error full" {
+        panic("a score got the wrong reply")
+      }
     }
 
-    if not replies.has("error full") { continue }
-    if first < 100_000 { panic("scores were refused too soon") }
-    return
+    if replies.contains("error full") { return first }
   }
 
   panic("the scores were never refused")
+}
+
+fn check_full_table(game: net.Conn) {
+  if fill_table(game) < 100_000 { panic("scores were refused too soon") }
+}
+
+// Here it's the scores that take the memory, and not the players.
+fn check_busy_players(game: net.Conn) {
+  if fill_table(game, players: 1000, name_size: 4) < 400_000 {
+    panic("scores were refused too soon")
+  }
 }
 
 // Views of an empty table are small, so many fit. They mustn't stop the scores once they fill up.
@@ -332,6 +342,7 @@ fn main() {
   with_server(port, "3s", "1G", game => check_expiry(port, game))
   with_server(port, "1h", "100M", game => check_full_memory(port, game))
   with_server(port, "1h", "100M", check_full_table)
+  with_server(port, "1h", "50M", check_busy_players)
   with_server(port, "1h", "100M", game => check_growing_views(port, game))
   with_server(port, "1h", "100M", _ => check_full_listener(port))
   with_server(port, "1h", "100M", game => check_stalled_crowd(port, game))
