@@ -266,6 +266,23 @@ fn check_busy_players(game: net.Conn) {
   }
 }
 
+// Whatever filled the table, it has room for as many others once those scores have expired.
+fn check_recovery(port: net.Port) {
+  var fresh = 0
+  with_server(port, "1h", "20M", game => { fresh = fill_table(game, players: 1000) })
+
+  for (players, name_size) in [(1000, 4), (30_000, 20), (1_000_000, 6)] {
+    with_server(port, "8s", "20M", game => {
+      _ = fill_table(game, players, name_size)
+      var viewer = new_viewer(port, [:top(1)])
+      viewer.wait_for(sorted_table(Map()))
+      if fill_table(game, players: 1000) < fresh * 9 / 10 {
+        panic("expired scores kept their memory")
+      }
+    })
+  }
+}
+
 // Views of an empty table are small, so many fit. They mustn't stop the scores once they fill up.
 fn check_growing_views(port: net.Port, game: net.Conn) {
   var rng = random.new(4), scores = Map<Text, Int>()
@@ -343,6 +360,7 @@ fn main() {
   with_server(port, "1h", "100M", game => check_full_memory(port, game))
   with_server(port, "1h", "100M", check_full_table)
   with_server(port, "1h", "50M", check_busy_players)
+  check_recovery(port)
   with_server(port, "1h", "100M", game => check_growing_views(port, game))
   with_server(port, "1h", "100M", _ => check_full_listener(port))
   with_server(port, "1h", "100M", game => check_stalled_crowd(port, game))
