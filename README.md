@@ -55,7 +55,7 @@ Commands and replies are lines of words. In this session, the client's lines are
 | In src/ | Has |
 |-|-|
 | tree, ranking | The counted tree, and the table's order and ranks |
-| standings | The points that still count, and their expiry |
+| standings, block_queue | The points that still count, and their expiry |
 | queries, updates | Each kind of view's rows, and the difference between two sets of them |
 | triggers, index | Which moves can disturb a view, and how to find those views |
 | board | All of that together, with no waiting and no clock |

@@ -80,7 +80,7 @@ pub spec fn is_what_remains(all: [Award], left: [Award], now: MonotonicTime) -> 
 }
 
 pub fn Board.new(period: Duration) -> Board {
-  claim result.standings.period == period and result.standings.awards.is_empty()
+  claim result.standings.period == period and result.standings.awards.items().size == 0
 
   Board { standings: Standings(period) }
 }

@@ -52,7 +52,7 @@ spec fn State.is_right(self, id: ViewId) -> Bool {
 // The clock has just been read, and the table has no points that had expired by then.
 spec fn State.is_current(self) -> Bool {
   last Clock.monotonic() returned now
-    and every award in @board.standings.awards { now < award.expires }
+    and every award in @board.standings.awards.items() { now < award.expires }
 }
 
 pub fn new(period: Duration, max_connections: Size) -> State {
@@ -65,7 +65,7 @@ pub fn State.add_score(edit self, name: Str, points: Points) -> Score? {
   claim if result is some(score) {
     standings = @board.standings
     last Clock.monotonic() returned now
-      and standings.awards.last() == Award { name, points, expires: now + standings.period }
+      and standings.awards.items().last() == Award { name, points, expires: now + standings.period }
       and score == points_of(standings.awards.items(), name)
   } else {
     points_of(@board.standings.awards.items(), name) + points > players.max_score

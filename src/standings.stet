@@ -1,6 +1,7 @@
 // The rolling period: which points still count, and the table that they add up to.
 must only panic explicitly
 
+import ./block_queue { BlockQueue }
 import ./players { Move, Player, Points, Score }
 import ./ranking { Ranking, is_move }
 
@@ -11,9 +12,10 @@ data Tally { score: Score, award_count: Size }
 
 pub type Standings {
   pub readonly period: Duration,
-  pub readonly awards: Deque<Award> = Deque(),
+  pub readonly awards: BlockQueue<Award> = BlockQueue(),
   pub readonly ranking: Ranking = Ranking(),
   tallies: Map<Text, Tally> = Map(),
+  most_tallies: Size = 0,  // The most that it has held since it last gave back its spare room.
 }
   // The table has everyone who has an award, with the sum of their points, and nobody else.
   claim every player: Player {
@@ -45,7 +47,7 @@ pub spec fn count_of(awards: [Award], name: Text) -> Int {
 }
 
 pub fn Standings.new(period: Duration) -> Standings {
-  claim result.period == period and result.awards.is_empty()
+  claim result.period == period and result.awards.items().size == 0
 
   Standings { period }
 }
@@ -72,6 +74,7 @@ pub fn Standings.add(edit self, name: Str, points: Points, now: MonotonicTime) -
   move = Move { name, from: @score_of(name), to: score }
   @awards.push_back(Award { name, points, expires })
   @tallies[name] = Tally { score, award_count: before.award_count + 1 }
+  @most_tallies = max(@most_tallies, @tallies.size)
   @ranking.apply(move)
   move
 }
@@ -79,11 +82,11 @@ pub fn Standings.add(edit self, name: Str, points: Points, now: MonotonicTime) -
 // Takes away the oldest award if it has expired. Returns none if none has.
 pub fn Standings.expire_one(edit self, now: MonotonicTime) -> Move? {
   claim if result is some(move) {
-    (old @awards)[0].expires <= now
+    (old @awards).items()[0].expires <= now
       and @awards.items() == (old @awards).items()[1..]
       and is_move((old @ranking).table(), @ranking.table(), move)
   } else {
-    identical(self, old self) and every award in @awards { now < award.expires }
+    identical(self, old self) and every award in @awards.items() { now < award.expires }
   }
 
   if now < try @next_expiry() { return none }
@@ -99,6 +102,10 @@ pub fn Standings.expire_one(edit self, now: MonotonicTime) -> Move? {
   tally.award_count -= 1
   to = if tally.award_count > 0 { tally.score } else { none }
   if to is none { @tallies.swap_remove(award.name) }
+  if @tallies.size < @most_tallies / 2 {
+    @tallies.shrink_to_fit()
+    @most_tallies = @tallies.size
+  }
 
   move = Move { name: award.name, from, to }
   @ranking.apply(move)

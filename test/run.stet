@@ -274,8 +274,8 @@ fn check_recovery(port: net.Port) {
   for (players, name_size) in [(1000, 4), (30_000, 20), (1_000_000, 6)] {
     with_server(port, "8s", "20M", game => {
       _ = fill_table(game, players, name_size)
-      var viewer = new_viewer(port, [:top(1)])
-      viewer.wait_for(sorted_table(Map()))
+      _ = tasks.sleep(8s)
+      _ = ask_and_sync(game, "")  // This expires the last scores without waiting for a tick.
       if fill_table(game, players: 1000) < fresh * 9 / 10 {
         panic("expired scores kept their memory")
       }
