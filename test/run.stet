@@ -221,6 +221,12 @@ fn crowd_in(port: net.Port) -> List<net.Conn> {
   panic("the views were never refused")
 }
 
+// The server closes its side once it has dropped the connection's views.
+fn hang_up(socket: net.Conn) {
+  _ = Net.shutdown(socket)
+  while tasks.limit_waits(30s, () => socket.next()) is not none {}
+}
+
 // Viewers that take all the memory they can don't stop the scores, and give it back as they leave.
 fn check_full_memory(port: net.Port, game: net.Conn) {
   var rng = random.new(3), scores = Map<Text, Int>()
@@ -228,12 +234,7 @@ fn check_full_memory(port: net.Port, game: net.Conn) {
   crowd = crowd_in(port)
   post(game, edit scores, edit rng, 1000)
 
-  // The server closes its side once it has dropped the connection's views.
-  for socket in crowd {
-    _ = Net.shutdown(socket)
-    while tasks.limit_waits(30s, () => socket.next()) is not none {}
-  }
-
+  for socket in crowd { hang_up(socket) }
   if crowd_in(port).size <= crowd.size / 2 { panic("the views of those who left were kept") }
 }
 
@@ -266,11 +267,15 @@ fn check_busy_players(game: net.Conn) {
   }
 }
 
+fn room_in_new_server(port: net.Port) -> Int {
+  var score_count = 0
+  with_server(port, "1h", "20M", game => { score_count = fill_table(game, players: 1000) })
+  score_count
+}
+
 // Whatever filled the table, it has room for as many others once those scores have expired.
 fn check_recovery(port: net.Port) {
-  var fresh = 0
-  with_server(port, "1h", "20M", game => { fresh = fill_table(game, players: 1000) })
-
+  fresh = room_in_new_server(port)
   for (players, name_size) in [(1000, 4), (30_000, 20), (1_000_000, 6)] {
     with_server(port, "8s", "20M", game => {
       _ = fill_table(game, players, name_size)
@@ -281,6 +286,31 @@ fn check_recovery(port: net.Port) {
       }
     })
   }
+}
+
+// A crowd opens copies of each of these views and leaves, while one viewer keeps its own.
+fn come_and_go(port: net.Port, keeper: net.Conn, commands: [Text]) {
+  for command in commands {
+    _ = ask_and_sync(keeper, command)
+    crowd = List.filled_by(2, _ => net.connect("127.0.0.1", port))
+    for socket in crowd { _ = ask_and_sync(socket, command.repeat(64)) }
+    for socket in crowd { hang_up(socket) }
+  }
+}
+
+fn circle_of_friends(round: Int) -> Text {
+  "watch friends {List.filled_by(101, i => "{round}-{i}").join(" ")}\n"
+}
+
+fn check_closed_views(port: net.Port) {
+  fresh = room_in_new_server(port)
+  with_server(port, "1h", "20M", game => {
+    keeper = net.connect("127.0.0.1", port)
+    come_and_go(port, keeper, List.filled_by(20, circle_of_friends))
+    if fill_table(game, players: 1000) < fresh * 85 / 100 {
+      panic("closed views kept their memory")
+    }
+  })
 }
 
 // Views of an empty table are small, so many fit. They mustn't stop the scores once they fill up.
@@ -361,6 +391,7 @@ fn main() {
   with_server(port, "1h", "100M", check_full_table)
   with_server(port, "1h", "50M", check_busy_players)
   check_recovery(port)
+  check_closed_views(port)
   with_server(port, "1h", "100M", game => check_growing_views(port, game))
   with_server(port, "1h", "100M", _ => check_full_listener(port))
   with_server(port, "1h", "100M", game => check_stalled_crowd(port, game))
