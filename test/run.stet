@@ -267,15 +267,11 @@ fn check_busy_players(game: net.Conn) {
   }
 }
 
-fn room_in_new_server(port: net.Port) -> Int {
-  var score_count = 0
-  with_server(port, "1h", "20M", game => { score_count = fill_table(game, players: 1000) })
-  score_count
-}
-
 // Whatever filled the table, it has room for as many others once those scores have expired.
 fn check_recovery(port: net.Port) {
-  fresh = room_in_new_server(port)
+  var fresh = 0
+  with_server(port, "1h", "20M", game => { fresh = fill_table(game, players: 1000) })
+
   for (players, name_size) in [(1000, 4), (30_000, 20), (1_000_000, 6)] {
     with_server(port, "8s", "20M", game => {
       _ = fill_table(game, players, name_size)
@@ -288,29 +284,37 @@ fn check_recovery(port: net.Port) {
   }
 }
 
-// A crowd opens copies of each of these views and leaves, while one viewer keeps its own.
-fn come_and_go(port: net.Port, keeper: net.Conn, commands: [Text]) {
-  for command in commands {
-    _ = ask_and_sync(keeper, command)
-    crowd = List.filled_by(2, _ => net.connect("127.0.0.1", port))
-    for socket in crowd { _ = ask_and_sync(socket, command.repeat(64)) }
-    for socket in crowd { hang_up(socket) }
-  }
+// One viewer opens views of every kind, and keeps them. For each, a crowd opens copies and leaves.
+// Returns how many scores then fit.
+fn room_after_crowds(port: net.Port, copies: Size) -> Int {
+  common = ["watch top 1\n", "watch top 101\n", "watch around ann 0\n"]
+  var score_count = 0
+  with_server(port, "1h", "100M", game => {
+    keeper = net.connect("127.0.0.1", port)
+    for round in 0..20 {
+      command = common.get(round) else circle_of_friends(round)
+      _ = ask_and_sync(keeper, command)
+      crowd_size = if round < common.size { 350 } else { 50 }
+      crowd = List.filled_by(crowd_size, _ => net.connect("127.0.0.1", port))
+      for socket in crowd { _ = ask_and_sync(socket, command.repeat(copies)) }
+      for socket in crowd { hang_up(socket) }
+    }
+
+    score_count = fill_table(game, players: 1000)
+  })
+
+  score_count
 }
 
 fn circle_of_friends(round: Int) -> Text {
-  "watch friends {List.filled_by(101, i => "{round}-{i}").join(" ")}\n"
+  "watch friends {List.filled_by(20, i => "{round}-{i}").join(" ")}\n"
 }
 
+// The runtime keeps some memory for connections that have gone, so both servers get the crowds.
 fn check_closed_views(port: net.Port) {
-  fresh = room_in_new_server(port)
-  with_server(port, "1h", "20M", game => {
-    keeper = net.connect("127.0.0.1", port)
-    come_and_go(port, keeper, List.filled_by(20, circle_of_friends))
-    if fill_table(game, players: 1000) < fresh * 85 / 100 {
-      panic("closed views kept their memory")
-    }
-  })
+  if room_after_crowds(port, 64) < room_after_crowds(port, 0) * 95 / 100 {
+    panic("closed views kept their memory")
+  }
 }
 
 // Views of an empty table are small, so many fit. They mustn't stop the scores once they fill up.
