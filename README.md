@@ -55,11 +55,12 @@ Commands and replies are lines of words. In this session, the client's lines are
 | In src/ | Has |
 |-|-|
 | tree, ranking | The counted tree, and the table's order and ranks |
-| standings, block_queue | The points that still count, and their expiry |
+| standings | The points that still count, and their expiry |
 | queries, updates | Each kind of view's rows, and the difference between two sets of them |
 | triggers, index | Which moves can disturb a view, and how to find those views |
 | board | All of that together, with no waiting and no clock |
 | guests | How many connections may go without a token |
+| block_queue, trimmer | A queue that grows in small steps, and giving back a map's spare room |
 | hub, talk, protocol, main | The shared state and its tick, each connection, the text, and the settings |
 
 A move can only disturb rows whose scores lie between the player's old score and the new one. So views are indexed by the scores that they show, and only those that a move reaches are read again.

@@ -11,6 +11,7 @@ import ./queries { Query, shows }
 import ./ranking { Row, has_no_repeats, is_in_order, is_move }
 import ./standings { Award, Standings, points_of }
 import ./triggers { covers, is_tripped }
+import ./trimmer { Trimmer }
 import ./updates { Detail, Update, is_difference, leads_to, looks_unchanged, names_each_once }
 
 const max_views_per_viewer = 64
@@ -32,6 +33,7 @@ pub type Board {
   index: Index = Index(),
   viewers: Map<ViewerId, Viewer> = Map(),
   viewers_joined: Size = 0,
+  trimmer: Trimmer = Trimmer(),
 }
   // No change goes unnoticed. A view is right, or a recorded move will trip it, or else its viewer
   // is listed as disturbed.
@@ -280,6 +282,7 @@ pub fn Board.unwatch(edit self, id: ViewId) -> Bool {
   }
 
   view = @views.swap_remove(id) else return false
+  @trimmer.trim(edit @views)
   @row_capacity -= view.query.capacity()
   @index.disarm(id)
   edit owner = @viewers.get(id.viewer) else never

@@ -7,6 +7,7 @@ must only panic explicitly
 import sorted { SortedMap }
 import ./players { Move }
 import ./triggers { Triggers, is_tripped }
+import ./trimmer { Trimmer }
 
 pub type ViewerId = distinct Int where Int(it) >= 0
 
@@ -14,21 +15,19 @@ pub data ViewId { viewer: ViewerId, number: Size }
 pub ViewId is Ordered
 
 const first_id = ViewId { viewer: ViewerId(0), number: 0 }
+const last_id = ViewId { viewer: ViewerId(Int.max_value()), number: 1 << 56 }
 
 pub type Index {
   pub readonly armed: Map<ViewId, Triggers> = Map(),
   by_score: SortedMap<(Int, ViewId), ()> = SortedMap(),
-  by_name: Map<Text, Set<ViewId>> = Map(),
+  by_name: SortedMap<(Text, ViewId), ()> = SortedMap(),
+  trimmer: Trimmer = Trimmer(),
 }
-  claim @by_score.is_valid()
+  claim @by_score.is_valid() and @by_name.is_valid()
   claim every id, triggers in @armed {
     every score in triggers.scores { @by_score.has((score, id)) }
-      and every name in triggers.names { is_listed(@by_name, name, id) }
+      and every name in triggers.names { @by_name.has((name, id)) }
   }
-
-spec fn is_listed(by_name: Map<Text, Set<ViewId>>, name: Text, id: ViewId) -> Bool {
-  by_name.get(name) is some(ids) and ids.has(id)
-}
 
 pub fn Index.new() -> Index {
   claim result.armed.is_empty()
@@ -47,9 +46,9 @@ pub fn Index.arm(edit self, id: ViewId, take triggers: Triggers) {
   }
 
   for at, name in triggers.names {
-    invariant every done in triggers.names[..at] { is_listed(@by_name, done, id) }
+    invariant every done in triggers.names[..at] { @by_name.has((done, id)) }
 
-    @by_name.get_or_insert(name, Set()).add(id)
+    _ = @by_name.put((name, id), ())
   }
 
   @armed[id] = triggers
@@ -60,12 +59,9 @@ pub fn Index.disarm(edit self, id: ViewId) {
   claim every other: ViewId { other == id or @armed.get(other) == (old @armed).get(other) }
 
   triggers = @armed.swap_remove(id) else return
+  @trimmer.trim(edit @armed)
   for score in triggers.scores { _ = @by_score.remove((score, id)) }
-  for name in triggers.names {
-    edit ids = @by_name.get(name) else continue
-    ids.swap_remove(id)
-    if ids.is_empty() { @by_name.swap_remove(name) }
-  }
+  for name in triggers.names { _ = @by_name.remove((name, id)) }
 }
 
 // Disarms the views that have a trigger for this move, and returns them, some more than once.
@@ -93,6 +89,12 @@ fn Index.find(self, move: Move) -> List<ViewId> {
     if move.low() <= entry.key.0 <= move.high() { in_span.has(entry.key.1) }
   }
 
-  waiting = @by_name.get(move.name) else return in_span
-  in_span + waiting.keys()
+  named = @by_name.iter().at_least((move.name, first_id)).at_most((move.name, last_id))
+  waiting = named.map((key, _) => key.1)
+  prove every entry in named.entries() { waiting.has(entry.key.1) }
+  prove every entry in @by_name.entries() {
+    if entry.key.0 == move.name { waiting.has(entry.key.1) }
+  }
+
+  in_span + waiting
 }

@@ -4,6 +4,7 @@ must only panic explicitly
 import ./block_queue { BlockQueue }
 import ./players { Move, Player, Points, Score }
 import ./ranking { Ranking, is_move }
+import ./trimmer { Trimmer }
 
 // Points that a player has earned. They stop counting at `expires`.
 pub data Award { name: Text, points: Points, expires: MonotonicTime }
@@ -15,7 +16,7 @@ pub type Standings {
   pub readonly awards: BlockQueue<Award> = BlockQueue(),
   pub readonly ranking: Ranking = Ranking(),
   tallies: Map<Text, Tally> = Map(),
-  most_tallies: Size = 0,  // The most that it has held since it last gave back its spare room.
+  trimmer: Trimmer = Trimmer(),
 }
   // The table has everyone who has an award, with the sum of their points, and nobody else.
   claim every player: Player {
@@ -74,7 +75,6 @@ pub fn Standings.add(edit self, name: Str, points: Points, now: MonotonicTime) -
   move = Move { name, from: @score_of(name), to: score }
   @awards.push_back(Award { name, points, expires })
   @tallies[name] = Tally { score, award_count: before.award_count + 1 }
-  @most_tallies = max(@most_tallies, @tallies.size)
   @ranking.apply(move)
   move
 }
@@ -102,10 +102,7 @@ pub fn Standings.expire_one(edit self, now: MonotonicTime) -> Move? {
   tally.award_count -= 1
   to = if tally.award_count > 0 { tally.score } else { none }
   if to is none { @tallies.swap_remove(award.name) }
-  if @tallies.size < @most_tallies / 2 {
-    @tallies.shrink_to_fit()
-    @most_tallies = @tallies.size
-  }
+  @trimmer.trim(edit @tallies)
 
   move = Move { name: award.name, from, to }
   @ranking.apply(move)

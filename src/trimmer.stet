@@ -1,0 +1,16 @@
+// A Map stays as large as it has ever been. A Trimmer frees one's spare room each time that it has
+// halved, which is seldom enough to add only a constant to the cost of a removal.
+must only panic explicitly
+
+pub type Trimmer { peak_size: Size = 0 }
+
+pub fn Trimmer.new() -> Trimmer { Trimmer {} }
+
+// Call this after each removal.
+pub fn Trimmer.trim<K: Key, V>(edit self, edit map: Map<K, V>) {
+  @peak_size = max(@peak_size, map.size)
+  if map.size < @peak_size / 2 {
+    map.shrink_to_fit()
+    @peak_size = map.size
+  }
+}
