@@ -107,9 +107,11 @@ fn with_server(
   period: Str,
   memory: system.Setting,
   check: fn(net.Conn) fails error.Error,
+  tick: Str = "50ms",
 ) {
   program = Env.get("PROGRAM") else panic("PROGRAM isn't set")
-  command = exec.any_program(program, ["--listen", "127.0.0.1:{port}", "--period", period])
+  command =
+    exec.any_program(program, ["--listen", "127.0.0.1:{port}", "--period", period, "--tick", tick])
   start = exec.Start {
     output: :pipe,
     error: :inherit,
@@ -331,6 +333,17 @@ fn check_growing_views(port: net.Port, game: net.Conn) {
   post(game, edit scores, edit rng, 10_000)
 }
 
+// Without a tick, these views fill only when they ask, after the table has taken all that it may.
+fn check_late_views(port: net.Port, game: net.Conn) {
+  crowd = crowd_in(port)
+  if fill_table(game) < 50_000 { panic("the views left too little for the table") }
+  for socket in crowd {
+    if ask_and_sync(socket, "").count("enter ") != 64 * 101 { panic("a view didn't fill up") }
+  }
+
+  if ask_and_sync(game, "") != "ok\n" { panic("the game got the wrong reply") }
+}
+
 // Connects viewers until one is turned away, and returns those that got in.
 fn take_every_connection(port: net.Port) -> List<net.Conn> {
   var crowd = List<net.Conn>()
@@ -397,6 +410,7 @@ fn main() {
   check_recovery(port)
   check_closed_views(port)
   with_server(port, "1h", "100M", game => check_growing_views(port, game))
+  with_server(port, "1h", "100M", game => check_late_views(port, game), tick: "1h")
   with_server(port, "1h", "100M", _ => check_full_listener(port))
   with_server(port, "1h", "100M", game => check_stalled_crowd(port, game))
 }
