@@ -29,6 +29,7 @@ pub type Board {
   pub readonly views: Map<ViewId, View> = Map(),
   pub readonly disturbed: Set<ViewerId> = Set(),  // The viewers that need to catch up.
   pub readonly row_capacity: Int = 0,  // The most rows that all the views can come to have.
+  pub readonly empty_rows: Int = 0,  // How many of those they don't have now.
   moves: List<Move> = [],  // Those that have yet to be looked up.
   index: Index = Index(),
   viewers: Map<ViewerId, Viewer> = Map(),
@@ -49,8 +50,11 @@ pub type Board {
       @views.has(ViewId { viewer, number }) and owner.numbers.count_of(number) == 1
     }
   }
-  claim every _, view in @views { has_no_repeats(view.rows) }
+  claim every _, view in @views {
+    has_no_repeats(view.rows) and view.rows.size <= view.query.capacity()
+  }
   claim @row_capacity == @views.values().sum(view => view.query.capacity())
+  claim @empty_rows == @views.values().sum(view => view.query.capacity() - view.rows.size)
   claim every method {
     @standings.period == (old @standings).period and @viewers_joined >= old @viewers_joined
   }
@@ -248,6 +252,7 @@ pub fn Board.watch(
   rows = query.rows(@standings)
   @index.arm(id, triggers.for_view(query, rows))
   @row_capacity += query.capacity()
+  @empty_rows += query.capacity() - rows.size
   @views[id] = View { query, detail, rows }
   Notice { number, detail, update: Update { left: [], entered: rows, changed: [] } }
 }
@@ -284,6 +289,7 @@ pub fn Board.unwatch(edit self, id: ViewId) -> Bool {
   view = @views.swap_remove(id) else return false
   @trimmer.trim(edit @views)
   @row_capacity -= view.query.capacity()
+  @empty_rows -= view.query.capacity() - view.rows.size
   @index.disarm(id)
   edit owner = @viewers.get(id.viewer) else never
   spec numbers = owner.numbers
@@ -331,6 +337,7 @@ pub fn Board.refresh(edit self, id: ViewId, now: MonotonicTime) -> Notice? {
   @expire(now)
   edit view = @views.get(id) else panic("only an open view is refreshed")
   before = replace(edit view.rows, view.query.rows(@standings))
+  @empty_rows += before.size - view.rows.size
   @index.arm(id, triggers.for_view(view.query, view.rows))
   update = try updates.between(before, view.rows, view.detail)
   Notice { number: id.number, detail: view.detail, update }

@@ -26,6 +26,7 @@ pub shared port Hub = State {
   settle,
   is_watching,
   row_capacity,
+  empty_rows,
   tick,
   is_due,
 }
@@ -109,6 +110,8 @@ pub fn State.unwatch(edit self, id: ViewId) -> Bool { @board.unwatch(id) }
 pub fn State.is_watching(self, viewer: ViewerId) -> Bool { @board.is_watching(viewer) }
 
 pub fn State.row_capacity(self) -> Int { @board.row_capacity }
+
+pub fn State.empty_rows(self) -> Int { @board.empty_rows }
 
 pub fn State.stale_views(edit self, viewer: ViewerId) -> List<ViewId> {
   // A viewer stops being due only as it's given every view of its own that's wrong.

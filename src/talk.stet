@@ -46,6 +46,11 @@ pub fn handle_connection(edit connection: listener.Connection, tokens: config.To
   claim after add_score(_, _) returned reply { listener.Connection.send(bytes: reply) called }
   claim after watch(_, _, _) returned reply { listener.Connection.send(bytes: reply) called }
 
+  // Whatever asks for memory leaves room for every open view to fill up.
+  claim before config.has_memory_for_growth(spare) {
+    last Hub.empty_rows() returned rows and spare >= memory_per_row * rows
+  }
+
   // A connection that has neither a token nor a guest's place never gets to a second line.
   claim before next_line(_, _, _) {
     next_line never called
