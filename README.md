@@ -59,7 +59,7 @@ Commands and replies are lines of words. In this session, the client's lines are
 | queries, updates | Each kind of view's rows, and the difference between two sets of them |
 | triggers, index | Which moves can disturb a view, and how to find those views |
 | board | All of that together, with no waiting and no clock |
-| guests | How many connections may go without a token |
+| guests, memory | How many connections may go without a token, and whether a score or a view fits |
 | block_queue, trimmer | A queue that grows in small steps, and giving back a map's spare room |
 | hub, talk, protocol, main | The shared state and its tick, each connection, the text, and the settings |
 

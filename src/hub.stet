@@ -25,8 +25,7 @@ pub shared port Hub = State {
   refresh,
   settle,
   is_watching,
-  row_capacity,
-  empty_rows,
+  row_counts,
   tick,
   is_due,
 }
@@ -109,9 +108,15 @@ pub fn State.unwatch(edit self, id: ViewId) -> Bool { @board.unwatch(id) }
 
 pub fn State.is_watching(self, viewer: ViewerId) -> Bool { @board.is_watching(viewer) }
 
-pub fn State.row_capacity(self) -> Int { @board.row_capacity }
+// The rows that the open views have, and those that they may yet get.
+pub data RowCounts { filled: Int, empty: Int } where filled >= 0 and empty >= 0
 
-pub fn State.empty_rows(self) -> Int { @board.empty_rows }
+pub fn State.row_counts(self) -> RowCounts {
+  claim result.filled == @board.views.values().sum(view => view.rows.size)
+  claim result.filled + result.empty == @board.views.values().sum(view => view.query.capacity())
+
+  RowCounts { filled: @board.row_capacity - @board.empty_rows, empty: @board.empty_rows }
+}
 
 pub fn State.stale_views(edit self, viewer: ViewerId) -> List<ViewId> {
   // A viewer stops being due only as it's given every view of its own that's wrong.

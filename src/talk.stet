@@ -1,11 +1,11 @@
 // Handles one connection: it reads each line, runs the command, and sends the reply.
 import net
-import runtime
 import server/auth_throttle
 import server/config
 import server/listener
 import ./hub { Hub }
 import ./index { ViewId, ViewerId }
+import ./memory
 import ./players { Points }
 import ./protocol { Command, max_line_size, spelled }
 import ./queries { Query }
@@ -13,9 +13,6 @@ import ./updates { Detail }
 
 const idle_timeout = 60s
 const write_size = 16 << 10
-
-// A row with the longest name was measured at 163 bytes, with its trigger.
-const memory_per_row = 256
 
 pub const options: listener.Options = listener.Options {
   read_timeout: 60s,
@@ -48,7 +45,7 @@ pub fn handle_connection(edit connection: listener.Connection, tokens: config.To
 
   // Whatever asks for memory leaves room for every open view to fill up.
   claim before config.has_memory_for_growth(spare) {
-    last Hub.empty_rows() returned rows and spare >= memory_per_row * rows
+    last Hub.row_counts() returned rows and spare >= memory.per_row * rows.empty
   }
 
   // A connection that has neither a token nor a guest's place never gets to a second line.
@@ -206,7 +203,7 @@ fn add_score(name: Str, points: Points) -> Text {
     }
   }
 
-  if not config.has_memory_for_growth() { return "error full\n" }
+  if not memory.has_room_for_score() { return "error full\n" }
   score = Hub.add_score(name, points) else return "error score-too-large\n"
   "ok {score}\n"
 }
@@ -229,11 +226,7 @@ fn watch(viewer: ViewerId, query: Query, detail: Detail) -> Text {
     }
   }
 
-  // Anyone may watch, so views are refused while a tenth of the memory is still there for scores.
-  // A view that's empty now may fill up later, so room is also kept for every view to grow.
-  for_scores = if runtime.read(:memory_limit) is some(limit) { limit / 10 } else { 0 }
-  for_growth = memory_per_row * Hub.row_capacity()
-  if not config.has_memory_for_growth(for_scores + for_growth) { return "error full\n" }
+  if not memory.has_room_for_view() { return "error full\n" }
   protocol.view_text(Hub.watch(viewer, query, detail) else return "error too-many-views\n")
 }
 
