@@ -9,7 +9,8 @@ SPEC.md is a brief, so these were decided without its owner.
 - **Should scores survive a restart?** The spec doesn't ask for it, so nothing is saved.
 - **Who may post a score?** Only a caller with a token, or any player who can watch could cheat. Anyone who can reach the server may watch.
 - **How many connections may viewers take?** Nine tenths, so that a game can still get in. Games and viewers share one port, so a flood of new connections can still compete with a game's. Ruling that out would take a port for games alone.
-- **How many viewers should fit, at what risk?** Connections are given half of the memory. If nearly all of them stall at once while the table takes a quarter or more, the server can still reach its limit and cut any connection, against rule 7. A larger `memory_per_connection` would close that, and let in fewer viewers.
+- **How many viewers should fit, at what risk?** Connections are given half of the memory. If nearly all of them stall at once while the table takes a quarter or more, the server can still reach its limit and cut any connection, against rule 7. A larger `memory_per_connection` would close that, and let in fewer viewers. Keeping the connections' memory from scores would too, and leave a smaller table.
+- **How long may viewers delay a score?** A game waits for a whole round of updates, and only memory limits how many views a round has. With 38,400 of the largest, a score took a second or more, against rule 7. The alternative is to limit each round's work, so that viewers lag instead.
 
 ## Rules that must always hold
 1. **My view is right.** It equals the same slice of a freshly sorted table, even while it follows a player up and down.

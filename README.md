@@ -65,7 +65,7 @@ Commands and replies are lines of words. In this session, the client's lines are
 
 A move can only disturb rows whose scores lie between the player's old score and the new one. So views are indexed by the scores that they show, and only those that a move reaches are read again.
 
-It runs on one core. These were measured on loopback, with a million players (210 MB) and one view of about ten rows on each connection. The scores went to random players, and disturbed nearly every view that wasn't at the top.
+It runs on one core. These were measured on loopback, with a million players (about 220 MB) and one view of about ten rows on each connection. The scores went to random players, and disturbed nearly every view that wasn't at the top.
 
 | Viewers | Scores a second | From a score to its update (median) |
 |-:|-:|-:|
@@ -81,7 +81,7 @@ It runs on one core. These were measured on loopback, with a million players (21
 - When a view is opened or refreshed, its rows and ranks are that slice of the table at that moment.
 - The board refuses a view exactly when its viewer has 64. Otherwise it opens the view that was asked for, and the first notice has each of its rows entering, and nothing else.
 - A refresh gives an update exactly when the view looks different. It has the rows that left, entered or changed, and no others, and names no player twice. A client that applies it to the rows that it had gets the new ones.
-- No view has more rows than the room that's counted for it.
+- No view has more rows than the room that's counted for it. Each check of memory, for a score or a view, asks to leave room for the rows that open views have yet to get.
 
 **The way to the viewer**
 - After each tick, every view is right or its viewer is due, and nobody becomes due without being woken.
@@ -100,7 +100,9 @@ These stop at the runtime and the listener. That a tick happens, that a woken co
 **Only tested**
 - The rest of the parser, that each command runs once and for its own connection, the other replies, and that a view's number isn't used again.
 - That far-off views are left unread, the timeouts, the limit on wrong tokens, and when a guest's place is given back.
-- That viewers hold nobody up. The built server takes scores past 6,400 of the largest views, and past crowds that take every connection, fill the memory, open views that grow later, or stop reading. The memory for a row and for a connection are measured figures, and not proved bounds.
+- That scores keep flowing past viewers, though each waits for any round of updates that's under way. The built server takes scores past 6,400 of the largest views, and past crowds that take every connection, fill the memory, open views that grow later, or stop reading. The memory for a row and for a connection are measured figures, and not proved bounds.
+- That expired scores and closed views give their memory back.
+- The hub's one-line methods that pass on a guest's admission, `unwatch`, settling, and whether a viewer is watching or due.
 - The whole: the board is compared with a model that sorts the table afresh, and the built server with another, over 5,000 views.
 
 **Neither:** games and viewers share a port and a core. So a flood of new connections or commands can still slow a game or turn it away for a time, and one caller on the local network can take every guest's place. Connections may hold up to half of the memory, besides the table and the views. With the table at a quarter of the limit, a full crowd that sent bursts and read nothing still reached the limit in one run of three, and there any connection may be cut.
