@@ -109,11 +109,12 @@ pub fn State.unwatch(edit self, id: ViewId) -> Bool { @board.unwatch(id) }
 pub fn State.is_watching(self, viewer: ViewerId) -> Bool { @board.is_watching(viewer) }
 
 // The rows that the open views have, and those that they may yet get.
-pub data RowCounts { filled: Int, empty: Int } where filled >= 0 and empty >= 0
+pub data RowCounts { filled: Int, empty: Int }
 
 pub fn State.row_counts(self) -> RowCounts {
   claim result.filled == @board.views.values().sum(view => view.rows.size)
   claim result.filled + result.empty == @board.views.values().sum(view => view.query.capacity())
+  claim result.filled >= 0 and result.empty >= 0
 
   RowCounts { filled: @board.row_capacity - @board.empty_rows, empty: @board.empty_rows }
 }

@@ -18,9 +18,11 @@ pub fn has_room_for_score() -> Bool {
 pub fn has_room_for_view() -> Bool {
   rows = Hub.row_counts()
   tenth = if runtime.read(:memory_limit) is some(limit) { limit / 10 } else { 0 }
-  kept_for_scores = tenth + per_row / 2 * (rows.empty + rows.filled)
+  kept_for_scores = Size(tenth + per_row / 2 * (rows.empty + rows.filled))
   config.has_memory_for_growth(kept_for_views(rows) + kept_for_scores)
 }
 
 // An update can't be refused, so what the open views may yet take is kept for them.
-fn kept_for_views(rows: RowCounts) -> Int { per_row * rows.empty + growth_per_row * rows.filled }
+fn kept_for_views(rows: RowCounts) -> Int {
+  per_row * rows.empty + growth_per_row * Size(rows.filled)
+}
