@@ -1,16 +1,7 @@
 # Notes
 
 ## Open questions
-SPEC.md is a brief, so these were decided without its owner.
-
-- **How do a player's scores combine?** They are added up. A player's score is the sum of the points from the last period, and not the best single result.
-- **Is a score part of a row?** The spec sends only rows that "entered, left or changed rank", so a row is a rank and a name, and points that move nobody send nothing. A view that wants scores too asks with `watch-scores`, and then a new score counts as a changed row.
-- **Must a viewer see every step?** No. Changes within one tick (50 ms by default) are sent as one update, so a slow viewer skips ahead and doesn't hold up the rest.
-- **Should scores survive a restart?** The spec doesn't ask for it, so nothing is saved.
-- **Who may post a score?** Only a caller with a token, or any player who can watch could cheat. Anyone who can reach the server may watch.
-- **How many connections may viewers take?** Nine tenths, so that a game can still get in. Games and viewers share one port, so a flood of new connections can still compete with a game's. Ruling that out would take a port for games alone.
-- **How many viewers should fit, at what risk?** Connections are given half of the memory. If nearly all of them stall at once while the table takes a quarter or more, the server can still reach its limit and cut any connection, against rule 7. A larger `memory_per_connection` would close that, and let in fewer viewers. Keeping the connections' memory from scores would too, and leave a smaller table.
-- **How long may viewers delay a score?** A game waits for a whole round of updates, and only memory limits how many views a round has. With 38,400 of the largest, a score took a second or more, against rule 7. The alternative is to limit each round's work, so that viewers lag instead.
+None.
 
 ## Rules that must always hold
 1. **My view is right.** It equals the same slice of a freshly sorted table, even while it follows a player up and down.
@@ -19,9 +10,16 @@ SPEC.md is a brief, so these were decided without its owner.
 4. **I'm not bothered.** If my rows and ranks haven't changed, I get no update.
 5. **My points count for the whole period, and no longer.** Each score counts once, for the player who earned it.
 6. **Nobody can cheat.** A caller without a token can't change the table.
-7. **A slow viewer hurts nobody else.**
+7. **A slow viewer hurts nobody else.** Whatever viewers watch, send or leave unread, a signed-in game keeps its connection and gets a prompt answer to each score, and a viewer that reads keeps its connection too.
+8. **I get my turn.** However busy the server is, a viewer that reads is never passed over for good, and its views end up right without its asking.
 
 ## Other rules
+- A player's score is the sum of their points from the last period, and not their best result.
+- A row is a rank and a name, so points that move nobody send nothing. Only under `watch-scores` is the score part of the row.
+- A viewer may skip steps. Changes within a tick are sent as one update, and when the viewer is slow or the server is busy, so are those of many ticks. `watch` and `sync` answer with the table as it is then.
+- Nothing is saved.
+- Only posting a score needs a token. Anyone who can reach the server may watch.
+- Viewers get nine tenths of the connections, on the same port as games.
 - Each posting of points expires by itself, one period after it arrived. A player leaves the table when their last one does, even if it was for 0 points.
 - A score has no id, so a game that sends one again after losing its connection may have it counted twice.
 - A view never grows to take in a whole tie. The top ten has at most ten rows.
