@@ -18,8 +18,8 @@ fn with_tick(tick: Str, scenario: fn()) {
   })
 }
 
-fn settings_with(tick: Str) -> List<Str> {
-  [tokens_setting, "--listen", "127.0.0.1:8090", "--period", "1m", "--tick", tick]
+fn settings_with(tick: Str, period: Str = "1m") -> List<Str> {
+  [tokens_setting, "--listen", "127.0.0.1:8090", "--period", period, "--tick", tick]
 }
 
 fn sign_in(connection: Str) { expect send(connection, "auth {token}\n") == "ok\n" }
@@ -56,6 +56,50 @@ test "points stop counting after the period" {
     expect send("game", "score ann 10\n") == "ok 110\n"
     wait(2s)
     expect send("game", "score ann 1\n") == "ok 11\n"
+  })
+}
+
+// Gives ann 5 points that count for 3 s. The scenario gets the time just before that, in ms.
+fn with_brief_points(scenario: fn(Int)) {
+  scenarios.run(main, settings: settings_with("50ms", period: "3s"), () => {
+    sign_in("game")
+    start = checkpoint().at
+    expect send("game", "score ann 5\n") == "ok 5\n"
+    scenario(start)
+  })
+}
+
+fn wait_until(ms: Int) { wait(Duration.from_ms(ms - checkpoint().at)) }
+
+// The next thing that the fan hears is that ann has left, and that's just after this time.
+fn expect_ann_to_leave_at(ms: Int) {
+  expect write_bytes("fan", "", 5s).bytes() == "update 1 1\nleave ann\n"
+  heard_at = checkpoint().at - 100  // A scene waits that long for more of a reply.
+  expect ms <= heard_at < ms + 100
+}
+
+test "a viewer hears nothing until the points have had their whole period" {
+  with_brief_points(start => {
+    expect send("fan", "watch top 2\n") == "view 1 1\nenter 1 ann\n"
+    expect_ann_to_leave_at(start + 3000)
+  })
+}
+
+test "a view that's opened late in the period still has the points" {
+  with_brief_points(start => {
+    wait_until(start + 2500)
+    expect send("fan", "watch top 2\n") == "view 1 1\nenter 1 ann\n"
+    expect_ann_to_leave_at(start + 3000)
+  })
+}
+
+test "an update late in the period still has the points" {
+  with_brief_points(start => {
+    expect send("fan", "watch top 2\n") == "view 1 1\nenter 1 ann\n"
+    wait_until(start + 2500)
+    expect send("game", "score bob 9\n") == "ok 9\n"
+    expect receive("fan") == "update 1 2\nenter 1 bob\nchange 2 ann\n"
+    expect_ann_to_leave_at(start + 3000)
   })
 }
 
