@@ -76,6 +76,7 @@ It runs on one core. These were measured on loopback, with a million players (ab
 ## What's proved
 **The table**
 - It has exactly the players with points from the last period, each with the sum of those points. It's in order of score and then name, and a rank is one more than the number of higher scores. The board refuses a score only if the total would be too large. The tree stays balanced.
+- Nothing that the hub does takes points away before a whole period has passed on the clock.
 
 **Views and updates**
 - When a view is opened or refreshed, its rows and ranks are that slice of the table at that moment.

@@ -3,12 +3,12 @@
 must only panic explicitly
 
 import tasks
-import ./board { Board, Notice, is_opened, is_reported, view_count }
+import ./board { Board, Notice, is_opened, is_reported, is_what_remains, view_count }
 import ./guests { Guests }
 import ./index { ViewId, ViewerId }
 import ./players { Points, Score }
 import ./queries { Query, shows }
-import ./standings { Award, points_of }
+import ./standings { Award, Standings, points_of }
 import ./updates { Detail }
 
 const viewer_woken = tasks.Notify.new()
@@ -39,6 +39,22 @@ pub type State {
   claim every method {
     every viewer in @due { (old @due).has(viewer) or was_woken(viewer) }
   }
+  // Points count for their whole period.
+  claim every method {
+    @board.standings.period == (old @board).standings.period
+      and takes_none_early((old @board).standings.awards.items(), @board.standings)
+  }
+
+// The only awards to have gone are those whose time was up by the clock, and one that has been
+// added has a whole period ahead of it.
+spec fn takes_none_early(before: [Award], standings: Standings) -> Bool {
+  after = standings.awards.items()
+  after == before
+    or (last Clock.monotonic() returned now
+      and (is_what_remains(before, after, now)
+        or (after.last()?.expires == now + standings.period
+          and is_what_remains(before, after[..after.size - 1], now))))
+}
 
 spec fn was_woken(viewer: ViewerId) -> Bool {
   any tasks.Tasks.wake(key, _) returned _ { key == became_due(viewer).to_int() }

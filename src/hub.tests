@@ -2,6 +2,26 @@ import sim
 
 with Hub = new(1h, 100)
 
+type Step = tick | add_score | watch | stale_views | refresh
+
+test "whichever step reads the clock, points count until the last millisecond, and no longer" {
+  sim.set_max_delay(0ms)
+  fan = Hub.join()
+  _ = Hub.watch(fan.viewer, :top(2), :ranks)
+  _ = Hub.add_score("ann", 5)
+  (age, points) = each((1h - 1ms, 5), (1h, 0))
+  _ = tasks.sleep(age)
+  match each(Step.all) {
+    :tick => Hub.tick()
+    :add_score => _ = Hub.add_score("bob", 1)
+    :watch => _ = Hub.watch(fan.viewer, :top(1), :ranks)
+    :stale_views => _ = Hub.stale_views(fan.viewer)
+    :refresh => _ = Hub.refresh(ViewId { viewer: fan.viewer, number: 1 })
+  }
+
+  expect Hub.add_score("ann", 0) == points
+}
+
 // Stands for work that keeps the core busy, which otherwise takes no time in a test.
 port Core {
   keep_busy(ms: Int)
