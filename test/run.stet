@@ -1,14 +1,11 @@
 // Runs the built server on real sockets, with thousands of views of a large table, and compares
 // every view with a freshly sorted one. The program's path is in PROGRAM, and a free port in PORT.
-import error
-import exec
 import net
 import random
 import settings
-import system
 import tasks
-import unix
 import ./client { Cell, Client }
+import ./harness { ask_and_sync, hang_up, read_some, sign_in, take_every_connection, with_server }
 
 const player_count = 100_000
 const viewer_count = 500
@@ -66,11 +63,6 @@ fn new_viewer(port: net.Port, take queries: List<Query>) -> Viewer {
   Viewer { socket, queries }
 }
 
-fn read_some(socket: net.Conn) -> Text {
-  bytes = tasks.limit_waits(30s, () => socket.next()) else panic("the server hung up")
-  bytes.utf8_lossy()
-}
-
 // The viewer asks for nothing, so this times out unless every change is pushed.
 fn Viewer.wait_for(edit self, table: Table) {
   expected = Map.of(List.filled_by(@queries.size, i => i), i => (i + 1, table.view(@queries[i])))
@@ -91,44 +83,6 @@ fn post(game: net.Conn, edit scores: Map<Text, Int>, edit rng: random.Rng, count
     game.add(commands)
     while replies.size < expected.size { replies.add(read_some(game)) }
     if replies != expected { panic("a total is wrong") }
-  }
-}
-
-fn sign_in(port: net.Port) -> net.Conn {
-  game = net.connect("127.0.0.1", port)
-  game.add("auth a-token-for-the-tests\n")
-  if read_some(game) != "ok\n" { panic("a game couldn't sign in") }
-  game
-}
-
-// Runs `check` with a new server, and a connection to it that has signed in.
-fn with_server(
-  port: net.Port,
-  period: Str,
-  memory: system.Setting,
-  check: fn(net.Conn) fails error.Error,
-  tick: Str = "50ms",
-) {
-  program = Env.get("PROGRAM") else panic("PROGRAM isn't set")
-  command =
-    exec.any_program(program, ["--listen", "127.0.0.1:{port}", "--period", period, "--tick", tick])
-  start = exec.Start {
-    output: :pipe,
-    error: :inherit,
-    settings: [
-      exec.EnvVar { name: "TOKENS", value: "game:a-token-for-the-tests" },
-      exec.EnvVar { name: "STET_MEMORY", value: memory },
-    ],
-  }
-
-  :started(server) = exec.start(command, start) else panic("the server didn't start")
-  if Exec.stream(server, :output)?.next() is none { panic("the server didn't start") }
-
-  check(sign_in(port))
-
-  // On Windows, :term is a kill.
-  if exec.stop(server, :term, 10s) is not :exited(0) and Process.system() is not :windows {
-    panic("the server didn't stop cleanly")
   }
 }
 
@@ -183,14 +137,6 @@ fn check_busy_crowd(port: net.Port, game: net.Conn) {
   }
 }
 
-// Returns all that arrives up to the reply to `sync`.
-fn ask_and_sync(socket: net.Conn, commands: Str) -> Text {
-  socket.add("{commands}sync\n")
-  var text = ""
-  while not text.ends_with("ok\n") { text.add(read_some(socket)) }
-  text
-}
-
 fn check_expiry(port: net.Port, game: net.Conn) {
   var rng = random.new(2), scores = Map<Text, Int>()
   var viewer = new_viewer(port, [:top(10)])
@@ -221,12 +167,6 @@ fn crowd_in(port: net.Port) -> List<net.Conn> {
   }
 
   panic("the views were never refused")
-}
-
-// The server closes its side once it has dropped the connection's views.
-fn hang_up(socket: net.Conn) {
-  _ = Net.shutdown(socket)
-  while tasks.limit_waits(30s, () => socket.next()) is not none {}
 }
 
 // Viewers that take all the memory they can don't stop the scores, and give it back as they leave.
@@ -342,21 +282,6 @@ fn check_late_views(port: net.Port, game: net.Conn) {
   }
 
   if ask_and_sync(game, "") != "ok\n" { panic("the game got the wrong reply") }
-}
-
-// Connects viewers until one is turned away, and returns those that got in.
-fn take_every_connection(port: net.Port) -> List<net.Conn> {
-  var crowd = List<net.Conn>()
-  while crowd.size < 1000 {
-    socket = net.connect("127.0.0.1", port)
-    socket.add("watch friends nobody\n")
-    reply = read_some(socket)
-    if reply == "bye full\n" { return crowd }
-    if reply != "view 1 0\n" { panic("a viewer got the wrong reply") }
-    crowd.push(socket)
-  }
-
-  panic("the viewers were never turned away")
 }
 
 // Viewers take all the connections that they can, and silent callers take the rest.

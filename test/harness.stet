@@ -1,0 +1,79 @@
+// What the scripts share: starting the built server, and talking to it on real sockets.
+import error
+import exec
+import net
+import system
+import tasks
+import unix
+
+// Runs `check` with a new server, and a connection to it that has signed in.
+pub fn with_server(
+  port: net.Port,
+  period: Str,
+  memory: system.Setting,
+  check: fn(net.Conn) fails error.Error,
+  tick: Str = "50ms",
+) {
+  program = Env.get("PROGRAM") else panic("PROGRAM isn't set")
+  command =
+    exec.any_program(program, ["--listen", "127.0.0.1:{port}", "--period", period, "--tick", tick])
+  start = exec.Start {
+    output: :pipe,
+    error: :inherit,
+    settings: [
+      exec.EnvVar { name: "TOKENS", value: "game:a-token-for-the-tests" },
+      exec.EnvVar { name: "STET_MEMORY", value: memory },
+    ],
+  }
+
+  :started(server) = exec.start(command, start) else panic("the server didn't start")
+  if Exec.stream(server, :output)?.next() is none { panic("the server didn't start") }
+
+  check(sign_in(port))
+
+  // On Windows, :term is a kill.
+  if exec.stop(server, :term, 10s) is not :exited(0) and Process.system() is not :windows {
+    panic("the server didn't stop cleanly")
+  }
+}
+
+pub fn sign_in(port: net.Port) -> net.Conn {
+  game = net.connect("127.0.0.1", port)
+  game.add("auth a-token-for-the-tests\n")
+  if read_some(game) != "ok\n" { panic("a game couldn't sign in") }
+  game
+}
+
+pub fn read_some(socket: net.Conn) -> Text {
+  bytes = tasks.limit_waits(30s, () => socket.next()) else panic("the server hung up")
+  bytes.utf8_lossy()
+}
+
+// Returns all that arrives up to the reply to `sync`.
+pub fn ask_and_sync(socket: net.Conn, commands: Str) -> Text {
+  socket.add("{commands}sync\n")
+  var text = ""
+  while not text.ends_with("ok\n") { text.add(read_some(socket)) }
+  text
+}
+
+// The server closes its side once it has dropped the connection's views.
+pub fn hang_up(socket: net.Conn) {
+  _ = Net.shutdown(socket)
+  while tasks.limit_waits(30s, () => socket.next()) is not none {}
+}
+
+// Connects viewers until one is turned away, and returns those that got in.
+pub fn take_every_connection(port: net.Port) -> List<net.Conn> {
+  var crowd = List<net.Conn>()
+  while crowd.size < 1000 {
+    socket = net.connect("127.0.0.1", port)
+    socket.add("watch friends nobody\n")
+    reply = read_some(socket)
+    if reply == "bye full\n" { return crowd }
+    if reply != "view 1 0\n" { panic("a viewer got the wrong reply") }
+    crowd.push(socket)
+  }
+
+  panic("the viewers were never turned away")
+}
