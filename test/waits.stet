@@ -3,7 +3,7 @@ import net
 import settings
 import tasks
 import ./client { Cell, Client }
-import ./harness { ask_and_sync, read_some, with_server }
+import ./harness { ask_and_sync, read_some, sign_in, with_server }
 
 const crowd_size = 600
 const longest_wait = 250ms
@@ -32,8 +32,10 @@ fn post_promptly(game: net.Conn, commands: Str, expected: Str) {
 }
 
 // These scores disturb every view of the top, and change none.
-fn extend_the_lead(game: net.Conn) {
-  for i in 1..=30 { post_promptly(game, "score p1000 1\n", "ok {1000 + i}\n") }
+fn add_to_the_lead(game: net.Conn, edit total: Int, count: Size) {
+  replies = List.filled_by(count, i => "ok {total + i + 1}\n")
+  post_promptly(game, "score p1000 1\n".repeat(count), replies.join(""))
+  total += count
 }
 
 fn post_new_leaders(game: net.Conn) {
@@ -58,7 +60,8 @@ fn check_unchanged_views(port: net.Port, game: net.Conn) {
   fan = net.connect("127.0.0.1", port)
   _ = ask_and_sync(fan, "watch top 10\n")
 
-  extend_the_lead(game)
+  var total = 1000
+  for _ in 0..30 { add_to_the_lead(game, edit total, 1) }
 
   if ask_and_sync(fan, "") != "ok\n" or crowd.any(socket => ask_and_sync(socket, "") != "ok\n") {
     panic("a viewer was bothered for nothing")
@@ -93,10 +96,73 @@ fn check_changing_views(port: net.Port, game: net.Conn, is_reading: Bool) {
   wait_for_new_leaders(fan, top_ten, 10)
 }
 
+// What a crowd does once it has its views.
+type Behavior = listen | listen_signed_in | repeat(commands: Text) | hang_up
+
+// Goes on until the task is canceled.
+fn behave(socket: net.Conn, behavior: Behavior) {
+  _ = tasks.all(
+    () => listen(socket),
+    () => match behavior {
+      :listen | :listen_signed_in => {}
+      :repeat(commands) => {
+        while Net.write(socket, commands.repeat(100)) is :sent and tasks.sleep(100ms) is :woke {}
+      }
+      :hang_up => _ = Net.shutdown(socket)
+    },
+  )
+}
+
+// Whatever the crowd does, single scores and bursts are answered promptly, even for a game that has
+// a view of its own. The scores don't stop until the last viewer to arrive has had two updates.
+fn check_behavior(port: net.Port, game: net.Conn, behavior: Behavior) {
+  fill_table(game)
+  crowd = List.filled_by(200, _ => if behavior is :listen_signed_in {
+    sign_in(port)
+  } else {
+    net.connect("127.0.0.1", port)
+  })
+
+  for socket in crowd { _ = open_views(socket) }
+  watching_game = sign_in(port)
+  _ = ask_and_sync(watching_game, "watch top 10\n")
+  fan = net.connect("127.0.0.1", port)
+  var client = Client()
+  client.receive(ask_and_sync(fan, "watch-scores top 1\n"))
+
+  tasks.cancel_when(
+    () => {
+      var total = 1000
+      while client.update_count < 2 {
+        if total > 20_000 { panic("a viewer was passed over") }
+        add_to_the_lead(game, edit total, 1)
+        add_to_the_lead(watching_game, edit total, 100)
+        while Net.peek(fan) is :has_input { client.receive(read_some(fan)) }
+      }
+    },
+    () => {
+      tasks.each_index(crowd.size, i => behave(crowd[i], behavior))
+      _ = tasks.sleep(forever)
+    },
+  )
+}
+
 fn main() {
   port = settings.port("PORT") else panic("PORT isn't set")
   with_server(port, "1h", "3G", game => check_unchanged_views(port, game))
   for is_reading in [true, false] {
     with_server(port, "1h", "3G", game => check_changing_views(port, game, is_reading))
+  }
+
+  behaviors: List<Behavior> = [
+    :listen,
+    :listen_signed_in,
+    :repeat("sync\n"),
+    :repeat("watch top 101\nscore ann 1\n"),
+    :repeat(List.filled_by(64, i => "unwatch {i + 1}\nwatch top 101\n").join("")),
+    :hang_up,
+  ]
+  for behavior in behaviors {
+    with_server(port, "1h", "3G", game => check_behavior(port, game, behavior))
   }
 }
