@@ -2,7 +2,8 @@
 //
 // A change to the table only records its move. `find_disturbed` later looks those up in the index,
 // and a view's update is worked out when its viewer catches up. So a score costs the same however
-// many are watching, and nothing piles up for a viewer that's slow.
+// many are watching, and nothing piles up for a viewer that's slow. No call works on more than a
+// few dozen views, so that scores can be taken in between.
 must only panic explicitly
 
 import ./index { Index, ViewId, ViewerId }
@@ -15,6 +16,7 @@ import ./trimmer { Trimmer }
 import ./updates { Detail, Update, is_difference, leads_to, looks_unchanged, names_each_once }
 
 const max_views_per_viewer = 64
+const max_trips_per_call = 64
 
 // An update for the viewer's view that has this number.
 pub data Notice { number: Size, detail: Detail, update: Update }
@@ -30,6 +32,7 @@ pub type Board {
   pub readonly disturbed: Set<ViewerId> = Set(),  // The viewers that need to catch up.
   pub readonly row_capacity: Int = 0,  // The most rows that all the views can come to have.
   pub readonly empty_rows: Int = 0,  // How many of those they don't have now.
+  is_searching: Bool = false,  // `search` has begun, and has yet to finish.
   moves: List<Move> = [],  // Those that have yet to be looked up.
   index: Index = Index(),
   viewers: Map<ViewerId, Viewer> = Map(),
@@ -58,6 +61,11 @@ pub type Board {
   claim every method {
     @standings.period == (old @standings).period and @viewers_joined >= old @viewers_joined
   }
+  // A search finishes, since each of its steps disarms a view, and none is armed meanwhile.
+  claim every method {
+    not old @is_searching or @index.armed.size <= (old @index).armed.size
+  }
+  claim every method except [search] { @is_searching == old @is_searching }
 
 spec fn armed_views_are_tracked(
   views: Map<ViewId, View>,
@@ -150,39 +158,61 @@ proof fn recording_keeps_track(
   }
 }
 
-// Brings `disturbed` up to date.
-pub fn Board.find_disturbed(edit self, now: MonotonicTime) {
+// Takes a step toward listing everyone whose view is wrong, and returns true once they all are.
+pub fn Board.search(edit self, now: MonotonicTime) -> Bool {
   claim is_what_remains((old @standings).awards.items(), @standings.awards.items(), now)
-  claim identical(@views, old @views) and @moves.is_empty()
-  claim every id, view in @views {
-    @disturbed.has(id.viewer) or shows(@standings.ranking.table(), view.query, view.rows)
-  }
-
-  @expire(now)
-  spec start = @index
-  for at, move in @moves {
-    invariant every id, triggers in @index.armed {
-      start.armed.get(id) == triggers
-        and every done in @moves[..at] { not is_tripped(triggers, done) }
+  claim identical(@views, old @views)
+  claim if result {
+    every id, view in @views {
+      @disturbed.has(id.viewer) or shows(@standings.ranking.table(), view.query, view.rows)
     }
-
-    invariant every id, _ in @views { @index.armed.has(id) or @disturbed.has(id.viewer) }
-
-    disturb(edit @index, edit @disturbed, move)
+  } else {
+    @index.armed.size < (old @index).armed.size
   }
 
-  @moves = []
+  claim @is_searching == not result
+
+  @find_disturbed(now)
+  @is_searching = not @moves.is_empty()
+  not @is_searching
 }
 
-fn disturb(edit index: Index, edit disturbed: Set<ViewerId>, move: Move) {
-  claim every id, triggers in index.armed {
-    (old index).armed.get(id) == triggers and not is_tripped(triggers, move)
+// Looks up the recorded moves, but leaves the rest for later once they've tripped enough views.
+fn Board.find_disturbed(edit self, now: MonotonicTime) {
+  claim is_what_remains((old @standings).awards.items(), @standings.awards.items(), now)
+  claim identical(@views, old @views)
+  claim 0 <= (old @index).armed.size - @index.armed.size <= 64
+  claim @moves.is_empty() or @index.armed.size < (old @index).armed.size
+
+  @expire(now)
+  var trip_count = 0
+  while trip_count < max_trips_per_call and @moves.last() is some(move) {
+    if @index.trip_one(move) is some(id) {
+      @disturbed.add(id.viewer)
+      trip_count += 1
+    } else {
+      _ = @moves.pop()
+    }
   }
 
-  claim every id, _ in (old index).armed { index.armed.has(id) or disturbed.has(id.viewer) }
-  claim every viewer in old disturbed { disturbed.has(viewer) }
+  if @moves.is_empty() { @moves = [] }  // This frees the list's room.
+}
 
-  for id in index.trip(move) { disturbed.add(id.viewer) }
+// If views could be armed as fast as a search trips them, it might never finish. So one that's read
+// during a search is left disturbed, to be read again afterward.
+fn track(
+  edit index: Index,
+  edit disturbed: Set<ViewerId>,
+  id: ViewId,
+  view: View,
+  is_searching: Bool,
+) {
+  if is_searching {
+    index.disarm(id)
+    disturbed.add(id.viewer)
+  } else {
+    index.arm(id, triggers.for_view(view.query, view.rows))
+  }
 }
 
 // ## Viewers
@@ -221,7 +251,9 @@ pub fn Board.is_watching(self, viewer: ViewerId) -> Bool {
   @viewers.get(viewer) is some(owner) and not owner.numbers.is_empty()
 }
 
-fn Board.numbers_of(self, viewer: ViewerId) -> List<Size> { @viewers.get(viewer)?.numbers else [] }
+pub fn Board.numbers_of(self, viewer: ViewerId) -> List<Size> {
+  @viewers.get(viewer)?.numbers else []
+}
 
 // Opens a view, and returns an update in which all of its rows enter. Returns none if the viewer
 // has too many.
@@ -250,10 +282,11 @@ pub fn Board.watch(
 
   id = ViewId { viewer, number }
   rows = query.rows(@standings)
-  @index.arm(id, triggers.for_view(query, rows))
   @row_capacity += query.capacity()
   @empty_rows += query.capacity() - rows.size
-  @views[id] = View { query, detail, rows }
+  view = View { query, detail, rows }
+  track(edit @index, edit @disturbed, id, view, @is_searching)
+  @views[id] = view
   Notice { number, detail, update: Update { left: [], entered: rows, changed: [] } }
 }
 
@@ -306,7 +339,8 @@ pub fn Board.unwatch(edit self, id: ViewId) -> Bool {
 // A viewer calls `stale_views`, then `refresh` for each of those, and then `settle`. It can send
 // each update before it asks for the next, so it never holds all of them at once.
 
-// Returns those of the viewer's views that may have changed.
+// Returns those of the viewer's views that may have changed. That's all of them if there are more
+// moves than one call can look up.
 pub fn Board.stale_views(edit self, viewer: ViewerId, now: MonotonicTime) -> List<ViewId> {
   claim is_what_remains((old @standings).awards.items(), @standings.awards.items(), now)
   claim identical(@views, old @views)
@@ -320,7 +354,7 @@ pub fn Board.stale_views(edit self, viewer: ViewerId, now: MonotonicTime) -> Lis
   @find_disturbed(now)
   @numbers_of(viewer)
     .map(number => ViewId { viewer, number })
-    .filter(id => not @index.armed.has(id))
+    .filter(id => not @moves.is_empty() or not @index.armed.has(id))
 }
 
 // Brings an open view up to date, and returns an update if it looks any different.
@@ -338,7 +372,7 @@ pub fn Board.refresh(edit self, id: ViewId, now: MonotonicTime) -> Notice? {
   edit view = @views.get(id) else panic("only an open view is refreshed")
   before = replace(edit view.rows, view.query.rows(@standings))
   @empty_rows += before.size - view.rows.size
-  @index.arm(id, triggers.for_view(view.query, view.rows))
+  track(edit @index, edit @disturbed, id, view, @is_searching)
   update = try updates.between(before, view.rows, view.detail)
   Notice { number: id.number, detail: view.detail, update }
 }

@@ -14,6 +14,8 @@ type Step =
   | reconnect(Seat)
   | catch_up(Seat)
   | catch_up_partly(Seat)
+  | search_partly
+  | sync(Seat)
 
 const period = 5s
 
@@ -124,6 +126,11 @@ fn World.run(edit self, step: Step) {
       if @board.stale_views(viewer, @now).first() is some(id) { @refresh(seat, id) }
       @board.settle(viewer)
     }
+    :search_partly => _ = @board.search(@now)
+    :sync(seat) => {
+      @sync(seat)
+      @expect_true_pictures(seat)
+    }
   }
 }
 
@@ -137,14 +144,23 @@ fn World.refresh(edit self, seat: Seat, id: ViewId) {
 
 fn World.catch_up(edit self, seat: Seat) {
   // As in the server, only a viewer that's listed as disturbed gets its updates.
-  @board.find_disturbed(@now)
+  while not @board.search(@now) {}
   viewer = @clients[seat].id
   if @board.disturbed.has(viewer) {
-    for id in @board.stale_views(viewer, @now) { @refresh(seat, id) }
-    @board.settle(viewer)
+    @sync(seat)
     expect not @board.disturbed.has(viewer)
   }
 
+  @expect_true_pictures(seat)
+}
+
+fn World.sync(edit self, seat: Seat) {
+  viewer = @clients[seat].id
+  for id in @board.stale_views(viewer, @now) { @refresh(seat, id) }
+  @board.settle(viewer)
+}
+
+fn World.expect_true_pictures(self, seat: Seat) {
   for _, window in @clients[seat].windows {
     expect window.picture == @true_picture(window.wish, window.detail)
   }
@@ -174,17 +190,50 @@ test "every client's picture matches a freshly sorted table" (
   expect world.board.row_capacity == 0
 }
 
+test "pictures also match when a move trips more views than one call can find" (steps: [Step; 8]) {
+  var world = World()
+  for at in 0..120 { world.run(:watch(at % 2, :top(at % 4), :ranks_and_scores)) }
+  world.run(:score(:ann, 1))
+  for step in steps { world.run(step) }
+
+  world.run(:sync(1))
+  world.catch_up(0)
+}
+
+test "a search finishes, however fast scores come and views are opened or read again" {
+  now = MonotonicTime.distant_past()
+  var board = Board(period)
+  viewers = List.filled_by(640, _ => board.join())
+  for viewer in viewers { _ = board.watch(viewer, :top(1), :ranks, now) }
+
+  var step_count = 1
+  _ = board.add_score("ann", 1, now)
+  while not board.search(now) {
+    step_count += 1
+    expect step_count <= 11
+    for viewer in viewers {
+      id = ViewId { viewer, number: 1 }
+      if not board.index.armed.has(id) { _ = board.refresh(id, now) }
+      _ = board.watch(viewer, :top(1), :ranks, now)
+    }
+
+    _ = board.add_score("ann", 1, now)
+  }
+
+  expect step_count == 11 and board.disturbed == Set.of(viewers)
+}
+
 test "a move disturbs only the viewers that are near it" {
   now = MonotonicTime.distant_past()
   var board = Board(period)
   for number in 0..1000 { _ = board.add_score("p{number}", 10 * number, now) }
-  board.find_disturbed(now)
+  expect board.search(now)
   viewers = List.filled_by(1000, _ => board.join())
   for number, viewer in viewers {
     _ = board.watch(viewer, :around("p{number}", 1), :ranks, now)
   }
 
   _ = board.add_score("p500", 15, now)  // This passes p501.
-  board.find_disturbed(now)
+  expect board.search(now)
   expect board.disturbed == Set.of(viewers[499..503])
 }

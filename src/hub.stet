@@ -9,8 +9,10 @@ import ./index { ViewId, ViewerId }
 import ./players { Points, Score }
 import ./queries { Query, shows }
 import ./standings { Award, Standings, points_of }
+import ./turns
 import ./updates { Detail }
 
+const views_per_wake = 64
 const viewer_woken = tasks.Notify.new()
 
 pub shared port Hub = State {
@@ -27,17 +29,25 @@ pub shared port Hub = State {
   is_watching,
   row_counts,
   tick,
+  wake_some,
   is_due,
 }
 
 pub type State {
   board: Board,
   guests: Guests,
-  due: Set<ViewerId> = Set(),  // The viewers that have been woken, and have yet to catch up.
+  round: Set<ViewerId> = Set(),  // The viewers that this tick has yet to wake.
+  due: Set<ViewerId> = Set(),    // The viewers that have been woken, and have yet to catch up.
 }
   // Nobody becomes due without being woken.
   claim every method {
     every viewer in @due { (old @due).has(viewer) or was_woken(viewer) }
+  }
+  // Nobody is passed over. A viewer with a view only gets out of a round by becoming due.
+  claim every method {
+    every viewer in old @round {
+      @round.has(viewer) or @due.has(viewer) or view_count(@board.views, viewer) == 0
+    }
   }
   // Points count for their whole period.
   claim every method {
@@ -91,7 +101,13 @@ pub fn State.add_score(edit self, name: Str, points: Points) -> Score? {
 }
 
 // However a connection ends, even in a panic, its Membership is dropped, which closes its views.
-pub unique type Membership { pub readonly viewer: ViewerId } cleanup Hub.leave(viewer)
+pub unique type Membership { pub readonly viewer: ViewerId } cleanup leave_in_turn(viewer)
+
+// Closing views is work too, and a whole crowd may hang up at once.
+fn leave_in_turn(viewer: ViewerId) {
+  if Hub.is_watching(viewer) { _ = turns.wait_in_line() }
+  Hub.leave(viewer)
+}
 
 pub fn State.join(edit self) -> Membership { Membership { viewer: @board.join() } }
 
@@ -100,6 +116,7 @@ pub fn State.leave(edit self, viewer: ViewerId) {
     and not @due.has(viewer)
     and not @guests.admitted.has(viewer)
 
+  @round.swap_remove(viewer)
   @due.swap_remove(viewer)
   @guests.release(viewer)
   @board.leave(viewer)
@@ -161,25 +178,56 @@ pub fn State.settle(edit self, viewer: ViewerId) { @board.settle(viewer) }
 // ## Pushing updates
 
 // Disturbed viewers are woken once in a tick, and not at each score. Otherwise one score could cost
-// thousands of writes before the next was read, and the table would fall behind.
+// thousands of writes before the next was read, and the table would fall behind. A tick goes in
+// small steps, which take turns with the guests.
 pub fn tick_every(interval: Duration) {
   loop {
-    Hub.tick()
+    while not Hub.tick() {
+      if not wait_for_next_step() { return }
+    }
 
-    // The viewers that were woken get a turn before the interval starts.
-    if tasks.sleep(0s) is not :woke or tasks.sleep(interval) is not :woke { return }
+    while Hub.wake_some() {
+      if not wait_for_next_step() { return }
+    }
+
+    if tasks.sleep(interval) is not :woke { return }
   }
 }
 
-pub fn State.tick(edit self) {
-  // The owner of every view that's wrong is due.
-  claim every id, _ in @board.views { @is_right(id) or @due.has(id.viewer) }
+// Any viewers that were just woken run first. Returns false if the task is canceled.
+fn wait_for_next_step() -> Bool { tasks.sleep(0s) is :woke and turns.wait_at_front() }
+
+// Takes a step toward starting a round of updates, and returns true once it has started.
+pub fn State.tick(edit self) -> Bool {
+  // The owner of every view that's wrong is in the round.
+  claim if result {
+    every id, _ in @board.views { @is_right(id) or @round.has(id.viewer) }
+  }
+
   claim @is_current()
 
-  @board.find_disturbed(Clock.monotonic())
-  for viewer in @board.disturbed {
-    if @due.add(viewer) { became_due(viewer).wake_all() }
+  if not @board.search(Clock.monotonic()) { return false }
+  @round.add_all(@board.disturbed)
+  true
+}
+
+// Wakes the next few viewers of the round. Returns false if there were none left.
+pub fn State.wake_some(edit self) -> Bool {
+  claim result == ((old @round).size > 0)
+  claim if result { @round.size < (old @round).size }
+
+  if @round.is_empty() { return false }
+  var views_woken = 0
+  while views_woken < views_per_wake and not @round.is_empty() {
+    viewer = @round.key_at(@round.size - 1)
+    @round.swap_remove(viewer)
+    if @due.add(viewer) {
+      became_due(viewer).wake_all()
+      views_woken += @board.numbers_of(viewer).size
+    }
   }
+
+  true
 }
 
 pub fn State.is_due(self, viewer: ViewerId) -> Bool { @due.has(viewer) }

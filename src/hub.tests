@@ -1,6 +1,6 @@
 import sim
 
-with Hub = new(1h, 100)
+with Hub = new(1h, 100), turns.Turns = turns.new()
 
 type Step = tick | add_score | watch | stale_views | refresh
 
@@ -12,7 +12,7 @@ test "whichever step reads the clock, points count until the last millisecond, a
   (age, points) = each((1h - 1ms, 5), (1h, 0))
   _ = tasks.sleep(age)
   match each(Step.all) {
-    :tick => Hub.tick()
+    :tick => _ = Hub.tick()
     :add_score => _ = Hub.add_score("bob", 1)
     :watch => _ = Hub.watch(fan.viewer, :top(1), :ranks)
     :stale_views => _ = Hub.stale_views(fan.viewer)

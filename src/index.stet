@@ -28,6 +28,13 @@ pub type Index {
     every score in triggers.scores { @by_score.has((score, id)) }
       and every name in triggers.names { @by_name.has((name, id)) }
   }
+  // Nothing is left behind for a view that's disarmed, so it can't be found again.
+  claim every entry in @by_score.entries() {
+    @armed.get(entry.key.1) is some(triggers) and triggers.scores.has(entry.key.0)
+  }
+  claim every entry in @by_name.entries() {
+    @armed.get(entry.key.1) is some(triggers) and triggers.names.has(entry.key.0)
+  }
 
 pub fn Index.new() -> Index {
   claim result.armed.is_empty()
@@ -39,14 +46,23 @@ pub fn Index.arm(edit self, id: ViewId, take triggers: Triggers) {
   claim @armed.get(id) == triggers
   claim every other: ViewId { other == id or @armed.get(other) == (old @armed).get(other) }
 
+  @disarm(id)
+  spec start = self
   for at, score in triggers.scores {
     invariant every done in triggers.scores[..at] { @by_score.has((done, id)) }
+    invariant every entry in @by_score.entries() {
+      start.by_score.entries().has(entry)
+        or (entry.key.1 == id and triggers.scores.has(entry.key.0))
+    }
 
     _ = @by_score.put((score, id), ())
   }
 
   for at, name in triggers.names {
     invariant every done in triggers.names[..at] { @by_name.has((done, id)) }
+    invariant every entry in @by_name.entries() {
+      start.by_name.entries().has(entry) or (entry.key.1 == id and triggers.names.has(entry.key.0))
+    }
 
     _ = @by_name.put((name, id), ())
   }
@@ -60,41 +76,60 @@ pub fn Index.disarm(edit self, id: ViewId) {
 
   triggers = @armed.swap_remove(id) else return
   @trimmer.trim(edit @armed)
-  for score in triggers.scores { _ = @by_score.remove((score, id)) }
-  for name in triggers.names { _ = @by_name.remove((name, id)) }
-}
+  for at, score in triggers.scores {
+    invariant every entry in @by_score.entries() {
+      (old @by_score).entries().has(entry)
+        and not (entry.key.1 == id and triggers.scores[..at].has(entry.key.0))
+    }
 
-// Disarms the views that have a trigger for this move, and returns them, some more than once.
-pub fn Index.trip(edit self, move: Move) -> List<ViewId> {
-  claim every id, triggers in @armed {
-    (old @armed).get(id) == triggers and not is_tripped(triggers, move)
+    _ = @by_score.remove((score, id))
   }
 
-  claim every id, _ in old @armed { @armed.has(id) or result.has(id) }
+  for at, name in triggers.names {
+    invariant every entry in @by_name.entries() {
+      (old @by_name).entries().has(entry)
+        and not (entry.key.1 == id and triggers.names[..at].has(entry.key.0))
+    }
 
-  tripped = @find(move)
-  for id in tripped { @disarm(id) }
-  tripped
+    _ = @by_name.remove((name, id))
+  }
 }
 
-fn Index.find(self, move: Move) -> List<ViewId> {
-  claim every id, triggers in @armed {
-    if is_tripped(triggers, move) { result.has(id) }
+// Disarms one of the views that have a trigger for this move, and returns it.
+pub fn Index.trip_one(edit self, move: Move) -> ViewId? {
+  claim if result is some(id) {
+    (old @armed).get(id) is some(triggers)
+      and is_tripped(triggers, move)
+      and not @armed.has(id)
+      and @armed.size == (old @armed).size - 1
+      and every other: ViewId { other == id or @armed.get(other) == (old @armed).get(other) }
+  } else {
+    identical(self, old self) and every _, triggers in @armed { not is_tripped(triggers, move) }
+  }
+
+  id = try @find(move)
+  @disarm(id)
+  id
+}
+
+fn Index.find(self, move: Move) -> ViewId? {
+  claim if result is some(id) {
+    @armed.get(id) is some(triggers) and is_tripped(triggers, move)
+  } else {
+    every _, triggers in @armed { not is_tripped(triggers, move) }
   }
 
   span = @by_score.iter().at_least((move.low(), first_id)).less_than((move.high() + 1, first_id))
-  in_span = span.map((key, _) => key.1)
-  prove every entry in span.entries() { in_span.has(entry.key.1) }
-  prove every entry in @by_score.entries() {
-    if move.low() <= entry.key.0 <= move.high() { in_span.has(entry.key.1) }
+  prove every entry in span.entries() {
+    @by_score.entries().has(entry) and move.low() <= entry.key.0 <= move.high()
   }
+
+  if span.first() is some(entry) { return entry.key.1 }
 
   named = @by_name.iter().at_least((move.name, first_id)).at_most((move.name, last_id))
-  waiting = named.map((key, _) => key.1)
-  prove every entry in named.entries() { waiting.has(entry.key.1) }
-  prove every entry in @by_name.entries() {
-    if entry.key.0 == move.name { waiting.has(entry.key.1) }
+  prove every entry in named.entries() {
+    @by_name.entries().has(entry) and entry.key.0 == move.name
   }
 
-  in_span + waiting
+  (try named.first()).key.1
 }

@@ -15,7 +15,9 @@ fn sample() -> Index {
 }
 
 fn Index.numbers_tripped(edit self, name: Str, from: Score?, to: Score?) -> List<Size> {
-  @trip(Move { name, from, to }).map(id => id.number).sorted()
+  var numbers = List<Size>()
+  while @trip_one(Move { name, from, to }) is some(id) { numbers.push(id.number) }
+  numbers.sorted()
 }
 
 test "a move trips only the views in its span, and only once" {

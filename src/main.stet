@@ -8,6 +8,7 @@ import server/config
 import server/listener
 import ./hub { Hub }
 import ./talk
+import ./turns { Turns }
 
 // A score has no other way to the table than through the check of its connection's token.
 claim never uses Hub.add_score except [talk.handle_connection]
@@ -26,7 +27,7 @@ fn main() { serve(talk.options) }
 fn serve(limits: listener.Options) {
   Options { listen: address, period, tick } = cli.read<Options>("leaderboard")
   tokens = config.tokens_from_env("TOKENS")  // The games that may post scores.
-  with Hub = hub.new(period, limits.effective_max_connections()) {
+  with Hub = hub.new(period, limits.effective_max_connections()), Turns = turns.new() {
     has_listened = listener.serve(
       address.host,
       address.port,

@@ -300,6 +300,15 @@ test "a viewer that stops reading holds nobody up, and later skips ahead" {
   })
 }
 
+test "a round that takes many steps reaches every viewer" {
+  with_server(() => {
+    for i in 0..5 { _ = send("fan-{i}", "watch top 1\n".repeat(64)) }
+    _ = send("game", "score ann 1\n")
+    updates = List.filled_by(64, i => "update {i + 1} 1\nenter 1 ann\n").join("")
+    for i in 0..5 { expect receive("fan-{i}") == updates }
+  })
+}
+
 test "a viewer that hangs up doesn't affect the others" {
   with_server(() => {
     for name in ["gone", "fan"] { _ = send(name, "watch top 1\nwatch around bob 1\n") }

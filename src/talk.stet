@@ -1,5 +1,6 @@
 // Handles one connection: it reads each line, runs the command, and sends the reply.
 import net
+import tasks
 import server/auth_throttle
 import server/config
 import server/listener
@@ -9,6 +10,7 @@ import ./memory
 import ./players { Points }
 import ./protocol { Command, max_line_size, spelled }
 import ./queries { Query }
+import ./turns
 import ./updates { Detail }
 
 const idle_timeout = 60s
@@ -68,8 +70,9 @@ pub fn handle_connection(edit connection: listener.Connection, tokens: config.To
 
     // Until its first line has arrived, a connection gives way to a newer one if the listener is
     // full. From then on it has to be a game or a guest.
-    if not is_signed_in and command is not :auth(_) and not Hub.admit_guest(viewer) {
-      return connection.send("bye full\n")
+    if not is_signed_in and command is not :auth(_) {
+      if not Hub.admit_guest(viewer) { return connection.send("bye full\n") }
+      take_turn(is_signed_in)
     }
 
     reply = match command {
@@ -91,7 +94,7 @@ pub fn handle_connection(edit connection: listener.Connection, tokens: config.To
         "error no-such-view\n"
       }
       :sync => {
-        catch_up(edit connection, viewer)
+        catch_up(edit connection, viewer, is_signed_in)
         "ok\n"
       }
     }
@@ -110,7 +113,9 @@ fn next_line(
 ) -> List<u8> {
   // A connection that has a view waits only where its own wake-up can reach it.
   claim if succeeds {
-    Hub.is_watching(viewer: viewer) returned false or listener.Connection.read_line_or called
+    Hub.is_watching(viewer: viewer) returned false
+      or last has_whole_line returned true
+      or listener.Connection.read_line_or called
   }
 
   claim before listener.Connection.read_line_or(_, _, key, _) { key == hub.became_due(viewer) }
@@ -119,17 +124,33 @@ fn next_line(
   is_watching = Hub.is_watching(viewer)
   connection.idle_timeout = if is_watching or is_signed_in { forever } else { idle_timeout }
   loop {
-    if Hub.is_due(viewer) { catch_up(edit connection, viewer) }
+    if Hub.is_due(viewer) {
+      take_turn(is_signed_in)
+      catch_up(edit connection, viewer, is_signed_in)
+    }
+
     connection.mark_idle()  // A shutdown doesn't wait for a connection that is between requests.
 
     // `read_line_or` gives way to other tasks after every line, which would slow a burst of scores.
-    if not is_watching { return connection.read_line(max_line_size) }
+    if not is_watching or (is_signed_in and has_whole_line(connection)) {
+      return connection.read_line(max_line_size)
+    }
+
     return connection.read_line_or(max_line_size, hub.became_due(viewer), () => Hub.is_due(viewer))
       else continue
   }
 }
 
-fn catch_up(edit connection: listener.Connection, viewer: ViewerId) {
+fn has_whole_line(connection: listener.Connection) -> Bool { connection.buffered().has('\n') }
+
+// A game never waits in line, since its next score would be stuck behind the guests too.
+fn take_turn(is_signed_in: Bool) {
+  may_go_on = if is_signed_in { tasks.yield_now() } else { turns.wait_in_line() }
+  if not may_go_on { fail listener.EndReason.draining }  // A shutdown has canceled the wait.
+}
+
+// The caller has taken a turn for the first batch.
+fn catch_up(edit connection: listener.Connection, viewer: ViewerId, is_signed_in: Bool) {
   // Every stale view is refreshed, and the viewer is then settled.
   claim if succeeds {
     last Hub.stale_views(asker) returned ids
@@ -152,6 +173,7 @@ fn catch_up(edit connection: listener.Connection, viewer: ViewerId) {
   while done < stale.size {
     invariant Hub.refresh.calls.map(call => call.args.id) == stale[..done]
 
+    if done > 0 { take_turn(is_signed_in) }
     batch = next_batch(stale[done..])
     connection.send(batch.text)
     done += batch.view_count
