@@ -4,7 +4,7 @@ import net
 import settings
 import tasks
 import ./client { Cell, Client }
-import ./harness { ask_and_sync, read_some, take_every_connection, with_server }
+import ./harness { ask_and_sync, read_some, sign_in, take_every_connection, with_server }
 
 fn name(number: Int) -> Text { number.zero_pad(64) }
 
@@ -57,9 +57,73 @@ fn check_burst_after(port: net.Port, game: net.Conn, player_count: Int, pause: D
   check_top_ten(heard + ask_and_sync(fan, ""))
 }
 
+// What a crowd leaves the server holding for it, along with input that it has yet to read.
+type Stall = large_replies | small_replies | long_lines | updates
+type Crowd = early_guests | late_guests | signed_in
+
+// A refused view doesn't stop more from coming.
+fn gather(port: net.Port, is_signed_in: Bool) -> List<net.Conn> {
+  var crowd = List<net.Conn>()
+  while crowd.size < 350 {
+    socket = if is_signed_in { sign_in(port) } else { net.connect("127.0.0.1", port) }
+    socket.add("watch-scores top 101\n")
+    if read_some(socket) == "bye full\n" { break }
+    crowd.push(socket)
+  }
+
+  crowd
+}
+
+fn stall(crowd: [net.Conn], game: net.Conn, kind: Stall) {
+  if kind is :updates {
+    for _ in 0..30 {
+      _ = ask_and_sync(game, List.filled_by(101, i => "score {name(i)} 1\n").join(""))
+      _ = tasks.sleep(50ms)
+    }
+  }
+
+  friends = "watch-scores friends {List.filled_by(101, name).join(" ")}".pad_end(8192)
+  burst = match kind {
+    :large_replies | :updates => large_replies().repeat(2)
+    :small_replies => "unwatch 0\n".repeat(30_000)
+    :long_lines => List.filled_by(80, i => "{friends}\nunwatch {i + 2}\n").join("")
+  }
+
+  tasks.limit_waits(2s, () => {
+    tasks.each_index(crowd.size, i => { _ = Net.write(crowd[i], burst) })
+    _ = tasks.sleep(forever)
+  })
+}
+
+// However the crowd stalls, and whether it comes before the table fills or after, nobody is cut.
+fn check_stall(port: net.Port, game: net.Conn, who: Crowd, kind: Stall) {
+  var posted = 0
+  _ = post_batch(game, edit posted)
+  fan = net.connect("127.0.0.1", port)
+  heard = ask_and_sync(fan, "watch top 10\n")
+  if who is :late_guests { overfill_table(game, edit posted) }
+  crowd = gather(port, who is :signed_in)
+  stall(crowd, game, kind)
+  overfill_table(game, edit posted)
+
+  // Callers that never finish a line take nearly all the connections that are left.
+  lurkers = List.filled_by(390 - crowd.size, _ => net.connect("127.0.0.1", port))
+  for socket in lurkers { socket.add("w".repeat(8192)) }
+  overfill_table(game, edit posted)
+
+  check_top_ten(heard + ask_and_sync(fan, ""))
+  if crowd.any(socket => Net.peek(socket) is :broken) { panic("the server ran out of memory") }
+}
+
 fn main() {
   port = settings.port("PORT") else panic("PORT isn't set")
   for (player_count, pause) in [(1000, 0s), (1000, 3s), (80_000, 3s)] {
     with_server(port, "1h", "100M", game => check_burst_after(port, game, player_count, pause))
+  }
+
+  for who in Crowd.all {
+    for kind in Stall.all {
+      with_server(port, "1h", "100M", game => check_stall(port, game, who, kind))
+    }
   }
 }
