@@ -20,7 +20,8 @@ pub shared port Hub = State {
   join,
   leave,
   admit_guest,
-  release_guest,
+  sign_in,
+  client_count,
   watch,
   unwatch,
   stale_views,
@@ -36,6 +37,7 @@ pub shared port Hub = State {
 pub type State {
   board: Board,
   guests: Guests,
+  games: Set<ViewerId> = Set(),  // The connections that have signed in.
   round: Set<ViewerId> = Set(),  // The viewers that this tick has yet to wake.
   due: Set<ViewerId> = Set(),    // The viewers that have been woken, and have yet to catch up.
 }
@@ -115,16 +117,30 @@ pub fn State.leave(edit self, viewer: ViewerId) {
   claim view_count(@board.views, viewer) == 0
     and not @due.has(viewer)
     and not @guests.admitted.has(viewer)
+    and not @games.has(viewer)
 
   @round.swap_remove(viewer)
   @due.swap_remove(viewer)
   @guests.release(viewer)
+  @games.swap_remove(viewer)
   @board.leave(viewer)
 }
 
 pub fn State.admit_guest(edit self, viewer: ViewerId) -> Bool { @guests.admit(viewer) }
 
-pub fn State.release_guest(edit self, viewer: ViewerId) { @guests.release(viewer) }
+pub fn State.sign_in(edit self, viewer: ViewerId) {
+  claim @games.has(viewer) and not @guests.admitted.has(viewer)
+
+  @guests.release(viewer)
+  @games.add(viewer)
+}
+
+// A client is a connection that has been let in, as a guest or a game.
+pub fn State.client_count(self) -> Size {
+  claim result == @guests.admitted.size + @games.size
+
+  @guests.admitted.size + @games.size
+}
 
 pub fn State.watch(edit self, viewer: ViewerId, take query: Query, detail: Detail) -> Notice? {
   claim (result is none) == (view_count((old @board).views, viewer) >= 64)

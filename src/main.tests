@@ -371,6 +371,21 @@ test "guests that arrive at once can't share the last place" {
   })
 }
 
+test "memory is kept for each guest and game, from when it's let in until it hangs up" {
+  with_server(() => {
+    _ = send("fan", "sync\nsync\n")
+    _ = send("other game", "sync\nauth {token}\nauth {token}\n")
+    _ = send("lurker", "sy")
+    _ = send("game", "score ann 1\n")
+    expect last Hub.client_count() returned 3
+
+    for name in ["fan", "other game"] { close(name) }
+    wait(1s)
+    _ = send("game", "score ann 1\n")
+    expect last Hub.client_count() returned 1
+  })
+}
+
 test "a caller without a token can't post a score" {
   with_server(() => {
     expect send("cheat", "score ann 100\n") == "error denied\n"

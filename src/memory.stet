@@ -1,4 +1,4 @@
-// Whether there's memory for another score or another view.
+// Whether there's memory for another score, view or guest.
 import runtime
 import server/config
 import ./hub { Hub, RowCounts }
@@ -9,18 +9,40 @@ pub const per_row = 256
 // A row that's already there can still grow, as when a longer name takes its place.
 const growth_per_row = 128
 
+// A client that stops reading holds a buffer of input and a batch of updates, and was measured at
+// up to 121 KB. This covers that, less the 22 KB that a caller can hold before it's let in.
+pub const per_client = 104 << 10
+
 pub fn has_room_for_score() -> Bool {
-  config.has_memory_for_growth(kept_for_views(Hub.row_counts()))
+  config.has_memory_for_growth(
+    kept_for_views(Hub.row_counts()) + kept_for_clients(Hub.client_count())
+  )
 }
 
-// Anyone may watch, so views are refused while there's still memory for scores: a tenth of the
-// limit, and more as the views take more.
-pub fn has_room_for_view() -> Bool {
-  rows = Hub.row_counts()
-  tenth = if runtime.read(:memory_limit) is some(limit) { limit / 10 } else { 0 }
-  kept_for_scores = Size(tenth + per_row / 2 * (rows.empty + rows.filled))
-  config.has_memory_for_growth(kept_for_views(rows) + kept_for_scores)
+pub fn has_room_for_view() -> Bool { leaves_room_for_scores(Hub.client_count()) }
+
+// A few guests always fit, however full the table is.
+pub fn has_room_for_guest() -> Bool {
+  client_count = Hub.client_count() + 1
+  kept_for_clients(client_count) == 0 or leaves_room_for_scores(client_count)
 }
+
+// Anyone may watch, so views and guests are refused while there's still memory for scores: a tenth
+// of the limit, and more as the views take more.
+fn leaves_room_for_scores(client_count: Size) -> Bool {
+  rows = Hub.row_counts()
+  kept_for_scores = Size(limit() / 10 + per_row / 2 * (rows.empty + rows.filled))
+  config.has_memory_for_growth(
+    kept_for_views(rows) + kept_for_clients(client_count) + kept_for_scores
+  )
+}
+
+fn limit() -> Int { runtime.read(:memory_limit) else 0 }
+
+// Any client may stop reading, so what it would then hold is kept for it. The library stops growth
+// at 70% of the limit, and the runtime may cut connections from 84%. Of the room in between, new
+// callers can take 9%, which leaves a twentieth for the first clients.
+fn kept_for_clients(count: Size) -> Int { max(per_client * count - limit() / 20, 0) }
 
 // An update can't be refused, so what the open views may yet take is kept for them.
 fn kept_for_views(rows: RowCounts) -> Int {

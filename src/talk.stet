@@ -21,8 +21,7 @@ pub const options: listener.Options = listener.Options {
   shutdown_timeout: 4s,
   files_per_connection: 0,
 
-  // A client that sends a burst of commands and reads nothing was measured at 87 KB. If this were
-  // any less than that, a crowd of them would run the server out of memory.
+  // This only sets the number of connections. memory.stet keeps the room that they need.
   memory_per_connection: 128 << 10,
 
   // Sessions here are long and light. In a line, a crowd of 10,000 took 6 s to get in.
@@ -43,11 +42,17 @@ pub fn handle_connection(edit connection: listener.Connection, tokens: config.To
   }
 
   claim after add_score(_, _) returned reply { listener.Connection.send(bytes: reply) called }
-  claim after watch(_, _, _) returned reply { listener.Connection.send(bytes: reply) called }
+  claim after watch(_, _, _) returned reply {
+    listener.Connection.send_while_reading(bytes: reply) called
+  }
 
-  // Whatever asks for memory leaves room for every open view to fill up.
+  // Whatever asks for memory leaves room for every open view to fill up, and for every client to
+  // stop reading, apart from a twentieth of the limit that's spare.
   claim before config.has_memory_for_growth(spare) {
-    last Hub.row_counts() returned rows and spare >= memory.per_row * rows.empty
+    last Hub.row_counts() returned rows
+      and last Hub.client_count() returned clients
+      and last memory.limit() returned limit
+      and spare >= memory.per_row * rows.empty + max(memory.per_client * clients - limit / 20, 0)
   }
 
   // A connection that has neither a token nor a guest's place never gets to a second line.
@@ -59,7 +64,7 @@ pub fn handle_connection(edit connection: listener.Connection, tokens: config.To
 
   membership = Hub.join()
   viewer = membership.viewer
-  var is_signed_in = false
+  var is_signed_in = false, is_let_in = false
   loop {
     invariant if is_signed_in { auth_throttle.verify_token_text returned :valid(_) }
 
@@ -71,7 +76,8 @@ pub fn handle_connection(edit connection: listener.Connection, tokens: config.To
     // Until its first line has arrived, a connection gives way to a newer one if the listener is
     // full. From then on it has to be a game or a guest.
     if not is_signed_in and command is not :auth(_) {
-      if not Hub.admit_guest(viewer) { return connection.send("bye full\n") }
+      has_room = is_let_in or memory.has_room_for_guest()
+      if not has_room or not Hub.admit_guest(viewer) { return connection.send("bye full\n") }
       take_turn(is_signed_in)
     }
 
@@ -83,7 +89,7 @@ pub fn handle_connection(edit connection: listener.Connection, tokens: config.To
           :try_later => return connection.send("bye try-later\n")
         }
 
-        Hub.release_guest(viewer)
+        Hub.sign_in(viewer)
         "ok\n"
       }
       :score(name, points) => if is_signed_in { add_score(name, points) } else { "error denied\n" }
@@ -99,8 +105,19 @@ pub fn handle_connection(edit connection: listener.Connection, tokens: config.To
       }
     }
 
-    connection.send(reply)
+    is_let_in = true
+    if is_signed_in and command is :score(_, _) {
+      connection.send(reply)  // A burst's replies share a write.
+    } else {
+      send_now(edit connection, reply)
+    }
   }
+}
+
+// While more input is waiting, `send` would keep a copy of the text and let replies pile up, past
+// the memory that's kept for a client.
+fn send_now(edit connection: listener.Connection, text: Str) {
+  connection.send_while_reading(text, max_buffered: 0)
 }
 
 // Waits for the client's next line, and meanwhile pushes its updates. Only this task writes to the
@@ -160,13 +177,17 @@ fn catch_up(edit connection: listener.Connection, viewer: ViewerId, is_signed_in
   }
 
   // Each batch is sent once, before the next is made, and nothing else is sent.
-  claim before listener.Connection.send(_, bytes) {
-    listener.Connection.send.calls.size + 1 == next_batch.calls.size
+  claim before listener.Connection.send_while_reading(_, bytes, _) {
+    listener.Connection.send_while_reading.calls.size + 1 == next_batch.calls.size
       and last next_batch returned batch
       and bytes == batch.text
   }
 
-  claim if succeeds { listener.Connection.send.calls.size == next_batch.calls.size }
+  claim if succeeds {
+    listener.Connection.send_while_reading.calls.size == next_batch.calls.size
+  }
+
+  claim never uses network except [listener.Connection.send_while_reading]
 
   stale = Hub.stale_views(viewer)
   var done = 0
@@ -175,7 +196,7 @@ fn catch_up(edit connection: listener.Connection, viewer: ViewerId, is_signed_in
 
     if done > 0 { take_turn(is_signed_in) }
     batch = next_batch(stale[done..])
-    connection.send(batch.text)
+    send_now(edit connection, batch.text)
     done += batch.view_count
   }
 
@@ -195,6 +216,7 @@ fn next_batch(stale: [ViewId]) -> Batch {
   for at, id in stale {
     if text.size >= write_size { return Batch { text, view_count: at } }
     text.add(protocol.update_text(Hub.refresh(id) else continue))
+    if text.size >= write_size { text.shrink_to_fit() }  // It may be held for as long as a minute.
   }
 
   Batch { text, view_count: stale.size }

@@ -238,6 +238,7 @@ fn room_after_crowds(port: net.Port, copies: Size) -> Int {
       _ = ask_and_sync(keeper, command)
       crowd_size = if round < common.size { 350 } else { 50 }
       crowd = List.filled_by(crowd_size, _ => net.connect("127.0.0.1", port))
+      for socket in crowd { _ = ask_and_sync(socket, "") }  // They get in while there's room.
       for socket in crowd { _ = ask_and_sync(socket, command.repeat(copies)) }
       for socket in crowd { hang_up(socket) }
     }

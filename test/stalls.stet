@@ -103,6 +103,7 @@ fn check_stall(port: net.Port, game: net.Conn, who: Crowd, kind: Stall) {
   heard = ask_and_sync(fan, "watch top 10\n")
   if who is :late_guests { overfill_table(game, edit posted) }
   crowd = gather(port, who is :signed_in)
+  if crowd.size < 40 { panic("too few viewers got in") }
   stall(crowd, game, kind)
   overfill_table(game, edit posted)
 
