@@ -95,6 +95,13 @@ fn stall(crowd: [net.Conn], game: net.Conn, kind: Stall) {
   })
 }
 
+// Connects callers that begin the longest line, and never finish it.
+fn lurk(port: net.Port, count: Size) -> List<net.Conn> {
+  lurkers = List.filled_by(count, _ => net.connect("127.0.0.1", port))
+  for socket in lurkers { socket.add("w".repeat(8192)) }
+  lurkers
+}
+
 // However the crowd stalls, and whether it comes before the table fills or after, nobody is cut.
 fn check_stall(port: net.Port, game: net.Conn, who: Crowd, kind: Stall) {
   var posted = 0
@@ -107,13 +114,24 @@ fn check_stall(port: net.Port, game: net.Conn, who: Crowd, kind: Stall) {
   stall(crowd, game, kind)
   overfill_table(game, edit posted)
 
-  // Callers that never finish a line take nearly all the connections that are left.
-  lurkers = List.filled_by(390 - crowd.size, _ => net.connect("127.0.0.1", port))
-  for socket in lurkers { socket.add("w".repeat(8192)) }
+  _lurkers = lurk(port, 390 - crowd.size)  // That's nearly all the connections that are left.
   overfill_table(game, edit posted)
 
   check_top_ten(heard + ask_and_sync(fan, ""))
   if crowd.any(socket => Net.peek(socket) is :broken) { panic("the server ran out of memory") }
+}
+
+// When memory is short, the listener hangs up on whoever it finds partway through a line.
+fn check_unfinished_lines(port: net.Port, game: net.Conn) {
+  var posted = 0
+  overfill_table(game, edit posted)
+  game.add("score an")
+  _ = tasks.sleep(2s)
+  _lurkers = lurk(port, 380)
+  _ = tasks.sleep(1s)
+
+  game.add("n 1\n")
+  if read_some(game) is not "ok 1\n" | "error full\n" { panic("the game was cut off") }
 }
 
 fn main() {
@@ -122,6 +140,7 @@ fn main() {
     with_server(port, "1h", "100M", game => check_burst_after(port, game, player_count, pause))
   }
 
+  with_server(port, "1h", "100M", game => check_unfinished_lines(port, game))
   for who in Crowd.all {
     for kind in Stall.all {
       with_server(port, "1h", "100M", game => check_stall(port, game, who, kind))
