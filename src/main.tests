@@ -165,6 +165,39 @@ test "updates go on while a command is half sent" {
   })
 }
 
+test "a line may have 8,192 bytes and no more, wherever it's split" {
+  with_server(() => {
+    _ = send("fan", "watch top 1\n")
+    name = each("fan", "game")
+    (size, expected) = each((8192, "ok\n"), (8193, "bye line-too-long\n"))
+    line = "sync".pad_end(size) + each("\n", "\r\n")
+    at = each(0, 2, line.size - 1)
+    early = send(name, line[..at])
+    expect (if early.is_empty() { send(name, line[at..]) } else { early }) == expected
+  })
+}
+
+test "a line that never ends is refused once it's too long" {
+  with_server(() => {
+    expect send("game", "x".repeat(5000)) == ""
+    expect send("game", "x".repeat(5000)) == "bye line-too-long\n"
+  })
+}
+
+test "the minute for the rest of a line starts again with input, and not with an update" {
+  with_tick("1s", () => {
+    _ = send("fan", "watch top 1\ns")
+    wait(40s)
+    expect send("fan", "y") == ""
+    wait(40s)
+    _ = send("game", "score ann 1\n")
+    wait(15s)
+    expect receive("fan") == "update 1 1\nenter 1 ann\n"
+    wait(5s)
+    expect receive("fan") == "bye idle\n"
+  })
+}
+
 test "a silent connection is kept only if it's watching or signed in" {
   with_tick("1s", () => {
     _ = send("fan", "watch top 1\n")

@@ -123,12 +123,26 @@ fn check_stall(port: net.Port, game: net.Conn, who: Crowd, kind: Stall) {
 
 // When memory is short, the listener hangs up on whoever it finds partway through a line.
 fn check_unfinished_lines(port: net.Port, game: net.Conn) {
+  others = List.filled_by(4, _ => net.connect("127.0.0.1", port))
+  for i, socket in others {
+    _ = ask_and_sync(socket, if i < 2 { "watch friends nobody\n" } else { "" })
+  }
+
   var posted = 0
   overfill_table(game, edit posted)
   game.add("score an")
+  for i, socket in others {
+    socket.add("sync".pad_end(if i % 2 == 0 { 4 } else { 8192 }))
+  }
+
   _ = tasks.sleep(2s)
   _lurkers = lurk(port, 380)
   _ = tasks.sleep(1s)
+
+  for socket in others {
+    socket.add("\n")
+    if read_some(socket) != "ok\n" { panic("a guest was cut off") }
+  }
 
   game.add("n 1\n")
   if read_some(game) is not "ok 1\n" | "error full\n" { panic("the game was cut off") }
