@@ -17,7 +17,7 @@ const idle_timeout = 60s
 const write_size = 16 << 10
 
 pub const options: listener.Options = listener.Options {
-  read_timeout: 60s,
+  idle_timeout,
   shutdown_timeout: 4s,
   files_per_connection: 0,
 
@@ -56,10 +56,9 @@ pub fn handle_connection(edit connection: listener.Connection, tokens: config.To
   }
 
   // A connection that has neither a token nor a guest's place never gets to a second line.
+  claim first_line.calls.size <= 1
   claim before next_line(_, _, _) {
-    next_line never called
-      or auth_throttle.verify_token_text returned :valid(_)
-      or last Hub.admit_guest returned true
+    auth_throttle.verify_token_text returned :valid(_) or last Hub.admit_guest returned true
   }
 
   membership = Hub.join()
@@ -67,8 +66,13 @@ pub fn handle_connection(edit connection: listener.Connection, tokens: config.To
   var is_signed_in = false, is_let_in = false
   loop {
     invariant if is_signed_in { auth_throttle.verify_token_text returned :valid(_) }
+    invariant first_line.calls.size == Int(is_let_in)
 
-    line = next_line(edit connection, viewer, is_signed_in)
+    line = if is_let_in {
+      next_line(edit connection, viewer, is_signed_in)
+    } else {
+      first_line(edit connection)
+    }
 
     // A bad line closes the connection, since the client may be speaking some other protocol.
     command = protocol.parse_command(line) else return connection.send("bye bad-command\n")
@@ -120,6 +124,11 @@ fn send_now(edit connection: listener.Connection, text: Str) {
   connection.send_while_reading(text, max_buffered: 0)
 }
 
+fn first_line(edit connection: listener.Connection) -> List<u8> {
+  connection.mark_idle()
+  connection.read_line(max_line_size)
+}
+
 // Waits for the client's next line, and meanwhile pushes its updates. Only this task writes to the
 // socket, so updates and replies stay in order, and a client that's slow to read delays only
 // itself.
@@ -128,37 +137,61 @@ fn next_line(
   viewer: ViewerId,
   is_signed_in: Bool,
 ) -> List<u8> {
-  // A connection that has a view waits only where its own wake-up can reach it.
-  claim if succeeds {
-    Hub.is_watching(viewer: viewer) returned false
-      or last has_whole_line returned true
-      or listener.Connection.read_line_or called
+  // A client waits for input only where its own wake-up can reach it.
+  claim before listener.Connection.wait_for_more_input_or(_, key, _, _) {
+    key == hub.became_due(viewer)
   }
 
-  claim before listener.Connection.read_line_or(_, _, key, _) { key == hub.became_due(viewer) }
+  claim before listener.Connection.read_until(_, _, _) { last has_line_end returned true }
+  claim never uses network except [
+    listener.Connection.wait_for_more_input_or,
+    listener.Connection.read_until,
+    catch_up,
+  ]
 
   // A viewer may only listen, and a game may go a long time between scores.
-  is_watching = Hub.is_watching(viewer)
-  connection.idle_timeout = if is_watching or is_signed_in { forever } else { idle_timeout }
+  may_be_silent = is_signed_in or Hub.is_watching(viewer)
+  var line = List<u8>(), time_left = if may_be_silent { forever } else { idle_timeout }
   loop {
     if Hub.is_due(viewer) {
       take_turn(is_signed_in)
       catch_up(edit connection, viewer, is_signed_in)
     }
 
-    connection.mark_idle()  // A shutdown doesn't wait for a connection that is between requests.
-
-    // `read_line_or` gives way to other tasks after every line, which would slow a burst of scores.
-    if not is_watching or (is_signed_in and has_whole_line(connection)) {
-      return connection.read_line(max_line_size)
+    // A shutdown doesn't wait for a connection that is between requests.
+    if line.is_empty() { connection.mark_idle() }
+    if has_line_end(connection) {
+      line.append(connection.read_until('\n', max_line_size + 1))
+      line.truncate(checked_size(line))
+      return line
     }
 
-    return connection.read_line_or(max_line_size, hub.became_due(viewer), () => Hub.is_due(viewer))
-      else continue
+    // Part of a line is kept here, and not in the listener. When other callers leave it short of
+    // memory, it hangs up on everyone that it finds partway through one, even a game.
+    if connection.buffered_size() > 0 {
+      line.extend(connection.buffered())
+      connection.skip(connection.buffered_size())
+      _ = checked_size(line)
+      time_left = idle_timeout
+      continue
+    }
+
+    start = Clock.monotonic()
+    outcome =
+      connection.wait_for_more_input_or(hub.became_due(viewer), time_left, () => Hub.is_due(viewer))
+    if outcome is :timed_out { fail listener.EndReason.idle }
+    time_left -= Clock.monotonic() - start
   }
 }
 
-fn has_whole_line(connection: listener.Connection) -> Bool { connection.buffered().has('\n') }
+fn has_line_end(connection: listener.Connection) -> Bool { connection.buffered().has('\n') }
+
+// Returns the line's size without any final CR, or fails if that's too long.
+fn checked_size(line: [u8]) -> Size {
+  size = (line.strip_suffix("\r") else line).size
+  if size > max_line_size { fail listener.EndReason.too_long }
+  size
+}
 
 // A game never waits in line, since its next score would be stuck behind the guests too.
 fn take_turn(is_signed_in: Bool) {
