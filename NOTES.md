@@ -29,4 +29,5 @@ None.
 - Views are numbered from 1 on each connection, and end with it. A number isn't used twice.
 - A connection that's neither watching nor signed in is closed after 60 s of silence. Any connection is closed if it stops for 60 s partway through a line, or reads nothing for 60 s while output is waiting.
 - One connection fits for each 256 KB of the memory limit, up to three quarters of the limit on open files, and a tenth of those are kept for games. Once callers without a token have the rest, another gets `bye full` at its first command, unless that's `auth`. So a game should sign in before anything else. If every connection is taken, a new caller may take the place of one that hasn't finished its first line.
-- As memory runs out, new views are refused before scores are. Room is kept for every open view to fill up, on top of what it holds now, and not even scores may take that.
+- As memory runs out, new views and new viewers are refused before scores are, though a few viewers always get in. Room is kept for every open view to fill up, on top of what it holds now, and for every viewer and game to stop reading. Not even scores may take that.
+- Callers without a token take turns, first come first served, for each command and each batch of updates. So on a busy server their replies lag too. A connection that has signed in doesn't wait for them, even if it has views.

@@ -8,7 +8,7 @@ A TCP server that keeps thousands of small views of one ranking current. Games p
 | Setting | Meaning |
 |-|-|
 | `TOKENS` | The games that may post scores, as `name:token` pairs with commas between them |
-| `STET_MEMORY` | The memory limit, such as `3G`, which is enough for 10,000 viewers. By default it's the container's or the machine's |
+| `STET_MEMORY` | The memory limit, such as `3G` (see [How many fit](#how-many-fit)). By default it's the container's or the machine's |
 | `--listen HOST:PORT` | Where clients connect |
 | `--period 1h` | How long each score counts for |
 | `--tick 50ms` | How long changes are gathered before viewers are told |
@@ -51,6 +51,15 @@ Commands and replies are lines of words. In this session, the client's lines are
 - **A refusal** changes nothing. It's `error` and one of `denied`, `score-too-large` (over 2^53 − 1), `too-many-views` (over 64 on a connection), `no-such-view` or `full` (out of memory).
 - **When the server hangs up,** it says why if it can, with `bye` and one of `bad-command`, `line-too-long` (over 8,192 bytes), `bad-token`, `try-later`, `idle`, `full` or `stopping`. A number or a name that's out of range makes a bad command.
 
+## How many fit
+There's one connection for each 256 KB of the memory limit, and viewers may take nine tenths of those. Any of them may stop reading, so 104 KB is kept for each viewer or game that's connected, and the table is smaller while there are many. When the table is already large, viewers get `bye full` sooner.
+
+| `STET_MEMORY` | Viewers | Players beside them, with the longest names |
+|-|-:|-:|
+| `100M` | About 45, however full the table is | About 190,000 |
+| `100M` | 360, the most that it takes | About 85,000 |
+| `3G` | 10,000, with ten rows each | 1,000,000 |
+
 ## How it's built
 | In src/ | Has |
 |-|-|
@@ -59,19 +68,23 @@ Commands and replies are lines of words. In this session, the client's lines are
 | queries, updates | Each kind of view's rows, and the difference between two sets of them |
 | triggers, index | Which moves can disturb a view, and how to find those views |
 | board | All of that together, with no waiting and no clock |
-| guests, memory | How many connections may go without a token, and whether a score or a view fits |
+| guests, memory | How many connections may go without a token, and whether a score, a view or a guest fits |
+| turns | The line in which guests wait for the core, so that scores don't |
 | block_queue, trimmer | A queue that grows in small steps, and giving back a map's spare room |
 | hub, talk, protocol, main | The shared state and its tick, each connection, the text, and the settings |
 
-A move can only disturb rows whose scores lie between the player's old score and the new one. So views are indexed by the scores that they show, and only those that a move reaches are read again.
+A move can only disturb rows whose scores lie between the player's old score and the new one. So views are indexed by the scores that they show, and only those that a move reaches are read again. That's done in steps of a few milliseconds, with scores taken in between, so under load it's the viewers that lag.
 
 It runs on one core. These were measured on loopback, with a million players (about 220 MB) and one view of about ten rows on each connection. The scores went to random players, and disturbed nearly every view that wasn't at the top.
 
 | Viewers | Scores a second | From a score to its update (median) |
 |-:|-:|-:|
-| 1,000 | 5,000 | 60 ms |
-| 10,000 | 5,000 | 280 ms |
-| 10,000 | 15,000, the most that it took | 330 ms |
+| 1,000 | 5,000 | 35 ms |
+| 10,000 | 5,000 | 320 ms |
+| 10,000 | 15,000 | 330 ms |
+| 10,000 | 40,000, the most that it took | 520 ms |
+
+With 38,400 views of the top 101, all disturbed by every score, a score was answered in 2 ms (median), and 6 ms at most. With 10,000 viewers sending commands as fast as they could, it took up to 130 ms.
 
 ## What's proved
 **The table**
@@ -82,28 +95,31 @@ It runs on one core. These were measured on loopback, with a million players (ab
 - When a view is opened or refreshed, its rows and ranks are that slice of the table at that moment.
 - The board refuses a view exactly when its viewer has 64. Otherwise it opens the view that was asked for, and the first notice has each of its rows entering, and nothing else.
 - A refresh gives an update exactly when the view looks different. It has the rows that left, entered or changed, and no others, and names no player twice. A client that applies it to the rows that it had gets the new ones.
-- No view has more rows than the room that's counted for it. Each check of memory, for a score or a view, asks to leave room for the rows that open views have yet to get.
+- No view has more rows than the room that's counted for it. Each check of memory, for a score, a view or a guest, asks to leave room for the rows that open views have yet to get, and for every guest and game to stop reading.
 
 **The way to the viewer**
-- After each tick, every view is right or its viewer is due, and nobody becomes due without being woken.
+- A tick's search for disturbed views has fewer to look at after each step, whatever happens in between. When it ends, every view is right or its viewer is in that tick's round.
+- Each step of a round makes it shorter. A viewer with a view only gets out of it by becoming due, and nobody becomes due without being woken.
 - When a viewer catches up, each of its views that's wrong is refreshed. Unless the connection fails, the text of each update is handed to it once and in order, with nothing else in between.
 - That text is a first line with the view's number and the count, and then one line for each row, as described above. If each name is one word, none can break a line, and the parser accepts a score only for such a name.
 
-These stop at the runtime and the listener. That a tick happens, that a woken connection then catches up, and that the bytes reach the socket are only tested.
+These stop at the runtime and the listener. That a tick happens and takes all its steps, that a woken connection then catches up, and that the bytes reach the socket are only tested.
 
 **Commands**
 - A score gets to the table only from a connection whose token the library has accepted.
 - A `score` or a `watch` gives the board what the parser returned, and only if the library says that there's memory. Its reply is the total, the rows or the refusal that really came of it.
-- A connection without a token gets to a second line only if it was given a guest's place. Those are at most nine tenths of the connections, and a guest is refused only when all are taken.
+- A connection without a token gets to a second line only if it was given a guest's place. Those are at most nine tenths of the connections, and the hub refuses one only when all are taken.
 
 **Checked at run time:** the clock never goes back, only an open view is refreshed, and counters don't overflow. A failure of one would stop the server.
 
 **Only tested**
 - The rest of the parser, that each command runs once and for its own connection, the other replies, and that a view's number isn't used again.
 - That far-off views are left unread, the timeouts, the limit on wrong tokens, and when a guest's place is given back.
-- That scores keep flowing past viewers, though each waits for any round of updates that's under way. The built server takes scores past 6,400 of the largest views, and past crowds that take every connection, fill the memory, open views that grow later, or stop reading. The memory for a row and for a connection are measured figures, and not proved bounds.
+- That a score is answered within 250 ms, and that viewers get their turns meanwhile. The built server is timed past 38,400 of the largest views, and past crowds that flood it with commands or hang up at once.
+- That nobody is cut off, and that a guest is turned away when memory is short. The built server meets crowds that take every connection, fill the memory, open views that grow later, stop reading or leave lines unfinished. The memory for a row and for a connection are measured figures, and not proved bounds.
+- Putting together a line that arrives in pieces.
 - That expired scores and closed views give their memory back.
 - The hub's one-line methods that pass on a guest's admission, `unwatch`, settling, and whether a viewer is watching or due.
 - The whole: the board is compared with a model that sorts the table afresh, and the built server with another, over 5,000 views.
 
-**Neither:** games and viewers share a port and a core. So a flood of new connections or commands can still slow a game or turn it away for a time, and one caller on the local network can take every guest's place. Connections may hold up to half of the memory, besides the table and the views. With the table at a quarter of the limit, a full crowd that sent bursts and read nothing still reached the limit in one run of three, and there any connection may be cut.
+**Neither:** games and viewers share a port and a core. So a flood of new connections or of packets can still slow a game or turn a new one away for a time, and one caller on the local network can take every guest's place. A caller with a token is trusted: its commands don't wait in line, and it's let in however little memory is left. So a crowd with tokens could still hold up or cut off another game.
