@@ -98,7 +98,7 @@ With 38,400 views of the top 101, all disturbed by every score, a score was answ
 - No view has more rows than the room that's counted for it. Each check of memory, for a score, a view or a guest, asks to leave room for the rows that open views have yet to get, and for every guest and game to stop reading.
 
 **The way to the viewer**
-- A tick's search for disturbed views has fewer to look at after each step, whatever happens in between. When it ends, every view is right or its viewer is in that tick's round.
+- The board's search for disturbed views has fewer to look at after each step, whatever happens in between. When a tick's search ends, every view is right or its viewer is in that tick's round.
 - Each step of a round makes it shorter. A viewer with a view only gets out of it by becoming due, and nobody becomes due without being woken.
 - When a viewer catches up, each of its views that's wrong is refreshed. Unless the connection fails, the text of each update is handed to it once and in order, with nothing else in between.
 - That text is a first line with the view's number and the count, and then one line for each row, as described above. If each name is one word, none can break a line, and the parser accepts a score only for such a name.
