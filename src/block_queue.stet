@@ -44,7 +44,6 @@ pub fn BlockQueue.push_back(edit self, take item: T) {
 
   @size += 1
   spec before = @blocks.items()
-  proof split_at_ends(before)
   if edit @blocks.last() is some(block) and block.size < block_size {
     block.push_back(item)
     prove identical(@blocks.items()[..before.size - 1], before[..before.size - 1])
