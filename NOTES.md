@@ -12,16 +12,19 @@ None.
 6. **Nobody can cheat.** A caller without a token can't change the table.
 7. **A slow viewer hurts nobody else.** Whatever viewers watch, send or leave unread, a signed-in game keeps its connection and gets a prompt answer to each score, and a viewer that reads keeps its connection too.
 8. **I get my turn.** However busy the server is, a viewer that reads is never passed over for good, and its views end up right without its asking.
+9. **An `ok` is for keeps.** With `--data`, a score that got `ok` counts for its whole period and no longer, however often the server stops, and however it stops.
+10. **Sending again is safe.** However often a game sends a score again with its id while it counts, it counts once.
+11. **No means no.** A score that was refused never counts, even after a restart.
 
 ## Other rules
 - A player's score is the sum of their points from the last period, and not their best result.
 - A row is a rank and a name, so points that move nobody send nothing. Only under `watch-scores` is the score part of the row.
 - A viewer may skip steps. Changes within a tick are sent as one update, and when the viewer is slow or the server is busy, so are those of many ticks. `watch` and `sync` answer with the table as it is then.
-- Nothing is saved.
 - Only posting a score needs a token. Anyone who can reach the server may watch.
 - Viewers get nine tenths of the connections, on the same port as games.
 - Each posting of points expires by itself, one period after it arrived. A player leaves the table when their last one does, even if it was for 0 points.
-- A score has no id, so a game that sends one again after losing its connection may have it counted twice.
+- An id belongs to the game's name in `TOKENS`, and is remembered for exactly as long as its score counts. A refused score doesn't use it up. A score with no id counts every time.
+- A repeat gets `ok` with the player's present total, and doesn't extend the period. Neither it nor `error id-used` gives way to `full` or `score-too-large`.
 - A view never grows to take in a whole tie. The top ten has at most ten rows.
 - A view around a player is cut short at either end of the table. It's empty while that player isn't in the table, and fills when they return.
 - Friends who aren't in the table have no row until they score.
@@ -31,3 +34,8 @@ None.
 - One connection fits for each 256 KB of the memory limit, up to three quarters of the limit on open files, and a tenth of those are kept for games. Once callers without a token have the rest, another gets `bye full` at its first command, unless that's `auth`. So a game should sign in before anything else. If every connection is taken, a new caller may take the place of one that hasn't finished its first line.
 - As memory runs out, new views and new viewers are refused before scores are, though a few viewers always get in. Room is kept for every open view to fill up, on top of what it holds now, and for every viewer and game to stop reading. Not even scores may take that.
 - Callers without a token take turns, first come first served, for each command and each batch of updates. So on a busy server their replies lag too. A connection that has signed in doesn't wait for them, even if it has views.
+- With `--data`, a score gets `ok` only once it would survive a power cut. If it can't be saved it gets `error not-saved`, and if the server can't tell, `bye not-saved`. Viewers are served meanwhile.
+- Time spent stopped counts toward the period, by the machine's date, and counts as nothing if the date went back. Changing the date while the server runs moves no expiry, even after a later restart.
+- A changed `--period` applies to the points that still count, from when they arrived. Until the restart they count by the old period, so a longer one doesn't bring back those that ran out while the server was stopped.
+- Expired scores give their disk space back while the server runs.
+- A last write that was cut short is dropped. A folder that's otherwise damaged, is in use, can't be opened or doesn't fit in memory stops the server before it listens, with exit code 1 and nothing lost. A table always fits under the memory limit that it was saved under.
