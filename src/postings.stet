@@ -1,0 +1,17 @@
+// A score as a game posts it, and what can become of it.
+must only panic explicitly
+
+import ./players { Points, Score }
+
+// A game's id for a score, together with the game's name.
+pub type ScoreId = distinct Text
+
+// An id has no spaces, so no other game and id make the same text.
+pub fn score_id(game: Str, id: Str) -> ScoreId { ScoreId("{id} {game}") }
+
+pub data Posting { name: Text, points: Points, id: ScoreId? = none }
+
+// What a posting's id already stands for.
+pub type IdUse = unused | same_score | other_score
+
+pub type Outcome = counts(total: Score) | id_used | full | too_large

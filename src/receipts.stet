@@ -1,0 +1,59 @@
+// The ids of the scores that still count, and what each of those scores was.
+must only panic explicitly
+
+import crc
+import ./block_queue { BlockQueue }
+import ./players { Points }
+import ./postings { IdUse, Posting, ScoreId }
+import ./trimmer { Trimmer }
+
+// One large Map would double in a single step, which would hold up scores and go far past what a
+// check of memory had allowed.
+const shelf_count = 256
+
+pub data Receipt { name: Text, points: Points, expires: MonotonicTime }
+
+data Shelf { receipts: Map<ScoreId, Receipt> = Map(), trimmer: Trimmer = Trimmer() }
+
+pub type Receipts {
+  shelves: List<Shelf>,
+  oldest_first: BlockQueue<(ScoreId, MonotonicTime)> = BlockQueue(),
+}
+  claim @shelves.size == shelf_count
+
+fn shelf_of(id: ScoreId) -> Size { Int(crc.crc32c(0, Text(id))) % shelf_count }
+
+pub fn Receipts.new() -> Receipts { Receipts { shelves: List.filled(shelf_count, Shelf {}) } }
+
+// The receipt may have expired.
+pub fn Receipts.get(self, id: ScoreId) -> read Receipt? { @shelves[shelf_of(id)].receipts.get(id) }
+
+pub fn Receipts.use_of(self, posting: Posting, now: MonotonicTime) -> IdUse {
+  id = posting.id else return :unused
+  receipt = @get(id) else return :unused
+  if receipt.expires <= now { return :unused }
+  is_same = receipt.name == posting.name and receipt.points == posting.points
+  if is_same { :same_score } else { :other_score }
+}
+
+// Remembers the posting's id, if it has one.
+pub fn Receipts.add(edit self, posting: Posting, expires: MonotonicTime) {
+  id = posting.id else return
+  receipt = Receipt { name: posting.name, points: posting.points, expires }
+  @shelves[shelf_of(id)].receipts[id] = receipt
+  @oldest_first.push_back((id, expires))
+}
+
+// Gives back the memory of those that have expired.
+pub fn Receipts.expire(edit self, now: MonotonicTime) {
+  while @oldest_first.first() is some(oldest) and oldest.1 <= now {
+    (id, _) = @oldest_first.pop_front() else never
+    edit shelf = @shelves[shelf_of(id)]
+
+    // The id may have been used again since.
+    if shelf.receipts.get(id) is some(receipt) and receipt.expires <= now {
+      shelf.receipts.swap_remove(id)
+      shelf.trimmer.trim(edit shelf.receipts)
+    }
+  }
+}
