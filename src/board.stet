@@ -123,6 +123,16 @@ pub fn Board.add_score(edit self, name: Str, points: Points, now: MonotonicTime)
   move.to
 }
 
+// Returns the player's score, which is 0 if they aren't in the table.
+pub fn Board.total_of(edit self, name: Str, now: MonotonicTime) -> Score {
+  claim is_what_remains((old @standings).awards.items(), @standings.awards.items(), now)
+  claim result == points_of(@standings.awards.items(), name)
+  claim identical(@views, old @views)
+
+  @expire(now)
+  @standings.score_of(name) else 0
+}
+
 fn Board.expire(edit self, now: MonotonicTime) {
   claim is_what_remains((old @standings).awards.items(), @standings.awards.items(), now)
   claim identical(@views, old @views)

@@ -6,11 +6,13 @@ import tasks
 import ./board { Board, Notice, is_opened, is_reported, is_what_remains, view_count }
 import ./guests { Guests }
 import ./index { ViewId, ViewerId }
-import ./players { Points, Score }
+import ./postings { Outcome, Posting }
 import ./queries { Query, shows }
+import ./receipts { Receipt, Receipts }
 import ./standings { Award, Standings, points_of }
 import ./turns
 import ./updates { Detail }
+import ./players
 
 const views_per_wake = 64
 const viewer_woken = tasks.Notify.new()
@@ -37,6 +39,7 @@ pub shared port Hub = State {
 pub type State {
   board: Board,
   guests: Guests,
+  receipts: Receipts = Receipts(),
   games: Set<ViewerId> = Set(),  // The connections that have signed in.
   round: Set<ViewerId> = Set(),  // The viewers that this tick has yet to wake.
   due: Set<ViewerId> = Set(),    // The viewers that have been woken, and have yet to catch up.
@@ -89,17 +92,50 @@ pub fn new(period: Duration, max_connections: Size) -> State {
   State { board: Board(period), guests: Guests(max_connections) }
 }
 
-pub fn State.add_score(edit self, name: Str, points: Points) -> Score? {
-  claim if result is some(score) {
-    standings = @board.standings
-    last Clock.monotonic() returned now
-      and standings.awards.items().last() == Award { name, points, expires: now + standings.period }
-      and score == points_of(standings.awards.items(), name)
-  } else {
-    points_of(@board.standings.awards.items(), name) + points > players.max_score
+// `has_room` says whether there's memory for a new score. A repeat needs none.
+pub fn State.add_score(edit self, posting: Posting, has_room: Bool) -> Outcome {
+  claim last Clock.monotonic() returned now and {
+    before = (old @board).standings.awards.items()
+    after = @board.standings.awards.items()
+    total = points_of(after, posting.name)
+    match (old @receipts).use_of(posting, now) {
+      :same_score =>
+        result is :counts(score) and score == total and is_what_remains(before, after, now)
+      :other_score => result is :id_used and after == before
+      :unused => match result {
+        :counts(score) => has_room and score == total and @has_added(before, posting, now)
+        :too_large => has_room
+          and is_what_remains(before, after, now)
+          and total + posting.points > players.max_score
+        :full => not has_room and after == before
+        :id_used => false
+      }
+    }
   }
 
-  @board.add_score(name, points, Clock.monotonic())
+  now = Clock.monotonic()
+  @receipts.expire(now)
+  match @receipts.use_of(posting, now) {
+    :same_score => :counts(@board.total_of(posting.name, now))
+    :other_score => :id_used
+    :unused if not has_room => :full
+    :unused => {
+      total = @board.add_score(posting.name, posting.points, now) else return :too_large
+      @receipts.add(posting, now + @board.standings.period)
+      :counts(total)
+    }
+  }
+}
+
+// The posting's points have been added once, and they and its id last for a period from `arrived`.
+spec fn State.has_added(self, before: [Award], posting: Posting, arrived: MonotonicTime) -> Bool {
+  after = @board.standings.awards.items()
+  expires = arrived + @board.standings.period
+  after.last() == Award { name: posting.name, points: posting.points, expires }
+    and is_what_remains(before, after[..after.size - 1], arrived)
+    and if posting.id is some(id) {
+      @receipts.get(id) == Receipt { name: posting.name, points: posting.points, expires }
+    }
 }
 
 // However a connection ends, even in a panic, its Membership is dropped, which closes its views.
@@ -222,7 +258,9 @@ pub fn State.tick(edit self) -> Bool {
 
   claim @is_current()
 
-  if not @board.search(Clock.monotonic()) { return false }
+  now = Clock.monotonic()
+  @receipts.expire(now)
+  if not @board.search(now) { return false }
   @round.add_all(@board.disturbed)
   true
 }

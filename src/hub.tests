@@ -1,6 +1,12 @@
 import sim
+import ./players { Points }
+import ./postings { score_id }
 
 with Hub = new(1h, 100), turns.Turns = turns.new()
+
+fn post(name: Str, points: Points, id: Str? = none, has_room: Bool = true) -> Outcome {
+  Hub.add_score(Posting { name, points, id: id.map(word => score_id("arena", word)) }, has_room)
+}
 
 type Step = tick | add_score | watch | stale_views | refresh
 
@@ -8,18 +14,35 @@ test "whichever step reads the clock, points count until the last millisecond, a
   sim.set_max_delay(0ms)
   fan = Hub.join()
   _ = Hub.watch(fan.viewer, :top(2), :ranks)
-  _ = Hub.add_score("ann", 5)
+  _ = post("ann", 5)
   (age, points) = each((1h - 1ms, 5), (1h, 0))
   _ = tasks.sleep(age)
   match each(Step.all) {
     :tick => _ = Hub.tick()
-    :add_score => _ = Hub.add_score("bob", 1)
+    :add_score => _ = post("bob", 1)
     :watch => _ = Hub.watch(fan.viewer, :top(1), :ranks)
     :stale_views => _ = Hub.stale_views(fan.viewer)
     :refresh => _ = Hub.refresh(ViewId { viewer: fan.viewer, number: 1 })
   }
 
-  expect Hub.add_score("ann", 0) == points
+  expect post("ann", 0) is :counts(total) and total == points
+}
+
+test "an id is remembered until the last millisecond of its score, which a repeat doesn't extend" {
+  sim.set_max_delay(0ms)
+  expect post("ann", 5, "m1") == :counts(5)
+  _ = tasks.sleep(1h - 1ms)
+  expect post("ann", 5, "m1") == :counts(5) and post("ann", 7, "m1") == :id_used
+  _ = tasks.sleep(1ms)
+  expect post("ann", 7, "m1") == :counts(7)
+}
+
+test "a repeat needs no room, and a refused score doesn't use up its id" {
+  expect post("ann", 5, "m1") == :counts(5)
+  expect post("ann", 5, "m1", has_room: false) == :counts(5)
+  expect post("bob", 5, "m1", has_room: false) == :id_used
+  expect post("bob", 1, "m2", has_room: false) == :full
+  expect post("bob", 2, "m2") == :counts(2)
 }
 
 // Stands for work that keeps the core busy, which otherwise takes no time in a test.
@@ -41,7 +64,7 @@ test "however long a round of updates takes, a whole tick is left for scores bef
     () => {
       var rested_since = MonotonicTime.distant_past()
       for _ in 0..3 {
-        _ = Hub.add_score("ann", 1)
+        _ = post("ann", 1)
         expect became_due(fan.viewer).wait_until(1s, () => Hub.is_due(fan.viewer))
         expect Clock.monotonic() - rested_since >= 50ms
 

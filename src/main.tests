@@ -49,6 +49,32 @@ test "a burst of scores keeps its place among other commands" {
   })
 }
 
+test "a score with an id counts once for its game, on any connection" {
+  games = "TOKENS=arena:{token},kart:kart-{token}"
+  scenarios.run(main, settings: [games, "--listen", "127.0.0.1:8090"], () => {
+    for name in ["arena", "arena again"] { sign_in(name) }
+    expect send("arena", "score ann 5 m1\nscore ann 2\n") == "ok 5\nok 7\n"
+    expect send("fan", "watch-scores top 2\n") == "view 1 1\nenter 1 ann 7\n"
+    expect send("arena again", "score ann 5 m1\nscore ann 6 m1\nscore bob 5 m1\n")
+      == "ok 7\nerror id-used\nerror id-used\n"
+    expect receive("fan") == ""
+
+    expect send("arena", "score ann 5 M1\n") == "ok 12\n"
+    expect send("kart", "score ann 5 m1\nauth kart-{token}\nscore ann 5 m1\n")
+      == "error denied\nok\nok 17\n"
+    expect send("arena", "score ann 5 {"x".repeat(65)}\n") == "bye bad-command\n"
+  })
+}
+
+test "a score that's sent on several connections at once counts once" {
+  with_server(() => {
+    for i in 0..3 { sign_in("game-{i}") }
+    replies =
+      simulate(only: [], () => tasks.map_index(3, i => send("game-{i}", "score ann 1 m1\n")))
+    expect replies == ["ok 1\n", "ok 1\n", "ok 1\n"]
+  })
+}
+
 test "points stop counting after the period" {
   with_server(() => {
     expect send("game", "score ann 100\n") == "ok 100\n"

@@ -3,6 +3,7 @@ must only panic explicitly
 
 import ./board { Notice }
 import ./players { Points }
+import ./postings { Outcome }
 import ./queries { Friends, Query, Radius, TopCount }
 import ./ranking { Row }
 import ./updates { Detail }
@@ -12,19 +13,20 @@ const max_name_size = 64
 
 pub type Command =
   | auth(token: Text)
-  | score(name: Text, points: Points)
+  | score(name: Text, points: Points, id: Text?)
   | watch(query: Query, detail: Detail)
   | unwatch(number: Size)
   | sync
 
 pub fn parse_command(line: [u8]) -> Command? {
-  claim if result is some(:score(name, _)) { is_one_word(name) }
+  claim if result is some(:score(name, _, _)) { is_one_word(name) }
 
   words = (try line.utf8()).words().list()
   match words {
     ["auth", token] => :auth(token)
-    ["score", name, points] if is_name(name) =>
-      :score(name, try Points.of(try points.parse_digits(10)))
+    ["score", name, points] if is_name(name) => :score(name, try parse_points(points), none)
+    ["score", name, points, id] if is_name(name) and is_name(id) =>
+      :score(name, try parse_points(points), id)
     ["watch", ..] => :watch(try parse_query(words[1..]), :ranks)
     ["watch-scores", ..] => :watch(try parse_query(words[1..]), :ranks_and_scores)
     ["unwatch", number] => :unwatch(try Size.of(try number.parse_digits(10)))
@@ -32,6 +34,8 @@ pub fn parse_command(line: [u8]) -> Command? {
     else => none
   }
 }
+
+fn parse_points(word: Str) -> Points? { Points.of(try word.parse_digits(10)) }
 
 fn parse_query(words: [Str]) -> Query? {
   match words {
@@ -44,9 +48,17 @@ fn parse_query(words: [Str]) -> Query? {
   }
 }
 
-// Viewers are sent other people's names, so one mustn't be able to break a line or a word.
+// Viewers are sent other people's names, so one mustn't be able to break a line or a word. An
+// id has the same form.
 fn is_name(word: Str) -> Bool {
   1 <= word.size <= max_name_size and word.bytes.all(byte => byte is '!'..='~')
+}
+
+pub table score_reply(outcome: Outcome) -> Text {
+  :counts(total) => "ok {total}\n"
+  :id_used       => "error id-used\n"
+  :full          => "error full\n"
+  :too_large     => "error score-too-large\n"
 }
 
 // The reply to `watch`.

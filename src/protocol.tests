@@ -1,9 +1,17 @@
-expect parse_command("score ann 0") == :score("ann", 0)
-expect parse_command("  score  Ann#7  1000000000 ") == :score("Ann#7", 1_000_000_000)
+expect parse_command("score ann 0") == :score("ann", 0, none)
+expect parse_command("  score  Ann#7  1000000000 ") == :score("Ann#7", 1_000_000_000, none)
 
 test "points have to be a number in range" {
-  points = each("", "-1", "+1", "1.5", "ten", "1000000001", "99999999999999999999", "1 2")
+  points = each("", "-1", "+1", "1.5", "ten", "1000000001", "99999999999999999999", "1 2 3")
   expect parse_command("score ann {points}") is none
+  expect parse_command("score ann {points} m1") is none
+}
+
+test "an id is up to 64 visible ASCII characters" {
+  expect parse_command("score ann 1 2") == :score("ann", 1, "2")
+  expect parse_command("score ann 1 {"~".repeat(64)}") == :score("ann", 1, "~".repeat(64))
+  id = each("a".repeat(65), "zoë", "a\x1bb", "a\x7f", "a b")
+  expect parse_command("score ann 1 {id}") is none
 }
 
 test "a name is up to 64 visible ASCII characters" {

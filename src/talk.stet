@@ -7,7 +7,7 @@ import server/listener
 import ./hub { Hub }
 import ./index { ViewId, ViewerId }
 import ./memory
-import ./players { Points }
+import ./postings { Posting, score_id }
 import ./protocol { Command, max_line_size, spelled }
 import ./queries { Query }
 import ./turns
@@ -33,15 +33,13 @@ pub fn handle_connection(edit connection: listener.Connection, tokens: config.To
   claim before Hub.add_score(_, _) { auth_throttle.verify_token_text returned :valid(_) }
 
   // A score or a view is the one that the latest line asked for, and its reply is sent.
-  claim before add_score(name, points) {
-    last protocol.parse_command returned command and command == Command.score(name, points)
-  }
+  claim before add_score(posting) { is_asked_for(posting) }
 
   claim before watch(_, query, detail) {
     last protocol.parse_command returned command and command == Command.watch(query, detail)
   }
 
-  claim after add_score(_, _) returned reply { listener.Connection.send(bytes: reply) called }
+  claim after add_score(_) returned reply { listener.Connection.send(bytes: reply) called }
   claim after watch(_, _, _) returned reply {
     listener.Connection.send_while_reading(bytes: reply) called
   }
@@ -64,8 +62,12 @@ pub fn handle_connection(edit connection: listener.Connection, tokens: config.To
   membership = Hub.join()
   viewer = membership.viewer
   var is_signed_in = false, is_let_in = false
+  var game = ""  // The name that goes with its token.
   loop {
-    invariant if is_signed_in { auth_throttle.verify_token_text returned :valid(_) }
+    invariant if is_signed_in {
+      last auth_throttle.verify_token_text returned :valid(owner) and owner == game
+    }
+
     invariant first_line.calls.size == Int(is_let_in)
 
     line = if is_let_in {
@@ -88,7 +90,7 @@ pub fn handle_connection(edit connection: listener.Connection, tokens: config.To
     reply = match command {
       :auth(token) => {
         match auth_throttle.verify_token_text(connection.socket, token, tokens) {
-          :valid(_) => is_signed_in = true
+          :valid(owner) => (is_signed_in, game) = (true, owner)
           :invalid => return connection.send("bye bad-token\n")
           :try_later => return connection.send("bye try-later\n")
         }
@@ -96,7 +98,9 @@ pub fn handle_connection(edit connection: listener.Connection, tokens: config.To
         Hub.sign_in(viewer)
         "ok\n"
       }
-      :score(name, points) => if is_signed_in { add_score(name, points) } else { "error denied\n" }
+      :score(_, _, _) if not is_signed_in => "error denied\n"
+      :score(name, points, id) =>
+        add_score(Posting { name, points, id: id.map(word => score_id(game, word)) })
       :watch(query, detail) => watch(viewer, query, detail)
       :unwatch(number) => if Hub.unwatch(ViewId { viewer, number }) {
         "ok\n"
@@ -110,12 +114,19 @@ pub fn handle_connection(edit connection: listener.Connection, tokens: config.To
     }
 
     is_let_in = true
-    if is_signed_in and command is :score(_, _) {
+    if is_signed_in and command is :score(_, _, _) {
       connection.send(reply)  // A burst's replies share a write.
     } else {
       send_now(edit connection, reply)
     }
   }
+}
+
+// The posting is the latest line's, and its id belongs to the game that signed in last.
+spec fn is_asked_for(posting: Posting) -> Bool {
+  last protocol.parse_command returned some(:score(name, points, id))
+    and last auth_throttle.verify_token_text returned :valid(game)
+    and posting == Posting { name, points, id: id.map(word => score_id(game, word)) }
 }
 
 // While more input is waiting, `send` would keep a copy of the text and let replies pile up, past
@@ -264,25 +275,17 @@ spec fn updates_from(calls: [CallOf<Hub.refresh>]) -> [u8] {
   })
 }
 
-fn add_score(name: Str, points: Points) -> Text {
-  // The points are posted once if there's memory for them, and otherwise not at all.
-  claim Hub.add_score.calls.size == Int(config.has_memory_for_growth returned true)
-  claim config.has_memory_for_growth called
-  claim before Hub.add_score(who, amount) { who == name and amount == points }
-
-  // The reply says what became of them.
-  claim if Hub.add_score never called { result == "error full\n" }
-  claim every Hub.add_score(_, _) returned outcome {
-    if outcome is some(score) {
-      result == "ok {score}\n"
-    } else {
-      result == "error score-too-large\n"
-    }
+fn add_score(posting: Posting) -> Text {
+  // The score is posted once, and the hub is told whether there's memory for it.
+  claim Hub.add_score.calls.size == 1
+  claim before Hub.add_score(posted, has_room) {
+    posted == posting and last config.has_memory_for_growth returned answer and has_room == answer
   }
 
-  if not memory.has_room_for_score() { return "error full\n" }
-  score = Hub.add_score(name, points) else return "error score-too-large\n"
-  "ok {score}\n"
+  // The reply says what became of it.
+  claim every Hub.add_score(_, _) returned outcome { result == protocol.score_reply(outcome) }
+
+  protocol.score_reply(Hub.add_score(posting, memory.has_room_for_score()))
 }
 
 fn watch(viewer: ViewerId, query: Query, detail: Detail) -> Text {
