@@ -1,0 +1,16 @@
+import system { FakeDisk }
+
+with Fs, Disk, FileInfo, FileControl = FakeDisk.new()
+
+test "a trim removes the segments before the span, and nothing else, even on a full disk" {
+  io.make_folders("data")
+  for first in [1, 9, 10] { io.save(segment_path("data", first), "x") }
+  io.save(span_path("data", Span { first: 1, last: 0 }), [])
+  for name in ["1.scores", "keep-out"] { io.save("data/{name}", "x") }
+
+  Fs.fullness = :full
+  span = Span { first: 9, last: 12 }
+  trim("data", span)
+  expect list("data") == Listing { segments: [9, 10], spans: [span] }
+  expect io.list_names("data").size == 5
+}

@@ -1,0 +1,242 @@
+// The saved records: reading them back, and adding one at a time.
+//
+// No saved byte is ever changed. A segment ends where the next one begins, whatever else is in its
+// file. So a write that went wrong is undone by starting a segment with its number.
+must only panic explicitly
+
+import cores
+import file_changes
+import io
+import ./folder { Span, segment_path, span_path }
+import ./postings { Posting, ScoreId }
+import ./records { Record }
+import ./timeline { Mark }
+
+// Space is given back a segment at a time.
+const segment_size = 1 << 20
+
+// A server that has just been killed may hold its lock a little longer.
+const lock_wait = 1s
+
+// `last_arrival` is that of the latest score in this segment or an earlier one.
+data Segment { first: Size, last_arrival: Duration? }
+
+// What has to be done before another record is added.
+type Repair =
+  | start_segment
+  | move_to_segment(last: Record)  // Its write may have failed to sync, and would still read back.
+
+pub type Journal {
+  path: Path,
+  lock: io.Lock,
+  segments: List<Segment> = [],
+  last_number: Size,
+  pub readonly last_mark: Mark? = none,
+  size: Size = 0,                   // of the newest segment
+  first_arrival: Duration? = none,  // in the newest segment
+  repair: Repair? = none,
+  doubtful: Set<ScoreId> = Set(),  // Until the repair, these may or may not outlast a power cut.
+}
+
+pub type OpenError = in_use | damaged(path: Text, problem: Literal)
+
+OpenError is Shown {
+  fn text(self) -> LogLine {
+    match self {
+      :in_use => "the data folder is in use by another server"
+      :damaged(path, problem) => "the data folder is damaged: {path} {problem}"
+    }
+  }
+}
+
+// ## Reading
+
+// Locks the folder, and checks all of it. No record is changed or removed.
+pub fn open(path: Path) -> Journal {
+  io.make_folders(path)
+  lock = io.lock(path, lock_wait) catch io.Error { reason: :busy, .. } { fail OpenError.in_use }
+  _ = file_changes.remove_temps(path)
+  if is_new(path) {
+    io.save(segment_path(path, 1), [])
+    io.save(span_path(path, Span { first: 1, last: 0 }), [])
+  }
+
+  io.sync(path)  // The last server may have left a name that isn't saved.
+  listing = folder.list(path)
+  span = listing.spans.last() else fail OpenError.damaged("{path}", "has no file named keep-…")
+  firsts = listing.segments.filter(first => first >= span.first)
+  last_number = Size.of(span.first - 1) else fail damage(path, span.first, "is misnamed")
+  if firsts.first() != span.first { fail damage(path, span.first, "is missing") }
+
+  var journal = Journal { path, lock, last_number, repair: :start_segment }
+  for at, first in firsts {
+    journal.note_segment(first)
+    read_segment(path, first, firsts.get(at + 1), record => {
+      journal.note_record(record)
+      if at == firsts.size - 1 and record.number > span.last {
+        journal.repair = :move_to_segment(record)
+      }
+    })
+  }
+
+  // The last write may have been cut short, but no other.
+  if journal.last_number + 1 < span.last {
+    fail OpenError.damaged("{path}", "has lost its last records")
+  }
+
+  if journal.repair is some(:move_to_segment(record)) { journal.doubtful = ids_of(record.postings) }
+  journal
+}
+
+// A folder is also new if a crash cut its making short.
+fn is_new(path: Path) -> Bool {
+  listing = folder.list(path)
+  listing.spans.is_empty()
+    and (listing.segments.is_empty()
+      or (listing.segments == [1] and io.stat(segment_path(path, 1))?.size == 0))
+}
+
+fn damage(path: Path, first: Size, problem: Literal) -> OpenError {
+  :damaged("{segment_path(path, first)}", problem)
+}
+
+// `end` is the next segment's first record, if there's a next.
+fn read_segment<E>(path: Path, first: Size, end: Size?, visit: fn(Record) fails E) {
+  data = io.read(segment_path(path, first))
+  var rest = data[..], number = first
+  while number != end {
+    match records.decode(rest) {
+      :whole(record, size) if record.number == number => {
+        visit(record)
+        (rest, number) = (rest[size..], number + 1)
+      }
+      :unknown => fail damage(path, first, "has a record that this build can't read")
+      :broken if end is none and not records.has_later_record(rest, number) => return
+      :broken if rest.is_empty() =>
+        fail damage(path, first, "is cut short, or the next file is missing")
+      :broken | :whole(_, _) => fail damage(path, first, "has a bad record")
+    }
+  }
+}
+
+// Calls `visit` with each record whose scores still count, oldest first.
+pub fn Journal.replay<E>(self, now: Mark, visit: fn(Record) fails E) {
+  for at, segment in @segments {
+    if not segment.has_live_scores(now) { continue }
+    read_segment(@path, segment.first, @segments.get(at + 1)?.first, record => {
+      if now.counts(record.mark.time) { visit(record) }
+    })
+  }
+}
+
+fn Segment.has_live_scores(self, now: Mark) -> Bool {
+  @last_arrival is some(arrived) and now.counts(arrived)
+}
+
+fn Journal.note_segment(edit self, first: Size) {
+  if @segments.last()?.first != first {
+    @segments.push(Segment { first, last_arrival: @segments.last()?.last_arrival })
+  }
+
+  (@size, @first_arrival) = (0, none)
+}
+
+fn Journal.note_record(edit self, record: Record) {
+  (@last_number, @last_mark) = (record.number, record.mark)
+  if record.postings.is_empty() { return }
+  edit newest = @segments.last() else panic("a record is in a segment")
+  newest.last_arrival = record.mark.time
+  @first_arrival = @first_arrival else record.mark.time
+}
+
+fn ids_of(postings: [Posting]) -> Set<ScoreId> {
+  Set.of(postings.filter_map(posting => posting.id))
+}
+
+// ## Writing
+
+// Unless `is_certain`, a restart may find the record all the same.
+pub data NotSaved { cause: io.Error, is_certain: Bool }
+
+// Returns once the record would survive a power cut. Other tasks run meanwhile.
+pub fn Journal.append(edit self, mark: Mark, postings: [Posting]) fails NotSaved {
+  @mend() catch cause { fail NotSaved { cause, is_certain: true } }
+
+  record = Record { number: @last_number + 1, mark, postings }
+  data = records.encode(record)
+  is_new = @is_segment_done(mark)
+  (first, at) = if is_new { (record.number, 0) } else { (@newest(), @size) }
+  write(segment_path(@path, first), at, data, is_new) catch failure {
+    @repair = :start_segment
+    if failure.is_certain { fail failure }
+    @doubtful = ids_of(postings)
+    @mend() catch _ { fail failure }
+    fail NotSaved { ..failure, is_certain: true }
+  }
+
+  if is_new { @note_segment(first) }
+  @note_record(record)
+  @size += data.size
+}
+
+fn Journal.newest(self) -> Size {
+  @segments.last()?.first else panic("there's always a segment")
+}
+
+// The newest segment is never removed, so another is started once it has expired scores.
+pub fn Journal.is_segment_done(self, now: Mark) -> Bool {
+  @size >= segment_size or (@first_arrival is some(arrived) and not now.counts(arrived))
+}
+
+// The file is opened each time, so that nothing is added to one that has been removed or replaced.
+fn write(path: Path, at: Size, data: [u8], is_new: Bool) fails NotSaved {
+  cores.without_blocking(() => {
+    file = open_at_end(path, at, is_new) catch cause { fail NotSaved { cause, is_certain: true } }
+    file.write_at(at, data) catch cause {
+      // Part of a record never counts.
+      fail NotSaved { cause, is_certain: (file.size() < at + data.size) catch _ { false } }
+    }
+
+    file.sync() catch cause { fail NotSaved { cause, is_certain: false } }
+  }) catch cores.Interrupted(_) {
+    fail NotSaved { cause: io.error(path, :canceled), is_certain: false }
+  }
+}
+
+fn open_at_end(path: Path, size: Size, is_new: Bool) -> io.File {
+  file = io.open_to_write(path, create: is_new)
+  if file.size() != size { fail file.error(:changed) }
+  file
+}
+
+fn Journal.mend(edit self) fails io.Error {
+  repair = @repair else return
+  (first, data) = match repair {
+    :start_segment => (@last_number + 1, List<u8>())
+    :move_to_segment(last) => (last.number, records.encode(last))
+  }
+
+  path = segment_path(@path, first)
+  cores.without_blocking(() => io.save(path, data)) catch cores.Interrupted(_) {
+    fail io.error(path, :canceled)
+  }
+
+  @note_segment(first)
+  if repair is :move_to_segment(last) { @note_record(last) }
+  (@size, @repair, @doubtful) = (data.size, none, Set())
+}
+
+pub fn Journal.needs_repair(self) -> Bool { @repair is not none }
+
+// Whether a score with this posting's id may or may not be saved.
+pub fn Journal.is_in_doubt(self, posting: Posting) -> Bool {
+  posting.id is some(id) and @doubtful.has(id)
+}
+
+// Forgets the segments whose scores have all expired, and returns the span that's left.
+pub fn Journal.expire(edit self, now: Mark) -> Span {
+  while @segments.size > 1 and not @segments[0].has_live_scores(now) { _ = @segments.remove(0) }
+  oldest = @segments.first() else panic("there's always a segment")
+  is_unconfirmed = @repair is some(:move_to_segment(_))
+  Span { first: oldest.first, last: @last_number - Int(is_unconfirmed) }
+}
