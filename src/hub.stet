@@ -6,19 +6,21 @@ import tasks
 import ./board { Board, Notice, is_opened, is_reported, is_what_remains, view_count }
 import ./guests { Guests }
 import ./index { ViewId, ViewerId }
-import ./postings { Outcome, Posting }
+import ./postings { Outcome, Posting, Standing }
 import ./queries { Query, shows }
 import ./receipts { Receipt, Receipts }
 import ./standings { Award, Standings, points_of }
 import ./turns
 import ./updates { Detail }
-import ./players
+import ./players { Score }
 
 const views_per_wake = 64
 const viewer_woken = tasks.Notify.new()
 
 pub shared port Hub = State {
   add_score,
+  look_up,
+  add_saved,
   join,
   leave,
   admit_guest,
@@ -54,10 +56,10 @@ pub type State {
       @round.has(viewer) or @due.has(viewer) or view_count(@board.views, viewer) == 0
     }
   }
-  // Points count for their whole period.
-  claim every method {
-    @board.standings.period == (old @board).standings.period
-      and takes_none_early((old @board).standings.awards.items(), @board.standings)
+  // Points count for their whole period. A saved score's began earlier, as add_saved claims.
+  claim every method { @board.standings.period == (old @board).standings.period }
+  claim every method except [add_saved] {
+    takes_none_early((old @board).standings.awards.items(), @board.standings)
   }
 
 // The only awards to have gone are those whose time was up by the clock, and one that has been
@@ -125,6 +127,29 @@ pub fn State.add_score(edit self, posting: Posting, has_room: Bool) -> Outcome {
       :counts(total)
     }
   }
+}
+
+pub fn State.look_up(edit self, posting: Posting) -> Standing {
+  claim result.total == points_of(@board.standings.awards.items(), posting.name) and @is_current()
+  claim last Clock.monotonic() returned now
+    and result.id_use == (old @receipts).use_of(posting, now)
+
+  now = Clock.monotonic()
+  @receipts.expire(now)
+  Standing { total: @board.total_of(posting.name, now), id_use: @receipts.use_of(posting, now) }
+}
+
+// Adds a score that was accepted when it arrived, and has been saved. Returns the player's total.
+pub fn State.add_saved(edit self, posting: Posting, arrived: MonotonicTime) -> Score {
+  claim last Clock.monotonic() returned now and arrived <= now
+  claim @has_added((old @board).standings.awards.items(), posting, arrived)
+  claim result == points_of(@board.standings.awards.items(), posting.name)
+
+  if arrived > Clock.monotonic() { panic("the clock never goes back") }
+  total = @board.add_score(posting.name, posting.points, arrived)
+    else panic("a score is only saved if it fits")
+  @receipts.add(posting, arrived + @board.standings.period)
+  total
 }
 
 // The posting's points have been added once, and they and its id last for a period from `arrived`.

@@ -8,7 +8,7 @@ fn post(name: Str, points: Points, id: Str? = none, has_room: Bool = true) -> Ou
   Hub.add_score(Posting { name, points, id: id.map(word => score_id("arena", word)) }, has_room)
 }
 
-type Step = tick | add_score | watch | stale_views | refresh
+type Step = tick | add_score | watch | stale_views | refresh | look_up | add_saved
 
 test "whichever step reads the clock, points count until the last millisecond, and no longer" {
   sim.set_max_delay(0ms)
@@ -23,6 +23,8 @@ test "whichever step reads the clock, points count until the last millisecond, a
     :watch => _ = Hub.watch(fan.viewer, :top(1), :ranks)
     :stale_views => _ = Hub.stale_views(fan.viewer)
     :refresh => _ = Hub.refresh(ViewId { viewer: fan.viewer, number: 1 })
+    :look_up => _ = Hub.look_up(Posting { name: "bob", points: 1 })
+    :add_saved => _ = Hub.add_saved(Posting { name: "bob", points: 1 }, Clock.monotonic())
   }
 
   expect post("ann", 0) is :counts(total) and total == points
@@ -43,6 +45,16 @@ test "a repeat needs no room, and a refused score doesn't use up its id" {
   expect post("bob", 5, "m1", has_room: false) == :id_used
   expect post("bob", 1, "m2", has_room: false) == :full
   expect post("bob", 2, "m2") == :counts(2)
+}
+
+test "a saved score and its id last for a period from when it arrived" {
+  sim.set_max_delay(0ms)
+  posting = Posting { name: "ann", points: 5, id: score_id("arena", "m1") }
+  expect Hub.add_saved(posting, Clock.monotonic() - 59m) == 5
+  _ = tasks.sleep(1m - 1ms)
+  expect Hub.look_up(posting) == Standing { total: 5, id_use: :same_score }
+  _ = tasks.sleep(1ms)
+  expect Hub.look_up(posting) == Standing { total: 0, id_use: :unused }
 }
 
 // Stands for work that keeps the core busy, which otherwise takes no time in a test.

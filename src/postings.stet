@@ -14,4 +14,7 @@ pub data Posting { name: Text, points: Points, id: ScoreId? = none }
 // What a posting's id already stands for.
 pub type IdUse = unused | same_score | other_score
 
+// What the table has for a posting's player and id.
+pub data Standing { total: Score, id_use: IdUse }
+
 pub type Outcome = counts(total: Score) | id_used | full | too_large
