@@ -110,7 +110,7 @@ pub fn State.add_score(edit self, posting: Posting, has_room: Bool) -> Outcome {
           and is_what_remains(before, after, now)
           and total + posting.points > players.max_score
         :full => not has_room and after == before
-        :id_used => false
+        :id_used | :not_saved | :in_doubt => false
       }
     }
   }

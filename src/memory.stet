@@ -13,9 +13,13 @@ const growth_per_row = 128
 // up to 121 KB. This covers that, less the 22 KB that a caller can hold before it's let in.
 pub const per_client = 104 << 10
 
-pub fn has_room_for_score() -> Bool {
+// A new player with the longest name and id was measured at under 700 bytes.
+const per_score = 1024
+
+// `waiting` is how many scores have been given room, and have yet to take it.
+pub fn has_room_for_score(waiting: Size = 0) -> Bool {
   config.has_memory_for_growth(
-    kept_for_views(Hub.row_counts()) + kept_for_clients(Hub.client_count())
+    kept_for_views(Hub.row_counts()) + kept_for_clients(Hub.client_count()) + per_score * waiting
   )
 }
 

@@ -11,10 +11,20 @@ pub fn score_id(game: Str, id: Str) -> ScoreId { ScoreId("{id} {game}") }
 
 pub data Posting { name: Text, points: Points, id: ScoreId? = none }
 
+pub fn of_game(game: Str, name: Str, points: Points, id: Str?) -> Posting {
+  Posting { name, points, id: id.map(word => score_id(game, word)) }
+}
+
 // What a posting's id already stands for.
 pub type IdUse = unused | same_score | other_score
 
 // What the table has for a posting's player and id.
 pub data Standing { total: Score, id_use: IdUse }
 
-pub type Outcome = counts(total: Score) | id_used | full | too_large
+pub type Outcome =
+  | counts(total: Score)
+  | id_used
+  | full
+  | too_large
+  | not_saved
+  | in_doubt  // It may or may not have been saved.

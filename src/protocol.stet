@@ -59,6 +59,19 @@ pub table score_reply(outcome: Outcome) -> Text {
   :id_used       => "error id-used\n"
   :full          => "error full\n"
   :too_large     => "error score-too-large\n"
+  :not_saved     => "error not-saved\n"
+  :in_doubt      => "bye not-saved\n"
+}
+
+// The replies to a burst, which end at any `bye`.
+pub fn burst_reply(outcomes: [Outcome]) -> Text {
+  var text = ""
+  for outcome in outcomes {
+    text.add(score_reply(outcome))
+    if outcome is :in_doubt { break }
+  }
+
+  text
 }
 
 // The reply to `watch`.

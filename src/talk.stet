@@ -4,17 +4,22 @@ import tasks
 import server/auth_throttle
 import server/config
 import server/listener
+import ./bursts
 import ./hub { Hub }
 import ./index { ViewId, ViewerId }
 import ./memory
-import ./postings { Posting, score_id }
+import ./postings { Outcome, Posting, score_id }
 import ./protocol { Command, max_line_size, spelled }
 import ./queries { Query }
+import ./saves { Saves }
 import ./turns
 import ./updates { Detail }
 
 const idle_timeout = 60s
 const write_size = 16 << 10
+
+// A disk that has hung may never answer, so after this long a game is told that nobody knows.
+const save_timeout = 20s
 
 pub const options: listener.Options = listener.Options {
   idle_timeout,
@@ -28,12 +33,21 @@ pub const options: listener.Options = listener.Options {
   queues_new_callers: false,
 }
 
-pub fn handle_connection(edit connection: listener.Connection, tokens: config.Tokens) {
+pub fn handle_connection(
+  edit connection: listener.Connection,
+  tokens: config.Tokens,
+  is_saving: Bool,
+) {
   // Only a connection that has shown a valid token can post a score.
   claim before Hub.add_score(_, _) { auth_throttle.verify_token_text returned :valid(_) }
+  claim before Saves.submit(_, _) { auth_throttle.verify_token_text returned :valid(_) }
+
+  // If scores are being saved, none goes straight to the table.
+  claim if is_saving { Hub.add_score never called }
 
   // A score or a view is the one that the latest line asked for, and its reply is sent.
   claim before add_score(posting) { is_asked_for(posting) }
+  claim before bursts.gather(_, _, first) { is_asked_for(first) }
 
   claim before watch(_, query, detail) {
     last protocol.parse_command returned command and command == Command.watch(query, detail)
@@ -99,8 +113,13 @@ pub fn handle_connection(edit connection: listener.Connection, tokens: config.To
         "ok\n"
       }
       :score(_, _, _) if not is_signed_in => "error denied\n"
-      :score(name, points, id) =>
-        add_score(Posting { name, points, id: id.map(word => score_id(game, word)) })
+      :score(name, points, id) if is_saving => {
+        burst = bursts.gather(edit connection, game, postings.of_game(game, name, points, id))
+        outcomes = save_scores(edit connection, viewer, burst)
+        if outcomes.has(:in_doubt) { return connection.send(protocol.burst_reply(outcomes)) }
+        protocol.burst_reply(outcomes)
+      }
+      :score(name, points, id) => add_score(postings.of_game(game, name, points, id))
       :watch(query, detail) => watch(viewer, query, detail)
       :unwatch(number) => if Hub.unwatch(ViewId { viewer, number }) {
         "ok\n"
@@ -114,7 +133,7 @@ pub fn handle_connection(edit connection: listener.Connection, tokens: config.To
     }
 
     is_let_in = true
-    if is_signed_in and command is :score(_, _, _) {
+    if is_signed_in and not is_saving and command is :score(_, _, _) {
       connection.send(reply)  // A burst's replies share a write.
     } else {
       send_now(edit connection, reply)
@@ -286,6 +305,25 @@ fn add_score(posting: Posting) -> Text {
   claim every Hub.add_score(_, _) returned outcome { result == protocol.score_reply(outcome) }
 
   protocol.score_reply(Hub.add_score(posting, memory.has_room_for_score()))
+}
+
+// Waits for the keeper's answers, and meanwhile pushes the game's updates.
+fn save_scores(
+  edit connection: listener.Connection,
+  viewer: ViewerId,
+  take burst: List<Posting>,
+) -> List<Outcome> {
+  _ticket = Saves.submit(viewer, burst)
+  deadline = Clock.monotonic() + save_timeout
+  loop {
+    time_left = deadline - Clock.monotonic()
+    _ = hub.became_due(viewer)
+      .wait_until(time_left, () => Saves.is_answered(viewer) or Hub.is_due(viewer))
+    if Saves.take_answer(viewer) is some(outcomes) { return outcomes }
+    if tasks.is_canceled() or Clock.monotonic() >= deadline { return [:in_doubt] }
+    take_turn(is_signed_in: true)
+    catch_up(edit connection, viewer, is_signed_in: true)
+  }
 }
 
 fn watch(viewer: ViewerId, query: Query, detail: Detail) -> Text {

@@ -1,0 +1,100 @@
+// Keeps the table on the disk. One task saves every game's scores, many to a write, and a score
+// only reaches the table once it's saved. So a write that fails leaves nothing to undo.
+import tasks
+import ./batch { Batch, Verdict }
+import ./hub { Hub }
+import ./journal { Journal, NotSaved }
+import ./memory
+import ./postings { Outcome, Posting }
+import ./saves { Burst, Saves }
+import ./timeline { Mark, Timeline }
+
+pub type Keeper { journal: Journal, timeline: Timeline, is_failing: Bool = false }
+
+// Puts the saved scores that still count in the table.
+pub fn open(path: Path, period: Duration) -> Keeper {
+  var saved = journal.open(path)
+  timeline = Timeline(saved.last_mark, period, Clock.now(), Clock.monotonic())
+  saved.replay(timeline.start, record => {
+    arrived = timeline.clock_at(record.mark.time)
+    for posting in record.postings { _ = Hub.add_saved(posting, arrived) }
+    _ = Hub.tick()  // Or the table's moves would pile up.
+  })
+
+  // Viewers can be served from a full disk, but not by a period that a restart would forget.
+  is_new_period = saved.last_mark is some(last) and last.period != period
+  saved.append(timeline.start, []) catch failure {
+    if is_new_period or failure.cause.reason is not :full | :too_large { fail failure.cause }
+  }
+
+  Keeper { journal: saved, timeline }
+}
+
+// Saves scores until it's canceled.
+pub fn Keeper.run(edit self) {
+  while saves.burst_submitted.wait_until(forever, () => Saves.has_bursts())
+      and not tasks.is_canceled() {
+    as_cleanup(() => @save(Saves.take_bursts()))
+  }
+}
+
+fn Keeper.save(edit self, bursts: [Burst]) {
+  var batch = Batch()
+  verdicts = bursts.map(burst => burst.postings.map(posting => {
+    has_room = memory.has_room_for_score(waiting: batch.postings.size)
+    batch.judge(posting, Hub.look_up(posting), has_room)
+  }))
+
+  // This comes after the look-ups, so an id that they found free is free at the time that's saved.
+  arrived = Clock.monotonic()
+  needs_write = not batch.postings.is_empty()
+    or bursts.any(burst => burst.postings.any(posting => @journal.is_in_doubt(posting)))
+  failure = if needs_write {
+    @write(@timeline.mark(arrived, Clock.now()), batch.postings)
+  } else {
+    none
+  }
+
+  for at, burst in bursts {
+    outcomes = List.filled_by(burst.postings.size, i => match failure {
+      none => carry_out(burst.postings[i], verdicts[at][i], arrived)
+      some(not_saved) => @turn_down(burst.postings[i], verdicts[at][i], not_saved)
+    })
+
+    Saves.answer(burst.sender, outcomes)
+  }
+}
+
+// Returns the failure, if there is one. Only the first of a series is logged.
+fn Keeper.write(edit self, mark: Mark, postings: [Posting]) -> NotSaved? {
+  @journal.append(mark, postings) catch failure {
+    if not replace(edit @is_failing, true) { Log.line("can't save scores: {failure.cause}") }
+    return failure
+  }
+
+  if replace(edit @is_failing, false) { Log.line("the disk works again") }
+  none
+}
+
+fn carry_out(posting: Posting, verdict: Verdict, arrived: MonotonicTime) -> Outcome {
+  match verdict {
+    :save => :counts(Hub.add_saved(posting, arrived))
+    :repeat => :counts(Hub.look_up(posting).total)
+    :refuse(outcome) => outcome
+  }
+}
+
+// A verdict may have rested on the rest of the batch, so the answer goes by the table alone. A
+// score that a restart might find is never refused, even when it's sent again.
+fn Keeper.turn_down(self, posting: Posting, verdict: Verdict, failure: NotSaved) -> Outcome {
+  if @journal.is_in_doubt(posting) or (verdict is :save and not failure.is_certain) {
+    return :in_doubt
+  }
+
+  standing = Hub.look_up(posting)
+  match standing.id_use {
+    :same_score => :counts(standing.total)
+    :other_score => :id_used
+    :unused => :not_saved
+  }
+}
