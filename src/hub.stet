@@ -21,6 +21,7 @@ pub shared port Hub = State {
   add_score,
   look_up,
   add_saved,
+  score_count,
   join,
   leave,
   admit_guest,
@@ -151,6 +152,8 @@ pub fn State.add_saved(edit self, posting: Posting, arrived: MonotonicTime) -> S
   @receipts.add(posting, arrived + @board.standings.period)
   total
 }
+
+pub fn State.score_count(self) -> Size { @board.standings.awards.size }
 
 // The posting's points have been added once, and they and its id last for a period from `arrived`.
 spec fn State.has_added(self, before: [Award], posting: Posting, arrived: MonotonicTime) -> Bool {

@@ -9,7 +9,20 @@ import ./postings { Outcome, Posting }
 import ./saves { Burst, Saves }
 import ./timeline { Mark, Timeline }
 
-pub type Keeper { journal: Journal, timeline: Timeline, is_failing: Bool = false }
+// How often an idle keeper looks at the date, and the least time from a write to a mark by itself.
+const check_interval = 100ms
+const mark_interval = 1s
+
+// Two clocks can't be read at once, so a smaller change of date than this isn't noted.
+const date_tolerance = 20ms
+
+pub type Keeper {
+  journal: Journal,
+  timeline: Timeline,
+  last_write: MonotonicTime,
+  marked_count: Size? = none,  // The scores in the table, if the last write was a mark by itself.
+  is_failing: Bool = false,
+}
 
 // Puts the saved scores that still count in the table.
 pub fn open(path: Path, period: Duration) -> Keeper {
@@ -21,22 +34,43 @@ pub fn open(path: Path, period: Duration) -> Keeper {
     _ = Hub.tick()  // Or the table's moves would pile up.
   })
 
-  // Viewers can be served from a full disk, but not by a period that a restart would forget.
   is_new_period = saved.last_mark is some(last) and last.period != period
-  saved.append(timeline.start, []) catch failure {
+  var keeper = Keeper { journal: saved, timeline, last_write: timeline.started }
+
+  // Viewers can be served from a full disk, but not by a period that a restart would forget.
+  if keeper.write(Clock.monotonic(), []) is some(failure) {
     if is_new_period or failure.cause.reason is not :full | :too_large { fail failure.cause }
   }
 
-  Keeper { journal: saved, timeline }
+  keeper
 }
 
-// Saves scores until it's canceled.
+// Saves scores until it's canceled. A write that has begun gets time to finish.
 pub fn Keeper.run(edit self) {
-  while saves.burst_submitted.wait_until(forever, () => Saves.has_bursts())
-      and not tasks.is_canceled() {
-    as_cleanup(() => @save(Saves.take_bursts()))
+  while not tasks.is_canceled() {
+    if saves.burst_submitted.wait_until(check_interval, () => Saves.has_bursts()) {
+      as_cleanup(() => @save(Saves.take_bursts()))
+    }
+
+    if Clock.monotonic() - @last_write >= mark_interval { @write_mark_if_due() }
+  }
+
+  @write_mark_if_due()
+}
+
+// A mark by itself keeps a change of date, and keeps expired scores from coming back if the date is
+// set back later. It also shows that the scores before it weren't the last write, so damage to them
+// can't pass for a crash.
+fn Keeper.write_mark_if_due(edit self) {
+  now = @mark_now()
+  is_date_moved =
+    @journal.last_mark is some(last) and now.date_change_since(last).abs() > date_tolerance
+  if is_date_moved or @marked_count != Hub.score_count() or @journal.is_segment_done(now) {
+    _ = as_cleanup(() => @write(Clock.monotonic(), []))
   }
 }
+
+fn Keeper.mark_now(self) -> Mark { @timeline.mark(Clock.monotonic(), Clock.now()) }
 
 fn Keeper.save(edit self, bursts: [Burst]) {
   var batch = Batch()
@@ -49,11 +83,7 @@ fn Keeper.save(edit self, bursts: [Burst]) {
   arrived = Clock.monotonic()
   needs_write = not batch.postings.is_empty()
     or bursts.any(burst => burst.postings.any(posting => @journal.is_in_doubt(posting)))
-  failure = if needs_write {
-    @write(@timeline.mark(arrived, Clock.now()), batch.postings)
-  } else {
-    none
-  }
+  failure = if needs_write { @write(arrived, batch.postings) } else { none }
 
   for at, burst in bursts {
     outcomes = List.filled_by(burst.postings.size, i => match failure {
@@ -66,13 +96,17 @@ fn Keeper.save(edit self, bursts: [Burst]) {
 }
 
 // Returns the failure, if there is one. Only the first of a series is logged.
-fn Keeper.write(edit self, mark: Mark, postings: [Posting]) -> NotSaved? {
-  @journal.append(mark, postings) catch failure {
-    if not replace(edit @is_failing, true) { Log.line("can't save scores: {failure.cause}") }
+fn Keeper.write(edit self, now: MonotonicTime, postings: [Posting]) -> NotSaved? {
+  count = Hub.score_count()
+  (@last_write, @marked_count) = (now, none)
+  @journal.append(@timeline.mark(now, Clock.now()), postings) catch failure {
+    if not replace(edit @is_failing, true) { Log.line("can't save: {failure.cause}") }
     return failure
   }
 
-  if replace(edit @is_failing, false) { Log.line("the disk works again") }
+  if replace(edit @is_failing, false) { Log.line("saving works again") }
+  if postings.is_empty() { @marked_count = count }
+  @last_write = Clock.monotonic()
   none
 }
 

@@ -1,6 +1,6 @@
 // These tests run the real main with --data, on a simulated disk, network and clock.
 import server/scenarios {
-  checkpoint, kill, power_loss, send_sigterm, set_disk_fault, start, wait, write_bytes,
+  checkpoint, kill, move_clock, power_loss, send_sigterm, set_disk_fault, start, wait, write_bytes,
 }
 import ./main
 
@@ -103,5 +103,105 @@ test "a burst keeps its order, and is answered whatever follows it" {
     expect send("arena", "n 1\nscore ann 1 a\n{last}score ann 1\n") == "ok 3\nok 3\nbye {goodbye}\n"
     expect send("cheat", "score ann 1\n") == "error denied\n"
     expect view() == "view 1 1\nenter 1 ann 3\n"
+  })
+}
+
+// ## Time
+
+// Waits until this long after `zero`, by the date.
+fn wait_until(zero: Int, time: Duration) { wait(Duration.from_ms(zero - checkpoint().at) + time) }
+
+test "time spent stopped counts toward the period, for scores and for ids" {
+  with_server("10s", () => {
+    zero = checkpoint().at
+    expect send("arena", "score ann 5 m1\n") == "ok 5\n"
+    wait_until(zero, 4s)
+    expect send("arena", "score bob 3 m2\n") == "ok 3\n"
+    wait_until(zero, 5s)
+    kill()
+    wait_until(zero, 7s)
+    start([])
+    expect view("watch top 2") == "view 1 2\nenter 1 ann\nenter 2 bob\n"
+    sign_in("arena")
+    wait_until(zero, 8s)
+    expect send("arena", "score ann 5 m1\n") == "ok 5\n"
+
+    expect send("fan", "", 5s) == "update 1 2\nleave ann\nchange 1 bob\n"
+    heard_at = checkpoint().at - zero - 100  // A scene waits that long for more of a reply.
+    expect 10_000 <= heard_at < 10_100
+
+    wait_until(zero, 11s)
+    expect send("arena", "score cy 9 m1\n") == "ok 9\n"
+    wait_until(zero, 12s)
+    send_sigterm()
+    wait_until(zero, 15s)
+    start([])
+    expect view("watch top 2") == "view 1 1\nenter 1 cy\n"
+    sign_in("arena")
+    expect send("arena", "score ann 5 m1\n") == "error id-used\n"
+  })
+}
+
+test "a changed period applies to the points that still count, and brings none back" {
+  with_server("4s", () => {
+    zero = checkpoint().at
+    expect send("arena", "score ann 5\n") == "ok 5\n"
+    wait_until(zero, 3s)
+    expect send("arena", "score bob 3\n") == "ok 3\n"
+    wait_until(zero, 5s)
+    kill()
+
+    only_bob = "view 1 1\nenter 1 bob\n"
+    for (time, period, expected) in [
+      (6s, "20s", only_bob),
+      (10s, "20s", only_bob),
+      (12s, "5s", "view 1 0\n"),
+      (14s, "20s", "view 1 0\n"),
+    ] {
+      wait_until(zero, time)
+      start(arguments(period))
+      expect view("watch top 2") == expected
+    }
+  })
+}
+
+test "points that ran out while the server was stopped don't come back with a longer period" {
+  with_server("4s", () => {
+    expect send("arena", "score ann 5\n") == "ok 5\n"
+    kill()
+    wait(5s)
+    start(arguments("1h"))
+    expect view() == "view 1 0\n"
+  })
+}
+
+test "a date that changes while the server runs moves no expiry, even after a restart" {
+  with_server("10s", () => {
+    change = each(1h, -1h, 3s)
+    zero = checkpoint().at + change.ms()
+    expect send("arena", "score ann 5\n") == "ok 5\n"
+    wait(3s)
+    move_clock(change)
+    wait(300ms)
+    restart(each(Stop.all))
+    wait_until(zero, 9700ms)
+    expect view() == "view 1 1\nenter 1 ann 5\n"
+    wait_until(zero, 10_100ms)
+    expect view() == "view 1 0\n"
+  })
+}
+
+test "a date that's set back while the server is stopped gives no more time, and brings nothing back" {
+  with_server("10s", () => {
+    expect send("arena", "score ann 5\n") == "ok 5\n"
+    wait(6s)
+    expect send("arena", "score bob 3\n") == "ok 3\n"
+    wait(6s)
+    power_loss()
+    move_clock(-1h)
+    start([])
+    expect view() == "view 1 1\nenter 1 bob 3\n"
+    wait(6s)
+    expect view() == "view 1 0\n"
   })
 }
