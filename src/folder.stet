@@ -2,7 +2,8 @@
 //
 // Records are kept in segments, each named for its first one, as in 000000000041.scores. An empty
 // file such as keep-000000000041-000000000097 has the span of records that have to be there, so a
-// missing file shows. That's in its name so that it can change on a full disk.
+// missing file shows. That's in its name so that it can change on a full disk. If a crash
+// leaves several, the last one holds.
 must only panic explicitly
 
 import io
@@ -44,14 +45,22 @@ fn parse_number(text: Str) -> Size? {
 pub fn trim(folder: Path, span: Span) {
   listing = list(folder)
   before = listing.spans.last() else fail io.error(span_path(folder, span), :missing)
-  if before != span {
+
+  // A rename can hold up the core even from another thread, so it's only for a disk with no room.
+  _ = io.open_to_write(
+    span_path(folder, span),
+    durable: false,
+  ) catch io.Error { reason: :full, .. } {
     io.rename(span_path(folder, before), span_path(folder, span), durable: false)
   }
 
-  unneeded = listing.segments.filter(first => first < span.first)
-  if unneeded.is_empty() { return }
-
-  // Otherwise a power cut could leave the old span, without its segments.
+  // Otherwise a power cut could leave no span, or the old one without its segments.
   io.sync(folder)
+  for other in listing.spans {
+    if other != span { io.remove(span_path(folder, other), durable: false) }
+  }
+
+  unneeded = listing.segments.filter(first => first < span.first)
   for first in unneeded { io.remove(segment_path(folder, first), durable: false) }
+  if not unneeded.is_empty() { io.sync(folder) }
 }

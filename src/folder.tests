@@ -9,6 +9,7 @@ test "a trim removes the segments before the span, and nothing else, even on a f
   for name in ["1.scores", "keep-out"] { io.save("data/{name}", "x") }
 
   Fs.fullness = :full
+  if each(true, false) { Disk.open.answer_next(:failed(:full)) }
   span = Span { first: 9, last: 12 }
   trim("data", span)
   expect list("data") == Listing { segments: [9, 10], spans: [span] }

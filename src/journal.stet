@@ -27,7 +27,7 @@ type Repair =
   | move_to_segment(last: Record)  // Its write may have failed to sync, and would still read back.
 
 pub type Journal {
-  path: Path,
+  pub readonly path: Path,
   lock: io.Lock,
   segments: List<Segment> = [],
   last_number: Size,

@@ -1,7 +1,9 @@
 // Keeps the table on the disk. One task saves every game's scores, many to a write, and a score
 // only reaches the table once it's saved. So a write that fails leaves nothing to undo.
+import cores
 import tasks
 import ./batch { Batch, Verdict }
+import ./folder { Span }
 import ./hub { Hub }
 import ./journal { Journal, NotSaved }
 import ./memory
@@ -12,6 +14,7 @@ import ./timeline { Mark, Timeline }
 // How often an idle keeper looks at the date, and the least time from a write to a mark by itself.
 const check_interval = 100ms
 const mark_interval = 1s
+const trim_interval = 1s
 
 // Two clocks can't be read at once, so a smaller change of date than this isn't noted.
 const date_tolerance = 20ms
@@ -42,20 +45,33 @@ pub fn open(path: Path, period: Duration) -> Keeper {
     if is_new_period or failure.cause.reason is not :full | :too_large { fail failure.cause }
   }
 
+  // After a long stop, there may be a great deal to remove.
+  _ = trim(path, keeper.span())
   keeper
 }
 
-// Saves scores until it's canceled. A write that has begun gets time to finish.
+// Saves scores, and gives back the space of those that expire, until it's canceled. Those are
+// separate tasks, so that no score waits for a removal.
 pub fn Keeper.run(edit self) {
+  path = copy @journal.path
+  with Needed = NeededSpan { span: @span() } {
+    tasks.cancel_when(() => @keep_saving(), () => keep_trimming(path))
+  }
+
+  @write_mark_if_due()
+  _ = as_cleanup(() => trim(path, @span()))
+}
+
+// A write that has begun gets time to finish.
+fn Keeper.keep_saving(edit self) {
   while not tasks.is_canceled() {
     if saves.burst_submitted.wait_until(check_interval, () => Saves.has_bursts()) {
       as_cleanup(() => @save(Saves.take_bursts()))
     }
 
     if Clock.monotonic() - @last_write >= mark_interval { @write_mark_if_due() }
+    Needed.set(@span())
   }
-
-  @write_mark_if_due()
 }
 
 // A mark by itself keeps a change of date, and keeps expired scores from coming back if the date is
@@ -131,4 +147,32 @@ fn Keeper.turn_down(self, posting: Posting, verdict: Verdict, failure: NotSaved)
     :other_score => :id_used
     :unused => :not_saved
   }
+}
+
+// ## Giving space back
+
+// The records that the folder still has to hold.
+shared port Needed = NeededSpan { get, set }
+
+type NeededSpan { span: Span }
+
+fn NeededSpan.get(self) -> Span { @span }
+
+fn NeededSpan.set(edit self, span: Span) { @span = span }
+
+fn Keeper.span(edit self) -> Span { @journal.expire(@mark_now()) }
+
+fn keep_trimming(path: Path) {
+  var trimmed: Span? = none
+  while tasks.sleep(trim_interval) is :woke {
+    span = Needed.get()
+    if span != trimmed and trim(path, span) { trimmed = span }
+  }
+}
+
+// Returns false if it failed, which leaves the folder valid. It's tried again, and the log has any
+// failure that keeps scores from being saved.
+fn trim(path: Path, span: Span) -> Bool {
+  cores.without_blocking(() => folder.trim(path, span)) catch _ { return false }
+  true
 }

@@ -1,6 +1,7 @@
 // These tests run the real main with --data, on a simulated disk, network and clock.
 import server/scenarios {
-  checkpoint, kill, move_clock, power_loss, send_sigterm, set_disk_fault, start, wait, write_bytes,
+  checkpoint, count_files_containing, kill, move_clock, power_loss, send_sigterm, set_disk_fault,
+  start, wait, write_bytes,
 }
 import ./main
 
@@ -203,5 +204,36 @@ test "a date that's set back while the server is stopped gives no more time, and
     expect view() == "view 1 1\nenter 1 bob 3\n"
     wait(6s)
     expect view() == "view 1 0\n"
+  })
+}
+
+// ## Space
+
+test "expired scores leave the disk while the server runs, even if it's full" {
+  with_server("10s", () => {
+    expect send("arena", "score annabel 5 m1\n") == "ok 5\n"
+    wait(8s)
+    expect send("arena", "score roberto 3 m2\n") == "ok 3\n"
+    if each(true, false) { set_disk_fault(:full) }
+    wait(5s)
+    expect count_files_containing("roberto") == 1
+    wait(8s)
+    expect count_files_containing("annabel") == 0 and count_files_containing("roberto") == 0
+
+    // The date can't make the folder look as if it had lost them.
+    power_loss()
+    move_clock(-1h)
+    start([])
+    expect view() == "view 1 0\n"
+  })
+}
+
+test "an idle server stops writing" {
+  with_server("1h", () => {
+    expect send("arena", "score ann 5\n") == "ok 5\n"
+    wait(3s)
+    count = Disk.write_at.calls.size
+    wait(10s)
+    expect Disk.write_at.calls.size == count
   })
 }
