@@ -1,7 +1,8 @@
 // These tests run the real main with --data, on a simulated disk, network and clock.
+import tasks
 import server/scenarios {
   checkpoint, count_files_containing, kill, move_clock, power_loss, send_sigterm, set_disk_fault,
-  start, wait, write_bytes,
+  start, wait, write_bytes, write_bytes_until,
 }
 import ./main
 
@@ -235,5 +236,219 @@ test "an idle server stops writing" {
     count = Disk.write_at.calls.size
     wait(10s)
     expect Disk.write_at.calls.size == count
+  })
+}
+
+// ## A disk that fails
+
+test "a full disk refuses scores, which change nothing, and takes them again once it has room" {
+  with_server("1h", () => {
+    expect send("arena", "score ann 5 m1\n") == "ok 5\n"
+    set_disk_fault(:full)
+    expect send("arena", "score bob 9 m2\n") == "error not-saved\n"
+    if each(true, false) {
+      restart(each(Stop.all))
+      sign_in("arena")
+    }
+
+    expect send("arena", "score bob 9 m2\nscore bob 9 m2\nscore cy 1 m2\nscore cy 1\n")
+      == "error not-saved\n".repeat(4)
+    expect view("watch top 2") == "view 1 1\nenter 1 ann\n"
+
+    set_disk_fault(:ok)
+    expect send("arena", "score bob 8 m2\n") == "ok 8\n"
+    restart(:kill)
+    expect view() == "view 1 2\nenter 1 bob 8\nenter 2 ann 5\n"
+  })
+}
+
+test "a saved score can be repeated on a full disk, even after a restart" {
+  with_server("1h", () => {
+    expect send("arena", "score ann 5 m1\n") == "ok 5\n"
+    set_disk_fault(:full)
+    wait(2s)
+    for _ in 0..2 {
+      expect send("arena", "score bob 1\nscore ann 5 m1\nscore ann 6 m1\n")
+        == "error not-saved\nok 5\nerror id-used\n"
+      restart(:kill)
+      sign_in("arena")
+    }
+  })
+}
+
+test "a full disk can't take a new period, which a restart would forget" {
+  with_server("1h", () => {
+    expect send("arena", "score ann 5\n") == "ok 5\n"
+    wait(2s)
+    kill()
+    set_disk_fault(:full)
+    expect scenarios.run_command(arguments("1s").join(" ")).exit_code == 1
+    start([])
+    expect view() == "view 1 1\nenter 1 ann 5\n"
+  })
+}
+
+test "a score that may have been saved is neither confirmed nor refused until the disk works" {
+  with_server("1h", () => {
+    expect send("arena", "score ann 5 m1\n") == "ok 5\n"
+    set_disk_fault(:error)
+    reply = write_bytes("arena", "score ann 5 m1\nscore ann 2 m2\nscore ann 5 m1\n", 1s)
+    expect reply.bytes() == "ok 5\nbye not-saved\n" and reply.is_closed()
+    for _ in 0..2 {
+      sign_in("arena")
+      expect send("arena", "score bob 1 m3\nscore ann 2 m2\n") == "error not-saved\nbye not-saved\n"
+      expect view() == "view 1 1\nenter 1 ann 5\n"
+      wait(3s)
+    }
+
+    is_killed = each(true, false)
+    if is_killed { kill() }
+    set_disk_fault(:ok)
+    if is_killed { start([]) }
+    sign_in("arena")
+    expect send("arena", "score ann 2 m2\n") == "ok 7\n"
+    restart(:power_cut)
+    expect view() == "view 1 1\nenter 1 ann 7\n"
+  })
+}
+
+test "while the disk is slow or has hung, viewers are served, and so are a game's own views" {
+  with_server("10s", () => {
+    expect send("arena", "score ann 5\nwatch top 1\n") == "ok 5\nview 1 1\nenter 1 ann\n"
+    wait(8s)
+    set_disk_fault(each(scenarios.DiskFault.slow(4s), scenarios.DiskFault.stalled("scores")))
+    expect send("arena", "score bob 1\n", 500ms) == ""
+    expect view() == "view 1 1\nenter 1 ann 5\n"
+    for name in ["fan", "arena"] { expect send(name, "", 2s) == "update 1 1\nleave ann\n" }
+
+    set_disk_fault(:ok)
+    expect send("arena", "", 5s) == "ok 1\nupdate 1 1\nenter 1 bob\n"
+  })
+}
+
+test "a game doesn't wait for ever for a disk that has hung" {
+  with_server("1h", () => {
+    set_disk_fault(:stalled("scores"))
+    for _ in 0..2 {
+      expect send("arena", "score ann 2 m1\n", 19s) == ""
+      expect send("arena", "", 2s) == "bye not-saved\n"
+      sign_in("arena")
+    }
+
+    set_disk_fault(:ok)
+    expect send("arena", "score ann 2 m1\n") == "ok 2\n"
+  })
+}
+
+test "a shutdown answers the score that's being saved, unless the disk has hung" {
+  with_server("1h", () => {
+    (fault, expected) = each<(scenarios.DiskFault, Str)>(
+      (:slow(1s), "ok 2\nbye stopping\n"),
+      (:stalled("scores"), "bye not-saved\n"),
+    )
+    set_disk_fault(fault)
+    expect send("arena", "score ann 2 m1\n", 200ms) == ""
+    since = checkpoint()
+    send_sigterm()
+    expect since.exit_codes() == [0] and send("arena", "") == expected
+  })
+}
+
+test "a damaged folder stops the server before it listens, and is left as it was" {
+  with_server("1h", () => {
+    expect send("arena", "score annabel 5\n") == "ok 5\n"
+    if each(true, false) {
+      send_sigterm()
+    } else {
+      wait(1500ms)
+      kill()
+    }
+
+    path = "scores/live/000000000001.scores"
+    saved = scenarios.read_file_bytes(path) else panic("the first segment is missing")
+    scenarios.write_file(path, saved.replace("annabel", "annabal"))
+    attempt = scenarios.run_command(arguments("1s").join(" "))
+    expect attempt.exit_code == 1 and attempt.stderr.contains("damaged") and attempt.stdout == ""
+
+    scenarios.write_file(path, saved)
+    start([])
+    expect view() == "view 1 1\nenter 1 annabel 5\n"
+  })
+}
+
+// ## Any failure, at any point
+
+// The lines that arrive, which may be none if the server is down.
+fn try_to_post(connection: Str, scores: Str) -> List<Text> {
+  reconnect(connection)
+  reply = write_bytes_until(
+    connection,
+    "auth {arena_token}\n{scores}",
+    30s,
+    so_far => so_far.body.count("\n") > scores.count("\n"),
+  )
+  reply.body.lines().map(line => Text(line))
+}
+
+fn total_of(name: Str) -> Int {
+  view("watch-scores friends {name}")
+      .words()
+      .list()
+      .get(6)
+      .map(word => word.to_int() else panic("that isn't a score"))
+    else 0
+}
+
+test "whatever fails, a score with an ok counts, a refused one doesn't, and none counts twice" {
+  with_server("1h", () => {
+    expect send("arena", "score ann 1 m0\n") == "ok 1\n"
+    scores = ["score bob 2 m1\n", "score bob 2 m1\n", "score cy 3\n"]
+    replies = simulate(() => {
+      first = tasks.map_index(3, i => try_to_post("game-{i}", scores[i]).get(1) else "")
+      first + [try_to_post("game-0", scores[0]).get(1) else ""]
+    })
+
+    expect try_to_post("arena", "score dee 4 m2\n") == ["ok", "ok 4"]
+    restart(:power_cut)
+    expect total_of("ann") == 1 and total_of("dee") == 4
+    check_total("bob", 2, [replies[0], replies[1], replies[3]])
+    check_total("cy", 3, [replies[2]])
+    expect try_to_post("arena", scores[0]) == ["ok", "ok 2"]
+  })
+}
+
+fn check_total(name: Str, points: Int, replies: [Text]) {
+  total = total_of(name)
+  expect replies.all(
+    reply => reply == "ok {points}"
+      or reply is "error not-saved" | "bye not-saved" | "bye stopping" | ""
+  )
+  if replies.has("ok {points}") {
+    expect total == points
+  } else if replies.last() == "error not-saved" {
+    expect total == 0
+  } else {
+    expect total == 0 or total == points
+  }
+}
+
+test "whatever fails as the server restarts or gives space back, the folder opens with every score" {
+  with_server("20s", () => {
+    expect send("arena", "score ann 1\n") == "ok 1\n"
+    restart(:kill)
+    wait(19s)
+    expect try_to_post("arena", "score bob 2 m1\n") == ["ok", "ok 2"]
+    sent_at = checkpoint().at
+
+    // A date that jumps while the server is stopped can't be told from time that has passed.
+    simulate(except: [:clock_jump], () => {
+      restart(:kill)
+      wait(2500ms)
+    })
+
+    restart(:power_cut)
+    age = checkpoint().at - sent_at
+    if age < 19_000 { expect view() == "view 1 1\nenter 1 bob 2\n" }
+    if age > 20_000 { expect view() == "view 1 0\n" }
   })
 }

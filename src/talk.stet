@@ -20,6 +20,7 @@ const write_size = 16 << 10
 
 // A disk that has hung may never answer, so after this long a game is told that nobody knows.
 const save_timeout = 20s
+const save_timeout_at_shutdown = 2s
 
 pub const options: listener.Options = listener.Options {
   idle_timeout,
@@ -314,16 +315,20 @@ fn save_scores(
   take burst: List<Posting>,
 ) -> List<Outcome> {
   _ticket = Saves.submit(viewer, burst)
-  deadline = Clock.monotonic() + save_timeout
-  loop {
-    time_left = deadline - Clock.monotonic()
+  var deadline = Clock.monotonic() + save_timeout
+  while Clock.monotonic() < deadline and not tasks.is_canceled() {
+    // A shutdown doesn't end this wait, so it has to be looked for.
     _ = hub.became_due(viewer)
-      .wait_until(time_left, () => Saves.is_answered(viewer) or Hub.is_due(viewer))
+      .wait_until(500ms, () => Saves.is_answered(viewer) or Hub.is_due(viewer))
     if Saves.take_answer(viewer) is some(outcomes) { return outcomes }
-    if tasks.is_canceled() or Clock.monotonic() >= deadline { return [:in_doubt] }
-    take_turn(is_signed_in: true)
-    catch_up(edit connection, viewer, is_signed_in: true)
+    if listener.is_draining() {
+      deadline = min(deadline, Clock.monotonic() + save_timeout_at_shutdown)
+    }
+
+    if Hub.is_due(viewer) { catch_up(edit connection, viewer, is_signed_in: true) }
   }
+
+  [:in_doubt]
 }
 
 fn watch(viewer: ViewerId, query: Query, detail: Detail) -> Text {
