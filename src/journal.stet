@@ -159,10 +159,11 @@ fn ids_of(postings: [Posting]) -> Set<ScoreId> {
 pub data NotSaved { cause: io.Error, is_certain: Bool }
 
 // Returns once the record would survive a power cut. Other tasks run meanwhile.
-pub fn Journal.append(edit self, mark: Mark, postings: [Posting]) fails NotSaved {
+pub fn Journal.append(edit self, mark: Mark, postings: [Posting], memory_limit: Int)
+    fails NotSaved {
   @mend() catch cause { fail NotSaved { cause, is_certain: true } }
 
-  record = Record { number: @last_number + 1, mark, postings }
+  record = Record { number: @last_number + 1, mark, postings, memory_limit }
   data = records.encode(record)
   is_new = @is_segment_done(mark)
   (first, at) = if is_new { (record.number, 0) } else { (@newest(), @size) }

@@ -10,7 +10,9 @@ fn mark(seconds: Int) -> Mark {
 
 fn posting(name: Str) -> Posting { Posting { name, points: 1, id: score_id("arena", name) } }
 
-fn Journal.add(edit self, name: Str, seconds: Int = 0) { @append(mark(seconds), [posting(name)]) }
+fn Journal.add(edit self, name: Str, seconds: Int = 0) {
+  @append(mark(seconds), [posting(name)], memory_limit: 100 << 20)
+}
 
 // Each run gets a segment of its own.
 fn save_runs(runs: [List<Text>]) {

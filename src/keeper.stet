@@ -27,13 +27,25 @@ pub type Keeper {
   is_failing: Bool = false,
 }
 
+pub data TooLarge {}
+
+TooLarge is Shown {
+  fn text(self) -> LogLine {
+    "the data folder holds more than fits in memory, so raise STET_MEMORY"
+  }
+}
+
 // Puts the saved scores that still count in the table.
 pub fn open(path: Path, period: Duration) -> Keeper {
   var saved = journal.open(path)
   timeline = Timeline(saved.last_mark, period, Clock.now(), Clock.monotonic())
   saved.replay(timeline.start, record => {
     arrived = timeline.clock_at(record.mark.time)
-    for posting in record.postings { _ = Hub.add_saved(posting, arrived) }
+    for posting in record.postings {
+      if not memory.has_room_to_load(record.memory_limit) { fail TooLarge {} }
+      _ = Hub.add_saved(posting, arrived)
+    }
+
     _ = Hub.tick()  // Or the table's moves would pile up.
   })
 
@@ -115,7 +127,7 @@ fn Keeper.save(edit self, bursts: [Burst]) {
 fn Keeper.write(edit self, now: MonotonicTime, postings: [Posting]) -> NotSaved? {
   count = Hub.score_count()
   (@last_write, @marked_count) = (now, none)
-  @journal.append(@timeline.mark(now, Clock.now()), postings) catch failure {
+  @journal.append(@timeline.mark(now, Clock.now()), postings, memory.limit()) catch failure {
     if not replace(edit @is_failing, true) { Log.line("can't save: {failure.cause}") }
     return failure
   }

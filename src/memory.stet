@@ -23,6 +23,12 @@ pub fn has_room_for_score(waiting: Size = 0) -> Bool {
   )
 }
 
+// A score that fit under this limit once is always loaded again. A check could refuse it, since the
+// table may have grown a little past the last one.
+pub fn has_room_to_load(limit_when_saved: Int) -> Bool {
+  limit() >= limit_when_saved or has_room_for_score()
+}
+
 pub fn has_room_for_view() -> Bool { leaves_room_for_scores(Hub.client_count()) }
 
 // A few guests always fit, however full the table is.
@@ -41,7 +47,7 @@ fn leaves_room_for_scores(client_count: Size) -> Bool {
   )
 }
 
-fn limit() -> Int { runtime.read(:memory_limit) else 0 }
+pub fn limit() -> Int { runtime.read(:memory_limit) else 0 }
 
 // Any client may stop reading, so what it would then hold is kept for it. The library stops growth
 // at 70% of the limit, and the runtime may cut connections from 84%. Of the room in between, new

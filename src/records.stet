@@ -7,7 +7,12 @@ import ./postings { Posting }
 import ./timeline { Mark }
 
 // The postings arrived at the mark's time. Records are numbered from 1, with no gaps.
-pub data Record { number: Size, mark: Mark, postings: List<Posting> }
+pub data Record {
+  number: Size,
+  mark: Mark,
+  postings: List<Posting>,
+  memory_limit: Int,  // The table fit in this, with these scores.
+}
 
 pub Record is Bytes
 

@@ -8,6 +8,7 @@ fn sample(number: Size) -> Record {
       Posting { name: "ann", points: 1_000_000_000, id: score_id("arena", "m1") },
       Posting { name: "bob", points: 0 },
     ],
+    memory_limit: 100 << 20,
   }
 }
 

@@ -14,9 +14,21 @@ pub fn with_server(
   check: fn(net.Conn) fails error.Error,
   tick: Str = "50ms",
 ) {
+  server = start_server(port, memory, ["--period", period, "--tick", tick])
+  check(sign_in(port))
+  stop(server)
+}
+
+// Returns once it's listening.
+pub fn start_server(port: net.Port, memory: system.Setting, arguments: [Text]) -> exec.Child {
+  server = launch(port, memory, arguments)
+  if Exec.stream(server, :output)?.next() is none { panic("the server didn't start") }
+  server
+}
+
+pub fn launch(port: net.Port, memory: system.Setting, arguments: [Text]) -> exec.Child {
   program = Env.get("PROGRAM") else panic("PROGRAM isn't set")
-  command =
-    exec.any_program(program, ["--listen", "127.0.0.1:{port}", "--period", period, "--tick", tick])
+  address: List<Text> = ["--listen", "127.0.0.1:{port}"]
   start = exec.Start {
     output: :pipe,
     error: :inherit,
@@ -26,15 +38,20 @@ pub fn with_server(
     ],
   }
 
-  :started(server) = exec.start(command, start) else panic("the server didn't start")
-  if Exec.stream(server, :output)?.next() is none { panic("the server didn't start") }
+  :started(server) = exec.start(exec.any_program(program, address + arguments), start)
+    else panic("the server didn't start")
+  server
+}
 
-  check(sign_in(port))
-
+pub fn stop(server: exec.Child) {
   // On Windows, :term is a kill.
   if exec.stop(server, :term, 10s) is not :exited(0) and Process.system() is not :windows {
     panic("the server didn't stop cleanly")
   }
+}
+
+pub fn kill(server: exec.Child) {
+  if exec.stop(server, :kill, 10s) is :timed_out { panic("the server wasn't killed") }
 }
 
 pub fn sign_in(port: net.Port) -> net.Conn {
@@ -55,6 +72,23 @@ pub fn ask_and_sync(socket: net.Conn, commands: Str) -> Text {
   var text = ""
   while not text.ends_with("ok\n") { text.add(read_some(socket)) }
   text
+}
+
+// Sends commands that each get one line, and returns those.
+pub fn ask(socket: net.Conn, commands: [Text]) -> List<Text> {
+  tasks.all(() => read_lines(socket, commands.size), () => socket.add(commands.join(""))).0
+}
+
+// Returns at least that many lines.
+pub fn read_lines(socket: net.Conn, count: Size) -> List<Text> {
+  var text = "", line_count = 0
+  while line_count < count {
+    more = read_some(socket)
+    line_count += more.count("\n")
+    text.add(more)
+  }
+
+  text.cut_last('\n').0.lines().map(line => Text(line))
 }
 
 // The server closes its side once it has dropped the connection's views.
