@@ -13,8 +13,11 @@ pub fn with_server(
   memory: system.Setting,
   check: fn(net.Conn) fails error.Error,
   tick: Str = "50ms",
+  data: Str? = none,
 ) {
-  server = start_server(port, memory, ["--period", period, "--tick", tick])
+  var arguments: List<Text> = ["--period", period, "--tick", tick]
+  if data is some(folder) { arguments.extend(["--data", folder]) }
+  server = start_server(port, memory, arguments)
   check(sign_in(port))
   stop(server)
 }

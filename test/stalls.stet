@@ -155,7 +155,9 @@ fn main() {
   }
 
   with_server(port, "1h", "100M", game => check_unfinished_lines(port, game))
+  with_server(port, "1h", "100M", game => check_unfinished_lines(port, game), data: "unfinished")
   for who in Crowd.all {
+    with_server(port, "1h", "100M", game => check_stall(port, game, who, :updates), data: who.name)
     for kind in Stall.all {
       with_server(port, "1h", "100M", game => check_stall(port, game, who, kind))
     }
