@@ -2,35 +2,36 @@
 // here as if those before it were there already.
 must only panic explicitly
 
-import ./players
+import ./players { Score }
 import ./postings { IdUse, Outcome, Posting, ScoreId, Standing }
-
-pub type Verdict = save | repeat | refuse(Outcome)
 
 pub type Batch {
   pub readonly postings: List<Posting> = [],
   positions: Map<ScoreId, Size> = Map(),
-  points: Map<Text, players.Score> = Map(),  // What each player has in the batch.
+  points: Map<Text, Score> = Map(),  // What each player has in the batch.
 }
 
 pub fn Batch.new() -> Batch { Batch {} }
 
-// Adds the posting if it's to be saved.
-pub fn Batch.judge(edit self, posting: Posting, standing: Standing, has_room: Bool) -> Verdict {
+// Adds the posting if it's a new score that fits. The outcome holds once the batch is saved.
+pub fn Batch.judge(edit self, posting: Posting, standing: Standing, has_room: Bool) -> Outcome {
+  points_before = @points.get(posting.name) else 0
   match @use_of(posting) else standing.id_use {
-    :same_score => return :repeat
-    :other_score => return :refuse(:id_used)
+    :same_score => return :counts(
+      Score.of(standing.total + points_before) else panic("a total only falls between look-ups")
+    )
+    :other_score => return :id_used
     :unused => {}
   }
 
-  if not has_room { return :refuse(:full) }
-  points = (@points.get(posting.name) else 0) + posting.points
-  if standing.total + points > players.max_score { return :refuse(:too_large) }
+  if not has_room { return :full }
+  points = points_before + posting.points
+  total = Score.of(standing.total + points) else return :too_large
 
   @points[posting.name] = points
   if posting.id is some(id) { @positions[id] = @postings.size }
   @postings.push(posting)
-  :save
+  :counts(total)
 }
 
 // Returns none unless the posting's id is in the batch.

@@ -12,7 +12,7 @@ import ./receipts { Receipt, Receipts }
 import ./standings { Award, Standings, points_of }
 import ./turns
 import ./updates { Detail }
-import ./players { Score }
+import ./players
 
 const views_per_wake = 64
 const viewer_woken = tasks.Notify.new()
@@ -140,17 +140,15 @@ pub fn State.look_up(edit self, posting: Posting) -> Standing {
   Standing { total: @board.total_of(posting.name, now), id_use: @receipts.use_of(posting, now) }
 }
 
-// Adds a score that was accepted when it arrived, and has been saved. Returns the player's total.
-pub fn State.add_saved(edit self, posting: Posting, arrived: MonotonicTime) -> Score {
+// Adds a score that was accepted when it arrived, and has been saved.
+pub fn State.add_saved(edit self, posting: Posting, arrived: MonotonicTime) {
   claim last Clock.monotonic() returned now and arrived <= now
   claim @has_added((old @board).standings.awards.items(), posting, arrived)
-  claim result == points_of(@board.standings.awards.items(), posting.name)
 
   if arrived > Clock.monotonic() { panic("the clock never goes back") }
-  total = @board.add_score(posting.name, posting.points, arrived)
+  _ = @board.add_score(posting.name, posting.points, arrived)
     else panic("a score is only saved if it fits")
   @receipts.add(posting, arrived + @board.standings.period)
-  total
 }
 
 pub fn State.score_count(self) -> Size { @board.standings.awards.size }

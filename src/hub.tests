@@ -24,7 +24,7 @@ test "whichever step reads the clock, points count until the last millisecond, a
     :stale_views => _ = Hub.stale_views(fan.viewer)
     :refresh => _ = Hub.refresh(ViewId { viewer: fan.viewer, number: 1 })
     :look_up => _ = Hub.look_up(Posting { name: "bob", points: 1 })
-    :add_saved => _ = Hub.add_saved(Posting { name: "bob", points: 1 }, Clock.monotonic())
+    :add_saved => Hub.add_saved(Posting { name: "bob", points: 1 }, Clock.monotonic())
   }
 
   expect post("ann", 0) is :counts(total) and total == points
@@ -50,7 +50,7 @@ test "a repeat needs no room, and a refused score doesn't use up its id" {
 test "a saved score and its id last for a period from when it arrived" {
   sim.set_max_delay(0ms)
   posting = Posting { name: "ann", points: 5, id: score_id("arena", "m1") }
-  expect Hub.add_saved(posting, Clock.monotonic() - 59m) == 5
+  Hub.add_saved(posting, Clock.monotonic() - 59m)
   _ = tasks.sleep(1m - 1ms)
   expect Hub.look_up(posting) == Standing { total: 5, id_use: :same_score }
   _ = tasks.sleep(1ms)

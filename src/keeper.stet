@@ -2,7 +2,7 @@
 // only reaches the table once it's saved. So a write that fails leaves nothing to undo.
 import cores
 import tasks
-import ./batch { Batch, Verdict }
+import ./batch { Batch }
 import ./folder { Span }
 import ./hub { Hub }
 import ./journal { Journal, NotSaved }
@@ -43,7 +43,7 @@ pub fn open(path: Path, period: Duration) -> Keeper {
     arrived = timeline.clock_at(record.mark.time)
     for posting in record.postings {
       if not memory.has_room_to_load(record.memory_limit) { fail TooLarge {} }
-      _ = Hub.add_saved(posting, arrived)
+      Hub.add_saved(posting, arrived)
     }
 
     _ = Hub.tick()  // Or the table's moves would pile up.
@@ -102,25 +102,33 @@ fn Keeper.mark_now(self) -> Mark { @timeline.mark(Clock.monotonic(), Clock.now()
 
 fn Keeper.save(edit self, bursts: [Burst]) {
   var batch = Batch()
-  verdicts = bursts.map(burst => burst.postings.map(posting => {
+  outcomes = bursts.map(burst => burst.postings.map(posting => {
     has_room = memory.has_room_for_score(waiting: batch.postings.size)
     batch.judge(posting, Hub.look_up(posting), has_room)
   }))
 
-  // This comes after the look-ups, so an id that they found free is free at the time that's saved.
-  arrived = Clock.monotonic()
+  // A repeat needs no write, unless it's of a score that may not be saved.
   needs_write = not batch.postings.is_empty()
     or bursts.any(burst => burst.postings.any(posting => @journal.is_in_doubt(posting)))
-  failure = if needs_write { @write(arrived, batch.postings) } else { none }
-
+  failure = if needs_write { @commit(batch.postings) } else { none }
   for at, burst in bursts {
-    outcomes = List.filled_by(burst.postings.size, i => match failure {
-      none => carry_out(burst.postings[i], verdicts[at][i], arrived)
-      some(not_saved) => @turn_down(burst.postings[i], verdicts[at][i], not_saved)
+    Saves.answer(burst.sender, match failure {
+      none => outcomes[at]
+      some(not_saved) => List.filled_by(
+        burst.postings.size,
+        i => @turn_down(burst.postings[i], outcomes[at][i], not_saved),
+      )
     })
-
-    Saves.answer(burst.sender, outcomes)
   }
+}
+
+// Saves the scores, and then adds them to the table. Returns the failure, if there is one.
+fn Keeper.commit(edit self, postings: [Posting]) -> NotSaved? {
+  // This comes after the look-ups, so an id that they found free is free at the time that's saved.
+  arrived = Clock.monotonic()
+  if @write(arrived, postings) is some(failure) { return failure }
+  for posting in postings { Hub.add_saved(posting, arrived) }
+  none
 }
 
 // Returns the failure, if there is one. Only the first of a series is logged.
@@ -138,18 +146,11 @@ fn Keeper.write(edit self, now: MonotonicTime, postings: [Posting]) -> NotSaved?
   none
 }
 
-fn carry_out(posting: Posting, verdict: Verdict, arrived: MonotonicTime) -> Outcome {
-  match verdict {
-    :save => :counts(Hub.add_saved(posting, arrived))
-    :repeat => :counts(Hub.look_up(posting).total)
-    :refuse(outcome) => outcome
-  }
-}
-
-// A verdict may have rested on the rest of the batch, so the answer goes by the table alone. A
-// score that a restart might find is never refused, even when it's sent again.
-fn Keeper.turn_down(self, posting: Posting, verdict: Verdict, failure: NotSaved) -> Outcome {
-  if @journal.is_in_doubt(posting) or (verdict is :save and not failure.is_certain) {
+// What was judged may have rested on the rest of the batch, so the answer goes by the table alone.
+// A score that a restart might find is never refused, even when it's sent again.
+fn Keeper.turn_down(self, posting: Posting, judged: Outcome, failure: NotSaved) -> Outcome {
+  was_written_without_id = posting.id is none and judged is :counts(_)
+  if @journal.is_in_doubt(posting) or (was_written_without_id and not failure.is_certain) {
     return :in_doubt
   }
 

@@ -312,6 +312,13 @@ test "a score that may have been saved is neither confirmed nor refused until th
   })
 }
 
+test "a score with no id that may have been saved isn't refused either" {
+  with_server("1h", () => {
+    set_disk_fault(:error)
+    expect send("arena", "score ann 2\n") == "bye not-saved\n"
+  })
+}
+
 test "while the disk is slow or has hung, viewers are served, and so are a game's own views" {
   with_server("10s", () => {
     expect send("arena", "score ann 5\nwatch top 1\n") == "ok 5\nview 1 1\nenter 1 ann\n"
