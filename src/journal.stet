@@ -68,10 +68,10 @@ pub fn open(path: Path) -> Journal {
   last_number = Size.of(span.first - 1) else fail damage(path, span.first, "is misnamed")
   if firsts.first() != span.first { fail damage(path, span.first, "is missing") }
 
-  var journal = Journal { path, lock, last_number, repair: :start_segment }
+  var journal = Journal { path, lock, last_number, repair: :start_segment }, is_cut_short = false
   for at, first in firsts {
     journal.note_segment(first)
-    read_segment(path, first, firsts.get(at + 1), record => {
+    is_cut_short = read_segment(path, first, firsts.get(at + 1), record => {
       journal.note_record(record)
       if at == firsts.size - 1 and record.number > span.last {
         journal.repair = :move_to_segment(record)
@@ -79,8 +79,9 @@ pub fn open(path: Path) -> Journal {
     })
   }
 
-  // The last write may have been cut short, but no other.
-  if journal.last_number + 1 < span.last {
+  // The last write may have been cut short, but no other, and its file has to be there.
+  has_begun_next = is_cut_short or journal.newest() == journal.next_number()
+  if journal.last_number + Int(has_begun_next) < span.last {
     fail OpenError.damaged("{path}", "has lost its last records")
   }
 
@@ -100,30 +101,34 @@ fn damage(path: Path, first: Size, problem: Literal) -> OpenError {
   :damaged("{segment_path(path, first)}", problem)
 }
 
-// `end` is the next segment's first record, if there's a next.
-fn read_segment<E>(path: Path, first: Size, end: Size?, visit: fn(Record) fails E) {
+// `end` is the next segment's first record, if there's a next. Returns whether there's anything
+// else in the file.
+fn read_segment<E>(path: Path, first: Size, end: Size?, visit: fn(Record) fails E) -> Bool {
   data = io.read(segment_path(path, first))
   var rest = data[..], number = first
   while number != end {
     match records.decode(rest) {
       :whole(record, size) if record.number == number => {
         visit(record)
-        (rest, number) = (rest[size..], number + 1)
+        rest = rest[size..]
+        number += 1
       }
       :unknown => fail damage(path, first, "has a record that this build can't read")
-      :broken if end is none and not records.has_later_record(rest, number) => return
+      :broken if end is none and not records.has_later_record(rest, number) => break
       :broken if rest.is_empty() =>
         fail damage(path, first, "is cut short, or the next file is missing")
       :broken | :whole(_, _) => fail damage(path, first, "has a bad record")
     }
   }
+
+  not rest.is_empty()
 }
 
 // Calls `visit` with each record whose scores still count, oldest first.
 pub fn Journal.replay<E>(self, now: Mark, visit: fn(Record) fails E) {
   for at, segment in @segments {
     if not segment.has_live_scores(now) { continue }
-    read_segment(@path, segment.first, @segments.get(at + 1)?.first, record => {
+    _ = read_segment(@path, segment.first, @segments.get(at + 1)?.first, record => {
       if now.counts(record.mark.time) { visit(record) }
     })
   }
@@ -163,7 +168,7 @@ pub fn Journal.append(edit self, mark: Mark, postings: [Posting], memory_limit: 
     fails NotSaved {
   @mend() catch cause { fail NotSaved { cause, is_certain: true } }
 
-  record = Record { number: @last_number + 1, mark, postings, memory_limit }
+  record = Record { number: @next_number(), mark, postings, memory_limit }
   data = records.encode(record)
   is_new = @is_segment_done(mark)
   (first, at) = if is_new { (record.number, 0) } else { (@newest(), @size) }
@@ -179,6 +184,8 @@ pub fn Journal.append(edit self, mark: Mark, postings: [Posting], memory_limit: 
   @note_record(record)
   @size += data.size
 }
+
+fn Journal.next_number(self) -> Size { Size.of(@last_number + 1) else panic("the count fits") }
 
 fn Journal.newest(self) -> Size {
   @segments.last()?.first else panic("there's always a segment")
@@ -213,7 +220,7 @@ fn open_at_end(path: Path, size: Size, is_new: Bool) -> io.File {
 fn Journal.mend(edit self) fails io.Error {
   repair = @repair else return
   (first, data) = match repair {
-    :start_segment => (@last_number + 1, List<u8>())
+    :start_segment => (@next_number(), List<u8>())
     :move_to_segment(last) => (last.number, records.encode(last))
   }
 
@@ -227,8 +234,6 @@ fn Journal.mend(edit self) fails io.Error {
   (@size, @repair, @doubtful) = (data.size, none, Set())
 }
 
-pub fn Journal.needs_repair(self) -> Bool { @repair is not none }
-
 // Whether a score with this posting's id may or may not be saved.
 pub fn Journal.is_in_doubt(self, posting: Posting) -> Bool {
   posting.id is some(id) and @doubtful.has(id)
@@ -238,6 +243,7 @@ pub fn Journal.is_in_doubt(self, posting: Posting) -> Bool {
 pub fn Journal.expire(edit self, now: Mark) -> Span {
   while @segments.size > 1 and not @segments[0].has_live_scores(now) { _ = @segments.remove(0) }
   oldest = @segments.first() else panic("there's always a segment")
-  is_unconfirmed = @repair is some(:move_to_segment(_))
-  Span { first: oldest.first, last: @last_number - Int(is_unconfirmed) }
+  last = Size.of(@last_number - Int(@repair is some(:move_to_segment(_))))
+    else panic("records are numbered from 1")
+  Span { first: oldest.first, last }
 }

@@ -81,6 +81,12 @@ test "a file that's missing, emptied or swapped is found" {
   expect Fs.files == before
 }
 
+test "the newest file is missed even if it had just one record" {
+  save_runs([["a"], ["b"]])
+  io.remove(segment_path("data", 2))
+  expect open("data") fails OpenError.damaged(_, _)
+}
+
 test "a record that failed is never found, unless it was in doubt" {
   var journal = open("data")
   journal.add("a")
