@@ -1,4 +1,4 @@
-import ./players { Points, max_score }
+import ./players { Points }
 import ./postings { score_id }
 
 const fresh = Standing { total: 0, id_use: :unused }

@@ -6,7 +6,7 @@ import tasks
 import ./board { Board, Notice, is_opened, is_reported, is_what_remains, view_count }
 import ./guests { Guests }
 import ./index { ViewId, ViewerId }
-import ./postings { Outcome, Posting, Standing }
+import ./postings { Outcome, Posting, ScoreId, Standing }
 import ./queries { Query, shows }
 import ./receipts { Receipt, Receipts }
 import ./standings { Award, Standings, points_of }
@@ -62,6 +62,15 @@ pub type State {
   claim every method except [add_saved] {
     takes_none_early((old @board).standings.awards.items(), @board.standings)
   }
+  // An id is remembered while its score counts. The keeper only saves one that's free.
+  claim every method except [add_saved] {
+    every id: ScoreId {
+      if (old @receipts).get(id) is some(receipt) {
+        @receipts.get(id) == receipt
+          or (last Clock.monotonic() returned now and receipt.expires <= now)
+      }
+    }
+  }
 
 // The only awards to have gone are those whose time was up by the clock, and one that has been
 // added has a whole period ahead of it.
@@ -113,6 +122,15 @@ pub fn State.add_score(edit self, posting: Posting, has_room: Bool) -> Outcome {
         :full => not has_room and after == before
         :id_used | :not_saved | :in_doubt => false
       }
+    }
+  }
+
+  // A refusal or a repeat doesn't use up an id, or make one last longer.
+  claim if result is not :counts(_)
+      or (last Clock.monotonic() returned now
+        and (old @receipts).use_of(posting, now) is not :unused) {
+    every id: ScoreId {
+      @receipts.get(id) is none or @receipts.get(id) == (old @receipts).get(id)
     }
   }
 

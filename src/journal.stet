@@ -166,6 +166,15 @@ pub data NotSaved { cause: io.Error, is_certain: Bool }
 // Returns once the record would survive a power cut. Other tasks run meanwhile.
 pub fn Journal.append(edit self, mark: Mark, postings: [Posting], memory_limit: Int)
     fails NotSaved {
+  // A record of just these was written, and then synced.
+  claim if succeeds {
+    last records.encode(saved) returned bytes
+      and saved.mark == mark
+      and saved.postings == postings
+      and last write(_, _, written, _) returned _
+      and written == bytes
+  }
+
   @mend() catch cause { fail NotSaved { cause, is_certain: true } }
 
   record = Record { number: @next_number(), mark, postings, memory_limit }
@@ -198,6 +207,9 @@ pub fn Journal.is_segment_done(self, now: Mark) -> Bool {
 
 // The file is opened each time, so that nothing is added to one that has been removed or replaced.
 fn write(path: Path, at: Size, data: [u8], is_new: Bool) fails NotSaved {
+  claim if succeeds { io.File.sync returned _ }
+  claim before io.File.sync(_) { io.File.write_at(at: at, data: data) returned _ }
+
   cores.without_blocking(() => {
     file = open_at_end(path, at, is_new) catch cause { fail NotSaved { cause, is_certain: true } }
     file.write_at(at, data) catch cause {

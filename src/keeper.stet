@@ -101,6 +101,9 @@ fn Keeper.write_mark_if_due(edit self) {
 fn Keeper.mark_now(self) -> Mark { @timeline.mark(Clock.monotonic(), Clock.now()) }
 
 fn Keeper.save(edit self, bursts: [Burst]) {
+  // No game is answered before the write has ended.
+  claim before Keeper.commit(_, _) { Saves.answer never called }
+
   var batch = Batch()
   outcomes = bursts.map(burst => burst.postings.map(posting => {
     has_room = memory.has_room_for_score(waiting: batch.postings.size)
@@ -124,6 +127,13 @@ fn Keeper.save(edit self, bursts: [Burst]) {
 
 // Saves the scores, and then adds them to the table. Returns the failure, if there is one.
 fn Keeper.commit(edit self, postings: [Posting]) -> NotSaved? {
+  // Every score is added once if the write succeeds, and none is added before then or otherwise.
+  claim before Hub.add_saved(_, _) { Journal.append(postings: postings) returned _ }
+  claim (result is none) == (Journal.append returned _)
+  claim if result is none {
+    Hub.add_saved.calls.map(call => call.args.posting) == postings
+  }
+
   // This comes after the look-ups, so an id that they found free is free at the time that's saved.
   arrived = Clock.monotonic()
   if @write(arrived, postings) is some(failure) { return failure }
@@ -183,8 +193,7 @@ fn keep_trimming(path: Path) {
   }
 }
 
-// Returns false if it failed, which leaves the folder valid. It's tried again, and the log has any
-// failure that keeps scores from being saved.
+// Returns false if it failed, which leaves the folder valid. The runtime logs the failure.
 fn trim(path: Path, span: Span) -> Bool {
   cores.without_blocking(() => folder.trim(path, span)) catch _ { return false }
   true

@@ -23,12 +23,27 @@ pub type Receipts {
 
 fn shelf_of(id: ScoreId) -> Size { Int(crc.crc32c(0, Text(id))) % shelf_count }
 
-pub fn Receipts.new() -> Receipts { Receipts { shelves: List.filled(shelf_count, Shelf {}) } }
+pub fn Receipts.new() -> Receipts {
+  claim every id: ScoreId { result.get(id) is none }
+
+  Receipts { shelves: List.filled(shelf_count, Shelf {}) }
+}
 
 // The receipt may have expired.
 pub fn Receipts.get(self, id: ScoreId) -> read Receipt? { @shelves[shelf_of(id)].receipts.get(id) }
 
 pub fn Receipts.use_of(self, posting: Posting, now: MonotonicTime) -> IdUse {
+  claim if posting.id is some(id) and @get(id) is some(receipt) and now < receipt.expires {
+    result
+      == if receipt.name == posting.name and receipt.points == posting.points {
+        :same_score
+      } else {
+        :other_score
+      }
+  } else {
+    result is :unused
+  }
+
   id = posting.id else return :unused
   receipt = @get(id) else return :unused
   if receipt.expires <= now { return :unused }
@@ -38,6 +53,15 @@ pub fn Receipts.use_of(self, posting: Posting, now: MonotonicTime) -> IdUse {
 
 // Remembers the posting's id, if it has one.
 pub fn Receipts.add(edit self, posting: Posting, expires: MonotonicTime) {
+  claim every id: ScoreId {
+    @get(id)
+      == if posting.id == id {
+        Receipt { name: posting.name, points: posting.points, expires }
+      } else {
+        (old self).get(id)
+      }
+  }
+
   id = posting.id else return
   receipt = Receipt { name: posting.name, points: posting.points, expires }
   @shelves[shelf_of(id)].receipts[id] = receipt
@@ -46,6 +70,11 @@ pub fn Receipts.add(edit self, posting: Posting, expires: MonotonicTime) {
 
 // Gives back the memory of those that have expired.
 pub fn Receipts.expire(edit self, now: MonotonicTime) {
+  claim every id: ScoreId {
+    @get(id) == (old self).get(id)
+      or (@get(id) is none and (old self).get(id) is some(gone) and gone.expires <= now)
+  }
+
   while @oldest_first.first() is some(oldest) and oldest.1 <= now {
     (id, _) = @oldest_first.pop_front() else never
     edit shelf = @shelves[shelf_of(id)]

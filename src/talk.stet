@@ -303,7 +303,15 @@ fn add_score(posting: Posting) -> Text {
   }
 
   // The reply says what became of it.
-  claim every Hub.add_score(_, _) returned outcome { result == protocol.score_reply(outcome) }
+  claim every Hub.add_score(_, _) returned outcome {
+    match outcome {
+      :counts(total) => result == "ok {total}\n"
+      :id_used => result == "error id-used\n"
+      :full => result == "error full\n"
+      :too_large => result == "error score-too-large\n"
+      :not_saved | :in_doubt => true  // The hub never gives these.
+    }
+  }
 
   protocol.score_reply(Hub.add_score(posting, memory.has_room_for_score()))
 }
