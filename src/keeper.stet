@@ -70,8 +70,10 @@ pub fn Keeper.run(edit self) {
     tasks.cancel_when(() => @keep_saving(), () => keep_trimming(path))
   }
 
-  @write_mark_if_due()
-  _ = as_cleanup(() => trim(path, @span()))
+  as_cleanup(() => {
+    _ = @write(Clock.monotonic(), [])
+    _ = trim(path, @span())
+  })
 }
 
 // A write that has begun gets time to finish.

@@ -208,6 +208,19 @@ test "a date that's set back while the server is stopped gives no more time, and
   })
 }
 
+test "all the time up to a clean stop counts, whatever then happens to the date" {
+  with_server("10s", () => {
+    expect send("arena", "score ann 5\n") == "ok 5\n"
+    wait(8s)
+    send_sigterm()
+    move_clock(-1h)
+    start([])
+    expect view() == "view 1 1\nenter 1 ann 5\n"
+    wait(2s)
+    expect view() == "view 1 0\n"
+  })
+}
+
 // ## Space
 
 test "expired scores leave the disk while the server runs, even if it's full" {

@@ -328,7 +328,7 @@ fn save_scores(
     // A shutdown doesn't end this wait, so it has to be looked for.
     _ = hub.became_due(viewer)
       .wait_until(500ms, () => Saves.is_answered(viewer) or Hub.is_due(viewer))
-    if Saves.take_answer(viewer) is some(outcomes) { return outcomes }
+    if Saves.is_answered(viewer) { break }
     if listener.is_draining() {
       deadline = min(deadline, Clock.monotonic() + save_timeout_at_shutdown)
     }
@@ -336,7 +336,7 @@ fn save_scores(
     if Hub.is_due(viewer) { catch_up(edit connection, viewer, is_signed_in: true) }
   }
 
-  [:in_doubt]
+  Saves.take_answer(viewer) else [:in_doubt]
 }
 
 fn watch(viewer: ViewerId, query: Query, detail: Detail) -> Text {
