@@ -58,8 +58,8 @@ fn check_burst_after(port: net.Port, game: net.Conn, player_count: Int, pause: D
 }
 
 // What a crowd leaves the server holding for it, along with input that it has yet to read.
-type Stall = large_replies | small_replies | long_lines | updates
-type Crowd = early_guests | late_guests | signed_in
+pub type Stall = large_replies | small_replies | long_lines | updates
+pub type Crowd = early_guests | late_guests | signed_in
 
 // A refused view doesn't stop more from coming.
 fn gather(port: net.Port, is_signed_in: Bool) -> List<net.Conn> {
@@ -103,7 +103,7 @@ fn lurk(port: net.Port, count: Size) -> List<net.Conn> {
 }
 
 // However the crowd stalls, and whether it comes before the table fills or after, nobody is cut.
-fn check_stall(port: net.Port, game: net.Conn, who: Crowd, kind: Stall) {
+pub fn check_stall(port: net.Port, game: net.Conn, who: Crowd, kind: Stall) {
   var posted = 0
   _ = post_batch(game, edit posted)
   fan = net.connect("127.0.0.1", port)
@@ -122,7 +122,7 @@ fn check_stall(port: net.Port, game: net.Conn, who: Crowd, kind: Stall) {
 }
 
 // When memory is short, the listener hangs up on whoever it finds partway through a line.
-fn check_unfinished_lines(port: net.Port, game: net.Conn) {
+pub fn check_unfinished_lines(port: net.Port, game: net.Conn) {
   others = List.filled_by(4, _ => net.connect("127.0.0.1", port))
   for i, socket in others {
     _ = ask_and_sync(socket, if i < 2 { "watch friends nobody\n" } else { "" })
@@ -155,9 +155,7 @@ fn main() {
   }
 
   with_server(port, "1h", "100M", game => check_unfinished_lines(port, game))
-  with_server(port, "1h", "100M", game => check_unfinished_lines(port, game), data: "unfinished")
   for who in Crowd.all {
-    with_server(port, "1h", "100M", game => check_stall(port, game, who, :updates), data: who.name)
     for kind in Stall.all {
       with_server(port, "1h", "100M", game => check_stall(port, game, who, kind))
     }
