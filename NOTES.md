@@ -35,7 +35,9 @@ None.
 - As memory runs out, new views and new viewers are refused before scores are, though a few viewers always get in. Room is kept for every open view to fill up, on top of what it holds now, and for every viewer and game to stop reading. Not even scores may take that.
 - Callers without a token take turns, first come first served, for each command and each batch of updates. So on a busy server their replies lag too. A connection that has signed in doesn't wait for them, even if it has views.
 - With `--data`, a score gets `ok` only once it would survive a power cut. If it can't be saved it gets `error not-saved`, and if the server can't tell, `bye not-saved`. Viewers are served meanwhile.
+- A score that may have been saved gets `bye not-saved` each time that it's sent again with its id, until the disk works. So does one that has waited 20 s for the disk, or about 2 s into a shutdown. A repeat of a score that's known to be saved gets `ok` even on a full or failing disk.
+- With `--data`, a score's period begins, and the total in its reply is worked out, when its turn comes to be written.
 - Time spent stopped counts toward the period, by the machine's date, and counts as nothing if the date went back. Changing the date while the server runs moves no expiry, even after a later restart.
 - A changed `--period` applies to the points that still count, from when they arrived. Until the restart they count by the old period, so a longer one doesn't bring back those that ran out while the server was stopped.
 - Expired scores give their disk space back while the server runs.
-- A last write that was cut short is dropped. A folder that's otherwise damaged, is in use, can't be opened or doesn't fit in memory stops the server before it listens, with exit code 1 and nothing lost. A table always fits under the memory limit that it was saved under.
+- A last write that was cut short is dropped. A folder that's otherwise damaged, is in use, can't be opened or doesn't fit in memory stops the server before it listens, with exit code 1 and nothing lost. A full disk only stops it if `--period` has changed, since a restart would forget that. A table always fits under the memory limit that it was saved under.

@@ -13,7 +13,7 @@ const growth_per_row = 128
 // up to 121 KB. This covers that, less the 22 KB that a caller can hold before it's let in.
 pub const per_client = 104 << 10
 
-// A new player with the longest name and id was measured at under 700 bytes.
+// A new player with the longest name and id was measured at about 800 bytes.
 const per_score = 1024
 
 // `waiting` is how many scores have been given room, and have yet to take it.
