@@ -1,30 +1,35 @@
 # Notes
 
 ## Open questions
-None.
+- Should `remove` take an id, as `score` does? It has none, so one that's sent again after a lost reply also takes whatever the player has earned in between.
 
 ## Rules that must always hold
 1. **My view is right.** It equals the same slice of a freshly sorted table, even while it follows a player up and down.
 2. **Ties are fair and steady.** Tied players share a rank, and always appear in the same order.
 3. **I miss nothing.** When my view changes, I'm sent exactly the rows that entered, left or changed rank.
 4. **I'm not bothered.** If my rows and ranks haven't changed, I get no update.
-5. **My points count for the whole period, and no longer.** Each score counts once, for the player who earned it.
+5. **My points count for the whole period, and no longer.** Each score counts once, for the player who earned it. Only a game's `remove` of me ends it early.
 6. **Nobody can cheat.** A caller without a token can't change the table.
 7. **A slow viewer hurts nobody else.** Whatever viewers watch, send or leave unread, a signed-in game keeps its connection and gets a prompt answer to each score, and a viewer that reads keeps its connection too.
 8. **I get my turn.** However busy the server is, a viewer that reads is never passed over for good, and its views end up right without its asking.
-9. **An `ok` is for keeps.** With `--data`, a score that got `ok` counts for its whole period and no longer, however often the server stops, and however it stops.
-10. **Sending again is safe.** However often a game sends a score again with its id while it counts, it counts once.
+9. **An `ok` is for keeps.** With `--data`, a score that got `ok` counts for its whole period and no longer, unless its player is removed, however often the server stops, and however it stops.
+10. **Sending again is safe.** However often a game sends a score again with its id during its period, it counts once.
 11. **No means no.** A score that was refused never counts, even after a restart.
+12. **Removed is removed.** Once `remove` has answered `ok`, the points that it took away never count again, even if their scores are sent again with their ids, or the server restarts.
+13. **A removal takes nothing else.** It takes nothing from any other player, and nothing from the points that this player earns afterward.
 
 ## Other rules
 - A player's score is the sum of their points from the last period, and not their best result.
 - A row is a rank and a name, so points that move nobody send nothing. Only under `watch-scores` is the score part of the row.
 - A viewer may skip steps. Changes within a tick are sent as one update, and when the viewer is slow or the server is busy, so are those of many ticks. `watch` and `sync` answer with the table as it is then.
-- Only posting a score needs a token. Anyone who can reach the server may watch.
+- Only posting a score and removing a player need a token. Anyone who can reach the server may watch.
 - Viewers get nine tenths of the connections, on the same port as games.
 - Each posting of points expires by itself, one period after it arrived. A player leaves the table when their last one does, even if it was for 0 points.
-- An id belongs to the game's name in `TOKENS`, and is remembered for exactly as long as its score counts. A refused score doesn't use it up. A score with no id counts every time.
-- A repeat gets `ok` with the player's present total, and doesn't extend the period. Neither it nor `error id-used` gives way to `full` or `score-too-large`.
+- An id belongs to the game's name in `TOKENS`, and is remembered for exactly its score's period, even if the player is removed. A refused score doesn't use it up. A score with no id counts every time.
+- A repeat gets `ok` with the player's present total, and doesn't extend the period. Neither it nor `error id-used` gives way to `full` or `score-too-large`. A repeat of a removed score doesn't put the player back, and gets `ok 0` if they're still out.
+- Any game may remove any player who's in the table, even with 0 points, and even when memory is full. It isn't a ban, and closes no view.
+- A connection's scores and removals take effect in the order in which it sent them.
+- A removed player's scores keep their memory and disk space until their period ends.
 - A view never grows to take in a whole tie. The top ten has at most ten rows.
 - A view around a player is cut short at either end of the table. It's empty while that player isn't in the table, and fills when they return.
 - Friends who aren't in the table have no row until they score.
@@ -36,6 +41,7 @@ None.
 - Callers without a token take turns, first come first served, for each command and each batch of updates. So on a busy server their replies lag too. A connection that has signed in doesn't wait for them, even if it has views.
 - With `--data`, a score gets `ok` only once it would survive a power cut. If it can't be saved it gets `error not-saved`, and if the server can't tell, `bye not-saved`. Viewers are served meanwhile.
 - A score that may have been saved gets `bye not-saved` each time that it's sent again with its id, until the disk works. So does one that has waited 20 s for the disk, or about 2 s into a shutdown. A repeat of a score that's known to be saved gets `ok` even on a full or failing disk.
+- With `--data`, a removal is saved as a score is, before its `ok` and before viewers see it. So a full or failing disk gives it `error not-saved` or `bye not-saved`. If it may have been saved, each `remove` of that player gets `bye not-saved` until the disk works.
 - With `--data`, a score's period begins, and the total in its reply is worked out, when its turn comes to be written.
 - Time spent stopped counts toward the period, by the machine's date, and counts as nothing if the date went back. Changing the date while the server runs moves no expiry, even after a later restart.
 - A changed `--period` applies to the points that still count, from when they arrived. Until the restart they count by the old period, so a longer one doesn't bring back those that ran out while the server was stopped.
