@@ -10,7 +10,7 @@ import ./index { Index, ViewId, ViewerId }
 import ./players { Move, Player, Points, Score }
 import ./queries { Query, shows }
 import ./ranking { Row, has_no_repeats, is_in_order, is_move }
-import ./standings { Award, Standings, points_of }
+import ./standings { Award, Standings, is_total, points_of, without }
 import ./triggers { covers, is_tripped }
 import ./trimmer { Trimmer }
 import ./updates { Detail, Update, is_difference, leads_to, looks_unchanged, names_each_once }
@@ -94,7 +94,7 @@ pub spec fn is_what_remains(all: [Award], left: [Award], now: MonotonicTime) -> 
 }
 
 pub fn Board.new(period: Duration) -> Board {
-  claim result.standings.period == period and result.standings.awards.items().size == 0
+  claim result.standings.period == period and result.standings.awards().size == 0
 
   Board { standings: Standings(period) }
 }
@@ -104,13 +104,13 @@ pub fn Board.new(period: Duration) -> Board {
 // Returns the player's new score, or none if it would be too large.
 pub fn Board.add_score(edit self, name: Str, points: Points, now: MonotonicTime) -> Score? {
   claim if result is some(score) {
-    awards = @standings.awards.items()
+    awards = @standings.awards()
     awards.last() == Award { name, points, expires: now + @standings.period }
-      and is_what_remains((old @standings).awards.items(), awards[..awards.size - 1], now)
+      and is_what_remains((old @standings).awards(), awards[..awards.size - 1], now)
       and score == points_of(awards, name)
   } else {
-    is_what_remains((old @standings).awards.items(), @standings.awards.items(), now)
-      and points_of(@standings.awards.items(), name) + points > players.max_score
+    is_what_remains((old @standings).awards(), @standings.awards(), now)
+      and points_of(@standings.awards(), name) + points > players.max_score
   }
 
   claim identical(@views, old @views)
@@ -123,18 +123,45 @@ pub fn Board.add_score(edit self, name: Str, points: Points, now: MonotonicTime)
   move.to
 }
 
-// Returns the player's score, which is 0 if they aren't in the table.
-pub fn Board.total_of(edit self, name: Str, now: MonotonicTime) -> Score {
-  claim is_what_remains((old @standings).awards.items(), @standings.awards.items(), now)
-  claim result == points_of(@standings.awards.items(), name)
+// Returns the player's score, or none if they aren't in the table.
+pub fn Board.total_of(edit self, name: Str, now: MonotonicTime) -> Score? {
+  claim is_what_remains((old @standings).awards(), @standings.awards(), now)
+  claim is_total(result, @standings.awards(), name)
   claim identical(@views, old @views)
 
   @expire(now)
-  @standings.score_of(name) else 0
+  @standings.score_of(name)
+}
+
+// Takes away all of the player's points. Returns the score that they had, or none if they weren't
+// in the table.
+pub fn Board.remove(edit self, name: Str, now: MonotonicTime) -> Score? {
+  claim is_removal(result, (old @standings).awards(), @standings.awards(), name, now)
+  claim identical(@views, old @views)
+
+  @expire(now)
+  spec before = @standings.ranking.table()
+  move = try @standings.remove(name)
+  proof recording_keeps_track(@views, @index, @moves, before, @standings.ranking.table(), move)
+  @moves.push(move)
+  move.from
+}
+
+// Of the awards that still count at this time, the player's have gone and made up `total`, and
+// everyone else's are left.
+pub spec fn is_removal(
+  total: Score?,
+  all: [Award],
+  left: [Award],
+  name: Text,
+  now: MonotonicTime,
+) -> Bool {
+  unexpired = all.filter(award => now < award.expires)
+  left == without(unexpired, name) and is_total(total, unexpired, name)
 }
 
 fn Board.expire(edit self, now: MonotonicTime) {
-  claim is_what_remains((old @standings).awards.items(), @standings.awards.items(), now)
+  claim is_what_remains((old @standings).awards(), @standings.awards(), now)
   claim identical(@views, old @views)
 
   loop {
@@ -170,7 +197,7 @@ proof fn recording_keeps_track(
 
 // Takes a step toward listing everyone whose view is wrong, and returns true once they all are.
 pub fn Board.search(edit self, now: MonotonicTime) -> Bool {
-  claim is_what_remains((old @standings).awards.items(), @standings.awards.items(), now)
+  claim is_what_remains((old @standings).awards(), @standings.awards(), now)
   claim identical(@views, old @views)
   claim if result {
     every id, view in @views {
@@ -189,7 +216,7 @@ pub fn Board.search(edit self, now: MonotonicTime) -> Bool {
 
 // Looks up the recorded moves, but leaves the rest for later once they've tripped enough views.
 fn Board.find_disturbed(edit self, now: MonotonicTime) {
-  claim is_what_remains((old @standings).awards.items(), @standings.awards.items(), now)
+  claim is_what_remains((old @standings).awards(), @standings.awards(), now)
   claim identical(@views, old @views)
   claim 0 <= (old @index).armed.size - @index.armed.size <= 64
   claim @moves.is_empty() or @index.armed.size < (old @index).armed.size
@@ -274,7 +301,7 @@ pub fn Board.watch(
   detail: Detail,
   now: MonotonicTime,
 ) -> Notice? {
-  claim is_what_remains((old @standings).awards.items(), @standings.awards.items(), now)
+  claim is_what_remains((old @standings).awards(), @standings.awards(), now)
   claim (result is none) == (view_count(old @views, viewer) >= 64)
   claim if result is some(notice) {
     is_opened(notice, viewer, query, detail, old @views, @views)
@@ -352,7 +379,7 @@ pub fn Board.unwatch(edit self, id: ViewId) -> Bool {
 // Returns those of the viewer's views that may have changed. That's all of them if there are more
 // moves than one call can look up.
 pub fn Board.stale_views(edit self, viewer: ViewerId, now: MonotonicTime) -> List<ViewId> {
-  claim is_what_remains((old @standings).awards.items(), @standings.awards.items(), now)
+  claim is_what_remains((old @standings).awards(), @standings.awards(), now)
   claim identical(@views, old @views)
   claim every id in result { id.viewer == viewer and @views.has(id) }
   claim every id, view in @views {
@@ -370,7 +397,7 @@ pub fn Board.stale_views(edit self, viewer: ViewerId, now: MonotonicTime) -> Lis
 // Brings an open view up to date, and returns an update if it looks any different.
 pub fn Board.refresh(edit self, id: ViewId, now: MonotonicTime) -> Notice? {
   // The view is then the right slice of the table as it stands now.
-  claim is_what_remains((old @standings).awards.items(), @standings.awards.items(), now)
+  claim is_what_remains((old @standings).awards(), @standings.awards(), now)
   claim @views.get(id) is some(view) and shows(@standings.ranking.table(), view.query, view.rows)
 
   claim (old @views).get(id) is some(before) and is_reported(result, id, before, @views[id])

@@ -8,6 +8,7 @@ type Wish = top(Small) | around(Who, Small) | friends(Who, Who, Who)
 
 type Step =
   | score(Who, Small)
+  | remove(Who)
   | wait(seconds: Small)
   | watch(Seat, Wish, Detail)
   | unwatch(Seat, Small)
@@ -102,6 +103,11 @@ fn World.run(edit self, step: Step) {
       score = @board.add_score(who.name, points, @now) else panic("the score is small")
       expect @sorted_table().has((who.name, score))
     }
+    :remove(who) => {
+      total = @sorted_table().first_where(row => row.0 == who.name).map(row => row.1)
+      @history.retain(earned => earned.who != who)
+      expect @board.remove(who.name, @now) == total
+    }
     :wait(seconds) => @now += Duration.from_seconds(seconds)
     :watch(seat, wish, detail) => {
       notice = @board.watch(@clients[seat].id, wish.query(), detail, @now)
@@ -188,6 +194,19 @@ test "every client's picture matches a freshly sorted table" (
   expect world.board.views.is_empty() and world.board.viewers.is_empty()
   expect world.board.index.armed.is_empty() and world.board.disturbed.is_empty()
   expect world.board.row_capacity == 0
+}
+
+test "pictures also match while one player is removed and returns, over several periods" (
+  rounds: List<(Small, Small, Bool)>,
+) {
+  var world = World()
+  world.run(:watch(0, :around(:ann, 1), :ranks_and_scores))
+  for (points, seconds, is_removed) in rounds {
+    for who in [Who.ann, Who.bob] { world.run(:score(who, points)) }
+    world.run(:wait(seconds))
+    if is_removed { world.run(:remove(:ann)) }
+    world.catch_up(0)
+  }
 }
 
 test "pictures also match when a move trips more views than one call can find" (steps: [Step; 8]) {

@@ -60,7 +60,7 @@ pub type State {
   // Points count for their whole period. A saved score's began earlier, as add_saved claims.
   claim every method { @board.standings.period == (old @board).standings.period }
   claim every method except [add_saved] {
-    takes_none_early((old @board).standings.awards.items(), @board.standings)
+    takes_none_early((old @board).standings.awards(), @board.standings)
   }
   // An id is remembered while its score counts. The keeper only saves one that's free.
   claim every method except [add_saved] {
@@ -75,7 +75,7 @@ pub type State {
 // The only awards to have gone are those whose time was up by the clock, and one that has been
 // added has a whole period ahead of it.
 spec fn takes_none_early(before: [Award], standings: Standings) -> Bool {
-  after = standings.awards.items()
+  after = standings.awards()
   after == before
     or (last Clock.monotonic() returned now
       and (is_what_remains(before, after, now)
@@ -95,7 +95,7 @@ spec fn State.is_right(self, id: ViewId) -> Bool {
 // The clock has just been read, and the table has no points that had expired by then.
 spec fn State.is_current(self) -> Bool {
   last Clock.monotonic() returned now
-    and every award in @board.standings.awards.items() { now < award.expires }
+    and every award in @board.standings.awards() { now < award.expires }
 }
 
 pub fn new(period: Duration, max_connections: Size) -> State {
@@ -107,8 +107,8 @@ pub fn new(period: Duration, max_connections: Size) -> State {
 // `has_room` says whether there's memory for a new score. A repeat needs none.
 pub fn State.add_score(edit self, posting: Posting, has_room: Bool) -> Outcome {
   claim last Clock.monotonic() returned now and {
-    before = (old @board).standings.awards.items()
-    after = @board.standings.awards.items()
+    before = (old @board).standings.awards()
+    after = @board.standings.awards()
     total = points_of(after, posting.name)
     match (old @receipts).use_of(posting, now) {
       :same_score =>
@@ -137,7 +137,7 @@ pub fn State.add_score(edit self, posting: Posting, has_room: Bool) -> Outcome {
   now = Clock.monotonic()
   @receipts.expire(now)
   match @receipts.use_of(posting, now) {
-    :same_score => :counts(@board.total_of(posting.name, now))
+    :same_score => :counts(@board.total_of(posting.name, now) else 0)
     :other_score => :id_used
     :unused if not has_room => :full
     :unused => {
@@ -149,19 +149,20 @@ pub fn State.add_score(edit self, posting: Posting, has_room: Bool) -> Outcome {
 }
 
 pub fn State.look_up(edit self, posting: Posting) -> Standing {
-  claim result.total == points_of(@board.standings.awards.items(), posting.name) and @is_current()
+  claim result.total == points_of(@board.standings.awards(), posting.name) and @is_current()
   claim last Clock.monotonic() returned now
     and result.id_use == (old @receipts).use_of(posting, now)
 
   now = Clock.monotonic()
   @receipts.expire(now)
-  Standing { total: @board.total_of(posting.name, now), id_use: @receipts.use_of(posting, now) }
+  total = @board.total_of(posting.name, now) else 0
+  Standing { total, id_use: @receipts.use_of(posting, now) }
 }
 
 // Adds a score that was accepted when it arrived, and has been saved.
 pub fn State.add_saved(edit self, posting: Posting, arrived: MonotonicTime) {
   claim last Clock.monotonic() returned now and arrived <= now
-  claim @has_added((old @board).standings.awards.items(), posting, arrived)
+  claim @has_added((old @board).standings.awards(), posting, arrived)
 
   if arrived > Clock.monotonic() { panic("the clock never goes back") }
   _ = @board.add_score(posting.name, posting.points, arrived)
@@ -169,11 +170,12 @@ pub fn State.add_saved(edit self, posting: Posting, arrived: MonotonicTime) {
   @receipts.add(posting, arrived + @board.standings.period)
 }
 
-pub fn State.score_count(self) -> Size { @board.standings.awards.size }
+// This has the removed scores too, until they expire.
+pub fn State.score_count(self) -> Size { @board.standings.queue.size }
 
 // The posting's points have been added once, and they and its id last for a period from `arrived`.
 spec fn State.has_added(self, before: [Award], posting: Posting, arrived: MonotonicTime) -> Bool {
-  after = @board.standings.awards.items()
+  after = @board.standings.awards()
   expires = arrived + @board.standings.period
   after.last() == Award { name: posting.name, points: posting.points, expires }
     and is_what_remains(before, after[..after.size - 1], arrived)

@@ -1,4 +1,7 @@
 // The rolling period: which points still count, and the table that they add up to.
+//
+// Finding a removed player's awards would mean reading the whole queue. So they stay in it, and
+// count for nothing, until they expire.
 must only panic explicitly
 
 import ./block_queue { BlockQueue }
@@ -9,11 +12,14 @@ import ./trimmer { Trimmer }
 // Points that a player has earned. They stop counting at `expires`.
 pub data Award { name: Text, points: Points, expires: MonotonicTime }
 
-data Tally { score: Score, award_count: Size }
+// Awards are numbered in the order that they came. Any that the player has from before the one
+// numbered `since` have been removed.
+data Tally { score: Score, award_count: Size, since: Size }
 
 pub type Standings {
   pub readonly period: Duration,
-  pub readonly awards: BlockQueue<Award> = BlockQueue(),
+  pub readonly queue: BlockQueue<Award> = BlockQueue(),
+  first_number: Size = 0,  // That of the award at the front.
   pub readonly ranking: Ranking = Ranking(),
   tallies: Map<Text, Tally> = Map(),
   trimmer: Trimmer = Trimmer(),
@@ -24,14 +30,28 @@ pub type Standings {
   }
   claim every name: Text {
     if @tallies.get(name) is some(tally) {
-      tally.score == points_of(@awards.items(), name)
-        and tally.award_count == count_of(@awards.items(), name)
+      tally.score == points_of(@awards(), name)
+        and tally.award_count == count_of(@awards(), name)
         and tally.award_count > 0
     } else {
-      count_of(@awards.items(), name) == 0
+      count_of(@awards(), name) == 0
     }
   }
-  claim is_oldest_first(@awards.items())
+  claim every _, tally in @tallies { tally.since <= @first_number + @queue.size }
+  claim is_oldest_first(@queue.items())
+
+// The awards that count: all that are in the queue, but for those that have been removed.
+pub spec fn Standings.awards(self) -> [Award] { unremoved(@queue.items(), @first_number, @tallies) }
+
+spec fn unremoved(queue: [Award], number: Int, tallies: Map<Text, Tally>) -> [Award] {
+  award = queue.first() else return []
+  rest = unremoved(queue[1..], number + 1, tallies)
+  if tallies.get(award.name) is some(tally) and tally.since <= number {
+    [award] + rest
+  } else {
+    rest
+  }
+}
 
 spec fn is_oldest_first(awards: [Award]) -> Bool {
   every i in 0..awards.size {
@@ -47,56 +67,98 @@ pub spec fn count_of(awards: [Award], name: Text) -> Int {
   awards.count(award => award.name == name)
 }
 
+// It's the sum of the player's points, or none if they have no award.
+pub spec fn is_total(total: Score?, awards: [Award], name: Text) -> Bool {
+  (total is none) == (count_of(awards, name) == 0) and (total else 0) == points_of(awards, name)
+}
+
+pub spec fn without(awards: [Award], name: Text) -> [Award] {
+  awards.filter(award => award.name != name)
+}
+
 pub fn Standings.new(period: Duration) -> Standings {
-  claim result.period == period and result.awards.items().size == 0
+  claim result.period == period and result.awards().size == 0
 
   Standings { period }
 }
 
 pub fn Standings.score_of(self, name: Str) -> Score? { @tallies.get(name)?.score }
 
-pub fn Standings.next_expiry(self) -> MonotonicTime? { @awards.first()?.expires }
+pub fn Standings.next_expiry(self) -> MonotonicTime? { @queue.first()?.expires }
 
 // Returns none, and changes nothing, if the player's score would be too large.
 pub fn Standings.add(edit self, name: Str, points: Points, now: MonotonicTime) -> Move? {
-  claim (result is none) == (points_of((old @awards).items(), name) + points > players.max_score)
+  claim (result is none) == (points_of((old self).awards(), name) + points > players.max_score)
   claim if result is some(move) {
-    @awards.items() == (old @awards).items() + [Award { name, points, expires: now + @period }]
+    @awards() == (old self).awards() + [Award { name, points, expires: now + @period }]
       and is_move((old @ranking).table(), @ranking.table(), move)
   } else {
     identical(self, old self)
   }
 
   expires = now + @period
-  if @awards.last() is some(last) and last.expires > expires { panic("the clock never goes back") }
+  if @queue.last() is some(last) and last.expires > expires { panic("the clock never goes back") }
 
-  before = @tallies.get(name) else Tally { score: 0, award_count: 0 }
+  before = @tallies.get(name) else Tally { score: 0, award_count: 0, since: @next_number() }
   score = try Score.of(before.score + points)
   move = Move { name, from: @score_of(name), to: score }
-  @awards.push_back(Award { name, points, expires })
-  @tallies[name] = Tally { score, award_count: before.award_count + 1 }
+  @queue.push_back(Award { name, points, expires })
+  @tallies[name] = Tally { ..before, score, award_count: before.award_count + 1 }
   @ranking.apply(move)
   move
 }
 
-// Takes away the oldest award if it has expired. Returns none if none has.
-pub fn Standings.expire_one(edit self, now: MonotonicTime) -> Move? {
+fn Standings.next_number(self) -> Size {
+  Size.of(@first_number + @queue.size) else panic("the count fits")
+}
+
+// Takes away all of the player's awards. Returns none, and changes nothing, if there are none.
+pub fn Standings.remove(edit self, name: Str) -> Move? {
+  claim @awards() == without((old self).awards(), name)
   claim if result is some(move) {
-    (old @awards).items()[0].expires <= now
-      and @awards.items() == (old @awards).items()[1..]
+    is_total(move.from, (old self).awards(), name)
+      and move.from is not none
       and is_move((old @ranking).table(), @ranking.table(), move)
   } else {
-    identical(self, old self) and every award in @awards.items() { now < award.expires }
+    identical(self, old self) and count_of(@awards(), name) == 0
   }
 
-  if now < try @next_expiry() { return none }
-  spec before = @awards.items()
-  award = @awards.pop_front() else never
-  prove before == [award] + @awards.items()
-  prove is_oldest_first(@awards.items())
-  prove count_of(before, award.name) == 1 + count_of(@awards.items(), award.name)
-  prove points_of(before, award.name) == award.points + points_of(@awards.items(), award.name)
-  edit tally = @tallies.get(award.name) else never
+  tally = try @tallies.swap_remove(name)
+  @trimmer.trim(edit @tallies)
+
+  move = Move { name, from: tally.score, to: none }
+  @ranking.apply(move)
+  move
+}
+
+// Takes away the oldest award that counts, if it has expired. Returns none if it hasn't.
+pub fn Standings.expire_one(edit self, now: MonotonicTime) -> Move? {
+  claim if result is some(move) {
+    (old self).awards()[0].expires <= now
+      and @awards() == (old self).awards()[1..]
+      and is_move((old @ranking).table(), @ranking.table(), move)
+  } else {
+    @awards() == (old self).awards()
+      and identical(@ranking, old @ranking)
+      and every award in @awards() { now < award.expires }
+  }
+
+  loop {
+    if now < try @next_expiry() { return none }
+    if @drop_oldest() is some(move) { return move }
+  }
+}
+
+// Returns none if that award had been removed.
+fn Standings.drop_oldest(edit self) -> Move? {
+  proved require @queue.size > 0
+
+  number = @first_number
+  award = @queue.pop_front() else never
+  @first_number += 1
+  edit tally = @tallies.get(award.name) else return none
+  if number < tally.since { return none }
+
   from = tally.score
   tally.score -= award.points
   tally.award_count -= 1

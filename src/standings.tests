@@ -19,3 +19,25 @@ test "a player with no points is in the table until their last award expires" {
   expect standings.expire_one(at(10s)) == Move { name: "ann", from: 5, to: 0 }
   expect standings.ranking.size() == 1
 }
+
+test "removed awards take nothing as they expire, even from those that came at the same time" {
+  var standings = Standings(10s)
+  for points in [5, 6] {
+    _ = standings.add("mal", points, at(0s))
+    expect standings.remove("mal") == Move { name: "mal", from: points, to: none }
+    expect standings.remove("mal") is none
+  }
+
+  expect standings.add("mal", 2, at(0s)) == Move { name: "mal", from: none, to: 2 }
+  _ = standings.add("mal", 1, at(3s))
+  expect standings.expire_one(at(10s)) == Move { name: "mal", from: 3, to: 1 }
+  expect standings.expire_one(at(10s)) is none
+}
+
+test "nothing is kept of a removed player once their period has passed" {
+  var standings = Standings(10s)
+  for _ in 0..3 { _ = standings.add("mal", 5, at(0s)) }
+  _ = standings.remove("mal")
+  expect standings.ranking.size() == 0 and standings.tallies.is_empty()
+  expect standings.expire_one(at(10s)) is none and standings.queue.size == 0
+}
