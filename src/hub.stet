@@ -3,7 +3,7 @@
 must only panic explicitly
 
 import tasks
-import ./board { Board, Notice, is_opened, is_reported, is_what_remains, view_count }
+import ./board { Board, Notice, is_opened, is_removal, is_reported, is_what_remains, view_count }
 import ./guests { Guests }
 import ./index { ViewId, ViewerId }
 import ./postings { Outcome, Posting, ScoreId, Standing }
@@ -12,13 +12,14 @@ import ./receipts { Receipt, Receipts }
 import ./standings { Award, Standings, points_of }
 import ./turns
 import ./updates { Detail }
-import ./players
+import ./players { Score }
 
 const views_per_wake = 64
 const viewer_woken = tasks.Notify.new()
 
 pub shared port Hub = State {
   add_score,
+  remove,
   look_up,
   add_saved,
   score_count,
@@ -57,12 +58,14 @@ pub type State {
       @round.has(viewer) or @due.has(viewer) or view_count(@board.views, viewer) == 0
     }
   }
-  // Points count for their whole period. A saved score's began earlier, as add_saved claims.
+  // Points count for their whole period, unless their player is removed. A saved score's period
+  // began earlier, as add_saved claims.
   claim every method { @board.standings.period == (old @board).standings.period }
-  claim every method except [add_saved] {
+  claim every method except [add_saved, remove] {
     takes_none_early((old @board).standings.awards(), @board.standings)
   }
-  // An id is remembered while its score counts. The keeper only saves one that's free.
+  // An id is remembered for its score's period, even after a removal. The keeper only saves one
+  // that's free.
   claim every method except [add_saved] {
     every id: ScoreId {
       if (old @receipts).get(id) is some(receipt) {
@@ -120,7 +123,7 @@ pub fn State.add_score(edit self, posting: Posting, has_room: Bool) -> Outcome {
           and is_what_remains(before, after, now)
           and total + posting.points > players.max_score
         :full => not has_room and after == before
-        :id_used | :not_saved | :in_doubt => false
+        :removed(_) | :no_such_player | :id_used | :not_saved | :in_doubt => false
       }
     }
   }
@@ -146,6 +149,14 @@ pub fn State.add_score(edit self, posting: Posting, has_room: Bool) -> Outcome {
       :counts(total)
     }
   }
+}
+
+// The ids of the player's scores are kept, or sending one again would bring its points back.
+pub fn State.remove(edit self, name: Str) -> Score? {
+  claim last Clock.monotonic() returned now
+    and is_removal(result, (old @board).standings.awards(), @board.standings.awards(), name, now)
+
+  @board.remove(name, Clock.monotonic())
 }
 
 pub fn State.look_up(edit self, posting: Posting) -> Standing {

@@ -8,7 +8,7 @@ fn post(name: Str, points: Points, id: Str? = none, has_room: Bool = true) -> Ou
   Hub.add_score(Posting { name, points, id: id.map(word => score_id("arena", word)) }, has_room)
 }
 
-type Step = tick | add_score | watch | stale_views | refresh | look_up | add_saved
+type Step = tick | add_score | watch | stale_views | refresh | look_up | add_saved | remove
 
 test "whichever step reads the clock, points count until the last millisecond, and no longer" {
   sim.set_max_delay(0ms)
@@ -25,6 +25,7 @@ test "whichever step reads the clock, points count until the last millisecond, a
     :refresh => _ = Hub.refresh(ViewId { viewer: fan.viewer, number: 1 })
     :look_up => _ = Hub.look_up(Posting { name: "bob", points: 1 })
     :add_saved => Hub.add_saved(Posting { name: "bob", points: 1 }, Clock.monotonic())
+    :remove => _ = Hub.remove("bob")
   }
 
   expect post("ann", 0) is :counts(total) and total == points
@@ -45,6 +46,25 @@ test "a repeat needs no room, and a refused score doesn't use up its id" {
   expect post("bob", 5, "m1", has_room: false) == :id_used
   expect post("bob", 1, "m2", has_room: false) == :full
   expect post("bob", 2, "m2") == :counts(2)
+}
+
+test "a removed score's id is remembered for its whole period, and doesn't bring the player back" {
+  sim.set_max_delay(0ms)
+  expect post("mal", 5, "m1") == :counts(5) and Hub.remove("mal") == 5
+  _ = tasks.sleep(1h - 1ms)
+  expect post("mal", 5, "m1") == :counts(0) and post("mal", 7, "m1") == :id_used
+  expect Hub.remove("mal") is none
+  expect post("mal", 2, "m2") == :counts(2) and post("mal", 5, "m1") == :counts(2)
+  _ = tasks.sleep(1ms)
+  expect post("mal", 7, "m1") == :counts(9)
+}
+
+test "a removal doesn't count points that have expired" {
+  sim.set_max_delay(0ms)
+  _ = post("mal", 5)
+  (age, total) = each<(Duration, Score?)>((1h - 1ms, 5), (1h, none))
+  _ = tasks.sleep(age)
+  expect Hub.remove("mal") == total
 }
 
 test "a saved score and its id last for a period from when it arrived" {

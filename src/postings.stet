@@ -1,4 +1,4 @@
-// A score as a game posts it, and what can become of it.
+// A score or a removal as a game posts it, and what can become of it.
 must only panic explicitly
 
 import ./players { Points, Score }
@@ -23,6 +23,8 @@ pub data Standing { total: Score, id_use: IdUse }
 
 pub type Outcome =
   | counts(total: Score)
+  | removed(total: Score)
+  | no_such_player
   | id_used
   | full
   | too_large

@@ -55,12 +55,14 @@ fn is_name(word: Str) -> Bool {
 }
 
 pub table score_reply(outcome: Outcome) -> Text {
-  :counts(total) => "ok {total}\n"
-  :id_used       => "error id-used\n"
-  :full          => "error full\n"
-  :too_large     => "error score-too-large\n"
-  :not_saved     => "error not-saved\n"
-  :in_doubt      => "bye not-saved\n"
+  :counts(total)  => "ok {total}\n"
+  :removed(total) => "ok {total}\n"
+  :no_such_player => "error no-such-player\n"
+  :id_used        => "error id-used\n"
+  :full           => "error full\n"
+  :too_large      => "error score-too-large\n"
+  :not_saved      => "error not-saved\n"
+  :in_doubt       => "bye not-saved\n"
 }
 
 // The replies to a burst, which end at any `bye`.

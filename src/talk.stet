@@ -309,7 +309,7 @@ fn add_score(posting: Posting) -> Text {
       :id_used => result == "error id-used\n"
       :full => result == "error full\n"
       :too_large => result == "error score-too-large\n"
-      :not_saved | :in_doubt => true  // The hub never gives these.
+      :removed(_) | :no_such_player | :not_saved | :in_doubt => true  // The hub never gives these.
     }
   }
 
