@@ -93,6 +93,10 @@ pub spec fn is_what_remains(all: [Award], left: [Award], now: MonotonicTime) -> 
     and every i, award in all { (i < all.size - left.size) == (award.expires <= now) }
 }
 
+pub spec fn unexpired(awards: [Award], now: MonotonicTime) -> [Award] {
+  awards.filter(award => now < award.expires)
+}
+
 pub fn Board.new(period: Duration) -> Board {
   claim result.standings.period == period and result.standings.awards().size == 0
 
@@ -136,7 +140,8 @@ pub fn Board.total_of(edit self, name: Str, now: MonotonicTime) -> Score? {
 // Takes away all of the player's points. Returns the score that they had, or none if they weren't
 // in the table.
 pub fn Board.remove(edit self, name: Str, now: MonotonicTime) -> Score? {
-  claim is_removal(result, (old @standings).awards(), @standings.awards(), name, now)
+  claim @standings.awards() == without(unexpired((old @standings).awards(), now), name)
+  claim is_total(result, unexpired((old @standings).awards(), now), name)
   claim identical(@views, old @views)
 
   @expire(now)
@@ -145,19 +150,6 @@ pub fn Board.remove(edit self, name: Str, now: MonotonicTime) -> Score? {
   proof recording_keeps_track(@views, @index, @moves, before, @standings.ranking.table(), move)
   @moves.push(move)
   move.from
-}
-
-// Of the awards that still count at this time, the player's have gone and made up `total`, and
-// everyone else's are left.
-pub spec fn is_removal(
-  total: Score?,
-  all: [Award],
-  left: [Award],
-  name: Text,
-  now: MonotonicTime,
-) -> Bool {
-  unexpired = all.filter(award => now < award.expires)
-  left == without(unexpired, name) and is_total(total, unexpired, name)
 }
 
 fn Board.expire(edit self, now: MonotonicTime) {

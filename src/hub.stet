@@ -3,13 +3,13 @@
 must only panic explicitly
 
 import tasks
-import ./board { Board, Notice, is_opened, is_removal, is_reported, is_what_remains, view_count }
+import ./board { Board, Notice, is_opened, is_reported, is_what_remains, unexpired, view_count }
 import ./guests { Guests }
 import ./index { ViewId, ViewerId }
-import ./postings { Outcome, Posting, ScoreId, Standing }
+import ./postings { Change, Outcome, Posting, ScoreId, Standing }
 import ./queries { Query, shows }
 import ./receipts { Receipt, Receipts }
-import ./standings { Award, Standings, points_of }
+import ./standings { Award, Standings, is_total, points_of, without }
 import ./turns
 import ./updates { Detail }
 import ./players { Score }
@@ -21,7 +21,7 @@ pub shared port Hub = State {
   add_score,
   remove,
   look_up,
-  add_saved,
+  apply_saved,
   score_count,
   join,
   leave,
@@ -59,14 +59,14 @@ pub type State {
     }
   }
   // Points count for their whole period, unless their player is removed. A saved score's period
-  // began earlier, as add_saved claims.
+  // began earlier, as apply_saved claims.
   claim every method { @board.standings.period == (old @board).standings.period }
-  claim every method except [add_saved, remove] {
+  claim every method except [apply_saved, remove] {
     takes_none_early((old @board).standings.awards(), @board.standings)
   }
   // An id is remembered for its score's period, even after a removal. The keeper only saves one
   // that's free.
-  claim every method except [add_saved] {
+  claim every method except [apply_saved] {
     every id: ScoreId {
       if (old @receipts).get(id) is some(receipt) {
         @receipts.get(id) == receipt
@@ -153,8 +153,10 @@ pub fn State.add_score(edit self, posting: Posting, has_room: Bool) -> Outcome {
 
 // The ids of the player's scores are kept, or sending one again would bring its points back.
 pub fn State.remove(edit self, name: Str) -> Score? {
-  claim last Clock.monotonic() returned now
-    and is_removal(result, (old @board).standings.awards(), @board.standings.awards(), name, now)
+  claim last Clock.monotonic() returned now and {
+    before = (old @board).standings.awards()
+    @has_removed(before, name, now) and is_total(result, unexpired(before, now), name)
+  }
 
   @board.remove(name, Clock.monotonic())
 }
@@ -170,15 +172,24 @@ pub fn State.look_up(edit self, posting: Posting) -> Standing {
   Standing { total, id_use: @receipts.use_of(posting, now) }
 }
 
-// Adds a score that was accepted when it arrived, and has been saved.
-pub fn State.add_saved(edit self, posting: Posting, arrived: MonotonicTime) {
+// Makes a change that was accepted when it arrived, and has been saved.
+pub fn State.apply_saved(edit self, change: Change, arrived: MonotonicTime) {
   claim last Clock.monotonic() returned now and arrived <= now
-  claim @has_added((old @board).standings.awards(), posting, arrived)
+  claim match change {
+    :score(posting) => @has_added((old @board).standings.awards(), posting, arrived)
+    :removal(name) => @has_removed((old @board).standings.awards(), name, arrived)
+      and identical(@receipts, old @receipts)
+  }
 
   if arrived > Clock.monotonic() { panic("the clock never goes back") }
-  _ = @board.add_score(posting.name, posting.points, arrived)
-    else panic("a score is only saved if it fits")
-  @receipts.add(posting, arrived + @board.standings.period)
+  match change {
+    :score(posting) => {
+      _ = @board.add_score(posting.name, posting.points, arrived)
+        else panic("a score is only saved if it fits")
+      @receipts.add(posting, arrived + @board.standings.period)
+    }
+    :removal(name) => _ = @board.remove(name, arrived)
+  }
 }
 
 // This has the removed scores too, until they expire.
@@ -193,6 +204,11 @@ spec fn State.has_added(self, before: [Award], posting: Posting, arrived: Monoto
     and if posting.id is some(id) {
       @receipts.get(id) == Receipt { name: posting.name, points: posting.points, expires }
     }
+}
+
+// The player has no points left, and everyone else has all of theirs that hadn't expired by `time`.
+spec fn State.has_removed(self, before: [Award], name: Text, time: MonotonicTime) -> Bool {
+  @board.standings.awards() == without(unexpired(before, time), name)
 }
 
 // However a connection ends, even in a panic, its Membership is dropped, which closes its views.

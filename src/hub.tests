@@ -8,7 +8,7 @@ fn post(name: Str, points: Points, id: Str? = none, has_room: Bool = true) -> Ou
   Hub.add_score(Posting { name, points, id: id.map(word => score_id("arena", word)) }, has_room)
 }
 
-type Step = tick | add_score | watch | stale_views | refresh | look_up | add_saved | remove
+type Step = tick | add_score | watch | stale_views | refresh | look_up | apply_saved | remove
 
 test "whichever step reads the clock, points count until the last millisecond, and no longer" {
   sim.set_max_delay(0ms)
@@ -24,7 +24,7 @@ test "whichever step reads the clock, points count until the last millisecond, a
     :stale_views => _ = Hub.stale_views(fan.viewer)
     :refresh => _ = Hub.refresh(ViewId { viewer: fan.viewer, number: 1 })
     :look_up => _ = Hub.look_up(Posting { name: "bob", points: 1 })
-    :add_saved => Hub.add_saved(Posting { name: "bob", points: 1 }, Clock.monotonic())
+    :apply_saved => Hub.apply_saved(:score(Posting { name: "bob", points: 1 }), Clock.monotonic())
     :remove => _ = Hub.remove("bob")
   }
 
@@ -70,7 +70,7 @@ test "a removal doesn't count points that have expired" {
 test "a saved score and its id last for a period from when it arrived" {
   sim.set_max_delay(0ms)
   posting = Posting { name: "ann", points: 5, id: score_id("arena", "m1") }
-  Hub.add_saved(posting, Clock.monotonic() - 59m)
+  Hub.apply_saved(:score(posting), Clock.monotonic() - 59m)
   _ = tasks.sleep(1m - 1ms)
   expect Hub.look_up(posting) == Standing { total: 5, id_use: :same_score }
   _ = tasks.sleep(1ms)

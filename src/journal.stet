@@ -8,7 +8,7 @@ import cores
 import file_changes
 import io
 import ./folder { Span, segment_path, span_path }
-import ./postings { Posting, ScoreId }
+import ./postings { Change, ScoreId }
 import ./records { Record }
 import ./timeline { Mark }
 
@@ -18,13 +18,16 @@ const segment_size = 1 << 20
 // A server that has just been killed may hold its lock a little longer.
 const lock_wait = 1s
 
-// `last_arrival` is that of the latest score in this segment or an earlier one.
+// `last_arrival` is that of the latest score or removal in this segment or an earlier one.
 data Segment { first: Size, last_arrival: Duration? }
 
 // What has to be done before another record is added.
 type Repair =
   | start_segment
   | move_to_segment(last: Record)  // Its write may have failed to sync, and would still read back.
+
+// The scores and removals of a write that may or may not outlast a power cut.
+data Doubts { ids: Set<ScoreId> = Set(), removed: Set<Text> = Set() }
 
 pub type Journal {
   pub readonly path: Path,
@@ -35,7 +38,7 @@ pub type Journal {
   size: Size = 0,                   // of the newest segment
   first_arrival: Duration? = none,  // in the newest segment
   repair: Repair? = none,
-  doubtful: Set<ScoreId> = Set(),  // Until the repair, these may or may not outlast a power cut.
+  doubts: Doubts = Doubts {},  // They last until the repair.
 }
 
 pub type OpenError = in_use | damaged(path: Text, problem: Literal)
@@ -85,7 +88,10 @@ pub fn open(path: Path) -> Journal {
     fail OpenError.damaged("{path}", "has lost its last records")
   }
 
-  if journal.repair is some(:move_to_segment(record)) { journal.doubtful = ids_of(record.postings) }
+  if journal.repair is some(:move_to_segment(record)) {
+    journal.doubts = doubts_of((copy record).changes())
+  }
+
   journal
 }
 
@@ -103,7 +109,7 @@ fn damage(path: Path, first: Size, problem: Literal) -> OpenError {
 
 // `end` is the next segment's first record, if there's a next. Returns whether there's anything
 // else in the file.
-fn read_segment<E>(path: Path, first: Size, end: Size?, visit: fn(Record) fails E) -> Bool {
+fn read_segment<E>(path: Path, first: Size, end: Size?, visit: fn(take Record) fails E) -> Bool {
   data = io.read(segment_path(path, first))
   var rest = data[..], number = first
   while number != end {
@@ -124,8 +130,9 @@ fn read_segment<E>(path: Path, first: Size, end: Size?, visit: fn(Record) fails 
   not rest.is_empty()
 }
 
-// Calls `visit` with each record whose scores still count, oldest first.
-pub fn Journal.replay<E>(self, now: Mark, visit: fn(Record) fails E) {
+// Calls `visit` with each record whose scores still count, oldest first. A removal is no older than
+// the scores that it took away, so it's never left out while they're not.
+pub fn Journal.replay<E>(self, now: Mark, visit: fn(take Record) fails E) {
   for at, segment in @segments {
     if not segment.has_live_scores(now) { continue }
     _ = read_segment(@path, segment.first, @segments.get(at + 1)?.first, record => {
@@ -148,14 +155,22 @@ fn Journal.note_segment(edit self, first: Size) {
 
 fn Journal.note_record(edit self, record: Record) {
   (@last_number, @last_mark) = (record.number, record.mark)
-  if record.postings.is_empty() { return }
+  if record.is_empty() { return }
   edit newest = @segments.last() else panic("a record is in a segment")
   newest.last_arrival = record.mark.time
   @first_arrival = @first_arrival else record.mark.time
 }
 
-fn ids_of(postings: [Posting]) -> Set<ScoreId> {
-  Set.of(postings.filter_map(posting => posting.id))
+fn doubts_of(changes: [Change]) -> Doubts {
+  var doubts = Doubts {}
+  for change in changes {
+    match change {
+      :score(posting) => if posting.id is some(id) { doubts.ids.add(id) }
+      :removal(name) => doubts.removed.add(name)
+    }
+  }
+
+  doubts
 }
 
 // ## Writing
@@ -164,27 +179,26 @@ fn ids_of(postings: [Posting]) -> Set<ScoreId> {
 pub data NotSaved { cause: io.Error, is_certain: Bool }
 
 // Returns once the record would survive a power cut. Other tasks run meanwhile.
-pub fn Journal.append(edit self, mark: Mark, postings: [Posting], memory_limit: Int)
-    fails NotSaved {
+pub fn Journal.append(edit self, mark: Mark, changes: [Change], memory_limit: Int) fails NotSaved {
   // A record of just these was written, and then synced.
   claim if succeeds {
     last records.encode(saved) returned bytes
       and saved.mark == mark
-      and saved.postings == postings
+      and saved.changes() == changes
       and last write(_, _, written, _) returned _
       and written == bytes
   }
 
   @mend() catch cause { fail NotSaved { cause, is_certain: true } }
 
-  record = Record { number: @next_number(), mark, postings, memory_limit }
+  record = Record(@next_number(), mark, changes, memory_limit)
   data = records.encode(record)
   is_new = @is_segment_done(mark)
   (first, at) = if is_new { (record.number, 0) } else { (@newest(), @size) }
   write(segment_path(@path, first), at, data, is_new) catch failure {
     @repair = :start_segment
     if failure.is_certain { fail failure }
-    @doubtful = ids_of(postings)
+    @doubts = doubts_of(changes)
     @mend() catch _ { fail failure }
     fail NotSaved { ..failure, is_certain: true }
   }
@@ -243,12 +257,15 @@ fn Journal.mend(edit self) fails io.Error {
 
   @note_segment(first)
   if repair is :move_to_segment(last) { @note_record(last) }
-  (@size, @repair, @doubtful) = (data.size, none, Set())
+  (@size, @repair, @doubts) = (data.size, none, Doubts {})
 }
 
-// Whether a score with this posting's id may or may not be saved.
-pub fn Journal.is_in_doubt(self, posting: Posting) -> Bool {
-  posting.id is some(id) and @doubtful.has(id)
+// Whether a score with the same id, or a removal of the same player, may or may not be saved.
+pub fn Journal.is_in_doubt(self, change: Change) -> Bool {
+  match change {
+    :score(posting) => posting.id is some(id) and @doubts.ids.has(id)
+    :removal(name) => @doubts.removed.has(name)
+  }
 }
 
 // Forgets the segments whose scores have all expired, and returns the span that's left.

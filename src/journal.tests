@@ -1,5 +1,5 @@
 import system { FakeDisk }
-import ./postings { score_id }
+import ./postings { Posting, score_id }
 
 with Fs, Disk, FileInfo, FileControl = FakeDisk.new()
 
@@ -8,10 +8,21 @@ fn mark(seconds: Int) -> Mark {
   Mark { time: 1s * seconds, date: Moment.epoch(), period: 10s, cutoff: 1s * (seconds - 10) }
 }
 
-fn posting(name: Str) -> Posting { Posting { name, points: 1, id: score_id("arena", name) } }
+// A name that begins with "-" stands for that player's removal.
+fn change_for(name: Str) -> Change {
+  if name.strip_prefix("-") is some(removed) { return :removal(removed) }
+  :score(Posting { name, points: 1, id: score_id("arena", name) })
+}
+
+fn name_for(change: Change) -> Text {
+  match change {
+    :score(posting) => posting.name
+    :removal(name) => "-{name}"
+  }
+}
 
 fn Journal.add(edit self, name: Str, seconds: Int = 0) {
-  @append(mark(seconds), [posting(name)], memory_limit: 100 << 20)
+  @append(mark(seconds), [change_for(name)], memory_limit: 100 << 20)
 }
 
 // Each run gets a segment of its own.
@@ -25,7 +36,7 @@ fn save_runs(runs: [List<Text>]) {
 
 fn saved_names(seconds: Int = 0) -> List<Text> {
   var names = List<Text>()
-  open("data").replay(mark(seconds), record => names.extend(record.postings.map(each => each.name)))
+  open("data").replay(mark(seconds), record => names.extend(record.changes().map(name_for)))
   names
 }
 
@@ -98,7 +109,7 @@ test "a record that failed is never found, unless it was in doubt" {
   Fs.fullness = fullness
   Fs.failing_syncs = failing_syncs
   expect journal.add("b") fails NotSaved(failure) and failure.is_certain == is_certain
-  expect journal.is_in_doubt(posting("b")) == not is_certain
+  expect journal.is_in_doubt(change_for("b")) == not is_certain
 
   Fs.fullness = :not_full
   Fs.failing_syncs = 0
@@ -123,9 +134,9 @@ test "a record that reads back after a failed sync is in doubt until it's saved 
   Fs.failing_syncs = 0
 
   var second_run = open("data")
-  expect second_run.is_in_doubt(posting("b"))
+  expect second_run.is_in_doubt(change_for("b"))
   second_run.add("c")
-  expect not second_run.is_in_doubt(posting("b"))
+  expect not second_run.is_in_doubt(change_for("b"))
   _ = take second_run
   Disk.restart(each(0..5))
   expect saved_names() == ["a", "b", "c"]
@@ -138,4 +149,33 @@ test "a segment goes once its last score has expired" {
   folder.trim("data", journal.expire(mark(20)))
   _ = take journal
   expect folder.list("data").segments == [3, 5] and saved_names(20) == ["19", "20"]
+}
+
+test "a removal is kept for a period, and so outlasts the scores that it took away" {
+  save_runs([["a"]])
+  var journal = open("data")
+  journal.add("-a", 5)
+  journal.add("a", 5)
+  journal.add("-a", 6)
+  _ = take journal
+  expect saved_names(9) == ["a", "-a", "a", "-a"] and saved_names(15) == ["-a"]
+  expect saved_names(16) == []
+}
+
+test "a removal whose sync failed is in doubt, even after a restart, until it's saved again" {
+  var first_run = open("data")
+  first_run.add("a")
+  Fs.failing_syncs = 9
+  expect first_run.add("-a") fails NotSaved { is_certain: false, .. }
+  expect first_run.is_in_doubt(:removal("a")) and not first_run.is_in_doubt(:removal("b"))
+  _ = take first_run
+  Fs.failing_syncs = 0
+
+  var second_run = open("data")
+  expect second_run.is_in_doubt(:removal("a"))
+  second_run.add("c")
+  expect not second_run.is_in_doubt(:removal("a"))
+  _ = take second_run
+  Disk.restart(each(0..5))
+  expect saved_names() == ["a", "-a", "c"]
 }

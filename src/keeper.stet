@@ -7,7 +7,7 @@ import ./folder { Span }
 import ./hub { Hub }
 import ./journal { Journal, NotSaved }
 import ./memory
-import ./postings { Outcome, Posting }
+import ./postings { Change, Outcome, Posting }
 import ./saves { Burst, Saves }
 import ./timeline { Mark, Timeline }
 
@@ -41,9 +41,10 @@ pub fn open(path: Path, period: Duration) -> Keeper {
   timeline = Timeline(saved.last_mark, period, Clock.now(), Clock.monotonic())
   saved.replay(timeline.start, record => {
     arrived = timeline.clock_at(record.mark.time)
-    for posting in record.postings {
-      if not memory.has_room_to_load(record.memory_limit) { fail TooLarge {} }
-      Hub.add_saved(posting, arrived)
+    memory_limit = record.memory_limit
+    for change in record.changes() {
+      if change is :score(_) and not memory.has_room_to_load(memory_limit) { fail TooLarge {} }
+      Hub.apply_saved(change, arrived)
     }
 
     _ = Hub.tick()  // Or the table's moves would pile up.
@@ -114,8 +115,13 @@ fn Keeper.save(edit self, bursts: [Burst]) {
 
   // A repeat needs no write, unless it's of a score that may not be saved.
   needs_write = not batch.postings.is_empty()
-    or bursts.any(burst => burst.postings.any(posting => @journal.is_in_doubt(posting)))
-  failure = if needs_write { @commit(batch.postings) } else { none }
+    or bursts.any(burst => burst.postings.any(posting => @journal.is_in_doubt(:score(posting))))
+  failure = if needs_write {
+    @commit(batch.postings.map(posting => Change.score(posting)))
+  } else {
+    none
+  }
+
   for at, burst in bursts {
     Saves.answer(burst.sender, match failure {
       none => outcomes[at]
@@ -127,33 +133,34 @@ fn Keeper.save(edit self, bursts: [Burst]) {
   }
 }
 
-// Saves the scores, and then adds them to the table. Returns the failure, if there is one.
-fn Keeper.commit(edit self, postings: [Posting]) -> NotSaved? {
-  // Every score is added once if the write succeeds, and none is added before then or otherwise.
-  claim before Hub.add_saved(_, _) { Journal.append(postings: postings) returned _ }
+// Saves the changes, and then makes them. Returns the failure, if there is one.
+fn Keeper.commit(edit self, changes: [Change]) -> NotSaved? {
+  // Every change is made once and in order if the write succeeds, and none before then or
+  // otherwise.
+  claim before Hub.apply_saved(_, _) { Journal.append(changes: changes) returned _ }
   claim (result is none) == (Journal.append returned _)
   claim if result is none {
-    Hub.add_saved.calls.map(call => call.args.posting) == postings
+    Hub.apply_saved.calls.map(call => call.args.change) == changes
   }
 
   // This comes after the look-ups, so an id that they found free is free at the time that's saved.
   arrived = Clock.monotonic()
-  if @write(arrived, postings) is some(failure) { return failure }
-  for posting in postings { Hub.add_saved(posting, arrived) }
+  if @write(arrived, changes) is some(failure) { return failure }
+  for change in changes { Hub.apply_saved(change, arrived) }
   none
 }
 
 // Returns the failure, if there is one. Only the first of a series is logged.
-fn Keeper.write(edit self, now: MonotonicTime, postings: [Posting]) -> NotSaved? {
+fn Keeper.write(edit self, now: MonotonicTime, changes: [Change]) -> NotSaved? {
   count = Hub.score_count()
   (@last_write, @marked_count) = (now, none)
-  @journal.append(@timeline.mark(now, Clock.now()), postings, memory.limit()) catch failure {
+  @journal.append(@timeline.mark(now, Clock.now()), changes, memory.limit()) catch failure {
     if not replace(edit @is_failing, true) { Log.line("can't save: {failure.cause}") }
     return failure
   }
 
   if replace(edit @is_failing, false) { Log.line("saving works again") }
-  if postings.is_empty() { @marked_count = count }
+  if changes.is_empty() { @marked_count = count }
   @last_write = Clock.monotonic()
   none
 }
@@ -162,7 +169,7 @@ fn Keeper.write(edit self, now: MonotonicTime, postings: [Posting]) -> NotSaved?
 // A score that a restart might find is never refused, even when it's sent again.
 fn Keeper.turn_down(self, posting: Posting, judged: Outcome, failure: NotSaved) -> Outcome {
   was_written_without_id = posting.id is none and judged is :counts(_)
-  if @journal.is_in_doubt(posting) or (was_written_without_id and not failure.is_certain) {
+  if @journal.is_in_doubt(:score(posting)) or (was_written_without_id and not failure.is_certain) {
     return :in_doubt
   }
 

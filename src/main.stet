@@ -15,7 +15,7 @@ import ./turns { Turns }
 // A score has no other way to the table than through the check of its connection's token.
 claim never uses Hub.add_score except [talk.handle_connection]
 claim never uses Saves.submit except [talk.handle_connection]
-claim never uses Hub.add_saved except [keeper.open, keeper.Keeper.commit]
+claim never uses Hub.apply_saved except [keeper.open, keeper.Keeper.commit]
 
 type Interval = Duration where it > 0s, "has to be more than 0"
 

@@ -15,6 +15,8 @@ pub fn of_game(game: Str, name: Str, points: Points, id: Str?) -> Posting {
   Posting { name, points, id: id.map(word => score_id(game, word)) }
 }
 
+pub type Change = score(posting: Posting) | removal(name: Text)
+
 // What a posting's id already stands for.
 pub type IdUse = unused | same_score | other_score
 

@@ -3,18 +3,40 @@ must only panic explicitly
 
 import bytes { Bytes }
 import crc
-import ./postings { Posting }
+import ./postings { Change, Posting }
 import ./timeline { Mark }
 
-// The postings arrived at the mark's time. Records are numbered from 1, with no gaps.
+// The changes arrived at the mark's time. Records are numbered from 1, with no gaps.
 pub data Record {
   number: Size,
   mark: Mark,
-  postings: List<Posting>,
-  memory_limit: Int,  // The table fit in this, with these scores.
+  postings: List<Posting>,  // The scores before any removal. They take less room than changes.
+  rest: List<Change> = [],  // The first removal, and all that came after it.
+  memory_limit: Int,        // The table fit in this, with these scores.
 }
 
 pub Record is Bytes
+
+pub fn Record.new(number: Size, mark: Mark, changes: [Change], memory_limit: Int) -> Record {
+  claim result.mark == mark and result.changes() == changes
+
+  var postings = List<Posting>()
+  for change in changes {
+    :score(posting) = change else break
+    postings.push(posting)
+  }
+
+  Record { number, mark, rest: copy changes[postings.size..], postings, memory_limit }
+}
+
+pub fn Record.changes(take self) -> List<Change> {
+  var changes = List<Change>()
+  for posting in take @postings { changes.push(:score(posting)) }
+  changes.append(@rest)
+  changes
+}
+
+pub fn Record.is_empty(self) -> Bool { @postings.is_empty() and @rest.is_empty() }
 
 // On the disk, a record follows a header of this tag, its checksum and its size. The tag can't be
 // part of any text.
