@@ -1,24 +1,48 @@
-// The new scores that one write will save. They only reach the table afterward, so each is judged
-// here as if those before it were there already.
+// The new scores and removals that one write will save. They only reach the table afterward, so
+// each is judged here as if those before it were there already.
 must only panic explicitly
 
 import ./players { Score, max_score }
-import ./postings { IdUse, Outcome, Posting, ScoreId, Standing }
+import ./postings { Change, IdUse, Outcome, Posting, ScoreId, Standing }
+
+// What the batch does to one player. `points` are those since any removal, or none if no score is.
+data Effect { is_removed: Bool = false, points: Score? = none }
 
 pub type Batch {
-  pub readonly postings: List<Posting> = [],
+  pub readonly changes: List<Change> = [],
   positions: Map<ScoreId, Size> = Map(),
-  points: Map<Text, Score> = Map(),  // What each player has in the batch.
+  effects: Map<Text, Effect> = Map(),
 }
   // No id is saved twice in one write.
-  claim every at, posting in @postings {
-    if posting.id is some(id) { @positions.get(id) == at }
+  claim every at, change in @changes {
+    if id_of(change) is some(id) { @positions.get(id) == at }
   }
-  claim every id, at in @positions { at < @postings.size and @postings[at].id == id }
-  claim every name: Text { (@points.get(name) else 0) == points_in(@postings, name) }
+  claim every id, at in @positions { at < @changes.size and id_of(@changes[at]) == id }
+  claim every name: Text {
+    every start: Score? {
+      total_after(@changes, name, start) == (@effects.get(name) else Effect {}).on(start)
+    }
+  }
 
-spec fn points_in(postings: [Posting], name: Text) -> Int {
-  postings.sum(posting => if posting.name == name { posting.points } else { 0 })
+// The player's total after these changes, one by one. None means that they aren't in the table.
+spec fn total_after(changes: [Change], name: Text, start: Int?) -> Int? {
+  last = changes.last() else return start
+  before = total_after(changes[..changes.size - 1], name, start)
+  match last {
+    :score(posting) if posting.name == name => (before else 0) + posting.points
+    :removal(removed) if removed == name => none
+    else => before
+  }
+}
+
+spec fn id_of(change: Change) -> ScoreId? {
+  if change is :score(posting) { posting.id } else { none }
+}
+
+// Returns the total of a player who has `start` in the table.
+fn Effect.on(self, start: Score?) -> Int? {
+  kept = if @is_removed { none } else { start }
+  if @points is some(points) { (kept else 0) + points } else { kept }
 }
 
 pub fn Batch.new() -> Batch { Batch {} }
@@ -26,18 +50,20 @@ pub fn Batch.new() -> Batch { Batch {} }
 // Adds the posting if it's a new score that fits. The outcome holds once the batch is saved.
 pub fn Batch.judge(edit self, posting: Posting, standing: Standing, has_room: Bool) -> Outcome {
   // A score is saved exactly if it's accepted and its id is free. So a refused one never is.
-  claim @postings
-    == if result is :counts(_) and is_free(posting, standing, old @postings) {
-      old @postings + [posting]
+  claim @changes
+    == if result is :counts(_) and is_free(posting, standing, old @changes) {
+      old @changes + [Change.score(posting)]
     } else {
-      old @postings
+      old @changes
     }
 
-  claim if result is :counts(total) { total == standing.total + points_in(@postings, posting.name) }
+  claim if result is :counts(total) {
+    total == (total_after(@changes, posting.name, standing.total) else 0)
+  }
 
   // A repeat is never refused, and nothing else with a used id is accepted.
-  claim if is_free(posting, standing, old @postings) {
-    total = standing.total + points_in(old @postings, posting.name) + posting.points
+  claim if is_free(posting, standing, old @changes) {
+    total = (total_after(old @changes, posting.name, standing.total) else 0) + posting.points
     if not has_room {
       result is :full
     } else if total > max_score {
@@ -45,45 +71,68 @@ pub fn Batch.judge(edit self, posting: Posting, standing: Standing, has_room: Bo
     } else {
       result is :counts(_)
     }
-  } else if is_repeat(posting, standing, old @postings) {
+  } else if is_repeat(posting, standing, old @changes) {
     result is :counts(_)
   } else {
     result is :id_used
   }
 
-  points_before = @points.get(posting.name) else 0
+  effect = @effects.get(posting.name) else Effect {}
+  before = effect.on(standing.total) else 0
   match @use_of(posting) else standing.id_use {
-    :same_score => return :counts(
-      Score.of(standing.total + points_before) else panic("a total only falls between look-ups")
-    )
+    :same_score => return :counts(fitted(before))
     :other_score => return :id_used
     :unused => {}
   }
 
   if not has_room { return :full }
-  points = points_before + posting.points
-  total = Score.of(standing.total + points) else return :too_large
+  total = Score.of(before + posting.points) else return :too_large
 
-  @points[posting.name] = points
-  if posting.id is some(id) { @positions[id] = @postings.size }
-  @postings.push(posting)
+  @effects[posting.name] = Effect { ..effect, points: (effect.points else 0) + posting.points }
+  if posting.id is some(id) { @positions[id] = @changes.size }
+  @changes.push(:score(posting))
   :counts(total)
 }
 
-spec fn has_id_of(postings: [Posting], posting: Posting) -> Bool {
-  posting.id is not none and any other in postings { other.id == posting.id }
+// Adds the removal if the player would be in the table by then. `in_table` is their total there
+// now.
+pub fn Batch.judge_removal(edit self, name: Text, in_table: Score?) -> Outcome {
+  claim if total_after(old @changes, name, in_table) is some(total) {
+    result is :removed(taken)
+      and taken == total
+      and @changes == old @changes + [Change.removal(name)]
+  } else {
+    result is :no_such_player and @changes == old @changes
+  }
+
+  total = (@effects.get(name) else Effect {}).on(in_table) else return :no_such_player
+  @effects[name] = Effect { is_removed: true }
+  @changes.push(:removal(name))
+  :removed(fitted(total))
 }
 
-spec fn is_free(posting: Posting, standing: Standing, earlier: [Posting]) -> Bool {
+fn fitted(total: Int) -> Score {
+  Score.of(total) else panic("a total only falls between look-ups")
+}
+
+spec fn has_id_of(changes: [Change], posting: Posting) -> Bool {
+  posting.id is not none and any change in changes { id_of(change) == posting.id }
+}
+
+spec fn is_free(posting: Posting, standing: Standing, earlier: [Change]) -> Bool {
   standing.id_use is :unused and not has_id_of(earlier, posting)
 }
 
-spec fn is_repeat(posting: Posting, standing: Standing, earlier: [Posting]) -> Bool {
-  if has_id_of(earlier, posting) { earlier.has(posting) } else { standing.id_use is :same_score }
+spec fn is_repeat(posting: Posting, standing: Standing, earlier: [Change]) -> Bool {
+  if has_id_of(earlier, posting) {
+    earlier.has(:score(posting))
+  } else {
+    standing.id_use is :same_score
+  }
 }
 
 // Returns none unless the posting's id is in the batch.
 fn Batch.use_of(self, posting: Posting) -> IdUse? {
   at = try @positions.get(try posting.id)
-  if @postings[at] == posting { :same_score } else { :other_score }
+  if @changes[at] is :score(first) and first == posting { :same_score } else { :other_score }
 }

@@ -19,7 +19,7 @@ test "an id is saved once, whether its score is in the table or earlier in the b
   expect batch.judge(other, Standing { total: max_score, id_use: :same_score }, has_room)
     == :counts(max_score)
   expect batch.judge(other, Standing { total: 0, id_use: :other_score }, has_room) == :id_used
-  expect batch.postings == [posting("ann", 5, "m1")]
+  expect batch.changes == [Change.score(posting("ann", 5, "m1"))]
 }
 
 test "a score with no id is saved every time" {
@@ -36,4 +36,28 @@ test "the batch counts toward a player's limit, and a refused score doesn't use 
   expect batch.judge(posting("ann", 5, "m2"), high, true) == :too_large
   expect batch.judge(posting("ann", 3, "m2"), high, false) == :full
   expect batch.judge(posting("ann", 4, "m2"), high, true) == :counts(max_score)
+}
+
+test "a removal takes what's in the table and earlier in the batch, and leaves the ids" {
+  var batch = Batch()
+  high = Standing { total: max_score - 5, id_use: :unused }
+  expect batch.judge(posting("mal", 5, "m1"), high, true) == :counts(max_score)
+  expect batch.judge_removal("mal", high.total) == :removed(max_score)
+  expect batch.judge_removal("mal", high.total) == :no_such_player
+  expect batch.judge(posting("mal", 5, "m1"), high, true) == :counts(0)
+  expect batch.judge(posting("mal", 1, "m0"), Standing { ..high, id_use: :same_score }, true)
+    == :counts(0)
+  expect batch.judge_removal("mal", high.total) == :no_such_player
+  expect batch.judge(posting("mal", 9, "m2"), high, true) == :counts(9)
+  expect batch.changes
+    == [Change.score(posting("mal", 5, "m1")), :removal("mal"), :score(posting("mal", 9, "m2"))]
+}
+
+test "a player with 0 points can be removed, but not one whose only score was refused" {
+  var batch = Batch()
+  expect batch.judge_removal("ann", 0) == :removed(0)
+  expect batch.judge(posting("zed", 0, "m1"), fresh, false) == :full
+  expect batch.judge_removal("zed", none) == :no_such_player
+  expect batch.judge(posting("zed", 0, "m1"), fresh, true) == :counts(0)
+  expect batch.judge_removal("zed", none) == :removed(0)
 }

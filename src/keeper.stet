@@ -109,19 +109,14 @@ fn Keeper.save(edit self, bursts: [Burst]) {
 
   var batch = Batch()
   outcomes = bursts.map(burst => burst.postings.map(posting => {
-    has_room = memory.has_room_for_score(waiting: batch.postings.size)
+    has_room = memory.has_room_for_score(waiting: batch.changes.size)
     batch.judge(posting, Hub.look_up(posting), has_room)
   }))
 
   // A repeat needs no write, unless it's of a score that may not be saved.
-  needs_write = not batch.postings.is_empty()
+  needs_write = not batch.changes.is_empty()
     or bursts.any(burst => burst.postings.any(posting => @journal.is_in_doubt(:score(posting))))
-  failure = if needs_write {
-    @commit(batch.postings.map(posting => Change.score(posting)))
-  } else {
-    none
-  }
-
+  failure = if needs_write { @commit(batch.changes) } else { none }
   for at, burst in bursts {
     Saves.answer(burst.sender, match failure {
       none => outcomes[at]
