@@ -1,6 +1,7 @@
 # Notes
 
 ## Open questions
+- Does the order of an update's lines matter? The removal ticket's first case lists `change` before `enter`. The server has always sent `leave`, `enter` and then `change`, a client applies them all at once, and the ticket says to tell viewers just as for an expiry. So that order stays.
 - Should `remove` take an id, as `score` does? It has none, so one that's sent again after a lost reply also takes whatever the player has earned in between.
 
 ## Rules that must always hold

@@ -1,32 +1,28 @@
-// Reads the scores that a game has sent together, so that they can share a write to the disk.
+// Reads the scores and removals that a game has sent together, so that they can share a write.
 import server/listener
 import ./memory
-import ./postings { Posting }
+import ./postings { Change }
 import ./protocol { max_line_size }
 
-const max_scores = 1024
+const max_changes = 1024
 
 // This many fit in the memory that's kept for a client.
-const max_scores_when_full = 64
+const max_changes_when_full = 64
 
-// Returns `first`, and the scores that have arrived right behind it. It doesn't wait for more, and
+// Returns `first`, and the changes that have arrived right behind it. It doesn't wait for more, and
 // leaves any other line unread.
-pub fn gather(
-  edit connection: listener.Connection,
-  game: Str,
-  take first: Posting,
-) -> List<Posting> {
-  limit = if memory.has_room_for_score(waiting: max_scores) {
-    max_scores
+pub fn gather(edit connection: listener.Connection, game: Str, take first: Change) -> List<Change> {
+  limit = if memory.has_room_for_score(waiting: max_changes) {
+    max_changes
   } else {
-    max_scores_when_full
+    max_changes_when_full
   }
 
-  var burst: List<Posting> = [first]
+  var burst: List<Change> = [first]
   while burst.size < limit and find_line_end(edit connection) is some(end) {
     if end > max_line_size { break }
-    some(:score(name, points, id)) = protocol.parse_command(connection.buffered()[..end]) else break
-    burst.push(postings.of_game(game, name, points, id))
+    command = protocol.parse_command(connection.buffered()[..end]) else break
+    burst.push(command.change(game) else break)
     connection.skip(end + 1)
   }
 

@@ -21,6 +21,7 @@ pub shared port Hub = State {
   add_score,
   remove,
   look_up,
+  total_of,
   apply_saved,
   score_count,
   join,
@@ -170,6 +171,13 @@ pub fn State.look_up(edit self, posting: Posting) -> Standing {
   @receipts.expire(now)
   total = @board.total_of(posting.name, now) else 0
   Standing { total, id_use: @receipts.use_of(posting, now) }
+}
+
+// Returns none if the player isn't in the table.
+pub fn State.total_of(edit self, name: Str) -> Score? {
+  claim is_total(result, @board.standings.awards(), name) and @is_current()
+
+  @board.total_of(name, Clock.monotonic())
 }
 
 // Makes a change that was accepted when it arrived, and has been saved.

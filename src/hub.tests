@@ -8,7 +8,16 @@ fn post(name: Str, points: Points, id: Str? = none, has_room: Bool = true) -> Ou
   Hub.add_score(Posting { name, points, id: id.map(word => score_id("arena", word)) }, has_room)
 }
 
-type Step = tick | add_score | watch | stale_views | refresh | look_up | apply_saved | remove
+type Step =
+  | tick
+  | add_score
+  | watch
+  | stale_views
+  | refresh
+  | look_up
+  | apply_saved
+  | remove
+  | total_of
 
 test "whichever step reads the clock, points count until the last millisecond, and no longer" {
   sim.set_max_delay(0ms)
@@ -25,6 +34,7 @@ test "whichever step reads the clock, points count until the last millisecond, a
     :refresh => _ = Hub.refresh(ViewId { viewer: fan.viewer, number: 1 })
     :look_up => _ = Hub.look_up(Posting { name: "bob", points: 1 })
     :apply_saved => Hub.apply_saved(:score(Posting { name: "bob", points: 1 }), Clock.monotonic())
+    :total_of => _ = Hub.total_of("bob")
     :remove => _ = Hub.remove("bob")
   }
 

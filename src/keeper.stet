@@ -1,5 +1,5 @@
-// Keeps the table on the disk. One task saves every game's scores, many to a write, and a score
-// only reaches the table once it's saved. So a write that fails leaves nothing to undo.
+// Keeps the table on the disk. One task saves every game's scores and removals, many to a write,
+// and each only reaches the table once it's saved. So a write that fails leaves nothing to undo.
 import cores
 import tasks
 import ./batch { Batch }
@@ -108,21 +108,24 @@ fn Keeper.save(edit self, bursts: [Burst]) {
   claim before Keeper.commit(_, _) { Saves.answer never called }
 
   var batch = Batch()
-  outcomes = bursts.map(burst => burst.postings.map(posting => {
-    has_room = memory.has_room_for_score(waiting: batch.changes.size)
-    batch.judge(posting, Hub.look_up(posting), has_room)
+  outcomes = bursts.map(burst => burst.changes.map(change => match change {
+    :score(posting) => {
+      has_room = memory.has_room_for_score(waiting: batch.changes.size)
+      batch.judge(posting, Hub.look_up(posting), has_room)
+    }
+    :removal(name) => batch.judge_removal(name, Hub.total_of(name))
   }))
 
-  // A repeat needs no write, unless it's of a score that may not be saved.
+  // A repeat needs no write, unless it's of a change that may not be saved.
   needs_write = not batch.changes.is_empty()
-    or bursts.any(burst => burst.postings.any(posting => @journal.is_in_doubt(:score(posting))))
+    or bursts.any(burst => burst.changes.any(change => @journal.is_in_doubt(change)))
   failure = if needs_write { @commit(batch.changes) } else { none }
   for at, burst in bursts {
     Saves.answer(burst.sender, match failure {
       none => outcomes[at]
       some(not_saved) => List.filled_by(
-        burst.postings.size,
-        i => @turn_down(burst.postings[i], outcomes[at][i], not_saved),
+        burst.changes.size,
+        i => @turn_down(burst.changes[i], outcomes[at][i], not_saved),
       )
     })
   }
@@ -161,13 +164,18 @@ fn Keeper.write(edit self, now: MonotonicTime, changes: [Change]) -> NotSaved? {
 }
 
 // What was judged may have rested on the rest of the batch, so the answer goes by the table alone.
-// A score that a restart might find is never refused, even when it's sent again.
-fn Keeper.turn_down(self, posting: Posting, judged: Outcome, failure: NotSaved) -> Outcome {
-  was_written_without_id = posting.id is none and judged is :counts(_)
-  if @journal.is_in_doubt(:score(posting)) or (was_written_without_id and not failure.is_certain) {
-    return :in_doubt
+// A change that a restart might find is never refused, even when it's sent again.
+fn Keeper.turn_down(self, change: Change, judged: Outcome, failure: NotSaved) -> Outcome {
+  if @journal.is_in_doubt(change) { return :in_doubt }
+  match change {
+    :score(posting) if posting.id is none and judged is :counts(_) and not failure.is_certain =>
+      :in_doubt
+    :score(posting) => turn_down_score(posting)
+    :removal(name) => if Hub.total_of(name) is none { :no_such_player } else { :not_saved }
   }
+}
 
+fn turn_down_score(posting: Posting) -> Outcome {
   standing = Hub.look_up(posting)
   match standing.id_use {
     :same_score => :counts(standing.total)

@@ -12,8 +12,9 @@ import ./saves { Saves }
 import ./talk
 import ./turns { Turns }
 
-// A score has no other way to the table than through the check of its connection's token.
+// A change has no other way to the table than through the check of its connection's token.
 claim never uses Hub.add_score except [talk.handle_connection]
+claim never uses Hub.remove except [talk.handle_connection]
 claim never uses Saves.submit except [talk.handle_connection]
 claim never uses Hub.apply_saved except [keeper.open, keeper.Keeper.commit]
 
@@ -31,7 +32,7 @@ fn main() { serve(talk.options) }
 
 fn serve(limits: listener.Options) {
   options = cli.read<Options>("leaderboard")
-  tokens = config.tokens_from_env("TOKENS")  // The games that may post scores.
+  tokens = config.tokens_from_env("TOKENS")  // The games that may change the table.
   with Hub = hub.new(options.period, limits.effective_max_connections()),
       Turns = turns.new(),
       Saves = saves.new() {

@@ -3,7 +3,7 @@ must only panic explicitly
 
 import ./board { Notice }
 import ./players { Points }
-import ./postings { Outcome }
+import ./postings { Change, Outcome }
 import ./queries { Friends, Query, Radius, TopCount }
 import ./ranking { Row }
 import ./updates { Detail }
@@ -14,6 +14,7 @@ const max_name_size = 64
 pub type Command =
   | auth(token: Text)
   | score(name: Text, points: Points, id: Text?)
+  | remove(name: Text)
   | watch(query: Query, detail: Detail)
   | unwatch(number: Size)
   | sync
@@ -27,11 +28,21 @@ pub fn parse_command(line: [u8]) -> Command? {
     ["score", name, points] if is_name(name) => :score(name, try parse_points(points), none)
     ["score", name, points, id] if is_name(name) and is_name(id) =>
       :score(name, try parse_points(points), id)
+    ["remove", name] if is_name(name) => :remove(name)
     ["watch", ..] => :watch(try parse_query(words[1..]), :ranks)
     ["watch-scores", ..] => :watch(try parse_query(words[1..]), :ranks_and_scores)
     ["unwatch", number] => :unwatch(try Size.of(try number.parse_digits(10)))
     ["sync"] => :sync
     else => none
+  }
+}
+
+// Returns what the command would do to the table, if that game sent it.
+pub fn Command.change(self, game: Str) -> Change? {
+  match self {
+    :score(name, points, id) => :score(postings.of_game(game, name, points, id))
+    :remove(name) => :removal(name)
+    :auth(_) | :watch(_, _) | :unwatch(_) | :sync => none
   }
 }
 
@@ -54,7 +65,7 @@ fn is_name(word: Str) -> Bool {
   1 <= word.size <= max_name_size and word.bytes.all(byte => byte is '!'..='~')
 }
 
-pub table score_reply(outcome: Outcome) -> Text {
+pub table outcome_reply(outcome: Outcome) -> Text {
   :counts(total)  => "ok {total}\n"
   :removed(total) => "ok {total}\n"
   :no_such_player => "error no-such-player\n"
@@ -69,7 +80,7 @@ pub table score_reply(outcome: Outcome) -> Text {
 pub fn burst_reply(outcomes: [Outcome]) -> Text {
   var text = ""
   for outcome in outcomes {
-    text.add(score_reply(outcome))
+    text.add(outcome_reply(outcome))
     if outcome is :in_doubt { break }
   }
 

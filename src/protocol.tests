@@ -17,8 +17,11 @@ test "an id is up to 64 visible ASCII characters" {
 test "a name is up to 64 visible ASCII characters" {
   expect parse_command("score {"a".repeat(64)} 1") is not none
   name = each("a".repeat(65), "zoë", "a\x1bb", "a\x7f")
-  expect parse_command("score {name} 1") is none
+  expect parse_command("score {name} 1") is none and parse_command("remove {name}") is none
 }
+
+expect parse_command("remove {"A".repeat(64)}") == :remove("A".repeat(64))
+expect parse_command("remove") is none and parse_command("remove ann bob") is none
 
 expect parse_command("watch top 101") == :watch(:top(101), :ranks)
 expect parse_command("watch-scores top 1") == :watch(:top(1), :ranks_and_scores)

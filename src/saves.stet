@@ -1,13 +1,13 @@
-// The line in which games' scores wait for the keeper to save them.
+// The line in which games' scores and removals wait for the keeper to save them.
 must only panic explicitly
 
 import tasks
 import ./hub
 import ./index { ViewerId }
-import ./postings { Outcome, Posting }
+import ./postings { Change, Outcome }
 
 // More than this in one write would hold up the next, as they're added to the table.
-const scores_per_write = 8192
+const changes_per_write = 8192
 
 pub const burst_submitted = tasks.Notify.new()
 
@@ -21,8 +21,8 @@ pub shared port Saves = State {
   answer,
 }
 
-// The scores that a connection has sent together. It has one burst at a time.
-pub data Burst { sender: ViewerId, postings: List<Posting> }
+// The changes that a connection has sent together. It has one burst at a time.
+pub data Burst { sender: ViewerId, changes: List<Change> }
 
 pub type State {
   line: Deque<Burst> = Deque(),
@@ -34,8 +34,8 @@ pub fn new() -> State { State {} }
 // If its sender gives up, a burst is dropped, unless it's already being saved.
 pub unique type Ticket { sender: ViewerId } cleanup Saves.withdraw(sender)
 
-pub fn State.submit(edit self, sender: ViewerId, take postings: List<Posting>) -> Ticket {
-  @line.push_back(Burst { sender, postings })
+pub fn State.submit(edit self, sender: ViewerId, take changes: List<Change>) -> Ticket {
+  @line.push_back(Burst { sender, changes })
   @answers[sender] = none
   burst_submitted.wake_all()
   Ticket { sender }
@@ -56,8 +56,8 @@ pub fn State.has_bursts(self) -> Bool { not @line.is_empty() }
 // Takes enough for one write, first come first served.
 pub fn State.take_bursts(edit self) -> List<Burst> {
   var bursts = List<Burst>(), count = 0
-  while count < scores_per_write and @line.pop_front() is some(burst) {
-    count += burst.postings.size
+  while count < changes_per_write and @line.pop_front() is some(burst) {
+    count += burst.changes.size
     bursts.push(burst)
   }
 

@@ -8,7 +8,7 @@ import ./bursts
 import ./hub { Hub }
 import ./index { ViewId, ViewerId }
 import ./memory
-import ./postings { Outcome, Posting, score_id }
+import ./postings { Change, Outcome, Posting, score_id }
 import ./protocol { Command, max_line_size, spelled }
 import ./queries { Query }
 import ./saves { Saves }
@@ -39,15 +39,17 @@ pub fn handle_connection(
   tokens: config.Tokens,
   is_saving: Bool,
 ) {
-  // Only a connection that has shown a valid token can post a score.
+  // Only a connection that has shown a valid token can post a score or remove a player.
   claim before Hub.add_score(_, _) { auth_throttle.verify_token_text returned :valid(_) }
+  claim before Hub.remove(_) { auth_throttle.verify_token_text returned :valid(_) }
   claim before Saves.submit(_, _) { auth_throttle.verify_token_text returned :valid(_) }
 
-  // If scores are being saved, none goes straight to the table.
-  claim if is_saving { Hub.add_score never called }
+  // If changes are being saved, none goes straight to the table.
+  claim if is_saving { Hub.add_score never called and Hub.remove never called }
 
-  // A score or a view is the one that the latest line asked for, and its reply is sent.
-  claim before add_score(posting) { is_asked_for(posting) }
+  // A change or a view is the one that the latest line asked for, and its reply is sent.
+  claim before add_score(posting) { is_asked_for(:score(posting)) }
+  claim before remove(name) { is_asked_for(:removal(name)) }
   claim before bursts.gather(_, _, first) { is_asked_for(first) }
 
   claim before watch(_, query, detail) {
@@ -55,6 +57,7 @@ pub fn handle_connection(
   }
 
   claim after add_score(_) returned reply { listener.Connection.send(bytes: reply) called }
+  claim after remove(_) returned reply { listener.Connection.send(bytes: reply) called }
   claim after watch(_, _, _) returned reply {
     listener.Connection.send_while_reading(bytes: reply) called
   }
@@ -113,14 +116,15 @@ pub fn handle_connection(
         Hub.sign_in(viewer)
         "ok\n"
       }
-      :score(_, _, _) if not is_signed_in => "error denied\n"
-      :score(name, points, id) if is_saving => {
-        burst = bursts.gather(edit connection, game, postings.of_game(game, name, points, id))
-        outcomes = save_scores(edit connection, viewer, burst)
+      :score(_, _, _) | :remove(_) if not is_signed_in => "error denied\n"
+      :score(_, _, _) | :remove(_) if is_saving => {
+        burst = bursts.gather(edit connection, game, command.change(game) else never)
+        outcomes = save_changes(edit connection, viewer, burst)
         if outcomes.has(:in_doubt) { return connection.send(protocol.burst_reply(outcomes)) }
         protocol.burst_reply(outcomes)
       }
       :score(name, points, id) => add_score(postings.of_game(game, name, points, id))
+      :remove(name) => remove(name)
       :watch(query, detail) => watch(viewer, query, detail)
       :unwatch(number) => if Hub.unwatch(ViewId { viewer, number }) {
         "ok\n"
@@ -134,7 +138,7 @@ pub fn handle_connection(
     }
 
     is_let_in = true
-    if is_signed_in and not is_saving and command is :score(_, _, _) {
+    if is_signed_in and not is_saving and command is :score(_, _, _) | :remove(_) {
       connection.send(reply)  // A burst's replies share a write.
     } else {
       send_now(edit connection, reply)
@@ -142,11 +146,15 @@ pub fn handle_connection(
   }
 }
 
-// The posting is the latest line's, and its id belongs to the game that signed in last.
-spec fn is_asked_for(posting: Posting) -> Bool {
-  last protocol.parse_command returned some(:score(name, points, id))
-    and last auth_throttle.verify_token_text returned :valid(game)
-    and posting == Posting { name, points, id: id.map(word => score_id(game, word)) }
+// The change is the latest line's, and a score's id belongs to the game that signed in last.
+spec fn is_asked_for(change: Change) -> Bool {
+  match change {
+    :score(posting) => last protocol.parse_command returned some(:score(name, points, id))
+      and last auth_throttle.verify_token_text returned :valid(game)
+      and posting == Posting { name, points, id: id.map(word => score_id(game, word)) }
+    :removal(removed) =>
+      last protocol.parse_command returned some(:remove(name)) and removed == name
+  }
 }
 
 // While more input is waiting, `send` would keep a copy of the text and let replies pile up, past
@@ -313,14 +321,31 @@ fn add_score(posting: Posting) -> Text {
     }
   }
 
-  protocol.score_reply(Hub.add_score(posting, memory.has_room_for_score()))
+  protocol.outcome_reply(Hub.add_score(posting, memory.has_room_for_score()))
+}
+
+fn remove(name: Text) -> Text {
+  // The player is removed once, however little memory there is, and the reply says what they had.
+  claim Hub.remove.calls.size == 1
+  claim every Hub.remove(removed) returned outcome {
+    removed == name
+      and if outcome is some(total) {
+        result == "ok {total}\n"
+      } else {
+        result == "error no-such-player\n"
+      }
+  }
+
+  protocol.outcome_reply(
+    if Hub.remove(name) is some(total) { :removed(total) } else { :no_such_player }
+  )
 }
 
 // Waits for the keeper's answers, and meanwhile pushes the game's updates.
-fn save_scores(
+fn save_changes(
   edit connection: listener.Connection,
   viewer: ViewerId,
-  take burst: List<Posting>,
+  take burst: List<Change>,
 ) -> List<Outcome> {
   _ticket = Saves.submit(viewer, burst)
   var deadline = Clock.monotonic() + save_timeout
