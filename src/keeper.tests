@@ -396,6 +396,122 @@ test "a damaged folder stops the server before it listens, and is left as it was
   })
 }
 
+// ## Removals
+
+test "a removal holds after any restart, and takes nothing that came after it" {
+  with_server("1h", () => {
+    expect send("arena", "score ann 9\nscore mal 100 m1\nscore zed 0\n") == "ok 9\nok 100\nok 0\n"
+    expect send("arena", "score mal 1\nremove mal\nscore mal 4 m2\n") == "ok 101\nok 101\nok 4\n"
+    expect send("arena", "remove zed\n") == "ok 0\n"
+    how = each(Stop.all)
+    for _ in 0..3 {
+      restart(how)
+      sign_in("arena")
+      expect send("arena", "score mal 100 m1\nscore mal 1 m1\nremove zed\n")
+        == "ok 4\nerror id-used\nerror no-such-player\n"
+      expect view() == "view 1 2\nenter 1 ann 9\nenter 2 mal 4\n"
+    }
+  })
+}
+
+test "removed points don't come back with a longer period or an earlier date" {
+  with_server("10s", () => {
+    expect send("arena", "score mal 100\n") == "ok 100\n"
+    restart(:kill)  // The removal goes in another file.
+    sign_in("arena")
+    expect send("arena", "remove mal\n") == "ok 100\n"
+    wait(each(0s, 9s, 13s))
+    power_loss()
+    move_clock(each(0s, -1h))
+    start(arguments("1h"))
+    expect view() == "view 1 0\n"
+  })
+}
+
+test "a removal leaves the disk after a period, and later points stay" {
+  with_server("10s", () => {
+    expect send("arena", "score mallory 100\nremove mallory\nscore annabel 1\n")
+      == "ok 100\nok 100\nok 1\n"
+    wait(5s)
+    expect send("arena", "remove annabel\n") == "ok 1\n"
+    wait(7s)
+    expect send("arena", "score mallory 4\n") == "ok 4\n"
+    wait(6s)
+    expect count_files_containing("annabel") == 0
+    restart(:power_cut)
+    expect view() == "view 1 1\nenter 1 mallory 4\n"
+  })
+}
+
+test "a full disk refuses a removal, which changes nothing" {
+  with_server("1h", () => {
+    expect send("arena", "score mal 5\n") == "ok 5\n"
+    expect view() == "view 1 1\nenter 1 mal 5\n"
+    set_disk_fault(:full)
+    expect send("arena", "remove nobody\n") == "error no-such-player\n"
+    expect send("arena", "remove mal\nremove mal\nscore bob 1\nremove bob\n")
+      == "error not-saved\n".repeat(3) + "error no-such-player\n"
+    expect send("fan", "") == ""
+
+    set_disk_fault(:ok)
+    if each(true, false) { restart(each(Stop.all)) }
+    sign_in("arena")
+    expect send("arena", "remove mal\n") == "ok 5\n"
+  })
+}
+
+test "a removal that may have been saved is neither confirmed nor refused until the disk works" {
+  with_server("1h", () => {
+    expect send("arena", "score ann 1\nscore mal 5\n") == "ok 1\nok 5\n"
+    set_disk_fault(:error)
+    expect send("arena", "remove mal\n") == "bye not-saved\n"
+    sign_in("arena")
+    expect send("arena", "remove ann\nremove mal\n") == "error not-saved\nbye not-saved\n"
+    expect view() == "view 1 2\nenter 1 mal 5\nenter 2 ann 1\n"
+
+    // The table went on without that removal, so a restart mustn't find it.
+    set_disk_fault(:ok)
+    sign_in("arena")
+    expect send("arena", "score mal 2\n") == "ok 7\n"
+    restart(each(Stop.all))
+    expect view() == "view 1 2\nenter 1 mal 7\nenter 2 ann 1\n"
+  })
+}
+
+test "a player isn't said to be gone while a power cut could bring them back" {
+  with_server("1h", () => {
+    expect send("arena", "score mal 5\n") == "ok 5\n"
+    set_disk_fault(:error)
+    expect send("arena", "remove mal\n") == "bye not-saved\n"
+    kill()
+    set_disk_fault(:full)
+    start([])
+    sign_in("arena")
+    expect send("arena", "remove mal\n") == "bye not-saved\n"
+
+    set_disk_fault(:ok)
+    sign_in("arena")
+    expect send("arena", "remove mal\n") == "error no-such-player\n"
+    restart(:power_cut)
+    expect view() == "view 1 0\n"
+  })
+}
+
+test "nobody hears of a removal until it's saved, and a score that follows it is kept" {
+  with_server("1h", () => {
+    sign_in("kart", kart_token)
+    expect send("arena", "score mal 5\n") == "ok 5\n"
+    expect view() == "view 1 1\nenter 1 mal 5\n"
+    set_disk_fault(:stalled("scores"))
+    expect send("arena", "remove mal\n") == "" and send("kart", "score mal 2\n") == ""
+    expect send("fan", "") == ""
+
+    set_disk_fault(:ok)
+    expect send("arena", "") == "ok 5\n" and send("kart", "") == "ok 2\n"
+    expect view() == "view 1 1\nenter 1 mal 2\n"
+  })
+}
+
 // ## Any failure, at any point
 
 // The lines that arrive, which may be none if the server is down.
@@ -434,6 +550,29 @@ test "whatever fails, a score with an ok counts, a refused one doesn't, and none
     check_total("bob", 2, [replies[0], replies[1], replies[3]])
     check_total("cy", 3, [replies[2]])
     expect try_to_post("arena", scores[0]) == ["ok", "ok 2"]
+  })
+}
+
+test "whatever fails, a removal with an ok holds, a refused one doesn't, and none takes more" {
+  with_server("1h", () => {
+    expect send("arena", "score ann 1\nscore mal 100 m1\n") == "ok 1\nok 100\n"
+    commands = ["remove mal\n", "score mal 4 m2\n"]
+    replies =
+      simulate(() => commands.map(command => Text(try_to_post("game", command).get(1) else "")))
+    (removal, score) = (replies[0], replies[1])
+
+    // Both scores now count once, unless they've been removed.
+    again = try_to_post("arena", "score mal 100 m1\nscore mal 4 m2\n")
+    restart(:power_cut)
+    total = total_of("mal")
+    expect total_of("ann") == 1 and again.last() == "ok {total}"
+    expect score == "ok {total}"
+      or score is "error not-saved" | "bye not-saved" | "bye stopping" | ""
+    match removal {
+      "ok 100" => expect total == 4
+      "error not-saved" => expect total == 104
+      else => expect removal is "bye not-saved" | "bye stopping" | "" and total is 4 | 104
+    }
   })
 }
 
