@@ -4,6 +4,7 @@
 // count for nothing, until they expire.
 must only panic explicitly
 
+import sorted { SortedMap }
 import ./block_queue { BlockQueue }
 import ./players { Move, Player, Points, Score }
 import ./ranking { Ranking, is_move }
@@ -12,17 +13,19 @@ import ./trimmer { Trimmer }
 // Points that a player has earned. They stop counting at `expires`.
 pub data Award { name: Text, points: Points, expires: MonotonicTime }
 
-// Awards are numbered in the order that they came. Any that the player has from before the one
-// numbered `since` have been removed.
-data Tally { score: Score, award_count: Size, since: Size }
+data Tally { score: Score, award_count: Size }
 
 pub type Standings {
   pub readonly period: Duration,
   pub readonly queue: BlockQueue<Award> = BlockQueue(),
-  first_number: Size = 0,  // That of the award at the front.
   pub readonly ranking: Ranking = Ranking(),
   tallies: Map<Text, Tally> = Map(),
   trimmer: Trimmer = Trimmer(),
+
+  // How many of a player's oldest awards in the queue have been removed. An entry takes less room
+  // than its removal frees, and unlike a Map this never doubles, so it can grow when memory is
+  // full.
+  removed: SortedMap<Text, Size> = SortedMap(),
 }
   // The table has everyone who has an award, with the sum of their points, and nobody else.
   claim every player: Player {
@@ -37,20 +40,19 @@ pub type Standings {
       count_of(@awards(), name) == 0
     }
   }
-  claim every _, tally in @tallies { tally.since <= @first_number + @queue.size }
+  claim @removed.is_valid() and every name: Text {
+    if @removed.get(name) is some(count) { 0 < count <= count_of(@queue.items(), name) }
+  }
   claim is_oldest_first(@queue.items())
 
 // The awards that count: all that are in the queue, but for those that have been removed.
-pub spec fn Standings.awards(self) -> [Award] { unremoved(@queue.items(), @first_number, @tallies) }
+pub spec fn Standings.awards(self) -> [Award] { unremoved(@queue.items(), @removed) }
 
-spec fn unremoved(queue: [Award], number: Int, tallies: Map<Text, Tally>) -> [Award] {
-  award = queue.first() else return []
-  rest = unremoved(queue[1..], number + 1, tallies)
-  if tallies.get(award.name) is some(tally) and tally.since <= number {
-    [award] + rest
-  } else {
-    rest
-  }
+spec fn unremoved(queue: [Award], removed: SortedMap<Text, Size>) -> [Award] {
+  last = queue.last() else return []
+  earlier = queue[..queue.size - 1]
+  is_removed = count_of(earlier, last.name) < (removed.get(last.name) else 0)
+  unremoved(earlier, removed) + if is_removed { [] } else { [last] }
 }
 
 spec fn is_oldest_first(awards: [Award]) -> Bool {
@@ -99,17 +101,13 @@ pub fn Standings.add(edit self, name: Str, points: Points, now: MonotonicTime) -
   expires = now + @period
   if @queue.last() is some(last) and last.expires > expires { panic("the clock never goes back") }
 
-  before = @tallies.get(name) else Tally { score: 0, award_count: 0, since: @next_number() }
+  before = @tallies.get(name) else Tally { score: 0, award_count: 0 }
   score = try Score.of(before.score + points)
   move = Move { name, from: @score_of(name), to: score }
   @queue.push_back(Award { name, points, expires })
-  @tallies[name] = Tally { ..before, score, award_count: before.award_count + 1 }
+  @tallies[name] = Tally { score, award_count: before.award_count + 1 }
   @ranking.apply(move)
   move
-}
-
-fn Standings.next_number(self) -> Size {
-  Size.of(@first_number + @queue.size) else panic("the count fits")
 }
 
 // Takes away all of the player's awards. Returns none, and changes nothing, if there are none.
@@ -125,6 +123,7 @@ pub fn Standings.remove(edit self, name: Str) -> Move? {
 
   tally = try @tallies.swap_remove(name)
   @trimmer.trim(edit @tallies)
+  _ = @removed.put(name, (@removed.get(name) else 0) + tally.award_count)
 
   move = Move { name, from: tally.score, to: none }
   @ranking.apply(move)
@@ -153,12 +152,14 @@ pub fn Standings.expire_one(edit self, now: MonotonicTime) -> Move? {
 fn Standings.drop_oldest(edit self) -> Move? {
   proved require @queue.size > 0
 
-  number = @first_number
   award = @queue.pop_front() else never
-  @first_number += 1
-  edit tally = @tallies.get(award.name) else return none
-  if number < tally.since { return none }
+  if edit @removed.get(award.name) is some(count) {
+    count -= 1
+    if count == 0 { _ = @removed.remove(award.name) }
+    return none
+  }
 
+  edit tally = @tallies.get(award.name) else never
   from = tally.score
   tally.score -= award.points
   tally.award_count -= 1

@@ -40,4 +40,5 @@ test "nothing is kept of a removed player once their period has passed" {
   _ = standings.remove("mal")
   expect standings.ranking.size() == 0 and standings.tallies.is_empty()
   expect standings.expire_one(at(10s)) is none and standings.queue.size == 0
+  expect standings.removed.is_empty()
 }
