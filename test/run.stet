@@ -5,7 +5,9 @@ import random
 import settings
 import tasks
 import ./client { Cell, Client }
-import ./harness { ask_and_sync, hang_up, read_some, sign_in, take_every_connection, with_server }
+import ./harness {
+  ask, ask_and_sync, hang_up, read_some, sign_in, take_every_connection, with_server,
+}
 
 const player_count = 100_000
 const viewer_count = 500
@@ -86,6 +88,18 @@ fn post(game: net.Conn, edit scores: Map<Text, Int>, edit rng: random.Rng, count
   }
 }
 
+// Removes the leaders, and players from all over the table, and checks each reply.
+fn remove_some(game: net.Conn, edit scores: Map<Text, Int>, edit rng: random.Rng) {
+  leaders = sorted_table(scores).rows.first_items(5).map(row => copy row.0)
+  names = leaders + List.filled_by(5000, _ => any_name(edit rng))
+  expected = names.map(name => match scores.swap_remove(name) {
+    some(score) => "ok {score}"
+    none => "error no-such-player"
+  })
+
+  if ask(game, names.map(name => "remove {name}\n")) != expected { panic("a removal is wrong") }
+}
+
 fn check_many_views(port: net.Port, game: net.Conn) {
   var rng = random.new(1), scores = Map<Text, Int>()
   var viewers = List.filled_by(
@@ -97,6 +111,13 @@ fn check_many_views(port: net.Port, game: net.Conn) {
   viewers.push(new_viewer(port, List.filled_by(64, _ => any_query(edit rng, 101))))
 
   for count in [1000, 200_000, 1000, 1000, 20_000] {
+    post(game, edit scores, edit rng, count)
+    table = sorted_table(scores)
+    for edit viewer in viewers { viewer.wait_for(table) }
+  }
+
+  for count in [0, 20_000] {
+    remove_some(game, edit scores, edit rng)
     post(game, edit scores, edit rng, count)
     table = sorted_table(scores)
     for edit viewer in viewers { viewer.wait_for(table) }

@@ -62,7 +62,7 @@ pub type Stall = large_replies | small_replies | long_lines | updates
 pub type Crowd = early_guests | late_guests | signed_in
 
 // A refused view doesn't stop more from coming.
-fn gather(port: net.Port, is_signed_in: Bool) -> List<net.Conn> {
+pub fn gather(port: net.Port, is_signed_in: Bool) -> List<net.Conn> {
   var crowd = List<net.Conn>()
   while crowd.size < 350 {
     socket = if is_signed_in { sign_in(port) } else { net.connect("127.0.0.1", port) }
@@ -74,7 +74,7 @@ fn gather(port: net.Port, is_signed_in: Bool) -> List<net.Conn> {
   crowd
 }
 
-fn stall(crowd: [net.Conn], game: net.Conn, kind: Stall) {
+pub fn stall(crowd: [net.Conn], game: net.Conn, kind: Stall) {
   if kind is :updates {
     for _ in 0..30 {
       _ = ask_and_sync(game, List.filled_by(101, i => "score {name(i)} 1\n").join(""))
@@ -96,7 +96,7 @@ fn stall(crowd: [net.Conn], game: net.Conn, kind: Stall) {
 }
 
 // Connects callers that begin the longest line, and never finish it.
-fn lurk(port: net.Port, count: Size) -> List<net.Conn> {
+pub fn lurk(port: net.Port, count: Size) -> List<net.Conn> {
   lurkers = List.filled_by(count, _ => net.connect("127.0.0.1", port))
   for socket in lurkers { socket.add("w".repeat(8192)) }
   lurkers
