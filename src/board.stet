@@ -97,6 +97,16 @@ pub spec fn unexpired(awards: [Award], now: MonotonicTime) -> [Award] {
   awards.filter(award => now < award.expires)
 }
 
+proof fn only_unexpired_remain(all: [Award], left: [Award], now: MonotonicTime) {
+  require is_what_remains(all, left, now)
+  claim left == unexpired(all, now)
+
+  gone = all[..all.size - left.size]
+  prove all == gone + left
+  prove unexpired(gone, now).size == 0
+  prove unexpired(left, now) == left
+}
+
 pub fn Board.new(period: Duration) -> Board {
   claim result.standings.period == period and result.standings.awards().size == 0
 
@@ -145,6 +155,7 @@ pub fn Board.remove(edit self, name: Str, now: MonotonicTime) -> Score? {
   claim identical(@views, old @views)
 
   @expire(now)
+  proof only_unexpired_remain((old @standings).awards(), @standings.awards(), now)
   spec before = @standings.ranking.table()
   move = try @standings.remove(name)
   proof recording_keeps_track(@views, @index, @moves, before, @standings.ranking.table(), move)

@@ -15,17 +15,18 @@ pub data Award { name: Text, points: Points, expires: MonotonicTime }
 
 data Tally { score: Score, award_count: Size }
 
+// How many of each player's oldest awards in the queue have been removed. An entry takes about the
+// room that its removal frees, and unlike a Map this never doubles, so it can grow when memory is
+// full.
+type Removed = SortedMap<Text, Size>
+
 pub type Standings {
   pub readonly period: Duration,
   pub readonly queue: BlockQueue<Award> = BlockQueue(),
   pub readonly ranking: Ranking = Ranking(),
   tallies: Map<Text, Tally> = Map(),
   trimmer: Trimmer = Trimmer(),
-
-  // How many of a player's oldest awards in the queue have been removed. An entry takes less room
-  // than its removal frees, and unlike a Map this never doubles, so it can grow when memory is
-  // full.
-  removed: SortedMap<Text, Size> = SortedMap(),
+  removed: Removed = SortedMap(),
 }
   // The table has everyone who has an award, with the sum of their points, and nobody else.
   claim every player: Player {
@@ -48,11 +49,48 @@ pub type Standings {
 // The awards that count: all that are in the queue, but for those that have been removed.
 pub spec fn Standings.awards(self) -> [Award] { unremoved(@queue.items(), @removed) }
 
-spec fn unremoved(queue: [Award], removed: SortedMap<Text, Size>) -> [Award] {
+spec fn unremoved(queue: [Award], removed: Removed) -> [Award] {
+  claim result.size <= queue.size
+  claim every award in result { queue.has(award) }
+  claim if is_oldest_first(queue) { is_oldest_first(result) }
+  claim every name: Text {
+    count_of(result, name) == max(count_of(queue, name) - removed_count(removed, name), 0)
+  }
+
   last = queue.last() else return []
   earlier = queue[..queue.size - 1]
-  is_removed = count_of(earlier, last.name) < (removed.get(last.name) else 0)
+  is_removed = count_of(earlier, last.name) < removed_count(removed, last.name)
   unremoved(earlier, removed) + if is_removed { [] } else { [last] }
+}
+
+spec fn removed_count(removed: Removed, name: Text) -> Int { removed.get(name) else 0 }
+
+spec fn differs_only_for(before: Removed, after: Removed, name: Text) -> Bool {
+  every other: Text {
+    other == name or removed_count(after, other) == removed_count(before, other)
+  }
+}
+
+proof fn removing_leaves_the_others(queue: [Award], before: Removed, after: Removed, name: Text) {
+  require differs_only_for(before, after, name), removed_count(after, name) >= count_of(queue, name)
+  claim unremoved(queue, after) == without(unremoved(queue, before), name)
+
+  if queue.size > 0 {
+    removing_leaves_the_others(queue[..queue.size - 1], before, after, name)
+  }
+}
+
+proof fn dropping_leaves_the_rest(first: Award, rest: [Award], before: Removed, after: Removed) {
+  require differs_only_for(before, after, first.name)
+  require removed_count(after, first.name) == max(removed_count(before, first.name) - 1, 0)
+  claim unremoved([first] + rest, before)
+    == (if removed_count(before, first.name) > 0 { [] } else { [first] }) + unremoved(rest, after)
+
+  if rest.size > 0 {
+    earlier = rest[..rest.size - 1]
+    dropping_leaves_the_rest(first, earlier, before, after)
+    prove ([first] + rest)[..rest.size] == [first] + earlier
+  }
 }
 
 spec fn is_oldest_first(awards: [Award]) -> Bool {
@@ -121,9 +159,15 @@ pub fn Standings.remove(edit self, name: Str) -> Move? {
     identical(self, old self) and count_of(@awards(), name) == 0
   }
 
+  // The player has no row left, and nobody else loses a point or their row.
+  claim every player: Player {
+    @ranking.table().has(player) == (player.name != name and (old @ranking).table().has(player))
+  }
+
   tally = try @tallies.swap_remove(name)
   @trimmer.trim(edit @tallies)
   _ = @removed.put(name, (@removed.get(name) else 0) + tally.award_count)
+  proof removing_leaves_the_others(@queue.items(), old @removed, @removed, name)
 
   move = Move { name, from: tally.score, to: none }
   @ranking.apply(move)
@@ -151,12 +195,33 @@ pub fn Standings.expire_one(edit self, now: MonotonicTime) -> Move? {
 // Returns none if that award had been removed.
 fn Standings.drop_oldest(edit self) -> Move? {
   proved require @queue.size > 0
+  claim @queue.items() == (old @queue).items()[1..] and @period == old @period
+  claim if result is some(move) {
+    (old self).awards() == [(old @queue).items()[0]] + @awards()
+      and is_move((old @ranking).table(), @ranking.table(), move)
+  } else {
+    @awards() == (old self).awards() and identical(@ranking, old @ranking)
+  }
 
+  spec before = @awards()
   award = @queue.pop_front() else never
+  prove (old @queue).items() == [award] + @queue.items()
+  prove is_oldest_first(@queue.items())
   if edit @removed.get(award.name) is some(count) {
     count -= 1
     if count == 0 { _ = @removed.remove(award.name) }
+    proof dropping_leaves_the_rest(award, @queue.items(), old @removed, @removed)
+    prove unremoved(@queue.items(), @removed) == before
     return none
+  }
+
+  proof dropping_leaves_the_rest(award, @queue.items(), @removed, @removed)
+  spec after = unremoved(@queue.items(), @removed)
+  prove before == [award] + after
+  prove every name: Text {
+    count_of(before, name) == Int(name == award.name) + count_of(after, name)
+      and points_of(before, name)
+        == (if name == award.name { award.points } else { 0 }) + points_of(after, name)
   }
 
   edit tally = @tallies.get(award.name) else never
@@ -166,6 +231,10 @@ fn Standings.drop_oldest(edit self) -> Move? {
   to = if tally.award_count > 0 { tally.score } else { none }
   if to is none { @tallies.swap_remove(award.name) }
   @trimmer.trim(edit @tallies)
+
+  prove every name: Text {
+    name == award.name or @tallies.get(name) == (old @tallies).get(name)
+  }
 
   move = Move { name: award.name, from, to }
   @ranking.apply(move)
