@@ -100,11 +100,6 @@ pub spec fn unexpired(awards: [Award], now: MonotonicTime) -> [Award] {
 proof fn only_unexpired_remain(all: [Award], left: [Award], now: MonotonicTime) {
   require is_what_remains(all, left, now)
   claim left == unexpired(all, now)
-
-  gone = all[..all.size - left.size]
-  prove all == gone + left
-  prove unexpired(gone, now).size == 0
-  prove unexpired(left, now) == left
 }
 
 pub fn Board.new(period: Duration) -> Board {
