@@ -7,7 +7,7 @@ A TCP server that keeps thousands of small views of one ranking current. Games p
 
 | Setting | Meaning |
 |-|-|
-| `TOKENS` | The games that may post scores, as `name:token` pairs with commas between them |
+| `TOKENS` | The games that may post scores and remove players, as `name:token` pairs with commas between them |
 | `STET_MEMORY` | The memory limit, such as `3G` (see [How many fit](#how-many-fit)). By default it's the container's or the machine's |
 | `--listen HOST:PORT` | Where clients connect |
 | `--data FOLDER` | Where the table is kept (see [Saving](#saving)). Without it, a restart empties the table |
@@ -38,9 +38,10 @@ Commands and replies are lines of words. In this session, the client's lines are
 
 | Command | What it does | Reply |
 |-|-|-|
-| `auth TOKEN` | Lets this connection post scores | `ok` |
+| `auth TOKEN` | Lets this connection post scores and remove players | `ok` |
 | `score NAME POINTS` | Adds 0 to 1,000,000,000 points | `ok SCORE`, with the player's new total |
 | `score NAME POINTS ID` | The same, but only once, however often it's sent | The same |
+| `remove NAME` | Takes away all of a player's points, whichever games posted them | `ok SCORE`, with the total that they had |
 | `watch top COUNT` | Watches the first 1 to 101 rows | `view NUMBER N`, and N `enter` lines |
 | `watch around NAME RADIUS` | Follows a player, with 0 to 50 rows on each side | The same |
 | `watch friends NAME…` | Watches 1 to 101 players, with their ranks in the whole table | The same |
@@ -50,8 +51,9 @@ Commands and replies are lines of words. In this session, the client's lines are
 
 - **Updates** can arrive before any reply, but never inside one. Each is `update NUMBER N`, and then N lines of `leave NAME`, `enter RANK NAME` or `change RANK NAME`. Apply all N, and show the rows in order of rank and then name.
 - **Ties** share a rank, as in 1, 2, 2, 4, and are in the byte order of their names. A name is 1 to 64 visible ASCII characters, and case matters.
-- **An id** is 1 to 64 visible ASCII characters, and case matters. It belongs to the game's name in `TOKENS`, and is remembered for as long as its score counts. The same id, name and points again gets `ok` with the player's present total, even when memory is full, and changes nothing.
-- **A refusal** changes nothing. It's `error` and one of `denied`, `id-used` (with another name or other points), `not-saved`, `score-too-large` (over 2^53 − 1), `too-many-views` (over 64 on a connection), `no-such-view` or `full` (out of memory).
+- **An id** is 1 to 64 visible ASCII characters, and case matters. It belongs to the game's name in `TOKENS`, and is remembered for its score's whole period. The same id, name and points again gets `ok` with the player's present total, even when memory is full, and changes nothing.
+- **A removal** works even for a player with 0 points, and when memory is full. Viewers are told just as when a player's last points expire. It isn't a ban: the player's next new score starts them from nothing. A removed score that's sent again with its id is still a repeat, so it gets `ok 0` if the player is still out, and doesn't bring them back. A connection's scores and removals take effect in the order that it sent them.
+- **A refusal** changes nothing. It's `error` and one of `denied`, `id-used` (with another name or other points), `no-such-player` (not in the table), `not-saved`, `score-too-large` (over 2^53 − 1), `too-many-views` (over 64 on a connection), `no-such-view` or `full` (out of memory).
 - **When the server hangs up,** it says why if it can, with `bye` and one of `bad-command`, `line-too-long` (over 8,192 bytes), `bad-token`, `try-later`, `idle`, `full`, `not-saved` or `stopping`. A number, a name or an id that's out of range makes a bad command.
 
 ### When a game loses its connection
@@ -61,18 +63,21 @@ Commands and replies are lines of words. In this session, the client's lines are
 
 Don't send a score again once a period has passed since you first sent it, since its id may be free and it would count anew. A score with no id counts each time that it's sent. Without `--data`, a restart forgets the ids along with the table.
 
+A `remove` that had no reply may or may not have happened too. Send it again, and expect `ok` or `error no-such-player`. It has no id, so it also takes whatever the player has earned since, and sending those scores again won't restore them. To keep a player's new scores safe, wait for the removal's reply before you send them.
+
 ## Saving
-With `--data`, a score gets `ok`, and viewers see it, only once it would survive a power cut. Scores that arrive together share a write, so send many without waiting for each reply.
+With `--data`, a score gets `ok`, and viewers see it, only once it would survive a power cut. Scores that arrive together share a write, so send many without waiting for each reply. A removal is saved in the same way, and gets the same answers if it can't be.
 
 - **Time.** Time spent stopped counts toward the period, by the machine's date. If the date went back, the server goes on from its last write. A change of date while it runs moves no expiry, and is saved within about a second, so only a crash in that second, or before a failing disk recovers, takes it for time spent stopped.
 - **A new `--period`** applies to the points that still count, from when they arrived. It never brings back expired ones.
 - **A full or failing disk.** Scores get `error not-saved` until it works again, and viewers are served as usual. A score gets `bye not-saved` if the server can't tell whether it was saved, or if the disk hasn't answered in 20 s.
-- **Space.** A score takes about 110 bytes with the longest name and a 36-character id. Scores are kept in files of about 1 MB, and each file goes a second or two after its last score expires.
+- **Space.** A score takes about 110 bytes with the longest name and a 36-character id. Scores are kept in files of about 1 MB, and each file goes a second or two after its last score expires. A removal is kept for a period too, and the scores that it took away keep their space until they expire.
 - **Starting.** A last write that was cut short is dropped. If the folder is otherwise damaged, is in use, can't be opened or synced, or doesn't fit in memory, the server says why and exits with 1, and the scores are left as they were. It does start on a full disk, but only with the period that it last had.
 - **Backups.** Stop the server, and copy the whole folder, including the empty file named `keep-…`.
+- **Upgrading.** A folder from before there was `remove` still opens. Once this build has started on it, an earlier one refuses it.
 
 **Damage that can't be detected**
-- Any damage to the last write, which looks like a crash. That write has no scores after a clean stop, or once the server has had none for a second.
+- Any damage to the last write, which looks like a crash. That write has no scores or removals after a clean stop, or once the server has had none for a second.
 - After a crash, the loss of the writes from its last second or two, off the end of the newest file or with that whole file.
 - A folder that's been emptied, removed or replaced with an older copy, or a mistyped `--data`.
 - A change that keeps the checksum right, whether on purpose or by a chance of one in four billion.
@@ -88,20 +93,20 @@ There's one connection for each 256 KB of the memory limit, and viewers may take
 | `100M` | 360, the most that it takes | About 85,000 |
 | `3G` | 10,000, with ten rows each | 1,000,000 |
 
-An id takes about 300 bytes for as long as its score counts. With 64-character ids, `100M` holds about 90,000 players. With 36-character ids and one score each, `3G` still holds the million and lets the 10,000 in, but from about 1,100,000 it lets in fewer.
+Removing a player gives back little memory until their scores' period ends. An id takes about 300 bytes for that period. With 64-character ids, `100M` holds about 90,000 players. With 36-character ids and one score each, `3G` still holds the million and lets the 10,000 in, but from about 1,100,000 it lets in fewer.
 
 ## How it's built
 | In src/ | Has |
 |-|-|
 | tree, ranking | The counted tree, and the table's order and ranks |
-| standings | The points that still count, and their expiry |
+| standings | The points that still count, their expiry and their removal |
 | queries, updates | Each kind of view's rows, and the difference between two sets of them |
 | triggers, index | Which moves can disturb a view, and how to find those views |
-| postings, receipts | A score as it's posted, and the ids of those that still count |
+| postings, receipts | A score or a removal as it's posted, and the ids from the last period |
 | board | The table and its views together, with no waiting and no clock |
 | guests, memory | How many connections may go without a token, and whether a score, a view or a guest fits |
 | turns | The line in which guests wait for the core, so that scores don't |
-| bursts, saves, batch, keeper | Gathering a game's scores, their line, judging them, and the task that saves them and then adds them to the table |
+| bursts, saves, batch, keeper | Gathering a game's scores and removals, their line, judging them, and the task that saves them and then changes the table |
 | timeline, records, journal, folder | The time across restarts, one write's bytes, reading and adding writes, and the folder's files |
 | block_queue, trimmer | A queue that grows in small steps, and giving back a map's spare room |
 | hub, talk, protocol, main | The shared state and its tick, each connection, the text, and the settings |
@@ -134,18 +139,21 @@ These were measured with a million players in `3G`, 64-character names and 36-ch
 
 Each 1,000 scores cost one sync, or two if they start a file. With every sync slowed to 200 ms, they took 205 ms (median) and 407 ms at most, and a viewer's reply took 10 ms at most.
 
+Removing that million, 1,000 at a time, went at 140,000 a second, or 100,000 with `--data`, and each 1,000 took 34 ms at most. That was on a slower machine, which took 100,000 scores a second with `--data` and ids.
+
 ## What's proved
 **The table**
-- It has exactly the players with points from the last period, each with the sum of those points. It's in order of score and then name, and a rank is one more than the number of higher scores. The board refuses a score only if the total would be too large. The tree stays balanced.
-- Nothing that the hub does takes points away before a whole period has passed on the clock. For a saved score, that's from the time of arrival that the hub is given.
+- It has exactly the players with points from the last period that haven't been removed, each with the sum of those points. It's in order of score and then name, and a rank is one more than the number of higher scores. The board refuses a score only if the total would be too large. The tree stays balanced.
+- Nothing that the hub does, other than a removal, takes points away before a whole period has passed on the clock. For a saved score, that's from the time of arrival that the hub is given.
+- A removal takes all of that player's points, and nobody else's. While the server runs, those points don't count again, and their expiry takes nothing from the player's later ones.
 
 **Ids and saving**
-- Without `--data`, a repeat gets the player's total and adds nothing, a used id with another name or other points is refused, and neither is refused for memory or size. An accepted score's id is remembered until the score expires, and no longer. A refusal or a repeat doesn't use up an id or make it last longer.
-- With `--data`, a batch follows the same rules, given what the table says of each id and total. It has just the new scores that were accepted, and no id twice.
-- A batch's scores are added to the table once each if their write succeeds, and not before or otherwise. A write succeeds only after its bytes have been handed to a file and synced.
+- Without `--data`, a repeat gets the player's total and adds nothing, a used id with another name or other points is refused, and neither is refused for memory or size. An accepted score's id is remembered until the score's period ends, even after a removal, and no longer. A refusal or a repeat doesn't use up an id or make it last longer.
+- With `--data`, a batch follows the same rules, given what the table says of each id and total. It has just the new scores and the removals that were accepted, and no id twice. Each total is what the table and the changes before it come to, and a removal is refused exactly if the player wouldn't be there.
+- A batch's scores and removals reach the table once each and in order if their write succeeds, and not before or otherwise. A write succeeds only after its bytes have been handed to a file and synced.
 - A restart moves the time on by as much as the date has advanced, and never back. A saved score counts then exactly if it did at the last write, and neither the old period nor the new one has run out. While the server runs, the date has no say in the time.
 
-That the three promises hold from end to end (an `ok` lasts, a repeat counts once, and a refused score never counts) is only tested. See below.
+That the promises hold from end to end (an `ok` lasts, a repeat counts once, a refused score never counts, and a removal holds through a restart) is only tested. See below.
 
 **Views and updates**
 - When a view is opened or refreshed, its rows and ranks are that slice of the table at that moment.
@@ -162,8 +170,9 @@ That the three promises hold from end to end (an `ok` lasts, a repeat counts onc
 These stop at the runtime and the listener. That a tick happens and takes all its steps, that a woken connection then catches up, and that the bytes reach the socket are only tested.
 
 **Commands**
-- A score gets to the table, or to the line for saving, only from a connection whose token the library has accepted. The only other ways in are the keeper's, after a write and at the start.
+- A score or a removal gets to the table, or to the line for saving, only from a connection whose token the library has accepted. The only other ways in are the keeper's, after a write and at the start.
 - A `watch`, or a `score` without `--data`, gives the board what the parser returned, and only if the library says that there's memory. Its reply is the total, the rows or the refusal that really came of it.
+- A `remove` without `--data` gives the board the name that the parser returned, however little memory there is. Its reply is the total that the player had, or `error no-such-player` exactly if they weren't in the table.
 - A connection without a token gets to a second line only if it was given a guest's place. Those are at most nine tenths of the connections, and the hub refuses one only when all are taken.
 
 **Checked at run time:** the clock never goes back, only an open view is refreshed, a saved score doesn't make a total too large, and counters don't overflow. A failure of one would stop the server.
@@ -173,7 +182,8 @@ These stop at the runtime and the listener. That a tick happens and takes all it
 - That far-off views are left unread, the timeouts, the limit on wrong tokens, and when a guest's place is given back.
 - That a score is answered within 250 ms, and that viewers get their turns meanwhile. The built server is timed past 38,400 of the largest views, and past crowds that flood it with commands or hang up at once.
 - That nobody is cut off, and that a guest is turned away when memory is short. The built server meets crowds that take every connection, fill the memory, open views that grow later, stop reading or leave lines unfinished. The memory for a row and for a connection are measured figures, and not proved bounds.
-- With `--data`: gathering a burst, the check of memory, which reply each score gets, the files and reading them back, finding damage, and giving space back. The real `main` runs on a simulated disk that fills, fails, hangs and loses power at each write. The built server is killed during a burst and with its memory full, and is timed with a million players and 10,000 viewers.
+- With `--data`: gathering a burst, the check of memory, which reply each score or removal gets, the files and reading them back, finding damage, and giving space back. The real `main` runs on a simulated disk that fills, fails, hangs and loses power at each write. The built server is killed during a burst and with its memory full, and is timed with a million players and 10,000 viewers.
+- That a removal is prompt in a table of a million, and that every player can be removed with the memory full.
 - Putting together a line that arrives in pieces.
 - That expired scores, their ids and closed views give their memory back.
 - The hub's one-line methods that pass on a guest's admission, `unwatch`, settling, and whether a viewer is watching or due.

@@ -1,4 +1,4 @@
-// The ids of the scores that still count, and what each of those scores was.
+// The ids of the last period's scores, even removed ones, and what each of those scores was.
 must only panic explicitly
 
 import crc
