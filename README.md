@@ -142,51 +142,56 @@ Each 1,000 scores cost one sync, or two if they start a file. With every sync sl
 Removing that million, 1,000 at a time, went at 140,000 a second, or 100,000 with `--data`, and each 1,000 took 34 ms at most. That was on a slower machine, which took 100,000 scores a second with `--data` and ids.
 
 ## What's proved
+The proofs cover the steps below, one at a time. That they add up to the promises from end to end (an `ok` lasts, a repeat counts once, a refused score never counts, a removal holds through a restart, and an update reaches its viewer) is only tested.
+
 **The table**
-- It has exactly the players with points from the last period that haven't been removed, each with the sum of those points. It's in order of score and then name, and a rank is one more than the number of higher scores. The board refuses a score only if the total would be too large. The tree stays balanced.
-- Nothing that the hub does, other than a removal, takes points away before a whole period has passed on the clock. For a saved score, that's from the time of arrival that the hub is given.
+- It has exactly the players with points from the last period that haven't been removed, each with the sum of those points. It's in order of score and then name, and a rank is one more than the number of higher scores. Its tree stays balanced.
+- Apart from its id, memory and saving, a score is refused only if the total would be too large.
+- While the server runs, only a removal takes points away before their period is over.
 - A removal takes all of that player's points, and nobody else's. While the server runs, those points don't count again, and their expiry takes nothing from the player's later ones.
 
-**Ids and saving**
-- Without `--data`, a repeat gets the player's total and adds nothing, a used id with another name or other points is refused, and neither is refused for memory or size. An accepted score's id is remembered until the score's period ends, even after a removal, and no longer. A refusal or a repeat doesn't use up an id or make it last longer.
-- With `--data`, a batch follows the same rules, given what the table says of each id and total. It has just the new scores and the removals that were accepted, and no id twice. Each total is what the table and the changes before it come to, and a removal is refused exactly if the player wouldn't be there.
-- A batch's scores and removals reach the table once each and in order if their write succeeds, and not before or otherwise. A write succeeds only after its bytes have been handed to a file and synced.
-- A restart moves the time on by as much as the date has advanced, and never back. A saved score counts then exactly if it did at the last write, and neither the old period nor the new one has run out. While the server runs, the date has no say in the time.
+**Ids**
+- A repeat gets the player's total and adds nothing, even when memory is full or the total is at its limit. A used id with another name or other points is refused.
+- An id is remembered for exactly its score's period, even after a removal. A refusal or a repeat doesn't use it up or make it last longer.
 
-That the promises hold from end to end (an `ok` lasts, a repeat counts once, a refused score never counts, and a removal holds through a restart) is only tested. See below.
+With `--data`, the first rule is proved, given which ids are remembered, and the second is only tested. Telling one game's ids from another's is only tested, with or without it.
+
+**Saving**
+- The changes that are gathered for one write are just the new scores and the removals that were accepted, with no id twice. Each total allows for the changes ahead of it, and a removal is refused exactly if the player wouldn't be there by then.
+- A write's changes reach the table once each and in order, and only after its bytes have been handed to a file and synced. That a game's `ok` waits for such a write is only tested.
+- Time spent stopped counts by the date, and as nothing if the date went back. While the server runs, the date has no say.
+- A saved score counts after a restart exactly if it did at the last write, and neither the old period nor the new one has run out. Only the working out of that cutoff is proved. Loading the right scores by it, each with the rest of its period, is only tested.
 
 **Views and updates**
 - When a view is opened or refreshed, its rows and ranks are that slice of the table at that moment.
-- The board refuses a view exactly when its viewer has 64. Otherwise it opens the view that was asked for, and the first notice has each of its rows entering, and nothing else.
+- If there's memory, a view is refused exactly when its connection has 64. Otherwise it's the view that was asked for, and the reply has each of its rows entering, and nothing else.
 - A refresh gives an update exactly when the view looks different. It has the rows that left, entered or changed, and no others, and names no player twice. A client that applies it to the rows that it had gets the new ones.
-- No view has more rows than the room that's counted for it. Each check of memory, for a score, a view or a guest, asks to leave room for the rows that open views have yet to get, and for every guest and game to stop reading.
+- An update's lines are as described above. A score is only accepted for a name that's one word, and such a name can't break a line.
 
-**The way to the viewer**
-- The board's search for disturbed views has fewer to look at after each step, whatever happens in between. When a tick's search ends, every view is right or its viewer is in that tick's round.
-- Each step of a round makes it shorter. A viewer with a view only gets out of it by becoming due, and nobody becomes due without being woken.
-- When a viewer catches up, each of its views that's wrong is refreshed. Unless the connection fails, the text of each update is handed to it once and in order, with nothing else in between.
-- That text is a first line with the view's number and the count, and then one line for each row, as described above. If each name is one word, none can break a line, and the parser accepts a score only for such a name.
+**Getting updates to viewers**
+- A tick's search finds every viewer that has a wrong view, and ends whatever happens between its steps. Each of those stays on the list to be woken until it has been, or has closed its views.
+- When a viewer catches up, each of its views that's wrong is refreshed. Unless the connection fails, each update is handed to it once and in order, with nothing else in between.
 
-These stop at the runtime and the listener. That a tick happens and takes all its steps, that a woken connection then catches up, and that the bytes reach the socket are only tested.
+That ticks happen and get to take their steps, that a woken viewer then catches up, and that the bytes reach the socket are only tested. Nothing is proved about how soon.
 
-**Commands**
-- A score or a removal gets to the table, or to the line for saving, only from a connection whose token the library has accepted. The only other ways in are the keeper's, after a write and at the start.
-- A `watch`, or a `score` without `--data`, gives the board what the parser returned, and only if the library says that there's memory. Its reply is the total, the rows or the refusal that really came of it.
-- A `remove` without `--data` gives the board the name that the parser returned, however little memory there is. Its reply is the total that the player had, or `error no-such-player` exactly if they weren't in the table.
-- A connection without a token gets to a second line only if it was given a guest's place. Those are at most nine tenths of the connections, and the hub refuses one only when all are taken.
+**Commands and limits**
+- Only a connection whose token was accepted can post a score or remove a player.
+- A `watch`, and without `--data` a `score` or a `remove`, acts on just what the parser read. Its reply is the total, the rows or the refusal that really came of it.
+- A caller without a token gets past its first line only if it's given a viewer's place. Those are at most nine tenths of the connections.
+- A view is only opened, and without `--data` a new score is only added, after a check of memory. The check asks for room for every open view to fill up, and for every viewer and game to stop reading, less a twentieth of the limit that's taken to be spare. The sizes of a row and of a connection are measured, so it isn't proved that this room is enough.
 
 **Checked at run time:** the clock never goes back, only an open view is refreshed, a saved score doesn't make a total too large, and counters don't overflow. A failure of one would stop the server.
 
 **Only tested**
 - The rest of the parser, that each command runs once and for its own connection, the other replies, and that a view's number isn't used again.
-- That far-off views are left unread, the timeouts, the limit on wrong tokens, and when a guest's place is given back.
+- That far-off views are left unread, the timeouts, the limit on wrong tokens, and when a viewer's place is refused or given back.
 - That a score is answered within 250 ms, and that viewers get their turns meanwhile. The built server is timed past 38,400 of the largest views, and past crowds that flood it with commands or hang up at once.
-- That nobody is cut off, and that a guest is turned away when memory is short. The built server meets crowds that take every connection, fill the memory, open views that grow later, stop reading or leave lines unfinished. The memory for a row and for a connection are measured figures, and not proved bounds.
+- That nobody is cut off, and that a new viewer is turned away when memory is short. The built server meets crowds that take every connection, fill the memory, open views that grow later, stop reading or leave lines unfinished.
 - With `--data`: gathering a burst, the check of memory, which reply each score or removal gets, the files and reading them back, finding damage, and giving space back. The real `main` runs on a simulated disk that fills, fails, hangs and loses power at each write. The built server is killed during a burst and with its memory full, and is timed with a million players and 10,000 viewers.
-- That a removal is prompt in a table of a million, and that every player can be removed with the memory full.
+- That a removal is prompt in a table of a million, and works when memory is full. Removing tens of thousands of players while it's full can get a game or its viewers cut off (see REVIEWS.md).
 - Putting together a line that arrives in pieces.
 - That expired scores, their ids and closed views give their memory back.
-- The hub's one-line methods that pass on a guest's admission, `unwatch`, settling, and whether a viewer is watching or due.
-- The whole: the board is compared with a model that sorts the table afresh, and the built server with another, over 5,000 views.
+- The one-line methods in src/hub.stet that only pass a call on, such as `unwatch`.
+- The whole: the table and its views are compared with a model that sorts the table afresh, and the built server with another, over 5,000 views.
 
-**Neither:** games and viewers share a port and a core. So a flood of new connections or of packets can still slow a game or turn a new one away for a time, and one caller on the local network can take every guest's place. A caller with a token is trusted: its commands don't wait in line, and it's let in however little memory is left. So a crowd with tokens could still hold up or cut off another game.
+**Neither proved nor tested:** games and viewers share a port and a core. So a flood of new connections or of packets can still slow a game, turn a new one away or hold up every view for a time, and one caller on the local network can take every viewer's place. A caller with a token is trusted: its commands don't wait in line, and it's let in however little memory is left. So a crowd with tokens could still hold up or cut off another game.
