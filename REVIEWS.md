@@ -25,3 +25,38 @@ It also happened at `100M` with `--tick 5s` and 8-character names (2 of 3 runs, 
 - The idle timeouts, a game signing in when viewers have all their places, and filling, removing and restarting under limits from `16M` to `512M`, apart from the bug above.
 
 Power cuts, failing syncs and changes of date weren't tried.
+
+## 2027-01-07, second review, of 4277144
+The code is as above, so those findings stand, and weren't tried again. This review found one more bug, and four things for the owner to decide. All were seen in the built server.
+
+### Bug: the server freezes as a large burst of scores expires, and can cut off a game or a viewer
+**Input.** Start with `STET_MEMORY=3G` and `--period 25s`, with or without `--data`. Give a million new players with random 16-character names 0 to 99,999 random points each, 1,000 at a time, as fast as they're answered (3 to 4 s). Give each a second score, in random order (7 to 9 s). From then on the only load is one game that sends `score probe 1`, and one viewer of `watch friends nobody` that sends `sync`, each ten times a second. Wait for the first scores to expire.
+
+**Right answer.** Both go on getting prompt answers, and keep their connections. README.md says that a score is answered within 250 ms, and gives 71 ms as the longest wait while a million expire. NOTES.md's rule 7 keeps the game and a reading viewer connected.
+
+**What it did.** One period after the burst, it stopped answering both, in all 13 of these runs:
+
+| Players | Scores each | `--period` | The game's longest wait | Reset, with no `bye` |
+|-:|-:|-:|-|-|
+| 1,000,000 | 1 | `25s` | 1.9 to 2.5 s (3 runs) | Nobody |
+| 1,000,000 | 2 | `25s` | 4.4 to 6.8 s (4 runs), and 8.1 s with 64-character names | Nobody |
+| 3,000,000 | 2 | `70s` | 26 to 39 s (3 runs) | The game twice, and the viewer once |
+| 3,000,000, with `--data` | 2 | `80s` | 17 s | Nobody |
+| 6,000,000 | 2 | `150s` | 112 s | Both |
+
+At each reset, the log had `task stopped: it used its 10000 ms of processor time without waiting or yielding`. The server stayed up, and never used over 1.8 GB. When a million first scores were paced at 100,000 a second, no wait was over 0.11 s.
+
+### For the owner to decide
+1. **Should a nearly full table be one that nobody new can see?** With `100M`, 64-character names and no viewers, `watch top 1` gets `error full` from about 160,000 players, while scores are taken up to about 188,000. By then 48 of 60 callers were let in, and not one could open a view. A restart with `--data` is the same, so then nobody at all sees the table until scores expire. NOTES.md does refuse views before scores, but README.md's table offers "about 45" viewers "however full the table is", beside about 190,000 players.
+2. **Should a viewer that reads slowly, but never stops, be cut off?** Open `watch-scores top 101` on 64-character names whose scores all change in every tick, and read 100 or 200 bytes ten times a second. All four such viewers were reset with no `bye`, after 68 or 136 s, as having read nothing for 60 s. (In a shorter run, one of four such slow readers was.) At 4 KB a second they were kept, but after four minutes were about 100 s behind. It's the server library's timeout, but rule 7 says that a viewer that reads keeps its connection.
+3. **Should `remove` say `error no-such-player` of a player whom a restart brings back?** On a disk whose syncs keep failing, a new player's score gets `bye not-saved`. Reconnect, and `remove` of that player gets `error no-such-player`. Stop the server before another write succeeds, and it can start with the player in the table. README.md does say that such a score may count, but whoever removed the cheater has been told that they aren't there.
+4. **Should there be a least limit on open files?** With `--data` and `ulimit -n` at 128 or less, a crowd of callers that send `watch top 1` uses up the files, and most of a signed-in game's scores get `error not-saved` meanwhile, against rule 7. At 256 and 1,024, none did.
+
+### Tried, and found right
+- Syncs, writes, renames and deletions that fail at random (by `strace`), over 1,440 starts, with kills and shutdowns among scores, repeats and removals. No `ok` was lost, and nothing that was refused took effect.
+- Changes of date, from 57 years back to 95 ahead while running, and up to an hour either way while stopped, followed by a kill or a shutdown. Each score expired when README.md says.
+- Filling and restarting under 39 limits from `16M` to `190M`, and 40 times over under three of them. Expiry with memory full, with long ticks, across a pause of the process, and with a few players left behind: the memory could be used again.
+- Up to four games that stream scores without waiting for replies, beside 2,000 viewers. Every score was answered.
+- One data folder inside another, other files in the folder (one with a name that isn't UTF-8), and periods that are tiny or too large.
+
+Real power cuts, a disk that's really full or hung, and callers from other machines weren't tried.
