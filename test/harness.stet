@@ -2,6 +2,7 @@
 import error
 import exec
 import net
+import random
 import system
 import tasks
 import unix
@@ -92,6 +93,10 @@ pub fn read_lines(socket: net.Conn, count: Size) -> List<Text> {
   }
 
   text.cut_last('\n').0.lines().map(line => Text(line))
+}
+
+pub fn random_name(edit rng: random.Rng, size: Size) -> Text {
+  List.filled_by(size, _ => u8('a' + rng.below(26))).utf8_lossy()
 }
 
 // The server closes its side once it has dropped the connection's views.
