@@ -1,18 +1,25 @@
 // Runs the built server, fills its memory with players, and removes them all while viewers read.
+import exec
 import io
 import net
 import random
 import settings
 import system
 import tasks
+import unix
 import ./client { Client }
-import ./harness { ask, ask_and_sync, random_name, read_some, with_server }
+import ./harness { ask, ask_and_sync, random_name, read_some, sign_in, start_server, stop }
+
+pub type Order = shuffled | oldest_first | newest_first | by_name | by_score
 
 pub data Trial {
   memory: system.Setting,
   name_size: Size = 16,
   tick: Text = "50ms",
   is_saving: Bool = false,
+  has_ids: Bool = false,
+  scores_each: Size = 1,
+  order: Order = :shuffled,
 }
 
 // These once got the game cut off.
@@ -23,12 +30,32 @@ pub const known_trials: List<Trial> = [
   Trial { memory: "16M", name_size: 64, is_saving: true },
 ]
 
+const limits: List<system.Setting> = ["16M", "17M", "19M", "22M", "24M", "27M", "33M", "42M", "44M"]
+
+pub fn any_trial(seed: Int) -> Trial {
+  var rng = random.new(seed)
+  Trial {
+    memory: rng.choice(limits) else never,
+    name_size: rng.choice([6, 16, 17, 40, 64]) else never,
+    tick: rng.choice(["1ms", "50ms", "1s"]) else never,
+    is_saving: rng.chance(0.5),
+    has_ids: rng.chance(0.2),
+    scores_each: rng.choice([1, 1, 2, 5]) else never,
+    order: if rng.chance(0.5) { :shuffled } else { rng.choice(Order.all) else never },
+  }
+}
+
 // Scores new players until one is refused, and returns the totals of those that got in.
 fn fill_table(game: net.Conn, trial: Trial, edit rng: random.Rng) -> Map<Text, Int> {
   var totals = Map<Text, Int>()
   loop {
-    scores = List.filled_by(1000, _ => (random_name(edit rng, trial.name_size), rng.below(100_000)))
-    replies = ask(game, scores.map(((name, points)) => "score {name} {points}\n"))
+    names = List.filled_by(1000 / trial.scores_each, _ => random_name(edit rng, trial.name_size))
+    scores = List.filled_by(1000, i => (copy names[i % names.size], rng.below(100_000)))
+    replies = ask(game, scores.map(((name, points)) => {
+      id = if trial.has_ids { random_name(edit rng, 36) } else { "" }
+      "score {name} {points} {id}\n"
+    }))
+
     for i, (name, points) in scores {
       if replies[i] == "error full" { continue }
       totals.get_or_insert(name, 0) += points
@@ -39,9 +66,16 @@ fn fill_table(game: net.Conn, trial: Trial, edit rng: random.Rng) -> Map<Text, I
   }
 }
 
-fn remove_all(game: net.Conn, totals: Map<Text, Int>, edit rng: random.Rng) {
+fn remove_all(game: net.Conn, totals: Map<Text, Int>, order: Order, edit rng: random.Rng) {
   var names = totals.keys()
-  rng.shuffle(edit names)
+  match order {
+    :shuffled => rng.shuffle(edit names)
+    :oldest_first => {}
+    :newest_first => names.reverse()
+    :by_name => names.sort()
+    :by_score => names.sort_by(name => -totals[name])
+  }
+
   for some_names in names.chunks(1000) {
     replies = ask(game, some_names.map(name => "remove {name}\n"))
     if replies != some_names.map(name => "ok {totals[name]}") { panic("a removal is wrong") }
@@ -56,33 +90,55 @@ fn keep_reading(socket: net.Conn, edit client: Client) {
   if not tasks.is_canceled() { panic("a viewer was cut off") }
 }
 
+// The most memory that the server has had, in KB, on a system that says.
+fn peak_memory(server: exec.Child) -> Int? {
+  if Process.system() is not :linux { return none }
+  status = io.read_text("/proc/{Exec.pid(server)}/status")
+  (try status.cut_text("VmHWM:").1).words().first()?.to_int()
+}
+
+// Being cut off takes bad luck too. So this also fails if the removals took any memory to speak of.
+fn fill_and_clear(server: exec.Child, game: net.Conn, trial: Trial, seed: Int) {
+  var rng = random.new(seed)
+  totals = fill_table(game, trial, edit rng)
+  when_full = peak_memory(server)
+  remove_all(game, totals, trial.order, edit rng)
+  if when_full is some(before)
+      and peak_memory(server) is some(after)
+      and after > before * 103 / 100 {
+    panic("removals took the server from {before} KB to {after} KB")
+  }
+}
+
 pub fn check_clearing(port: net.Port, trial: Trial, seed: Int) {
   Log.line("clearing a table, with seed {seed}")
-  var rng = random.new(seed)
-  data: Str? = if trial.is_saving { "cleared" } else { none }
-  with_server(port, "1h", trial.memory, tick: trial.tick, data: data, check: game => {
-    viewers = List.filled_by(8, _ => net.connect("127.0.0.1", port))
-    var clients = List.filled(8, Client())
-    for i, viewer in viewers {
-      clients[i].receive(ask_and_sync(viewer, "watch top {if i < 4 { 10 } else { 101 }}\n"))
-    }
+  var arguments: List<Text> = ["--tick", trial.tick]
+  if trial.is_saving { arguments.extend(["--data", "cleared"]) }
+  server = start_server(port, trial.memory, arguments)
+  game = sign_in(port)
+  viewers = List.filled_by(8, _ => net.connect("127.0.0.1", port))
+  var clients = List.filled(8, Client())
+  for i, viewer in viewers {
+    clients[i].receive(ask_and_sync(viewer, "watch top {if i < 4 { 10 } else { 101 }}\n"))
+  }
 
-    tasks.cancel_when_with(
-      edit clients,
-      () => remove_all(game, fill_table(game, trial, edit rng), edit rng),
-      all => tasks.each(edit all, (i, client) => keep_reading(viewers[i], edit client)),
-    )
+  tasks.cancel_when_with(
+    edit clients,
+    () => fill_and_clear(server, game, trial, seed),
+    all => tasks.each(edit all, (i, client) => keep_reading(viewers[i], edit client)),
+  )
 
-    // They ask for nothing, so this times out unless the last updates are pushed.
-    for i, viewer in viewers {
-      while not clients[i].views[1].is_empty() { clients[i].receive(read_some(viewer)) }
-    }
-  })
+  // They ask for nothing, so this times out unless the last updates are pushed.
+  for i, viewer in viewers {
+    while not clients[i].views[1].is_empty() { clients[i].receive(read_some(viewer)) }
+  }
 
+  stop(server)
   if trial.is_saving { io.remove_tree("cleared") }
 }
 
 fn main() {
   port = settings.port("PORT") else panic("PORT isn't set")
   for seed, trial in known_trials { check_clearing(port, trial, seed) }
+  for seed in 0..12 { check_clearing(port, any_trial(seed), seed) }
 }
