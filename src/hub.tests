@@ -1,3 +1,4 @@
+import runtime
 import sim
 import ./players { Points }
 import ./postings { score_id }
@@ -119,4 +120,47 @@ test "however long a round of updates takes, a whole tick is left for scores bef
     },
     () => tick_every(50ms),
   )
+}
+
+// ## Much expiring at once
+
+type Call = add_score | repeat_score | look_up | total_of | remove | apply_saved | tick
+
+// Counts the passes of loops and the calls that `f` makes.
+fn steps_of(f: fn()) -> Int {
+  before = runtime.read(:test_steps) else panic("this is a test")
+  f()
+  (runtime.read(:test_steps) else panic("this is a test")) - before
+}
+
+test "however much has expired, and whoever's it is, a call does little work and counts none of it" {
+  set_time_limit(120s)
+  sim.set_max_delay(0ms)
+  (player_count, are_removed) = (each(1, 30, 10_000), each(false, true))
+  score_cost = steps_of(() => {
+    for i in 0..10_000 { _ = post("p{i % player_count}", 1, "m{i}") }
+  }) / 10_000
+
+  if are_removed {
+    for i in 0..player_count { _ = Hub.remove("p{i}") }
+  }
+
+  _ = tasks.sleep(1s)
+  last = "p{player_count - 1}"
+  _ = post(last, 5, "late")
+  _ = tasks.sleep(1h - 1s)
+
+  call = each(Call.all)
+  posting = Posting { name: last, points: 2, id: score_id("arena", "m9999") }
+  cost = steps_of(() => match call {
+    :add_score => expect Hub.add_score(posting, true) == :counts(7)
+    :repeat_score => expect post(last, 5, "late") == :counts(5)
+    :look_up => expect Hub.look_up(posting) == Standing { total: 5, id_use: :unused }
+    :total_of => expect Hub.total_of(last) == 5
+    :remove => expect Hub.remove(last) == 5
+    :apply_saved => Hub.apply_saved(:score(posting), Clock.monotonic())
+    :tick => _ = Hub.tick()
+  })
+
+  expect cost <= score_cost * if call is :tick { 2000 } else { 20 }
 }
