@@ -18,6 +18,11 @@ import ./updates { Detail, Update, is_difference, leads_to, looks_unchanged, nam
 const max_views_per_viewer = 64
 const max_trips_per_call = 64
 
+// The moves that are kept have to fit in the memory that's kept for the views. With more than that,
+// reading every view again costs little beside the moves themselves.
+const min_moves_kept = 64
+const rows_per_move_kept = 8
+
 // An update for the viewer's view that has this number.
 pub data Notice { number: Size, detail: Detail, update: Update }
 
@@ -33,15 +38,17 @@ pub type Board {
   pub readonly row_capacity: Int = 0,  // The most rows that all the views can come to have.
   pub readonly empty_rows: Int = 0,  // How many of those they don't have now.
   is_searching: Bool = false,  // `search` has begun, and has yet to finish.
-  moves: List<Move> = [],  // Those that have yet to be looked up.
+  moves: List<Move>? = some([]),  // Those that have yet to be looked up, or none if too many have.
   index: Index = Index(),
   viewers: Map<ViewerId, Viewer> = Map(),
   viewers_joined: Size = 0,
   trimmer: Trimmer = Trimmer(),
 }
-  // No change goes unnoticed. A view is right, or a recorded move will trip it, or else its viewer
-  // is listed as disturbed.
-  claim armed_views_are_tracked(@views, @index, @moves, @standings.ranking.table())
+  // No change goes unnoticed. A view is right, or it will be tripped, or else its viewer is listed
+  // as disturbed.
+  claim if @moves is some(moves) {
+    armed_views_are_tracked(@views, @index, moves, @standings.ranking.table())
+  }
   claim every id, _ in @views { @index.armed.has(id) or @disturbed.has(id.viewer) }
   claim every id, _ in @views {
     @viewers.get(id.viewer) is some(owner)
@@ -60,6 +67,10 @@ pub type Board {
   claim @empty_rows == @views.values().sum(view => view.query.capacity() - view.rows.size)
   claim every method {
     @standings.period == (old @standings).period and @viewers_joined >= old @viewers_joined
+  }
+  // Moves don't pile up, however many come between two ticks.
+  claim every method {
+    (@moves?.size else 0) <= max((old @moves)?.size else 0, 64 + old @row_capacity / 8)
   }
   // A search finishes, since each of its steps disarms a view, and none is armed meanwhile.
   claim every method {
@@ -127,8 +138,15 @@ pub fn Board.add_score(edit self, name: Str, points: Points, now: MonotonicTime)
   @expire(now)
   spec before = @standings.ranking.table()
   move = try @standings.add(name, points, now)
-  proof recording_keeps_track(@views, @index, @moves, before, @standings.ranking.table(), move)
-  @moves.push(move)
+  proof recording_keeps_track(
+    @views,
+    @index,
+    @moves else [],
+    before,
+    @standings.ranking.table(),
+    move,
+  )
+  record(edit @moves, move, @row_capacity)
   move.to
 }
 
@@ -153,8 +171,15 @@ pub fn Board.remove(edit self, name: Str, now: MonotonicTime) -> Score? {
   proof only_unexpired_remain((old @standings).awards(), @standings.awards(), now)
   spec before = @standings.ranking.table()
   move = try @standings.remove(name)
-  proof recording_keeps_track(@views, @index, @moves, before, @standings.ranking.table(), move)
-  @moves.push(move)
+  proof recording_keeps_track(
+    @views,
+    @index,
+    @moves else [],
+    before,
+    @standings.ranking.table(),
+    move,
+  )
+  record(edit @moves, move, @row_capacity)
   move.from
 }
 
@@ -165,8 +190,24 @@ fn Board.expire(edit self, now: MonotonicTime) {
   loop {
     spec before = @standings.ranking.table()
     move = @standings.expire_one(now) else return
-    proof recording_keeps_track(@views, @index, @moves, before, @standings.ranking.table(), move)
-    @moves.push(move)
+    proof recording_keeps_track(
+      @views,
+      @index,
+      @moves else [],
+      before,
+      @standings.ranking.table(),
+      move,
+    )
+    record(edit @moves, move, @row_capacity)
+  }
+}
+
+fn record(edit moves: List<Move>?, move: Move, row_capacity: Int) {
+  edit kept = moves else return
+  if kept.size < min_moves_kept + row_capacity / rows_per_move_kept {
+    kept.push(move)
+  } else {
+    moves = none
   }
 }
 
@@ -208,29 +249,43 @@ pub fn Board.search(edit self, now: MonotonicTime) -> Bool {
   claim @is_searching == not result
 
   @find_disturbed(now)
-  @is_searching = not @moves.is_empty()
+  @is_searching = @has_moves()
   not @is_searching
 }
+
+fn Board.has_moves(self) -> Bool { @moves?.size != 0 }
 
 // Looks up the recorded moves, but leaves the rest for later once they've tripped enough views.
 fn Board.find_disturbed(edit self, now: MonotonicTime) {
   claim is_what_remains((old @standings).awards(), @standings.awards(), now)
   claim identical(@views, old @views)
   claim 0 <= (old @index).armed.size - @index.armed.size <= 64
-  claim @moves.is_empty() or @index.armed.size < (old @index).armed.size
+  claim not @has_moves() or @index.armed.size < (old @index).armed.size
 
   @expire(now)
   var trip_count = 0
-  while trip_count < max_trips_per_call and @moves.last() is some(move) {
-    if @index.trip_one(move) is some(id) {
-      @disturbed.add(id.viewer)
-      trip_count += 1
-    } else {
-      _ = @moves.pop()
-    }
+  while trip_count < max_trips_per_call and @has_moves() {
+    @disturbed.add((trip_next(edit @index, edit @moves) else continue).viewer)
+    trip_count += 1
   }
 
-  if @moves.is_empty() { @moves = [] }  // This frees the list's room.
+  if not @has_moves() { @moves = some([]) }  // This frees the list's room.
+}
+
+// Disarms a view that the moves may have disturbed, or else forgets a move that has none left.
+fn trip_next(edit index: Index, edit moves: List<Move>?) -> ViewId? {
+  if edit moves is some(kept) {
+    id = index.trip_one(try kept.last())
+    if id is none { _ = kept.pop() }
+    id
+  } else if index.armed.is_empty() {
+    moves = some([])
+    none
+  } else {
+    id = copy index.armed.key_at(index.armed.size - 1)
+    index.disarm(id)
+    id
+  }
 }
 
 // If views could be armed as fast as a search trips them, it might never finish. So one that's read
@@ -389,7 +444,7 @@ pub fn Board.stale_views(edit self, viewer: ViewerId, now: MonotonicTime) -> Lis
   @find_disturbed(now)
   @numbers_of(viewer)
     .map(number => ViewId { viewer, number })
-    .filter(id => not @moves.is_empty() or not @index.armed.has(id))
+    .filter(id => @has_moves() or not @index.armed.has(id))
 }
 
 // Brings an open view up to date, and returns an update if it looks any different.

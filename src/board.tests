@@ -219,6 +219,20 @@ test "pictures also match when a move trips more views than one call can find" (
   world.catch_up(0)
 }
 
+test "pictures also match when there are too many moves to keep" (
+  views: [(Wish, Detail); 4],
+  steps: [Step; 8],
+) {
+  var world = World()
+  for at, (wish, detail) in views { world.run(:watch(at % 2, wish, detail)) }
+  for _ in 0..100 { world.run(:score(:gus, 0)) }
+  expect world.board.moves is none
+  for step in steps { world.run(step) }
+
+  world.run(:sync(1))
+  world.catch_up(0)
+}
+
 test "a search finishes, however fast scores come and views are opened or read again" {
   now = MonotonicTime.distant_past()
   var board = Board(period)

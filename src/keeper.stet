@@ -47,7 +47,7 @@ pub fn open(path: Path, period: Duration) -> Keeper {
       Hub.apply_saved(change, arrived)
     }
 
-    _ = Hub.tick()  // Or the table's moves would pile up.
+    _ = Hub.tick()  // Some of them may expire while the rest are read.
   })
 
   is_new_period = saved.last_mark is some(last) and last.period != period
