@@ -1,36 +1,26 @@
 // The ids of the last period's scores, even removed ones, and what each of those scores was.
 must only panic explicitly
 
-import crc
 import ./block_queue { BlockQueue }
 import ./players { Points }
 import ./postings { IdUse, Posting, ScoreId }
-import ./trimmer { Trimmer }
-
-// One large Map would double in a single step, which would hold up scores and go far past what a
-// check of memory had allowed.
-const shelf_count = 256
+import ./shelves { Shelves }
 
 pub data Receipt { name: Text, points: Points, expires: MonotonicTime }
 
-data Shelf { receipts: Map<ScoreId, Receipt> = Map(), trimmer: Trimmer = Trimmer() }
-
 pub type Receipts {
-  shelves: List<Shelf>,
+  by_id: Shelves<Receipt> = Shelves(),
   oldest_first: BlockQueue<(ScoreId, MonotonicTime)> = BlockQueue(),
 }
-  claim @shelves.size == shelf_count
-
-fn shelf_of(id: ScoreId) -> Size { Int(crc.crc32c(0, Text(id))) % shelf_count }
 
 pub fn Receipts.new() -> Receipts {
   claim every id: ScoreId { result.get(id) is none }
 
-  Receipts { shelves: List.filled(shelf_count, Shelf {}) }
+  Receipts {}
 }
 
 // The receipt may have expired.
-pub fn Receipts.get(self, id: ScoreId) -> read Receipt? { @shelves[shelf_of(id)].receipts.get(id) }
+pub fn Receipts.get(self, id: ScoreId) -> read Receipt? { @by_id.get(Text(id)) }
 
 pub fn Receipts.use_of(self, posting: Posting, now: MonotonicTime) -> IdUse {
   claim if posting.id is some(id) and @get(id) is some(receipt) and now < receipt.expires {
@@ -64,7 +54,7 @@ pub fn Receipts.add(edit self, posting: Posting, expires: MonotonicTime) {
 
   id = posting.id else return
   receipt = Receipt { name: posting.name, points: posting.points, expires }
-  @shelves[shelf_of(id)].receipts[id] = receipt
+  @by_id.put(Text(id), receipt)
   @oldest_first.push_back((id, expires))
 }
 
@@ -77,12 +67,8 @@ pub fn Receipts.expire(edit self, now: MonotonicTime) {
 
   while @oldest_first.first() is some(oldest) and oldest.1 <= now {
     (id, _) = @oldest_first.pop_front() else never
-    edit shelf = @shelves[shelf_of(id)]
 
     // The id may have been used again since.
-    if shelf.receipts.get(id) is some(receipt) and receipt.expires <= now {
-      shelf.receipts.swap_remove(id)
-      shelf.trimmer.trim(edit shelf.receipts)
-    }
+    if @get(id) is some(receipt) and receipt.expires <= now { _ = @by_id.remove(Text(id)) }
   }
 }

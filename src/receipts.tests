@@ -32,8 +32,7 @@ test "nothing is kept of ids that have expired" {
   var receipts = Receipts()
   for i in 0..3000 { receipts.add(posting("ann", 1, id: "{i}"), at(1s * i)) }
   receipts.expire(at(3000s))
-  expect receipts.oldest_first.size == 0
-    and receipts.shelves.all(shelf => shelf.receipts.is_empty())
+  expect receipts.oldest_first.size == 0 and receipts.by_id.is_empty()
 }
 
 expect score_id("b c", "a") != score_id("c", "ab") and score_id("ab", "c") != score_id("b", "ca")

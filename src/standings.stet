@@ -8,7 +8,7 @@ import sorted { SortedMap }
 import ./block_queue { BlockQueue }
 import ./players { Move, Player, Points, Score }
 import ./ranking { Ranking, is_move }
-import ./trimmer { Trimmer }
+import ./shelves { Shelves }
 
 // Points that a player has earned. They stop counting at `expires`.
 pub data Award { name: Text, points: Points, expires: MonotonicTime }
@@ -24,8 +24,7 @@ pub type Standings {
   pub readonly period: Duration,
   pub readonly queue: BlockQueue<Award> = BlockQueue(),
   pub readonly ranking: Ranking = Ranking(),
-  tallies: Map<Text, Tally> = Map(),
-  trimmer: Trimmer = Trimmer(),
+  tallies: Shelves<Tally> = Shelves(),
   removed: Removed = SortedMap(),
 }
   // The table has everyone who has an award, with the sum of their points, and nobody else.
@@ -143,7 +142,7 @@ pub fn Standings.add(edit self, name: Str, points: Points, now: MonotonicTime) -
   score = try Score.of(before.score + points)
   move = Move { name, from: @score_of(name), to: score }
   @queue.push_back(Award { name, points, expires })
-  @tallies[name] = Tally { score, award_count: before.award_count + 1 }
+  @tallies.put(name, Tally { score, award_count: before.award_count + 1 })
   @ranking.apply(move)
   move
 }
@@ -164,8 +163,7 @@ pub fn Standings.remove(edit self, name: Str) -> Move? {
     @ranking.table().has(player) == (player.name != name and (old @ranking).table().has(player))
   }
 
-  tally = try @tallies.swap_remove(name)
-  @trimmer.trim(edit @tallies)
+  tally = try @tallies.remove(name)
   _ = @removed.put(name, (@removed.get(name) else 0) + tally.award_count)
   proof removing_leaves_the_others(@queue.items(), old @removed, @removed, name)
 
@@ -224,13 +222,12 @@ fn Standings.drop_oldest(edit self) -> Move? {
         == (if name == award.name { award.points } else { 0 }) + points_of(after, name)
   }
 
-  edit tally = @tallies.get(award.name) else never
+  var tally = copy @tallies.get(award.name) else never
   from = tally.score
   tally.score -= award.points
   tally.award_count -= 1
   to = if tally.award_count > 0 { tally.score } else { none }
-  if to is none { @tallies.swap_remove(award.name) }
-  @trimmer.trim(edit @tallies)
+  if to is none { _ = @tallies.remove(award.name) } else { @tallies.put(award.name, tally) }
 
   prove every name: Text {
     name == award.name or @tallies.get(name) == (old @tallies).get(name)
