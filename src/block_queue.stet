@@ -7,6 +7,11 @@ const block_size = 1024
 pub type BlockQueue<T> { pub readonly size: Size = 0, blocks: Deque<Deque<T>> = Deque() }
   claim @size == joined(@blocks.items()).size
   claim every block in @blocks { 1 <= block.size <= block_size }
+  claim is_full_inside(@blocks.items())
+
+spec fn is_full_inside<T>(blocks: [Deque<T>]) -> Bool {
+  every i in 1..blocks.size - 1 { blocks[i].size == block_size }
+}
 
 pub spec fn BlockQueue.items(self) -> [T] { joined(@blocks.items()) }
 
@@ -18,6 +23,24 @@ proof fn split_at_ends<T>(blocks: [Deque<T>]) {
     identical(joined(blocks), blocks[0].items() + joined(blocks[1..]))
       and identical(joined(blocks), joined(blocks[..last]) + blocks[last].items())
   }
+}
+
+proof fn split_at<T>(blocks: [Deque<T>], at: Int) {
+  require 0 <= at < blocks.size
+  claim identical(
+    joined(blocks),
+    joined(blocks[..at]) + blocks[at].items() + joined(blocks[at + 1..]),
+  )
+
+  prove identical(blocks, blocks[..at] + [blocks[at]] + blocks[at + 1..])
+}
+
+proof fn size_before<T>(blocks: [Deque<T>], at: Int) {
+  require is_full_inside(blocks), 1 <= at < blocks.size
+  claim joined(blocks[..at]).size == blocks[0].size + (at - 1) * block_size
+
+  split_at_ends(blocks[..at])
+  if at > 1 { size_before(blocks, at - 1) }
 }
 
 pub fn BlockQueue.new<T>() -> BlockQueue<T> {
@@ -37,6 +60,41 @@ pub fn BlockQueue.last(self) -> read T? {
   claim identical(result, @items().last())
 
   (try @blocks.last()).last()
+}
+
+// Returns the block that has the item at this position, and the item's place in it.
+fn BlockQueue.locate(self, at: Size) -> (Size, Size) {
+  proved require at < @size
+  claim result.0 < @blocks.size and result.1 < @blocks[result.0].size
+  claim joined(@blocks.items()[..result.0]).size + result.1 == at
+
+  proof split_at_ends(@blocks.items())
+  past_first = Size.of(at - @blocks[0].size) else return (0, at)
+  proof size_before(@blocks.items(), @blocks.size - 1)
+  proof size_before(@blocks.items(), 1 + past_first / block_size)
+  (1 + past_first / block_size, past_first % block_size)
+}
+
+pub fn BlockQueue.get(self, at: Size) -> read T {
+  proved require at < @size
+  claim identical(result, @items()[at])
+
+  (block, place) = @locate(at)
+  proof split_at(@blocks.items(), block)
+  @blocks[block][place]
+}
+
+pub fn BlockQueue.set(edit self, at: Size, take item: T) {
+  proved require at < @size
+  claim identical(@items(), (old self).items()[..at] + [item] + (old self).items()[at + 1..])
+
+  (block, place) = @locate(at)
+  spec before = @blocks.items()
+  proof split_at(before, block)
+  @blocks[block][place] = item
+  prove identical(@blocks.items()[..block], before[..block])
+  prove identical(@blocks.items()[block + 1..], before[block + 1..])
+  proof split_at(@blocks.items(), block)
 }
 
 pub fn BlockQueue.push_back(edit self, take item: T) {
