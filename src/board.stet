@@ -6,11 +6,12 @@
 // few dozen views, so that scores can be taken in between.
 must only panic explicitly
 
+import ./awards { Award, is_total, points_at, without }
 import ./index { Index, ViewId, ViewerId }
 import ./players { Move, Player, Points, Score }
 import ./queries { Query, shows }
 import ./ranking { Row, has_no_repeats, is_in_order, is_move }
-import ./standings { Award, Standings, is_total, points_of, without }
+import ./standings { Standings }
 import ./triggers { covers, is_tripped }
 import ./trimmer { Trimmer }
 import ./updates { Detail, Update, is_difference, leads_to, looks_unchanged, names_each_once }
@@ -46,9 +47,7 @@ pub type Board {
 }
   // No change goes unnoticed. A view is right, or it will be tripped, or else its viewer is listed
   // as disturbed.
-  claim if @moves is some(moves) {
-    armed_views_are_tracked(@views, @index, moves, @standings.ranking.table())
-  }
+  claim is_tracking(@views, @index, @moves, @standings.ranking.table())
   claim every id, _ in @views { @index.armed.has(id) or @disturbed.has(id.viewer) }
   claim every id, _ in @views {
     @viewers.get(id.viewer) is some(owner)
@@ -68,6 +67,8 @@ pub type Board {
   claim every method {
     @standings.period == (old @standings).period and @viewers_joined >= old @viewers_joined
   }
+  claim every method except [advance] { @standings.time == (old @standings).time }
+  claim every method except [add_score, remove] { @standings.awards == (old @standings).awards }
   // Moves don't pile up, however many come between two ticks.
   claim every method {
     (@moves?.size else 0) <= max((old @moves)?.size else 0, 64 + old @row_capacity / 8)
@@ -77,6 +78,15 @@ pub type Board {
     not old @is_searching or @index.armed.size <= (old @index).armed.size
   }
   claim every method except [search] { @is_searching == old @is_searching }
+
+spec fn is_tracking(
+  views: Map<ViewId, View>,
+  index: Index,
+  moves: List<Move>?,
+  table: [Player],
+) -> Bool {
+  if moves is some(kept) { armed_views_are_tracked(views, index, kept, table) }
+}
 
 spec fn armed_views_are_tracked(
   views: Map<ViewId, View>,
@@ -97,109 +107,99 @@ pub spec fn view_count(views: Map<ViewId, View>, viewer: ViewerId) -> Int {
   views.keys().count(id => id.viewer == viewer)
 }
 
-// `left` has the awards that still count at this time, and no others.
-pub spec fn is_what_remains(all: [Award], left: [Award], now: MonotonicTime) -> Bool {
-  left.size <= all.size
-    and left == all[all.size - left.size..]
-    and every i, award in all { (i < all.size - left.size) == (award.expires <= now) }
-}
-
-pub spec fn unexpired(awards: [Award], now: MonotonicTime) -> [Award] {
-  awards.filter(award => now < award.expires)
-}
-
-proof fn only_unexpired_remain(all: [Award], left: [Award], now: MonotonicTime) {
-  require is_what_remains(all, left, now)
-  claim left == unexpired(all, now)
-}
-
 pub fn Board.new(period: Duration) -> Board {
-  claim result.standings.period == period and result.standings.awards().size == 0
+  claim result.standings.period == period and result.standings.awards.size == 0
 
   Board { standings: Standings(period) }
 }
 
 // ## Scores
+// These go by the time that the board has been advanced to, even while the table is behind it.
+
+pub fn Board.advance(edit self, now: MonotonicTime) {
+  claim @standings.time == now and now >= (old @standings).time and identical(@views, old @views)
+  claim identical(@standings.ledger, (old @standings).ledger)
+
+  @standings.advance(now)
+}
 
 // Returns the player's new score, or none if it would be too large.
-pub fn Board.add_score(edit self, name: Str, points: Points, now: MonotonicTime) -> Score? {
-  claim if result is some(score) {
-    awards = @standings.awards()
-    awards.last() == Award { name, points, expires: now + @standings.period }
-      and is_what_remains((old @standings).awards(), awards[..awards.size - 1], now)
-      and score == points_of(awards, name)
-  } else {
-    is_what_remains((old @standings).awards(), @standings.awards(), now)
-      and points_of(@standings.awards(), name) + points > players.max_score
+pub fn Board.add_score(edit self, name: Str, points: Points, arrived: MonotonicTime) -> Score? {
+  claim {
+    before = (old @standings).awards
+    total = points_at(before, name, @standings.time) + points
+    if result is some(score) {
+      score == total
+        and @standings.awards
+          == before + [Award { name, points, expires: arrived + @standings.period }]
+    } else {
+      total > players.max_score and @standings.awards == before
+    }
   }
 
   claim identical(@views, old @views)
 
-  @expire(now)
+  @expire_player(name)
   spec before = @standings.ranking.table()
-  move = try @standings.add(name, points, now)
-  proof recording_keeps_track(
-    @views,
-    @index,
-    @moves else [],
-    before,
-    @standings.ranking.table(),
-    move,
-  )
+  move = try @standings.add(name, points, arrived)
+  proof recording_keeps_track(@views, @index, @moves, before, @standings.ranking.table(), move)
   record(edit @moves, move, @row_capacity)
   move.to
 }
 
 // Returns the player's score, or none if they aren't in the table.
-pub fn Board.total_of(edit self, name: Str, now: MonotonicTime) -> Score? {
-  claim is_what_remains((old @standings).awards(), @standings.awards(), now)
-  claim is_total(result, @standings.awards(), name)
+pub fn Board.total_of(edit self, name: Str) -> Score? {
+  claim is_total(result, @standings.awards, name, @standings.time)
   claim identical(@views, old @views)
 
-  @expire(now)
+  @expire_player(name)
   @standings.score_of(name)
 }
 
 // Takes away all of the player's points. Returns the score that they had, or none if they weren't
 // in the table.
-pub fn Board.remove(edit self, name: Str, now: MonotonicTime) -> Score? {
-  claim @standings.awards() == without(unexpired((old @standings).awards(), now), name)
-  claim is_total(result, unexpired((old @standings).awards(), now), name)
+pub fn Board.remove(edit self, name: Str) -> Score? {
+  claim @standings.awards == without((old @standings).awards, name)
+  claim is_total(result, (old @standings).awards, name, @standings.time)
   claim identical(@views, old @views)
 
-  @expire(now)
-  proof only_unexpired_remain((old @standings).awards(), @standings.awards(), now)
+  @expire_player(name)
   spec before = @standings.ranking.table()
   move = try @standings.remove(name)
-  proof recording_keeps_track(
-    @views,
-    @index,
-    @moves else [],
-    before,
-    @standings.ranking.table(),
-    move,
-  )
+  proof recording_keeps_track(@views, @index, @moves, before, @standings.ranking.table(), move)
   record(edit @moves, move, @row_capacity)
   move.from
 }
 
-fn Board.expire(edit self, now: MonotonicTime) {
-  claim is_what_remains((old @standings).awards(), @standings.awards(), now)
+fn Board.expire_player(edit self, name: Str) {
+  claim @standings.is_current_for(name) and identical(@views, old @views)
+
+  if not @standings.is_behind() { return }
+  spec before = @standings.ranking.table()
+  move = @standings.expire_player(name) else return
+  proof recording_keeps_track(@views, @index, @moves, before, @standings.ranking.table(), move)
+  record(edit @moves, move, @row_capacity)
+}
+
+// Lets go of at most that many expired awards. Returns true if the table is then current.
+pub fn Board.expire(edit self, limit: Size) -> Bool {
+  claim if result {
+    @standings.is_current()
+  } else {
+    @standings.ledger.size() == (old @standings).ledger.size() - limit
+  }
+
   claim identical(@views, old @views)
 
-  loop {
+  for _ in 0..limit {
+    if not @standings.is_behind() { return true }
     spec before = @standings.ranking.table()
-    move = @standings.expire_one(now) else return
-    proof recording_keeps_track(
-      @views,
-      @index,
-      @moves else [],
-      before,
-      @standings.ranking.table(),
-      move,
-    )
+    move = @standings.expire_oldest() else continue
+    proof recording_keeps_track(@views, @index, @moves, before, @standings.ranking.table(), move)
     record(edit @moves, move, @row_capacity)
   }
+
+  not @standings.is_behind()
 }
 
 fn record(edit moves: List<Move>?, move: Move, row_capacity: Int) {
@@ -214,17 +214,18 @@ fn record(edit moves: List<Move>?, move: Move, row_capacity: Int) {
 proof fn recording_keeps_track(
   views: Map<ViewId, View>,
   index: Index,
-  moves: [Move],
+  moves: List<Move>?,
   before: [Player],
   after: [Player],
   move: Move,
 ) {
   require is_in_order(before), is_in_order(after), is_move(before, after, move)
-  require armed_views_are_tracked(views, index, moves, before)
-  claim armed_views_are_tracked(views, index, moves + [move], after)
+  require is_tracking(views, index, moves, before)
+  claim if moves is some(kept) { armed_views_are_tracked(views, index, kept + [move], after) }
 
   prove every id, view in views {
-    if index.armed.get(id) is some(armed)
+    if moves is not none
+        and index.armed.get(id) is some(armed)
         and shows(before, view.query, view.rows)
         and not is_tripped(armed, move) {
       shows(after, view.query, view.rows)
@@ -234,10 +235,11 @@ proof fn recording_keeps_track(
   }
 }
 
+// ## Finding the views that are wrong
+
 // Takes a step toward listing everyone whose view is wrong, and returns true once they all are.
-pub fn Board.search(edit self, now: MonotonicTime) -> Bool {
-  claim is_what_remains((old @standings).awards(), @standings.awards(), now)
-  claim identical(@views, old @views)
+pub fn Board.search(edit self) -> Bool {
+  claim identical(@standings, old @standings) and identical(@views, old @views)
   claim if result {
     every id, view in @views {
       @disturbed.has(id.viewer) or shows(@standings.ranking.table(), view.query, view.rows)
@@ -248,7 +250,7 @@ pub fn Board.search(edit self, now: MonotonicTime) -> Bool {
 
   claim @is_searching == not result
 
-  @find_disturbed(now)
+  @find_disturbed()
   @is_searching = @has_moves()
   not @is_searching
 }
@@ -256,13 +258,11 @@ pub fn Board.search(edit self, now: MonotonicTime) -> Bool {
 fn Board.has_moves(self) -> Bool { @moves?.size != 0 }
 
 // Looks up the recorded moves, but leaves the rest for later once they've tripped enough views.
-fn Board.find_disturbed(edit self, now: MonotonicTime) {
-  claim is_what_remains((old @standings).awards(), @standings.awards(), now)
-  claim identical(@views, old @views)
+fn Board.find_disturbed(edit self) {
+  claim identical(@standings, old @standings) and identical(@views, old @views)
   claim 0 <= (old @index).armed.size - @index.armed.size <= 64
   claim not @has_moves() or @index.armed.size < (old @index).armed.size
 
-  @expire(now)
   var trip_count = 0
   while trip_count < max_trips_per_call and @has_moves() {
     @disturbed.add((trip_next(edit @index, edit @moves) else continue).viewer)
@@ -306,6 +306,7 @@ fn track(
 }
 
 // ## Viewers
+// A view is read from the table as it stands. So call `expire` first, until it returns true.
 
 pub fn Board.join(edit self) -> ViewerId {
   claim identical(@standings, old @standings) and identical(@views, old @views)
@@ -347,14 +348,8 @@ pub fn Board.numbers_of(self, viewer: ViewerId) -> List<Size> {
 
 // Opens a view, and returns an update in which all of its rows enter. Returns none if the viewer
 // has too many.
-pub fn Board.watch(
-  edit self,
-  viewer: ViewerId,
-  take query: Query,
-  detail: Detail,
-  now: MonotonicTime,
-) -> Notice? {
-  claim is_what_remains((old @standings).awards(), @standings.awards(), now)
+pub fn Board.watch(edit self, viewer: ViewerId, take query: Query, detail: Detail) -> Notice? {
+  claim identical(@standings, old @standings)
   claim (result is none) == (view_count(old @views, viewer) >= 64)
   claim if result is some(notice) {
     is_opened(notice, viewer, query, detail, old @views, @views)
@@ -363,7 +358,6 @@ pub fn Board.watch(
     identical(@views, old @views)
   }
 
-  @expire(now)
   edit owner = @viewers.get_or_insert(viewer, Viewer {})
   if owner.numbers.size >= max_views_per_viewer { return none }
   owner.views_opened += 1
@@ -431,9 +425,8 @@ pub fn Board.unwatch(edit self, id: ViewId) -> Bool {
 
 // Returns those of the viewer's views that may have changed. That's all of them if there are more
 // moves than one call can look up.
-pub fn Board.stale_views(edit self, viewer: ViewerId, now: MonotonicTime) -> List<ViewId> {
-  claim is_what_remains((old @standings).awards(), @standings.awards(), now)
-  claim identical(@views, old @views)
+pub fn Board.stale_views(edit self, viewer: ViewerId) -> List<ViewId> {
+  claim identical(@standings, old @standings) and identical(@views, old @views)
   claim every id in result { id.viewer == viewer and @views.has(id) }
   claim every id, view in @views {
     if id.viewer == viewer and not result.has(id) {
@@ -441,16 +434,16 @@ pub fn Board.stale_views(edit self, viewer: ViewerId, now: MonotonicTime) -> Lis
     }
   }
 
-  @find_disturbed(now)
+  @find_disturbed()
   @numbers_of(viewer)
     .map(number => ViewId { viewer, number })
     .filter(id => @has_moves() or not @index.armed.has(id))
 }
 
 // Brings an open view up to date, and returns an update if it looks any different.
-pub fn Board.refresh(edit self, id: ViewId, now: MonotonicTime) -> Notice? {
+pub fn Board.refresh(edit self, id: ViewId) -> Notice? {
   // The view is then the right slice of the table as it stands now.
-  claim is_what_remains((old @standings).awards(), @standings.awards(), now)
+  claim identical(@standings, old @standings)
   claim @views.get(id) is some(view) and shows(@standings.ranking.table(), view.query, view.rows)
 
   claim (old @views).get(id) is some(before) and is_reported(result, id, before, @views[id])
@@ -458,7 +451,6 @@ pub fn Board.refresh(edit self, id: ViewId, now: MonotonicTime) -> Notice? {
     other == id or identical(@views.get(other), (old @views).get(other))
   }
 
-  @expire(now)
   edit view = @views.get(id) else panic("only an open view is refreshed")
   before = replace(edit view.rows, view.query.rows(@standings))
   @empty_rows += before.size - view.rows.size

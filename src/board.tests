@@ -16,6 +16,7 @@ type Step =
   | catch_up(Seat)
   | catch_up_partly(Seat)
   | search_partly
+  | expire_partly(Small)
   | sync(Seat)
 
 const period = 5s
@@ -106,11 +107,16 @@ fn World.run(edit self, step: Step) {
     :remove(who) => {
       total = @sorted_table().first_where(row => row.0 == who.name).map(row => row.1)
       @history.retain(earned => earned.who != who)
-      expect @board.remove(who.name, @now) == total
+      expect @board.remove(who.name) == total
     }
-    :wait(seconds) => @now += Duration.from_seconds(seconds)
+    :wait(seconds) => {
+      @now += Duration.from_seconds(seconds)
+      @board.advance(@now)
+    }
+    :expire_partly(count) => _ = @board.expire(count)
     :watch(seat, wish, detail) => {
-      notice = @board.watch(@clients[seat].id, wish.query(), detail, @now)
+      @expire()
+      notice = @board.watch(@clients[seat].id, wish.query(), detail)
       expect (notice is none) == (@clients[seat].windows.size == 64)
       first = notice else return
       var window = Window { wish, detail, picture: Map() }
@@ -128,20 +134,26 @@ fn World.run(edit self, step: Step) {
     }
     :catch_up(seat) => @catch_up(seat)
     :catch_up_partly(seat) => {
+      @expire()
       viewer = @clients[seat].id
-      if @board.stale_views(viewer, @now).first() is some(id) { @refresh(seat, id) }
+      if @board.stale_views(viewer).first() is some(id) { @refresh(seat, id) }
       @board.settle(viewer)
     }
-    :search_partly => _ = @board.search(@now)
+    :search_partly => _ = @board.search()
     :sync(seat) => {
+      @expire()
       @sync(seat)
       @expect_true_pictures(seat)
     }
   }
 }
 
+fn World.expire(edit self) {
+  while not @board.expire(2) {}
+}
+
 fn World.refresh(edit self, seat: Seat, id: ViewId) {
-  notice = @board.refresh(id, @now) else return
+  notice = @board.refresh(id) else return
   edit window = @clients[seat].windows.get(notice.number) else panic("that view isn't open")
   before = copy window.picture
   window.apply(notice.update)
@@ -150,7 +162,8 @@ fn World.refresh(edit self, seat: Seat, id: ViewId) {
 
 fn World.catch_up(edit self, seat: Seat) {
   // As in the server, only a viewer that's listed as disturbed gets its updates.
-  while not @board.search(@now) {}
+  @expire()
+  while not @board.search() {}
   viewer = @clients[seat].id
   if @board.disturbed.has(viewer) {
     @sync(seat)
@@ -162,7 +175,7 @@ fn World.catch_up(edit self, seat: Seat) {
 
 fn World.sync(edit self, seat: Seat) {
   viewer = @clients[seat].id
-  for id in @board.stale_views(viewer, @now) { @refresh(seat, id) }
+  for id in @board.stale_views(viewer) { @refresh(seat, id) }
   @board.settle(viewer)
 }
 
@@ -194,6 +207,20 @@ test "every client's picture matches a freshly sorted table" (
   expect world.board.views.is_empty() and world.board.viewers.is_empty()
   expect world.board.index.armed.is_empty() and world.board.disturbed.is_empty()
   expect world.board.row_capacity == 0
+}
+
+test "totals are right while the table is behind, and pictures once it has caught up" (
+  rounds: List<(Who, Small, Small, Step)>,
+) {
+  var world = World()
+  world.run(:watch(0, :top(3), :ranks_and_scores))
+  for (who, count, seconds, step) in rounds {
+    for points in 0..=count { world.run(:score(who, points)) }
+    world.run(:wait(seconds))
+    if step is :score(_, _) | :remove(_) | :expire_partly(_) | :search_partly { world.run(step) }
+  }
+
+  world.catch_up(0)
 }
 
 test "pictures also match while one player is removed and returns, over several periods" (
@@ -237,17 +264,17 @@ test "a search finishes, however fast scores come and views are opened or read a
   now = MonotonicTime.distant_past()
   var board = Board(period)
   viewers = List.filled_by(640, _ => board.join())
-  for viewer in viewers { _ = board.watch(viewer, :top(1), :ranks, now) }
+  for viewer in viewers { _ = board.watch(viewer, :top(1), :ranks) }
 
   var step_count = 1
   _ = board.add_score("ann", 1, now)
-  while not board.search(now) {
+  while not board.search() {
     step_count += 1
     expect step_count <= 11
     for viewer in viewers {
       id = ViewId { viewer, number: 1 }
-      if not board.index.armed.has(id) { _ = board.refresh(id, now) }
-      _ = board.watch(viewer, :top(1), :ranks, now)
+      if not board.index.armed.has(id) { _ = board.refresh(id) }
+      _ = board.watch(viewer, :top(1), :ranks)
     }
 
     _ = board.add_score("ann", 1, now)
@@ -260,13 +287,11 @@ test "a move disturbs only the viewers that are near it" {
   now = MonotonicTime.distant_past()
   var board = Board(period)
   for number in 0..1000 { _ = board.add_score("p{number}", 10 * number, now) }
-  expect board.search(now)
+  expect board.search()
   viewers = List.filled_by(1000, _ => board.join())
-  for number, viewer in viewers {
-    _ = board.watch(viewer, :around("p{number}", 1), :ranks, now)
-  }
+  for number, viewer in viewers { _ = board.watch(viewer, :around("p{number}", 1), :ranks) }
 
   _ = board.add_score("p500", 15, now)  // This passes p501.
-  expect board.search(now)
+  expect board.search()
   expect board.disturbed == Set.of(viewers[499..503])
 }

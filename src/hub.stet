@@ -3,13 +3,13 @@
 must only panic explicitly
 
 import tasks
-import ./board { Board, Notice, is_opened, is_reported, is_what_remains, unexpired, view_count }
+import ./awards { Award, is_total, points_at, without }
+import ./board { Board, Notice, is_opened, is_reported, view_count }
 import ./guests { Guests }
 import ./index { ViewId, ViewerId }
 import ./postings { Change, Outcome, Posting, ScoreId, Standing }
 import ./queries { Query, shows }
 import ./receipts { Receipt, Receipts }
-import ./standings { Award, Standings, is_total, points_of, without }
 import ./turns
 import ./updates { Detail }
 import ./players { Score }
@@ -59,12 +59,11 @@ pub type State {
       @round.has(viewer) or @due.has(viewer) or view_count(@board.views, viewer) == 0
     }
   }
-  // Points count for their whole period, unless their player is removed. A saved score's period
-  // began earlier, as apply_saved claims.
+  // Points count for their whole period, unless their player is removed. Nothing else takes an
+  // award away, and the table's time is never ahead of the clock.
   claim every method { @board.standings.period == (old @board).standings.period }
-  claim every method except [apply_saved, remove] {
-    takes_none_early((old @board).standings.awards(), @board.standings)
-  }
+  claim every method except [add_score, apply_saved, remove] { @awards() == (old self).awards() }
+  claim every method { @time() == (old self).time() or @is_on_time() }
   // An id is remembered for its score's period, even after a removal. The keeper only saves one
   // that's free.
   claim every method except [apply_saved] {
@@ -76,16 +75,12 @@ pub type State {
     }
   }
 
-// The only awards to have gone are those whose time was up by the clock, and one that has been
-// added has a whole period ahead of it.
-spec fn takes_none_early(before: [Award], standings: Standings) -> Bool {
-  after = standings.awards()
-  after == before
-    or (last Clock.monotonic() returned now
-      and (is_what_remains(before, after, now)
-        or (after.last()?.expires == now + standings.period
-          and is_what_remains(before, after[..after.size - 1], now))))
-}
+spec fn State.awards(self) -> [Award] { @board.standings.awards }
+
+spec fn State.time(self) -> MonotonicTime { @board.standings.time }
+
+// The board's time is the clock's latest reading.
+spec fn State.is_on_time(self) -> Bool { last Clock.monotonic() returned now and @time() == now }
 
 spec fn was_woken(viewer: ViewerId) -> Bool {
   any tasks.Tasks.wake(key, _) returned _ { key == became_due(viewer).to_int() }
@@ -97,10 +92,7 @@ spec fn State.is_right(self, id: ViewId) -> Bool {
 }
 
 // The clock has just been read, and the table has no points that had expired by then.
-spec fn State.is_current(self) -> Bool {
-  last Clock.monotonic() returned now
-    and every award in @board.standings.awards() { now < award.expires }
-}
+spec fn State.is_current(self) -> Bool { @is_on_time() and @board.standings.is_current() }
 
 pub fn new(period: Duration, max_connections: Size) -> State {
   claim result.board.standings.period == period
@@ -108,22 +100,29 @@ pub fn new(period: Duration, max_connections: Size) -> State {
   State { board: Board(period), guests: Guests(max_connections) }
 }
 
+fn State.expire(edit self) {
+  claim @is_current()
+
+  now = Clock.monotonic()
+  @board.advance(now)
+  @receipts.expire(now)
+  _ = @board.expire(Size.largest())
+}
+
 // `has_room` says whether there's memory for a new score. A repeat needs none.
 pub fn State.add_score(edit self, posting: Posting, has_room: Bool) -> Outcome {
   claim last Clock.monotonic() returned now and {
-    before = (old @board).standings.awards()
-    after = @board.standings.awards()
-    total = points_of(after, posting.name)
+    before = (old self).awards()
+    total = points_at(before, posting.name, now)
     match (old @receipts).use_of(posting, now) {
-      :same_score =>
-        result is :counts(score) and score == total and is_what_remains(before, after, now)
-      :other_score => result is :id_used and after == before
+      :same_score => result is :counts(score) and score == total and @awards() == before
+      :other_score => result is :id_used and @awards() == before
       :unused => match result {
-        :counts(score) => has_room and score == total and @has_added(before, posting, now)
-        :too_large => has_room
-          and is_what_remains(before, after, now)
-          and total + posting.points > players.max_score
-        :full => not has_room and after == before
+        :counts(score) =>
+          has_room and score == total + posting.points and @has_added(before, posting, now)
+        :too_large =>
+          has_room and @awards() == before and total + posting.points > players.max_score
+        :full => not has_room and @awards() == before
         :removed(_) | :no_such_player | :id_used | :not_saved | :in_doubt => false
       }
     }
@@ -138,10 +137,10 @@ pub fn State.add_score(edit self, posting: Posting, has_room: Bool) -> Outcome {
     }
   }
 
-  now = Clock.monotonic()
-  @receipts.expire(now)
+  @expire()
+  now = @board.standings.time
   match @receipts.use_of(posting, now) {
-    :same_score => :counts(@board.total_of(posting.name, now) else 0)
+    :same_score => :counts(@board.total_of(posting.name) else 0)
     :other_score => :id_used
     :unused if not has_room => :full
     :unused => {
@@ -154,39 +153,37 @@ pub fn State.add_score(edit self, posting: Posting, has_room: Bool) -> Outcome {
 
 // The ids of the player's scores are kept, or sending one again would bring its points back.
 pub fn State.remove(edit self, name: Str) -> Score? {
-  claim last Clock.monotonic() returned now and {
-    before = (old @board).standings.awards()
-    @has_removed(before, name, now) and is_total(result, unexpired(before, now), name)
-  }
+  claim @awards() == without((old self).awards(), name)
+  claim last Clock.monotonic() returned now and is_total(result, (old self).awards(), name, now)
 
-  @board.remove(name, Clock.monotonic())
+  @expire()
+  @board.remove(name)
 }
 
 pub fn State.look_up(edit self, posting: Posting) -> Standing {
-  claim result.total == points_of(@board.standings.awards(), posting.name) and @is_current()
   claim last Clock.monotonic() returned now
+    and result.total == points_at(@awards(), posting.name, now)
     and result.id_use == (old @receipts).use_of(posting, now)
 
-  now = Clock.monotonic()
-  @receipts.expire(now)
-  total = @board.total_of(posting.name, now) else 0
-  Standing { total, id_use: @receipts.use_of(posting, now) }
+  total = @total_of(posting.name) else 0
+  Standing { total, id_use: @receipts.use_of(posting, @board.standings.time) }
 }
 
 // Returns none if the player isn't in the table.
 pub fn State.total_of(edit self, name: Str) -> Score? {
-  claim is_total(result, @board.standings.awards(), name) and @is_current()
+  claim last Clock.monotonic() returned now and is_total(result, @awards(), name, now)
 
-  @board.total_of(name, Clock.monotonic())
+  @expire()
+  @board.total_of(name)
 }
 
 // Makes a change that was accepted when it arrived, and has been saved.
 pub fn State.apply_saved(edit self, change: Change, arrived: MonotonicTime) {
   claim last Clock.monotonic() returned now and arrived <= now
   claim match change {
-    :score(posting) => @has_added((old @board).standings.awards(), posting, arrived)
-    :removal(name) => @has_removed((old @board).standings.awards(), name, arrived)
-      and identical(@receipts, old @receipts)
+    :score(posting) => @has_added((old self).awards(), posting, arrived)
+    :removal(name) =>
+      @awards() == without((old self).awards(), name) and identical(@receipts, old @receipts)
   }
 
   if arrived > Clock.monotonic() { panic("the clock never goes back") }
@@ -196,27 +193,20 @@ pub fn State.apply_saved(edit self, change: Change, arrived: MonotonicTime) {
         else panic("a score is only saved if it fits")
       @receipts.add(posting, arrived + @board.standings.period)
     }
-    :removal(name) => _ = @board.remove(name, arrived)
+    :removal(name) => _ = @board.remove(name)
   }
 }
 
 // This has the removed scores too, until they expire.
-pub fn State.score_count(self) -> Size { @board.standings.queue.size }
+pub fn State.score_count(self) -> Size { @board.standings.ledger.size() }
 
 // The posting's points have been added once, and they and its id last for a period from `arrived`.
 spec fn State.has_added(self, before: [Award], posting: Posting, arrived: MonotonicTime) -> Bool {
-  after = @board.standings.awards()
   expires = arrived + @board.standings.period
-  after.last() == Award { name: posting.name, points: posting.points, expires }
-    and is_what_remains(before, after[..after.size - 1], arrived)
+  @awards() == before + [Award { name: posting.name, points: posting.points, expires }]
     and if posting.id is some(id) {
       @receipts.get(id) == Receipt { name: posting.name, points: posting.points, expires }
     }
-}
-
-// The player has no points left, and everyone else has all of theirs that hadn't expired by `time`.
-spec fn State.has_removed(self, before: [Award], name: Text, time: MonotonicTime) -> Bool {
-  @board.standings.awards() == without(unexpired(before, time), name)
 }
 
 // However a connection ends, even in a panic, its Membership is dropped, which closes its views.
@@ -267,7 +257,8 @@ pub fn State.watch(edit self, viewer: ViewerId, take query: Query, detail: Detai
       and @is_current()
   }
 
-  @board.watch(viewer, query, detail, Clock.monotonic())
+  @expire()
+  @board.watch(viewer, query, detail)
 }
 
 pub fn State.unwatch(edit self, id: ViewId) -> Bool { @board.unwatch(id) }
@@ -295,7 +286,8 @@ pub fn State.stale_views(edit self, viewer: ViewerId) -> List<ViewId> {
   claim @is_current()
 
   @due.swap_remove(viewer)
-  @board.stale_views(viewer, Clock.monotonic())
+  @expire()
+  @board.stale_views(viewer)
 }
 
 pub fn State.refresh(edit self, id: ViewId) -> Notice? {
@@ -303,7 +295,8 @@ pub fn State.refresh(edit self, id: ViewId) -> Notice? {
   claim (old @board).views.get(id) is some(before)
     and is_reported(result, id, before, @board.views[id])
 
-  @board.refresh(id, Clock.monotonic())
+  @expire()
+  @board.refresh(id)
 }
 
 pub fn State.settle(edit self, viewer: ViewerId) { @board.settle(viewer) }
@@ -339,9 +332,8 @@ pub fn State.tick(edit self) -> Bool {
 
   claim @is_current()
 
-  now = Clock.monotonic()
-  @receipts.expire(now)
-  if not @board.search(now) { return false }
+  @expire()
+  if not @board.search() { return false }
   @round.add_all(@board.disturbed)
   true
 }

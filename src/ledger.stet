@@ -129,47 +129,55 @@ pub fn Ledger.has_expired_award(self, time: MonotonicTime) -> Bool {
 }
 
 // Adds the award to the player's chain, or starts one.
-pub fn Ledger.add(edit self, take award: Award, chain: Chain?, time: MonotonicTime) -> Chain {
-  proved require if chain is some(held) { @has_chain(award.name, held, time) }
-  claim @all == old @all + [award] and @start == old @start
-  claim @has_chain(award.name, result, time) and keeps_other_chains(old self, self, award.name)
+pub fn Ledger.add(
+  edit self,
+  name: Str,
+  points: Points,
+  expires: MonotonicTime,
+  chain: Chain?,
+  time: MonotonicTime,
+) -> Chain {
+  proved require if chain is some(held) { @has_chain(name, held, time) }
+  claim @all == old @all + [Award { name, points, expires }] and @start == old @start
+  claim @has_chain(name, result, time) and keeps_other_chains(old self, self, name)
   claim result.oldest == if chain is some(held) { held.oldest } else { (old @all).size }
 
-  if @entries.last() is some(last) and last.expires() > award.expires {
+  if @entries.last() is some(last) and last.expires() > expires {
     panic("the clock never goes back")
   }
 
   at = @end()
-  spec all = @all + [award]
-  (points, expires) = (u32(award.points), award.expires)
   entry: Entry = match chain {
-    some(held) => :later(@links_after(held, award, time), points, expires)
-    none => :first(award.name, points, expires)
+    some(held) => :later(@links_after(name, points, held, time), u32(points), expires)
+    none => :first(name, u32(points), expires)
   }
 
   @entries.push_back(entry)
-  @all = proof_only(all)
+  @all = proof_only(@all + [Award { name, points, expires }])
   Chain { oldest: chain?.oldest else proof_only(at), newest: at }
 }
 
 // A new shortcut takes in those behind it until the next is twice as long. So their lengths double
 // along a chain, and few are needed to get anywhere.
-fn Ledger.links_after(self, chain: Chain, award: Award, time: MonotonicTime) -> Links {
-  proved require @has_chain(award.name, chain, time)
-  claim are_links_of(result, @all + [award], @all.size)
+fn Ledger.links_after(self, name: Str, points: Points, chain: Chain, time: MonotonicTime) -> Links {
+  proved require @has_chain(name, chain, time)
+  claim every expires: MonotonicTime {
+    are_links_of(result, @all + [Award { name, points, expires }], @all.size)
+  }
+
   claim result.shortcut >= chain.oldest or @all[result.shortcut].expires <= time
 
   end = @end()
-  var shortcut = chain.newest, gained = Score(award.points)
-  proof awards.has_none_of(@all[shortcut + 1..], award.name)
+  var shortcut = chain.newest, gained = Score(points)
+  proof awards.has_none_of(@all[shortcut + 1..], name)
   while @get(shortcut) is some(:later(next, _, expires))
       and time < expires
       and shortcut - next.shortcut < 2 * (end - shortcut) {
-    invariant shortcut <= chain.newest and @all[shortcut].name == award.name
+    invariant shortcut <= chain.newest and @all[shortcut].name == name
     invariant shortcut >= chain.oldest or @all[shortcut].expires <= time
-    invariant gained == points_of(@all[shortcut + 1..], award.name) + award.points
+    invariant gained == points_of(@all[shortcut + 1..], name) + points
 
-    proof awards.adds_up(@all, next.shortcut + 1, shortcut + 1, @all.size, award.name)
+    proof awards.adds_up(@all, next.shortcut + 1, shortcut + 1, @all.size, name)
     gained = Score.of(gained + next.gained) else break
     shortcut = next.shortcut
   }

@@ -10,11 +10,11 @@ test "a chain keeps just its player's points that haven't expired, however it's 
     for i in 0..own_count * own_count {
       award = Award { name: "ann", points: points + i, expires: at(second + 8) }
       earned.push(award)
-      chain = ledger.add(award, chain, at(second))
+      chain = ledger.add(award.name, award.points, award.expires, chain, at(second))
     }
 
     for _ in 0..other_count * other_count {
-      _ = ledger.add(Award { name: "bob", points: 1, expires: at(second + 8) }, none, at(second))
+      _ = ledger.add("bob", 1, at(second + 8), none, at(second))
     }
 
     if is_shortened and chain is some(held) {
@@ -30,9 +30,7 @@ test "a chain keeps just its player's points that haven't expired, however it's 
 
 test "a long chain is cut at any point" {
   var ledger = Ledger(), chain: Chain? = none
-  for second in 1..=3000 {
-    chain = ledger.add(Award { name: "ann", points: 1, expires: at(second) }, chain, at(0))
-  }
+  for second in 1..=3000 { chain = ledger.add("ann", 1, at(second), chain, at(0)) }
 
   for second in 0..=3000 {
     rest = ledger.shorten("ann", chain else never, at(second))

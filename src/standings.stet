@@ -1,239 +1,150 @@
 // The rolling period: which points still count, and the table that they add up to.
 //
-// Finding a removed player's awards would mean reading the whole queue. So they stay in it, and
-// count for nothing, until they expire.
+// Any number of awards may expire at once, so the table catches up with the time in steps, and one
+// player can be brought up to date ahead of the rest. A removal only lets go of the player's chain.
+// Their awards stay in the ledger until they expire, so it needs neither a search nor memory.
 must only panic explicitly
 
-import sorted { SortedMap }
-import ./block_queue { BlockQueue }
+import ./awards { Award, agree_from, is_total, points_of, without }
+import ./ledger { Chain, Ledger }
 import ./players { Move, Player, Points, Score }
 import ./ranking { Ranking, is_move }
 import ./shelves { Shelves }
 
-// Points that a player has earned. They stop counting at `expires`.
-pub data Award { name: Text, points: Points, expires: MonotonicTime }
-
-data Tally { score: Score, award_count: Size }
-
-// How many of each player's oldest awards in the queue have been removed. An entry takes about the
-// room that its removal frees, and unlike a Map this never doubles, so it can grow when memory is
-// full.
-type Removed = SortedMap<Text, Size>
+data Tally { score: Score, chain: Chain }
 
 pub type Standings {
   pub readonly period: Duration,
-  pub readonly queue: BlockQueue<Award> = BlockQueue(),
+  pub readonly time: MonotonicTime = MonotonicTime.distant_past(),
+  pub readonly ledger: Ledger = Ledger(),
   pub readonly ranking: Ranking = Ranking(),
   tallies: Shelves<Tally> = Shelves(),
-  removed: Removed = SortedMap(),
+
+  // Every award that hasn't been removed, however old. Expiry never changes this.
+  pub readonly awards: ProofOnly<List<Award>> = proof_only([]),
 }
-  // The table has everyone who has an award, with the sum of their points, and nobody else.
+  // The table has everyone who has a chain, with the sum of its points, and nobody else.
   claim every player: Player {
     @ranking.table().has(player) == (@tallies.get(player.name)?.score == player.score)
   }
   claim every name: Text {
     if @tallies.get(name) is some(tally) {
-      tally.score == points_of(@awards(), name)
-        and tally.award_count == count_of(@awards(), name)
-        and tally.award_count > 0
-    } else {
-      count_of(@awards(), name) == 0
+      @ledger.has_chain(name, tally.chain, @time)
+        and tally.score == points_of(@ledger.awards_from(tally.chain), name)
     }
   }
-  claim @removed.is_valid() and every name: Text {
-    if @removed.get(name) is some(count) { 0 < count <= count_of(@queue.items(), name) }
-  }
-  claim is_oldest_first(@queue.items())
-
-// The awards that count: all that are in the queue, but for those that have been removed.
-pub spec fn Standings.awards(self) -> [Award] { unremoved(@queue.items(), @removed) }
-
-spec fn unremoved(queue: [Award], removed: Removed) -> [Award] {
-  claim result.size <= queue.size
-  claim every award in result { queue.has(award) }
-  claim if is_oldest_first(queue) { is_oldest_first(result) }
+  // A chain has no points that were removed, and lacks only those that have expired.
   claim every name: Text {
-    count_of(result, name) == max(count_of(queue, name) - removed_count(removed, name), 0)
+    agree_from(@awards, @ledger.awards_from(@tallies.get(name)?.chain), name, @time)
   }
+  claim every method { @period == old @period }
+  claim every method except [advance] { @time == old @time }
+  claim every method except [add, remove] { @awards == old @awards }
 
-  last = queue.last() else return []
-  earlier = queue[..queue.size - 1]
-  is_removed = count_of(earlier, last.name) < removed_count(removed, last.name)
-  unremoved(earlier, removed) + if is_removed { [] } else { [last] }
+// The player's score in the table is the sum of their points that still count.
+pub spec fn Standings.is_current_for(self, name: Text) -> Bool {
+  is_total(@score_of(name), @awards, name, @time)
 }
 
-spec fn removed_count(removed: Removed, name: Text) -> Int { removed.get(name) else 0 }
+pub spec fn Standings.is_current(self) -> Bool {
+  every name: Text { @is_current_for(name) }
+}
 
-spec fn differs_only_for(before: Removed, after: Removed, name: Text) -> Bool {
-  every other: Text {
-    other == name or removed_count(after, other) == removed_count(before, other)
+// The table has changed by just that move, if there is one.
+pub spec fn has_moved(before: Standings, after: Standings, move: Move?) -> Bool {
+  if move is some(made) {
+    is_move(before.ranking.table(), after.ranking.table(), made)
+  } else {
+    identical(after.ranking, before.ranking)
   }
-}
-
-proof fn removing_leaves_the_others(queue: [Award], before: Removed, after: Removed, name: Text) {
-  require differs_only_for(before, after, name), removed_count(after, name) >= count_of(queue, name)
-  claim unremoved(queue, after) == without(unremoved(queue, before), name)
-
-  if queue.size > 0 {
-    removing_leaves_the_others(queue[..queue.size - 1], before, after, name)
-  }
-}
-
-proof fn dropping_leaves_the_rest(first: Award, rest: [Award], before: Removed, after: Removed) {
-  require differs_only_for(before, after, first.name)
-  require removed_count(after, first.name) == max(removed_count(before, first.name) - 1, 0)
-  claim unremoved([first] + rest, before)
-    == (if removed_count(before, first.name) > 0 { [] } else { [first] }) + unremoved(rest, after)
-
-  if rest.size > 0 {
-    earlier = rest[..rest.size - 1]
-    dropping_leaves_the_rest(first, earlier, before, after)
-    prove ([first] + rest)[..rest.size] == [first] + earlier
-  }
-}
-
-spec fn is_oldest_first(awards: [Award]) -> Bool {
-  every i in 0..awards.size {
-    every j in i..awards.size { awards[i].expires <= awards[j].expires }
-  }
-}
-
-pub spec fn points_of(awards: [Award], name: Text) -> Int {
-  awards.sum(award => if award.name == name { award.points } else { 0 })
-}
-
-pub spec fn count_of(awards: [Award], name: Text) -> Int {
-  awards.count(award => award.name == name)
-}
-
-// It's the sum of the player's points, or none if they have no award.
-pub spec fn is_total(total: Score?, awards: [Award], name: Text) -> Bool {
-  (total is none) == (count_of(awards, name) == 0) and (total else 0) == points_of(awards, name)
-}
-
-pub spec fn without(awards: [Award], name: Text) -> [Award] {
-  awards.filter(award => award.name != name)
 }
 
 pub fn Standings.new(period: Duration) -> Standings {
-  claim result.period == period and result.awards().size == 0
+  claim result.period == period and result.awards.size == 0
 
   Standings { period }
 }
 
 pub fn Standings.score_of(self, name: Str) -> Score? { @tallies.get(name)?.score }
 
-pub fn Standings.next_expiry(self) -> MonotonicTime? { @queue.first()?.expires }
+// The table stays as it is, and so may be behind.
+pub fn Standings.advance(edit self, now: MonotonicTime) {
+  claim @time == now and now >= old @time and identical(@ranking, old @ranking)
+
+  if now < @time { panic("the clock never goes back") }
+  @time = now
+}
+
+pub fn Standings.is_behind(self) -> Bool {
+  claim result or @is_current()
+
+  @ledger.has_expired_award(@time)
+}
 
 // Returns none, and changes nothing, if the player's score would be too large.
-pub fn Standings.add(edit self, name: Str, points: Points, now: MonotonicTime) -> Move? {
-  claim (result is none) == (points_of((old self).awards(), name) + points > players.max_score)
+pub fn Standings.add(edit self, name: Str, points: Points, arrived: MonotonicTime) -> Move? {
+  claim (result is none) == (((old self).score_of(name) else 0) + points > players.max_score)
   claim if result is some(move) {
-    @awards() == (old self).awards() + [Award { name, points, expires: now + @period }]
-      and is_move((old @ranking).table(), @ranking.table(), move)
+    @awards == old @awards + [Award { name, points, expires: arrived + @period }]
+      and move.to == ((old self).score_of(name) else 0) + points
+      and has_moved(old self, self, move)
   } else {
     identical(self, old self)
   }
 
-  expires = now + @period
-  if @queue.last() is some(last) and last.expires > expires { panic("the clock never goes back") }
-
-  before = @tallies.get(name) else Tally { score: 0, award_count: 0 }
-  score = try Score.of(before.score + points)
-  move = Move { name, from: @score_of(name), to: score }
-  @queue.push_back(Award { name, points, expires })
-  @tallies.put(name, Tally { score, award_count: before.award_count + 1 })
+  before = @tallies.get(name).map(tally => copy tally)
+  score = try Score.of((before?.score else 0) + points)
+  expires = arrived + @period
+  chain = @ledger.add(name, points, expires, before?.chain, @time)
+  @awards = proof_only(@awards + [Award { name, points, expires }])
+  @tallies.put(name, Tally { score, chain })
+  move = Move { name, from: before?.score, to: score }
   @ranking.apply(move)
   move
 }
 
-// Takes away all of the player's awards. Returns none, and changes nothing, if there are none.
+// Takes away all of the player's awards. Returns none if they weren't in the table.
 pub fn Standings.remove(edit self, name: Str) -> Move? {
-  claim @awards() == without((old self).awards(), name)
-  claim if result is some(move) {
-    is_total(move.from, (old self).awards(), name)
-      and move.from is not none
-      and is_move((old @ranking).table(), @ranking.table(), move)
-  } else {
-    identical(self, old self) and count_of(@awards(), name) == 0
-  }
+  claim @awards == without(old @awards, name) and has_moved(old self, self, result)
+  claim (if result is some(move) { move.from } else { none }) == (old self).score_of(name)
 
   // The player has no row left, and nobody else loses a point or their row.
   claim every player: Player {
     @ranking.table().has(player) == (player.name != name and (old @ranking).table().has(player))
   }
 
+  @awards = proof_only(without(@awards, name))
   tally = try @tallies.remove(name)
-  _ = @removed.put(name, (@removed.get(name) else 0) + tally.award_count)
-  proof removing_leaves_the_others(@queue.items(), old @removed, @removed, name)
-
   move = Move { name, from: tally.score, to: none }
   @ranking.apply(move)
   move
 }
 
-// Takes away the oldest award that counts, if it has expired. Returns none if it hasn't.
-pub fn Standings.expire_one(edit self, now: MonotonicTime) -> Move? {
-  claim if result is some(move) {
-    (old self).awards()[0].expires <= now
-      and @awards() == (old self).awards()[1..]
-      and is_move((old @ranking).table(), @ranking.table(), move)
-  } else {
-    @awards() == (old self).awards()
-      and identical(@ranking, old @ranking)
-      and every award in @awards() { now < award.expires }
+// Takes away the player's awards that have expired. Returns none if that moves nobody.
+pub fn Standings.expire_player(edit self, name: Str) -> Move? {
+  claim @is_current_for(name) and has_moved(old self, self, result)
+  claim @ledger.start == (old @ledger).start and @ledger.all == (old @ledger).all
+  claim if @tallies.get(name) is some(tally) { @time < @ledger.all[tally.chain.oldest].expires }
+
+  before = copy try @tallies.get(name)
+  rest = @ledger.shorten(name, before.chain, @time)
+  match rest {
+    some((chain, score)) => @tallies.put(name, Tally { score, chain })
+    none => _ = @tallies.remove(name)
   }
 
-  loop {
-    if now < try @next_expiry() { return none }
-    if @drop_oldest() is some(move) { return move }
-  }
+  if rest?.1 == before.score { return none }
+  move = Move { name, from: before.score, to: rest?.1 }
+  @ranking.apply(move)
+  move
 }
 
-// Returns none if that award had been removed.
-fn Standings.drop_oldest(edit self) -> Move? {
-  proved require @queue.size > 0
-  claim @queue.items() == (old @queue).items()[1..] and @period == old @period
-  claim if result is some(move) {
-    (old self).awards() == [(old @queue).items()[0]] + @awards()
-      and is_move((old @ranking).table(), @ranking.table(), move)
-  } else {
-    @awards() == (old self).awards() and identical(@ranking, old @ranking)
-  }
+// Lets go of the oldest award, which has expired. Returns none if that moves nobody.
+pub fn Standings.expire_oldest(edit self) -> Move? {
+  proved require @is_behind()
+  claim @ledger.size() == (old @ledger).size() - 1 and has_moved(old self, self, result)
 
-  spec before = @awards()
-  award = @queue.pop_front() else never
-  prove (old @queue).items() == [award] + @queue.items()
-  prove is_oldest_first(@queue.items())
-  if edit @removed.get(award.name) is some(count) {
-    count -= 1
-    if count == 0 { _ = @removed.remove(award.name) }
-    proof dropping_leaves_the_rest(award, @queue.items(), old @removed, @removed)
-    prove unremoved(@queue.items(), @removed) == before
-    return none
-  }
-
-  proof dropping_leaves_the_rest(award, @queue.items(), @removed, @removed)
-  spec after = unremoved(@queue.items(), @removed)
-  prove before == [award] + after
-  prove every name: Text {
-    count_of(before, name) == Int(name == award.name) + count_of(after, name)
-      and points_of(before, name)
-        == (if name == award.name { award.points } else { 0 }) + points_of(after, name)
-  }
-
-  var tally = copy @tallies.get(award.name) else never
-  from = tally.score
-  tally.score -= award.points
-  tally.award_count -= 1
-  to = if tally.award_count > 0 { tally.score } else { none }
-  if to is none { _ = @tallies.remove(award.name) } else { @tallies.put(award.name, tally) }
-
-  prove every name: Text {
-    name == award.name or @tallies.get(name) == (old @tallies).get(name)
-  }
-
-  move = Move { name: award.name, from, to }
-  @ranking.apply(move)
+  move = if @ledger.first_name() is some(name) { @expire_player(name) } else { none }
+  @ledger.drop_first()
   move
 }
