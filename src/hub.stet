@@ -15,6 +15,13 @@ import ./updates { Detail }
 import ./players { Score }
 
 const views_per_wake = 64
+
+// How many expired awards one call lets go of. A game's one keeps expiry up with the scores however
+// fast they come, and a tick's take a few milliseconds.
+const expiries_per_change = 1
+const expiries_per_turn = 64
+const expiries_per_tick_step = 1024
+
 const viewer_woken = tasks.Notify.new()
 
 pub shared port Hub = State {
@@ -29,6 +36,7 @@ pub shared port Hub = State {
   admit_guest,
   sign_in,
   client_count,
+  expire_some,
   watch,
   unwatch,
   stale_views,
@@ -64,6 +72,17 @@ pub type State {
   claim every method { @board.standings.period == (old @board).standings.period }
   claim every method except [add_score, apply_saved, remove] { @awards() == (old self).awards() }
   claim every method { @time() == (old self).time() or @is_on_time() }
+  // Reading a view leaves the table as `expire_some` found it.
+  claim every method except [
+    add_score,
+    remove,
+    look_up,
+    total_of,
+    apply_saved,
+    expire_some,
+    tick,
+    expire,
+  ] { identical(@board.standings, (old @board).standings) }
   // An id is remembered for its score's period, even after a removal. The keeper only saves one
   // that's free.
   claim every method except [apply_saved] {
@@ -100,13 +119,14 @@ pub fn new(period: Duration, max_connections: Size) -> State {
   State { board: Board(period), guests: Guests(max_connections) }
 }
 
-fn State.expire(edit self) {
-  claim @is_current()
+// Moves the time on, and takes a step after it. Returns true if the table is then current.
+fn State.expire(edit self, limit: Size) -> Bool {
+  claim @is_on_time() and if result { @is_current() }
 
   now = Clock.monotonic()
   @board.advance(now)
-  @receipts.expire(now)
-  _ = @board.expire(Size.largest())
+  @receipts.expire(now, limit)
+  @board.expire(limit)
 }
 
 // `has_room` says whether there's memory for a new score. A repeat needs none.
@@ -137,7 +157,7 @@ pub fn State.add_score(edit self, posting: Posting, has_room: Bool) -> Outcome {
     }
   }
 
-  @expire()
+  _ = @expire(expiries_per_change)
   now = @board.standings.time
   match @receipts.use_of(posting, now) {
     :same_score => :counts(@board.total_of(posting.name) else 0)
@@ -156,7 +176,7 @@ pub fn State.remove(edit self, name: Str) -> Score? {
   claim @awards() == without((old self).awards(), name)
   claim last Clock.monotonic() returned now and is_total(result, (old self).awards(), name, now)
 
-  @expire()
+  _ = @expire(expiries_per_change)
   @board.remove(name)
 }
 
@@ -173,7 +193,7 @@ pub fn State.look_up(edit self, posting: Posting) -> Standing {
 pub fn State.total_of(edit self, name: Str) -> Score? {
   claim last Clock.monotonic() returned now and is_total(result, @awards(), name, now)
 
-  @expire()
+  _ = @expire(expiries_per_change)
   @board.total_of(name)
 }
 
@@ -249,15 +269,20 @@ pub fn State.client_count(self) -> Size {
   @guests.admitted.size + @games.size
 }
 
+// Returns true if views may be read, since the table has no points that have expired.
+pub fn State.expire_some(edit self) -> Bool {
+  claim if result { @is_current() }
+
+  @expire(expiries_per_turn)
+}
+
 pub fn State.watch(edit self, viewer: ViewerId, take query: Query, detail: Detail) -> Notice? {
   claim (result is none) == (view_count((old @board).views, viewer) >= 64)
   claim if result is some(notice) {
     is_opened(notice, viewer, query, detail, (old @board).views, @board.views)
       and @is_right(ViewId { viewer, number: notice.number })
-      and @is_current()
   }
 
-  @expire()
   @board.watch(viewer, query, detail)
 }
 
@@ -283,19 +308,16 @@ pub fn State.stale_views(edit self, viewer: ViewerId) -> List<ViewId> {
   }
 
   claim every id, _ in @board.views { id.viewer != viewer or result.has(id) or @is_right(id) }
-  claim @is_current()
 
   @due.swap_remove(viewer)
-  @expire()
   @board.stale_views(viewer)
 }
 
 pub fn State.refresh(edit self, id: ViewId) -> Notice? {
-  claim @is_right(id) and @is_current()
+  claim @is_right(id)
   claim (old @board).views.get(id) is some(before)
     and is_reported(result, id, before, @board.views[id])
 
-  @expire()
   @board.refresh(id)
 }
 
@@ -305,7 +327,7 @@ pub fn State.settle(edit self, viewer: ViewerId) { @board.settle(viewer) }
 
 // Disturbed viewers are woken once in a tick, and not at each score. Otherwise one score could cost
 // thousands of writes before the next was read, and the table would fall behind. A tick goes in
-// small steps, which take turns with the guests.
+// small steps, which take turns with the guests, and wakes nobody until all that's due has expired.
 pub fn tick_every(interval: Duration) {
   loop {
     while not Hub.tick() {
@@ -327,13 +349,11 @@ fn wait_for_next_step() -> Bool { tasks.sleep(0s) is :woke and turns.wait_at_fro
 pub fn State.tick(edit self) -> Bool {
   // The owner of every view that's wrong is in the round.
   claim if result {
-    every id, _ in @board.views { @is_right(id) or @round.has(id.viewer) }
+    @is_current() and every id, _ in @board.views { @is_right(id) or @round.has(id.viewer) }
   }
 
-  claim @is_current()
-
-  @expire()
-  if not @board.search() { return false }
+  is_current = @expire(expiries_per_tick_step)
+  if not @board.search() or not is_current { return false }
   @round.add_all(@board.disturbed)
   true
 }

@@ -11,6 +11,7 @@ fn post(name: Str, points: Points, id: Str? = none, has_room: Bool = true) -> Ou
 
 type Step =
   | tick
+  | expire_some
   | add_score
   | watch
   | stale_views
@@ -29,6 +30,7 @@ test "whichever step reads the clock, points count until the last millisecond, a
   _ = tasks.sleep(age)
   match each(Step.all) {
     :tick => _ = Hub.tick()
+    :expire_some => _ = Hub.expire_some()
     :add_score => _ = post("bob", 1)
     :watch => _ = Hub.watch(fan.viewer, :top(1), :ranks)
     :stale_views => _ = Hub.stale_views(fan.viewer)
@@ -124,7 +126,15 @@ test "however long a round of updates takes, a whole tick is left for scores bef
 
 // ## Much expiring at once
 
-type Call = add_score | repeat_score | look_up | total_of | remove | apply_saved | tick
+type Call =
+  | add_score
+  | repeat_score
+  | look_up
+  | total_of
+  | remove
+  | apply_saved
+  | expire_some
+  | tick
 
 // Counts the passes of loops and the calls that `f` makes.
 fn steps_of(f: fn()) -> Int {
@@ -159,8 +169,14 @@ test "however much has expired, and whoever's it is, a call does little work and
     :total_of => expect Hub.total_of(last) == 5
     :remove => expect Hub.remove(last) == 5
     :apply_saved => Hub.apply_saved(:score(posting), Clock.monotonic())
+    :expire_some => _ = Hub.expire_some()
     :tick => _ = Hub.tick()
   })
 
-  expect cost <= score_cost * if call is :tick { 2000 } else { 20 }
+  expect cost
+    <= score_cost * match call {
+      :tick => 2000
+      :expire_some => 200
+      else => 20
+    }
 }

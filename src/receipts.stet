@@ -58,14 +58,15 @@ pub fn Receipts.add(edit self, posting: Posting, expires: MonotonicTime) {
   @oldest_first.push_back((id, expires))
 }
 
-// Gives back the memory of those that have expired.
-pub fn Receipts.expire(edit self, now: MonotonicTime) {
+// Gives back the memory of at most `limit` that have expired.
+pub fn Receipts.expire(edit self, now: MonotonicTime, limit: Size) {
   claim every id: ScoreId {
     @get(id) == (old self).get(id)
       or (@get(id) is none and (old self).get(id) is some(gone) and gone.expires <= now)
   }
 
-  while @oldest_first.first() is some(oldest) and oldest.1 <= now {
+  for _ in 0..limit {
+    if now < (@oldest_first.first() else return).1 { return }
     (id, _) = @oldest_first.pop_front() else never
 
     // The id may have been used again since.

@@ -56,6 +56,9 @@ pub fn handle_connection(
     last protocol.parse_command returned command and command == Command.watch(query, detail)
   }
 
+  // A view is only opened once the points that had expired before its command have gone.
+  claim before watch(_, _, _) { last Hub.expire_some() returned true }
+
   claim after add_score(_) returned reply { listener.Connection.send(bytes: reply) called }
   claim after remove(_) returned reply { listener.Connection.send(bytes: reply) called }
   claim after watch(_, _, _) returned reply {
@@ -125,14 +128,18 @@ pub fn handle_connection(
       }
       :score(name, points, id) => add_score(postings.of_game(game, name, points, id))
       :remove(name) => remove(name)
-      :watch(query, detail) => watch(viewer, query, detail)
+      :watch(query, detail) => {
+        wait_for_expiry(edit connection, is_signed_in)
+        watch(viewer, query, detail)
+      }
       :unwatch(number) => if Hub.unwatch(ViewId { viewer, number }) {
         "ok\n"
       } else {
         "error no-such-view\n"
       }
       :sync => {
-        catch_up(edit connection, viewer, is_signed_in)
+        if Hub.is_watching(viewer) { wait_for_expiry(edit connection, is_signed_in) }
+        catch_up(edit connection, viewer, is_signed_in, may_wait: true)
         "ok\n"
       }
     }
@@ -194,7 +201,7 @@ fn next_line(
   loop {
     if Hub.is_due(viewer) {
       take_turn(is_signed_in)
-      catch_up(edit connection, viewer, is_signed_in)
+      catch_up(edit connection, viewer, is_signed_in, may_wait: false)
     }
 
     // A shutdown doesn't wait for a connection that is between requests.
@@ -238,14 +245,37 @@ fn take_turn(is_signed_in: Bool) {
   if not may_go_on { fail listener.EndReason.draining }  // A shutdown has canceled the wait.
 }
 
-// The caller has taken a turn for the first batch.
-fn catch_up(edit connection: listener.Connection, viewer: ViewerId, is_signed_in: Bool) {
-  // Every stale view is refreshed, and the viewer is then settled.
+// Helps to expire what's due, a turn at a time, until the table has none of it left.
+fn wait_for_expiry(edit connection: listener.Connection, is_signed_in: Bool) {
+  claim if succeeds { last Hub.expire_some() returned true }
+
+  while not Hub.expire_some() {
+    connection.flush()  // The replies to a game's earlier scores mustn't wait too.
+    may_go_on = if is_signed_in { turns.wait_at_front() } else { turns.wait_in_line() }
+    if not may_go_on { fail listener.EndReason.draining }
+  }
+}
+
+// The caller has taken a turn for the first batch. If the table is behind, updates that nobody
+// asked for are left to a later tick, since a game's next score could be waiting.
+fn catch_up(
+  edit connection: listener.Connection,
+  viewer: ViewerId,
+  is_signed_in: Bool,
+  may_wait: Bool,
+) {
+  // Every stale view is refreshed, unless it's left in that way, and the viewer is then settled.
   claim if succeeds {
     last Hub.stale_views(asker) returned ids
       and asker == viewer
-      and Hub.refresh.calls.map(call => call.args.id) == ids
+      and (Hub.refresh.calls.map(call => call.args.id) == ids
+        or (not may_wait and last Hub.expire_some() returned false))
       and Hub.settle(viewer: viewer) called
+  }
+
+  // Each batch is read from a table that has just been found to have no expired points.
+  claim before next_batch(_) {
+    last Hub.expire_some() returned true and Hub.expire_some.calls.size > next_batch.calls.size
   }
 
   // Each batch is sent once, before the next is made, and nothing else is sent.
@@ -259,7 +289,10 @@ fn catch_up(edit connection: listener.Connection, viewer: ViewerId, is_signed_in
     listener.Connection.send_while_reading.calls.size == next_batch.calls.size
   }
 
-  claim never uses network except [listener.Connection.send_while_reading]
+  claim never uses network except [
+    listener.Connection.send_while_reading,
+    listener.Connection.flush,
+  ]
 
   stale = Hub.stale_views(viewer)
   var done = 0
@@ -267,6 +300,12 @@ fn catch_up(edit connection: listener.Connection, viewer: ViewerId, is_signed_in
     invariant Hub.refresh.calls.map(call => call.args.id) == stale[..done]
 
     if done > 0 { take_turn(is_signed_in) }
+    if may_wait {
+      wait_for_expiry(edit connection, is_signed_in)
+    } else if not Hub.expire_some() {
+      break
+    }
+
     batch = next_batch(stale[done..])
     send_now(edit connection, batch.text)
     done += batch.view_count
@@ -358,7 +397,9 @@ fn save_changes(
       deadline = min(deadline, Clock.monotonic() + save_timeout_at_shutdown)
     }
 
-    if Hub.is_due(viewer) { catch_up(edit connection, viewer, is_signed_in: true) }
+    if Hub.is_due(viewer) {
+      catch_up(edit connection, viewer, is_signed_in: true, may_wait: false)
+    }
   }
 
   Saves.take_answer(viewer) else [:in_doubt]
