@@ -107,10 +107,10 @@ pub spec fn view_count(views: Map<ViewId, View>, viewer: ViewerId) -> Int {
   views.keys().count(id => id.viewer == viewer)
 }
 
-pub fn Board.new(period: Duration) -> Board {
+pub fn Board.new(period: Duration, memory_limit: Size = 0) -> Board {
   claim result.standings.period == period and result.standings.awards.size == 0
 
-  Board { standings: Standings(period) }
+  Board { standings: Standings(period, memory_limit) }
 }
 
 // ## Scores

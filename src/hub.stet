@@ -113,10 +113,10 @@ spec fn State.is_right(self, id: ViewId) -> Bool {
 // The clock has just been read, and the table has no points that had expired by then.
 spec fn State.is_current(self) -> Bool { @is_on_time() and @board.standings.is_current() }
 
-pub fn new(period: Duration, max_connections: Size) -> State {
+pub fn new(period: Duration, max_connections: Size, memory_limit: Size = 0) -> State {
   claim result.board.standings.period == period
 
-  State { board: Board(period), guests: Guests(max_connections) }
+  State { board: Board(period, memory_limit), guests: Guests(max_connections) }
 }
 
 // Moves the time on, and takes a step after it. Returns true if the table is then current.

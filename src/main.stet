@@ -8,6 +8,7 @@ import server/config
 import server/listener
 import ./hub { Hub }
 import ./keeper
+import ./memory
 import ./saves { Saves }
 import ./talk
 import ./turns { Turns }
@@ -33,7 +34,7 @@ fn main() { serve(talk.options) }
 fn serve(limits: listener.Options) {
   options = cli.read<Options>("leaderboard")
   tokens = config.tokens_from_env("TOKENS")  // The games that may change the table.
-  with Hub = hub.new(options.period, limits.effective_max_connections()),
+  with Hub = hub.new(options.period, limits.effective_max_connections(), Size(memory.limit())),
       Turns = turns.new(),
       Saves = saves.new() {
     has_listened = if options.data is some(folder) {

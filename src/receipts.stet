@@ -6,10 +6,12 @@ import ./players { Points }
 import ./postings { IdUse, Posting, ScoreId }
 import ./shelves { Shelves }
 
+const shelf_count = 256
+
 pub data Receipt { name: Text, points: Points, expires: MonotonicTime }
 
 pub type Receipts {
-  by_id: Shelves<Receipt> = Shelves(),
+  by_id: Shelves<Receipt> = Shelves(shelf_count),
   oldest_first: BlockQueue<(ScoreId, MonotonicTime)> = BlockQueue(),
 }
 

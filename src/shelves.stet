@@ -5,22 +5,21 @@ must only panic explicitly
 import crc
 import ./trimmer { Trimmer }
 
-const shelf_count = 256
-
 data Shelf<V> { entries: Map<Text, V> = Map(), trimmer: Trimmer = Trimmer() }
 
 pub type Shelves<V> { shelves: List<Shelf<V>> }
-  claim @shelves.size == shelf_count
+  claim @shelves.size > 0
 
-fn shelf_of(key: Str) -> Size { Int(crc.crc32c(0, key)) % shelf_count }
+fn Shelves.shelf_of(self, key: Str) -> Size { Int(crc.crc32c(0, key)) % @shelves.size }
 
-pub fn Shelves.new<V>() -> Shelves<V> {
+pub fn Shelves.new<V>(shelf_count: Size) -> Shelves<V> {
+  proved require shelf_count > 0
   claim every key: Text { result.get(key) is none }
 
   Shelves { shelves: List.filled_by(shelf_count, _ => Shelf {}) }
 }
 
-pub fn Shelves.get(self, key: Str) -> read V? { @shelves[shelf_of(key)].entries.get(key) }
+pub fn Shelves.get(self, key: Str) -> read V? { @shelves[@shelf_of(key)].entries.get(key) }
 
 pub fn Shelves.put(edit self, key: Str, take value: V) {
   claim identical(@get(key), some(value))
@@ -28,7 +27,7 @@ pub fn Shelves.put(edit self, key: Str, take value: V) {
     other == key or identical(@get(other), (old self).get(other))
   }
 
-  @shelves[shelf_of(key)].entries[key] = value
+  @shelves[@shelf_of(key)].entries[key] = value
 }
 
 pub fn Shelves.remove(edit self, key: Str) -> V? {
@@ -37,7 +36,7 @@ pub fn Shelves.remove(edit self, key: Str) -> V? {
     other == key or identical(@get(other), (old self).get(other))
   }
 
-  edit shelf = @shelves[shelf_of(key)]
+  edit shelf = @shelves[@shelf_of(key)]
   value = try shelf.entries.swap_remove(key)
   shelf.trimmer.trim(edit shelf.entries)
   value

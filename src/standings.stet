@@ -5,37 +5,35 @@
 // Their awards stay in the ledger until they expire, so it needs neither a search nor memory.
 must only panic explicitly
 
-import ./awards { Award, agree_from, is_total, points_of, without }
+import ./awards { Award, agree_from, is_total, without }
 import ./ledger { Chain, Ledger }
 import ./players { Move, Player, Points, Score }
 import ./ranking { Ranking, is_move }
 import ./shelves { Shelves }
 
-data Tally { score: Score, chain: Chain }
+// A small Map wastes more room than a large one, so a shelf has up to about a million players.
+const memory_per_shelf = 256 << 20
 
 pub type Standings {
   pub readonly period: Duration,
   pub readonly time: MonotonicTime = MonotonicTime.distant_past(),
   pub readonly ledger: Ledger = Ledger(),
   pub readonly ranking: Ranking = Ranking(),
-  tallies: Shelves<Tally> = Shelves(),
+  chains: Shelves<Chain>,
 
   // Every award that hasn't been removed, however old. Expiry never changes this.
   pub readonly awards: ProofOnly<List<Award>> = proof_only([]),
 }
   // The table has everyone who has a chain, with the sum of its points, and nobody else.
   claim every player: Player {
-    @ranking.table().has(player) == (@tallies.get(player.name)?.score == player.score)
+    @ranking.table().has(player) == (@chains.get(player.name)?.points == player.score)
   }
   claim every name: Text {
-    if @tallies.get(name) is some(tally) {
-      @ledger.has_chain(name, tally.chain, @time)
-        and tally.score == points_of(@ledger.awards_from(tally.chain), name)
-    }
+    if @chains.get(name) is some(chain) { @ledger.has_chain(name, chain) }
   }
   // A chain has no points that were removed, and lacks only those that have expired.
   claim every name: Text {
-    agree_from(@awards, @ledger.awards_from(@tallies.get(name)?.chain), name, @time)
+    agree_from(@awards, @ledger.awards_from(@chains.get(name)), name, @time)
   }
   claim every method { @period == old @period }
   claim every method except [advance] { @time == old @time }
@@ -59,13 +57,13 @@ pub spec fn has_moved(before: Standings, after: Standings, move: Move?) -> Bool 
   }
 }
 
-pub fn Standings.new(period: Duration) -> Standings {
+pub fn Standings.new(period: Duration, memory_limit: Size = 0) -> Standings {
   claim result.period == period and result.awards.size == 0
 
-  Standings { period }
+  Standings { period, chains: Shelves(1 + memory_limit / memory_per_shelf) }
 }
 
-pub fn Standings.score_of(self, name: Str) -> Score? { @tallies.get(name)?.score }
+pub fn Standings.score_of(self, name: Str) -> Score? { @chains.get(name)?.points }
 
 // The table stays as it is, and so may be behind.
 pub fn Standings.advance(edit self, now: MonotonicTime) {
@@ -92,13 +90,13 @@ pub fn Standings.add(edit self, name: Str, points: Points, arrived: MonotonicTim
     identical(self, old self)
   }
 
-  before = @tallies.get(name).map(tally => copy tally)
-  score = try Score.of((before?.score else 0) + points)
+  before = copy @chains.get(name)
+  if (before?.points else 0) + points > players.max_score { return none }
   expires = arrived + @period
-  chain = @ledger.add(name, points, expires, before?.chain, @time)
+  chain = @ledger.add(name, points, expires, before)
   @awards = proof_only(@awards + [Award { name, points, expires }])
-  @tallies.put(name, Tally { score, chain })
-  move = Move { name, from: before?.score, to: score }
+  @chains.put(name, chain)
+  move = Move { name, from: before?.points, to: chain.points }
   @ranking.apply(move)
   move
 }
@@ -114,8 +112,8 @@ pub fn Standings.remove(edit self, name: Str) -> Move? {
   }
 
   @awards = proof_only(without(@awards, name))
-  tally = try @tallies.remove(name)
-  move = Move { name, from: tally.score, to: none }
+  chain = try @chains.remove(name)
+  move = Move { name, from: chain.points, to: none }
   @ranking.apply(move)
   move
 }
@@ -124,17 +122,17 @@ pub fn Standings.remove(edit self, name: Str) -> Move? {
 pub fn Standings.expire_player(edit self, name: Str) -> Move? {
   claim @is_current_for(name) and has_moved(old self, self, result)
   claim @ledger.start == (old @ledger).start and @ledger.all == (old @ledger).all
-  claim if @tallies.get(name) is some(tally) { @time < @ledger.all[tally.chain.oldest].expires }
+  claim if @chains.get(name) is some(chain) { @time < @ledger.all[@ledger.oldest(chain)].expires }
 
-  before = copy try @tallies.get(name)
-  rest = @ledger.shorten(name, before.chain, @time)
+  before = copy try @chains.get(name)
+  rest = @ledger.shorten(name, before, @time)
+  if rest == before { return none }
   match rest {
-    some((chain, score)) => @tallies.put(name, Tally { score, chain })
-    none => _ = @tallies.remove(name)
+    some(chain) => @chains.put(name, chain)
+    none => _ = @chains.remove(name)
   }
 
-  if rest?.1 == before.score { return none }
-  move = Move { name, from: before.score, to: rest?.1 }
+  move = Move { name, from: before.points, to: rest?.points }
   @ranking.apply(move)
   move
 }

@@ -16,7 +16,7 @@ test "each award counts for exactly one period" {
   expect standings.moves_by(10s - 1us) == []
   expect standings.moves_by(10s) == [Move { name: "ann", from: 7, to: 2 }]
   expect standings.moves_by(13s) == [Move { name: "ann", from: 2, to: none }]
-  expect standings.ranking.size() == 0 and standings.tallies.is_empty()
+  expect standings.ranking.size() == 0 and standings.chains.is_empty()
 }
 
 test "a player with no points is in the table until their last award expires" {
@@ -54,6 +54,6 @@ test "nothing is kept of a removed player once their period has passed" {
   var standings = Standings(10s)
   for _ in 0..3 { _ = standings.add("mal", 5, at(0s)) }
   _ = standings.remove("mal")
-  expect standings.ranking.size() == 0 and standings.tallies.is_empty()
+  expect standings.ranking.size() == 0 and standings.chains.is_empty()
   expect standings.moves_by(10s) == [] and standings.ledger.size() == 0
 }
