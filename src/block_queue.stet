@@ -107,7 +107,10 @@ pub fn BlockQueue.push_back(edit self, take item: T) {
     prove identical(@blocks.items()[..before.size - 1], before[..before.size - 1])
     proof split_at_ends(@blocks.items())
   } else {
-    @blocks.push_back(Deque.of([item]))
+    var block = Deque<T>()
+    block.reserve(block_size)  // Growing to that size would leave smaller pieces behind.
+    block.push_back(item)
+    @blocks.push_back(block)
   }
 }
 
