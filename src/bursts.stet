@@ -12,11 +12,7 @@ const max_changes_when_full = 64
 // Returns `first`, and the changes that have arrived right behind it. It doesn't wait for more, and
 // leaves any other line unread.
 pub fn gather(edit connection: listener.Connection, game: Str, take first: Change) -> List<Change> {
-  limit = if memory.has_room_for_score(waiting: max_changes) {
-    max_changes
-  } else {
-    max_changes_when_full
-  }
+  limit = if memory.has_room_for_burst(max_changes) { max_changes } else { max_changes_when_full }
 
   var burst: List<Change> = [first]
   while burst.size < limit and find_line_end(edit connection) is some(end) {

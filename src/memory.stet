@@ -16,11 +16,22 @@ pub const per_client = 104 << 10
 // A new player with the longest name and id was measured at about 800 bytes.
 const per_score = 1024
 
+// What a game's connection holds for a change with the longest name and id, until it's answered.
+const per_change = 384
+
 // `waiting` is how many scores have been given room, and have yet to take it.
 pub fn has_room_for_score(waiting: Size = 0) -> Bool {
   config.has_memory_for_growth(
     kept_for_views(Hub.row_counts()) + kept_for_clients(Hub.client_count()) + per_score * waiting
   )
+}
+
+// The runtime stops a connection that holds over an eighth of what's left below 7/8 of the limit.
+// Under a small limit, a burst can pass that while the table still has room for it.
+pub fn has_room_for_burst(change_count: Size) -> Bool {
+  has_room_for_score(waiting: change_count)
+    and (limit() == 0
+      or per_change * change_count <= (limit() / 8 * 7 - (runtime.read(:memory) else 0)) / 8)
 }
 
 // A score that fit under this limit once is always loaded again. A check could refuse it, since the

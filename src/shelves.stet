@@ -5,7 +5,11 @@ must only panic explicitly
 import crc
 import ./trimmer { Trimmer }
 
-data Shelf<V> { entries: Map<Text, V> = Map(), trimmer: Trimmer = Trimmer() }
+// Trimming copies what's left, and has to be safe when memory is full. So it waits until that's
+// little.
+const trim_factor = 8
+
+data Shelf<V> { entries: Map<Text, V> = Map(), trimmer: Trimmer = Trimmer(trim_factor) }
 
 pub type Shelves<V> { shelves: List<Shelf<V>> }
   claim @shelves.size > 0

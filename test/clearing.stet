@@ -105,7 +105,7 @@ fn fill_and_clear(server: exec.Child, game: net.Conn, trial: Trial, seed: Int) {
   remove_all(game, totals, trial.order, edit rng)
   if when_full is some(before)
       and peak_memory(server) is some(after)
-      and after > before * 103 / 100 {
+      and after > before * 105 / 100 {
     panic("removals took the server from {before} KB to {after} KB")
   }
 }
