@@ -396,6 +396,45 @@ test "a damaged folder stops the server before it listens, and is left as it was
   })
 }
 
+// ## A start that fails
+
+// Runs the server on a port that's in use, until it gives up.
+fn start_on_taken_port(period: Str) {
+  _ = scenarios.start_command("--listen 127.0.0.1:8091")
+  wait(100ms)
+  attempt = scenarios.run_command("--listen 127.0.0.1:8091 --data scores/live --period {period}")
+  expect attempt.exit_code == 1 and attempt.stdout == ""
+}
+
+test "a shorter period only applies if the server gets to listen" {
+  with_server("7d", () => {
+    expect send("arena", "score ann 90 m1\n") == "ok 90\n"
+    send_sigterm()
+    wait(2s)
+    start_on_taken_port("1s")
+    start([])
+    expect view() == "view 1 1\nenter 1 ann 90\n"
+    sign_in("arena")
+    expect send("arena", "score ann 90 m1\n") == "ok 90\n"
+
+    for period in ["1s", "7d"] { start(arguments(period)) }
+    expect view("watch top 10") == "view 1 0\n"
+  })
+}
+
+test "nor does a longer one keep any points alive" {
+  with_server("4s", () => {
+    zero = checkpoint().at
+    expect send("arena", "score ann 5\n") == "ok 5\n"
+    send_sigterm()
+    wait_until(zero, 2s)
+    start_on_taken_port("1h")
+    wait_until(zero, 6s)
+    start(arguments("1h"))
+    expect view("watch top 10") == "view 1 0\n"
+  })
+}
+
 // ## Removals
 
 test "a removal holds after any restart, and takes nothing that came after it" {
