@@ -398,10 +398,14 @@ test "a damaged folder stops the server before it listens, and is left as it was
 
 // ## A start that fails
 
-// Runs the server on a port that's in use, until it gives up.
-fn start_on_taken_port(period: Str) {
+fn take_other_port() {
   _ = scenarios.start_command("--listen 127.0.0.1:8091")
   wait(100ms)
+}
+
+// Runs the server on a port that's in use, until it gives up.
+fn start_on_taken_port(period: Str) {
+  take_other_port()
   attempt = scenarios.run_command("--listen 127.0.0.1:8091 --data scores/live --period {period}")
   expect attempt.exit_code == 1 and attempt.stdout == ""
 }
@@ -432,6 +436,43 @@ test "nor does a longer one keep any points alive" {
     wait_until(zero, 6s)
     start(arguments("1h"))
     expect view("watch top 10") == "view 1 0\n"
+  })
+}
+
+type Obstacle = taken_port | full_disk | failing_syncs(after: Int)
+
+test "whatever a start gives up at, the next finds what it would have without it" {
+  set_time_limit(120s)
+  with_server("20s", () => {
+    zero = checkpoint().at
+    expect send("arena", "score ann 90 m1\n") == "ok 90\n"
+    if each(true, false) { send_sigterm() } else { kill() }
+    wait(2s)
+
+    obstacles: List<Obstacle> =
+      [:taken_port, :full_disk] + List.filled_by(8, n => :failing_syncs(n))
+    match each(obstacles) {
+      :taken_port => take_other_port()
+      :full_disk => set_disk_fault(:full)
+      :failing_syncs(after) => set_disk_fault(:error_after(after), optional: true)
+    }
+
+    // The mistake may be in the period or in the date.
+    (period, date_error) = each(("1s", 0s), ("1h", 0s), ("20s", 1h))
+    move_clock(date_error)
+    attempt =
+      scenarios.start_command("--listen 127.0.0.1:8091 --data scores/live --period {period}")
+    exit_code = attempt.wait_for_exit(1s)
+    set_disk_fault(:ok)
+    if attempt.stdout().contains("listening") { return }
+    expect exit_code == 1
+    move_clock(-date_error)
+    if each(true, false) { power_loss() }
+
+    (time, expected) = each((19s, "view 1 1\nenter 1 ann 90\n"), (21s, "view 1 0\n"))
+    wait_until(zero, time)
+    start(arguments("1h"))
+    expect view() == expected
   })
 }
 
