@@ -6,6 +6,7 @@ import ./batch { Batch }
 import ./folder { Span }
 import ./hub { Hub }
 import ./journal { Journal, NotSaved }
+import ./launch { Launch }
 import ./memory
 import ./postings { Change, Outcome, Posting }
 import ./saves { Burst, Saves }
@@ -37,6 +38,9 @@ TooLarge is Shown {
 
 // Puts the saved scores that still count in the table.
 pub fn open(path: Path, period: Duration) -> Keeper {
+  // The start may yet fail, so it saves nothing and gives back no space.
+  claim Journal.append never called and folder.trim never called
+
   var saved = journal.open(path)
   timeline = Timeline(saved.last_mark, period, Clock.now(), Clock.monotonic())
   saved.replay(timeline.start, record => {
@@ -50,22 +54,39 @@ pub fn open(path: Path, period: Duration) -> Keeper {
     _ = Hub.tick()  // Some of them may expire while the rest are read.
   })
 
-  is_new_period = saved.last_mark is some(last) and last.period != period
-  var keeper = Keeper { journal: saved, timeline, last_write: timeline.started }
+  Keeper { journal: saved, timeline, last_write: timeline.started }
+}
 
-  // Viewers can be served from a full disk, but not by a period that a restart would forget.
-  if keeper.write(Clock.monotonic(), []) is some(failure) {
-    if is_new_period or failure.cause.reason is not :full | :too_large { fail failure.cause }
+// Saves the start's time and period, which expires for good whatever they leave out.
+fn Keeper.save_start(edit self) {
+  is_new_period = @journal.last_mark is some(last) and last.period != @timeline.start.period
+
+  // Viewers can be served from a full disk, but not by a period that a restart would forget. If a
+  // restart might find the write, it's too late to give up.
+  if @write(Clock.monotonic(), []) is some(failure)
+      and failure.is_certain
+      and (is_new_period or failure.cause.reason is not :full | :too_large) {
+    fail failure.cause
   }
 
   // After a long stop, there may be a great deal to remove.
-  _ = trim(path, keeper.span())
-  keeper
+  span = @span()
+  _ = trim(@journal.path, span)
 }
 
 // Saves scores, and gives back the space of those that expire, until it's canceled. Those are
 // separate tasks, so that no score waits for a removal.
 pub fn Keeper.run(edit self) {
+  // A server that never gets its port leaves the saved scores as they were.
+  claim before Journal.append(_, _, _, _) { launch.wait_for_port() returned true }
+
+  if not launch.wait_for_port() { return }
+  as_cleanup(() => @save_start()) catch cause {
+    Log.line("error: {cause}")
+    tasks.quit(1)
+  }
+
+  Launch.note_saved()
   path = copy @journal.path
   with Needed = NeededSpan { span: @span() } {
     tasks.cancel_when(() => @keep_saving(), () => keep_trimming(path))

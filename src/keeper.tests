@@ -399,14 +399,14 @@ test "a damaged folder stops the server before it listens, and is left as it was
 // ## A start that fails
 
 fn take_other_port() {
-  _ = scenarios.start_command("--listen 127.0.0.1:8091")
+  _ = scenarios.start_command("--listen 127.0.0.1:9000")
   wait(100ms)
 }
 
 // Runs the server on a port that's in use, until it gives up.
 fn start_on_taken_port(period: Str) {
   take_other_port()
-  attempt = scenarios.run_command("--listen 127.0.0.1:8091 --data scores/live --period {period}")
+  attempt = scenarios.run_command("--listen 127.0.0.1:9000 --data scores/live --period {period}")
   expect attempt.exit_code == 1 and attempt.stdout == ""
 }
 
@@ -461,7 +461,7 @@ test "whatever a start gives up at, the next finds what it would have without it
     (period, date_error) = each(("1s", 0s), ("1h", 0s), ("20s", 1h))
     move_clock(date_error)
     attempt =
-      scenarios.start_command("--listen 127.0.0.1:8091 --data scores/live --period {period}")
+      scenarios.start_command("--listen 127.0.0.1:9000 --data scores/live --period {period}")
     exit_code = attempt.wait_for_exit(1s)
     set_disk_fault(:ok)
     if attempt.stdout().contains("listening") { return }

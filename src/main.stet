@@ -8,6 +8,7 @@ import server/config
 import server/listener
 import ./hub { Hub }
 import ./keeper
+import ./launch { Launch }
 import ./memory
 import ./saves { Saves }
 import ./talk
@@ -36,7 +37,8 @@ fn serve(limits: listener.Options) {
   tokens = config.tokens_from_env("TOKENS")  // The games that may change the table.
   with Hub = hub.new(options.period, limits.effective_max_connections(), Size(memory.limit())),
       Turns = turns.new(),
-      Saves = saves.new() {
+      Saves = saves.new(),
+      Launch = launch.new() {
     has_listened = if options.data is some(folder) {
       var table_keeper = keeper.open(folder.path(), options.period)
       tasks.race(() => table_keeper.run(), () => listen(options, limits, tokens)).1
@@ -54,7 +56,10 @@ fn listen(options: Options, limits: listener.Options, tokens: config.Tokens) -> 
     options.listen.host,
     options.listen.port,
     limits,
-    port => Console.line("listening on {options.listen.line_with_port(port)}"),
+    port => {
+      if options.data is not none { launch.wait_until_saved() }
+      Console.line("listening on {options.listen.line_with_port(port)}")
+    },
     connection => talk.handle_connection(edit connection, tokens, options.data is not none),
     talk.send_goodbye,
     background: () => hub.tick_every(options.tick),
