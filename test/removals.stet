@@ -7,7 +7,7 @@ import ./stalls { gather, lurk, stall }
 const longest_wait = 250ms
 
 // Gives a point to each of many new players until one is refused, and returns those that got in.
-fn fill_table(game: net.Conn, name_size: Size) -> List<Text> {
+pub fn fill_table(game: net.Conn, name_size: Size) -> List<Text> {
   var players = List<Text>()
   for first in 0..2_000_000 by 1000 {
     names = List.filled_by(1000, i => (first + i).zero_pad(name_size))
