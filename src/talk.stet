@@ -413,6 +413,11 @@ fn watch(viewer: ViewerId, query: Query, detail: Detail) -> Text {
     owner == viewer and wanted == query and shown == detail
   }
 
+  // However little memory there is, anyone who has been let in can have one small view.
+  claim if Hub.watch never called {
+    query.capacity() > 11 or (last Hub.is_watching(asker) returned true and asker == viewer)
+  }
+
   // The reply has the view's rows, or says why there's no view.
   claim if Hub.watch never called { result == "error full\n" }
   claim every Hub.watch(_, _, _) returned outcome {

@@ -1,7 +1,8 @@
 // Runs the built server, fills its memory with players, and then has viewers open small views.
 import net
 import settings
-import ./harness { ask, ask_and_sync, kill, read_some, sign_in, start_server, stop }
+import system
+import ./harness { ask, ask_and_sync, kill, read_some, sign_in, start_server, stop, with_server }
 import ./removals { fill_table }
 
 fn enter_lines(names: [Text], ending: Str = "") -> Text {
@@ -49,7 +50,33 @@ fn check_forty_viewers(port: net.Port) {
   stop(server)
 }
 
+// Whoever gets in, before the table fills or after, can open a small view of any kind.
+fn check_everyone(port: net.Port, memory: system.Setting, name_size: Size, early_count: Size) {
+  with_server(port, "1h", memory, game => {
+    var crowd = List.filled_by(early_count, _ => net.connect("127.0.0.1", port))
+    for viewer in crowd { _ = ask_and_sync(viewer, "") }
+    players = fill_table(game, name_size)
+    loop {
+      viewer = net.connect("127.0.0.1", port)
+      if ask(viewer, ["sync\n"]) == ["bye full"] { break }
+      crowd.push(viewer)
+    }
+
+    queries = ["top 11", "around {players[5]} 5", "friends {players[..11].join(" ")}"]
+    crowd.push(sign_in(port))
+    for i, viewer in crowd {
+      expect_view(viewer, "watch {queries[i % 3]}", "view 1 11\n{enter_lines(players[..11])}")
+    }
+  })
+}
+
 fn main() {
   port = settings.port("PORT") else panic("PORT isn't set")
   check_forty_viewers(port)
+  for name_size in [8, 64] {
+    for early_count in [0, 30] {
+      check_everyone(port, "16M", name_size, early_count)
+      check_everyone(port, "42M", name_size, early_count)
+    }
+  }
 }
