@@ -13,6 +13,9 @@ const growth_per_row = 128
 // up to 121 KB. This covers that, less the 22 KB that a caller can hold before it's let in.
 pub const per_client = 104 << 10
 
+// That leaves room for one view of this many rows, which needs no check of its own.
+pub const rows_per_client = 11
+
 // A new player with the longest name and id was measured at about 800 bytes.
 const per_score = 1024
 

@@ -406,16 +406,20 @@ fn save_changes(
 }
 
 fn watch(viewer: ViewerId, query: Query, detail: Detail) -> Text {
-  // The view is asked for once if there's memory for it, and otherwise not at all.
-  claim Hub.watch.calls.size == Int(config.has_memory_for_growth returned true)
-  claim config.has_memory_for_growth called
-  claim before Hub.watch(owner, wanted, shown) {
-    owner == viewer and wanted == query and shown == detail
-  }
-
   // However little memory there is, anyone who has been let in can have one small view.
   claim if Hub.watch never called {
     query.capacity() > 11 or (last Hub.is_watching(asker) returned true and asker == viewer)
+  }
+
+  // The view is asked for once if it's that small one or there's memory for it, and otherwise not
+  // at all.
+  claim Hub.watch.calls.size == Int(
+    (query.capacity() <= 11 and Hub.is_watching(viewer: viewer) returned false)
+      or config.has_memory_for_growth returned true
+  )
+  claim query.capacity() <= 11 or config.has_memory_for_growth called
+  claim before Hub.watch(owner, wanted, shown) {
+    owner == viewer and wanted == query and shown == detail
   }
 
   // The reply has the view's rows, or says why there's no view.
@@ -428,7 +432,8 @@ fn watch(viewer: ViewerId, query: Query, detail: Detail) -> Text {
     }
   }
 
-  if not memory.has_room_for_view() { return "error full\n" }
+  has_room_kept = query.capacity() <= memory.rows_per_client and not Hub.is_watching(viewer)
+  if not has_room_kept and not memory.has_room_for_view() { return "error full\n" }
   protocol.view_text(Hub.watch(viewer, query, detail) else return "error too-many-views\n")
 }
 
