@@ -1,4 +1,5 @@
 // These tests run the real main with --data, on a simulated disk, network and clock.
+import io
 import tasks
 import server/scenarios {
   checkpoint, count_files_containing, kill, move_clock, power_loss, send_sigterm, set_disk_fault,
@@ -473,6 +474,74 @@ test "whatever a start gives up at, the next finds what it would have without it
     wait_until(zero, time)
     start(arguments("1h"))
     expect view() == expected
+  })
+}
+
+// ## A folder that's changed under the server
+
+type Files = Map<Text, List<u8>>
+
+fn files_in(folder: Path = "scores/live") -> Files {
+  scenarios.main_host().run_function(() => {
+    Map.of(io.list_names(folder), name => (name, io.read("{folder}/{name}")))
+  })
+}
+
+fn replace_files(files: Files) {
+  for name, _ in files_in() { scenarios.remove_file("scores/live/{name}") }
+  for name, contents in files { scenarios.write_file("scores/live/{name}", contents) }
+}
+
+fn move(from: Path, to: Path) {
+  scenarios.main_host().run_function(() => io.rename(from, to))
+}
+
+fn expect_five_refusals() {
+  for _ in 0..5 {
+    expect send("arena", "score cy 5\n") == "error not-saved\n"
+    wait(1s)
+  }
+}
+
+test "a backup that's put in place, or nothing at all, stops the scores and is left alone" {
+  with_server("1h", () => {
+    expect send("arena", "score ann 90\n") == "ok 90\n"
+    send_sigterm()
+    (backup, expected) =
+      each<(Files, Str)>((files_in(), "view 1 1\nenter 1 ann 90\n"), (Map(), "view 1 0\n"))
+    start([])
+    sign_in("arena")
+    expect send("arena", "score bob 70\n") == "ok 70\n"
+    wait(3s)
+
+    replace_files(backup)
+    expect_five_refusals()
+    expect send("arena", "remove bob\n") == "error not-saved\n"
+    expect view() == "view 1 2\nenter 1 ann 90\nenter 2 bob 70\n"
+    send_sigterm()
+    expect files_in() == backup
+    start([])
+    expect view() == expected
+  })
+}
+
+test "a server whose folder is moved away doesn't write in the one that takes its place" {
+  with_server("1h", () => {
+    expect send("arena", "score ann 90\n") == "ok 90\n"
+    wait(3s)
+    move("scores/live", "scores/moved")
+    second = scenarios.start_command("--listen 127.0.0.1:9000 --data scores/live")
+    wait(1s)
+    scenarios.connect_to("other", 9000)
+    expect send("other", "auth {arena_token}\nscore bob 70\n") == "ok\nok 70\n"
+    expect_five_refusals()
+    second.signal(:term)
+    expect second.wait_for_exit(5s) == 0
+
+    start([])
+    expect view() == "view 1 1\nenter 1 bob 70\n"
+    start(["--listen", "127.0.0.1:8090", "--data", "scores/moved"])
+    expect view() == "view 1 1\nenter 1 ann 90\n"
   })
 }
 
