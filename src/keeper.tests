@@ -545,6 +545,97 @@ test "a server whose folder is moved away doesn't write in the one that takes it
   })
 }
 
+type Meddling =
+  | remove_one(at: Size)
+  | overwrite_one(at: Size)
+  | add_one(name: Text)
+  | copy_of_folder
+  | no_folder
+
+// The folder has two files of scores, and then the one named keep-….
+fn meddle(how: Meddling) {
+  files = files_in()
+  expect files.size == 3
+  match how {
+    :remove_one(at) => scenarios.remove_file("scores/live/{files.key_at(at)}")
+    :overwrite_one(at) =>
+      scenarios.write_file("scores/live/{files.key_at(at)}", files.value_at(at).reversed())
+    :add_one(name) => scenarios.write_file("scores/live/{name}", [])
+    :copy_of_folder => {
+      move("scores/live", "scores/moved")
+      for name, contents in files { scenarios.write_file("scores/live/{name}", contents) }
+    }
+    :no_folder => move("scores/live", "scores/moved")
+  }
+}
+
+test "however the files are changed, nothing new is taken, the log says why, and they're left alone" {
+  set_time_limit(120s)
+  with_server("20s", () => {
+    expect send("arena", "score ann 90 m1\n") == "ok 90\n"
+    restart(:kill)
+    sign_in("arena")
+    expect send("arena", "score bob 70\n") == "ok 70\n"
+    wait(3s)
+    was_failing = each(false, true)
+    if was_failing {
+      set_disk_fault(:full)
+      expect send("arena", "score cy 5\n") == "error not-saved\n"
+      set_disk_fault(:ok)
+    }
+
+    since = checkpoint()
+    how = each<Meddling>(
+      :remove_one(0),
+      :remove_one(1),
+      :remove_one(2),
+      :overwrite_one(0),
+      :overwrite_one(1),
+      :add_one("000000000099.scores"),
+      :add_one("keep-000000000001-000000000099"),
+      :copy_of_folder,
+      :no_folder,
+    )
+    meddle(how)
+    watched: Path = if how is :no_folder { "scores/moved" } else { "scores/live" }
+    before = files_in(watched)
+    for command in ["score cy 5 m2\n", "remove bob\n", "remove nobody\n", "score cy 5\n"] {
+      expect send("arena", command) == "error not-saved\n"
+    }
+
+    expect send("arena", "score ann 90 m1\n") == "ok 90\n"
+    expect since.was_logged("the data folder isn't as this server left it")
+    expect view() == "view 1 2\nenter 1 ann 90\nenter 2 bob 70\n"
+
+    wait(22s)
+    expect send("fan", "").contains("leave bob")
+    send_sigterm()
+    expect files_in(watched) == before and since.exit_codes() == [0]
+  })
+}
+
+test "scores are taken again once the folder is back, and other files in it don't matter" {
+  with_server("1h", () => {
+    expect send("arena", "score ann 90\n") == "ok 90\n"
+    move("scores/live", "scores/moved")
+    expect_five_refusals()
+    move("scores/moved", "scores/live")
+    scenarios.write_file("scores/live/notes.txt", "x")
+    expect send("arena", "score bob 70\n") == "ok 70\n"
+    restart(:power_cut)
+    expect view() == "view 1 2\nenter 1 ann 90\nenter 2 bob 70\n"
+  })
+}
+
+test "a score isn't confirmed if its file goes while it's being written" {
+  with_server("1h", () => {
+    set_disk_fault(:slow(2s))
+    expect send("arena", "score ann 90\n") == ""
+    replace_files(Map())
+    expect send("arena", "", 5s) == "bye not-saved\n" and files_in().is_empty()
+  })
+}
+
 // ## Removals
 
 test "a removal holds after any restart, and takes nothing that came after it" {
