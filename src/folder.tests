@@ -11,7 +11,28 @@ test "a trim removes the segments before the span, and nothing else, even on a f
   Fs.fullness = :full
   if each(true, false) { Disk.open.answer_next(:failed(:full)) }
   span = Span { first: 9, last: 12 }
-  trim("data", span)
+  place = Place {
+    path: "data",
+    identity: io.stat("data") else never,
+    span: Span { first: 1, last: 0 },
+  }
+
+  place.note(span)
+  Place { ..place, span }.trim()
   expect list("data") == Listing { segments: [9, 10], spans: [span] }
   expect io.list_names("data").size == 5
+}
+
+test "a trim leaves alone the files that have taken the place of the server's" {
+  io.make_folders("data")
+  io.save(segment_path("data", 1), "x")
+  io.save(span_path("data", Span { first: 1, last: 3 }), [])
+  place = Place {
+    path: "data",
+    identity: io.stat("data") else never,
+    span: Span { first: 9, last: 12 },
+  }
+
+  expect place.trim() fails io.Error { reason: :changed, .. }
+  expect io.list_names("data").size == 2
 }

@@ -7,7 +7,8 @@ must only panic explicitly
 import cores
 import file_changes
 import io
-import ./folder { Span, segment_path, span_path }
+import ./folder { Place, Span, segment_path, span_path }
+import ./inventory { Inventory }
 import ./postings { Change, ScoreId }
 import ./records { Record }
 import ./timeline { Mark }
@@ -32,6 +33,7 @@ data Doubts { ids: Set<ScoreId> = Set(), removed: Set<Text> = Set() }
 pub type Journal {
   pub readonly path: Path,
   lock: io.Lock,
+  inventory: Inventory,
   segments: List<Segment> = [],
   last_number: Size,
   pub readonly last_mark: Mark? = none,
@@ -71,7 +73,9 @@ pub fn open(path: Path) -> Journal {
   last_number = Size.of(span.first - 1) else fail damage(path, span.first, "is misnamed")
   if firsts.first() != span.first { fail damage(path, span.first, "is missing") }
 
-  var journal = Journal { path, lock, last_number, repair: :start_segment }, is_cut_short = false
+  found = Inventory(path, span, firsts)
+  var journal = Journal { path, lock, inventory: found, last_number, repair: :start_segment }
+  var is_cut_short = false
   for at, first in firsts {
     journal.note_segment(first)
     is_cut_short = read_segment(path, first, firsts.get(at + 1), record => {
@@ -195,7 +199,7 @@ pub fn Journal.append(edit self, mark: Mark, changes: [Change], memory_limit: In
   data = records.encode(record)
   is_new = @is_segment_done(mark)
   (first, at) = if is_new { (record.number, 0) } else { (@newest(), @size) }
-  write(segment_path(@path, first), at, data, is_new) catch failure {
+  @write_segment(first, at, data, is_new) catch failure {
     @repair = :start_segment
     if failure.is_certain { fail failure }
     @doubts = doubts_of(changes)
@@ -207,6 +211,22 @@ pub fn Journal.append(edit self, mark: Mark, changes: [Change], memory_limit: In
   @note_record(record)
   @size += data.size
 }
+
+// If the folder is changed meanwhile, the record may be in a file that comes back later.
+fn Journal.write_segment(edit self, first: Size, at: Size, data: [u8], is_new: Bool)
+    fails NotSaved {
+  @inventory.expect_segment(first, least_size: at)
+  write(segment_path(@path, first), at, data, is_new) catch failure {
+    @inventory.check() catch _ {}  // This notes what's left of the write.
+    fail failure
+  }
+
+  @inventory.expect_segment(first, least_size: at + data.size)
+  @inventory.check() catch cause { fail NotSaved { cause, is_certain: false } }
+}
+
+// Fails with :changed if the folder isn't as this server left it.
+pub fn Journal.check(edit self) fails io.Error { @inventory.check() }
 
 fn Journal.next_number(self) -> Size { Size.of(@last_number + 1) else panic("the count fits") }
 
@@ -243,7 +263,9 @@ fn open_at_end(path: Path, size: Size, is_new: Bool) -> io.File {
   file
 }
 
+// Fails, and changes nothing, if the folder isn't as this server left it.
 fn Journal.mend(edit self) fails io.Error {
+  @inventory.check()
   repair = @repair else return
   (first, data) = match repair {
     :start_segment => (@next_number(), List<u8>())
@@ -251,10 +273,12 @@ fn Journal.mend(edit self) fails io.Error {
   }
 
   path = segment_path(@path, first)
+  @inventory.expect_segment(first, least_size: 0)
   cores.without_blocking(() => io.save(path, data)) catch cores.Interrupted(_) {
     fail io.error(path, :canceled)
   }
 
+  @inventory.check()
   @note_segment(first)
   if repair is :move_to_segment(last) { @note_record(last) }
   (@size, @repair, @doubts) = (data.size, none, Doubts {})
@@ -266,6 +290,12 @@ pub fn Journal.is_in_doubt(self, change: Change) -> Bool {
     :score(posting) => posting.id is some(id) and @doubts.ids.has(id)
     :removal(name) => @doubts.removed.has(name)
   }
+}
+
+// Notes in the folder which records it still has to hold, and returns the place to trim.
+pub fn Journal.note_span(edit self, span: Span) -> Place {
+  @inventory.note_span(span)
+  @inventory.place
 }
 
 // Forgets the segments whose scores have all expired, and returns the span that's left.

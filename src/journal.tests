@@ -25,12 +25,17 @@ fn Journal.add(edit self, name: Str, seconds: Int = 0) {
   @append(mark(seconds), [change_for(name)], memory_limit: 100 << 20)
 }
 
+fn Journal.trim(edit self, seconds: Int) {
+  span = @expire(mark(seconds))
+  @note_span(span).trim()
+}
+
 // Each run gets a segment of its own.
 fn save_runs(runs: [List<Text>]) {
   for names in runs {
     var journal = open("data")
     for name in names { journal.add(name) }
-    folder.trim("data", journal.expire(mark(0)))
+    journal.trim(0)
   }
 }
 
@@ -146,7 +151,7 @@ test "a segment goes once its last score has expired" {
   var journal = open("data")
   for seconds in [0, 9, 10, 19, 20] { journal.add("{seconds}", seconds) }
   expect journal.expire(mark(18)) == Span { first: 1, last: 5 }
-  folder.trim("data", journal.expire(mark(20)))
+  journal.trim(20)
   _ = take journal
   expect folder.list("data").segments == [3, 5] and saved_names(20) == ["19", "20"]
 }

@@ -1,9 +1,10 @@
 // Keeps the table on the disk. One task saves every game's scores and removals, many to a write,
 // and each only reaches the table once it's saved. So a write that fails leaves nothing to undo.
 import cores
+import io
 import tasks
 import ./batch { Batch }
-import ./folder { Span }
+import ./folder { Place, Span }
 import ./hub { Hub }
 import ./journal { Journal, NotSaved }
 import ./launch { Launch }
@@ -25,8 +26,11 @@ pub type Keeper {
   timeline: Timeline,
   last_write: MonotonicTime,
   marked_count: Size? = none,  // The scores in the table, if the last write was a mark by itself.
-  is_failing: Bool = false,
+  last_span_note: MonotonicTime,
+  trouble: Trouble? = none,
 }
+
+type Trouble = failing_disk | changed_folder
 
 pub data TooLarge {}
 
@@ -39,7 +43,7 @@ TooLarge is Shown {
 // Puts the saved scores that still count in the table.
 pub fn open(path: Path, period: Duration) -> Keeper {
   // The start may yet fail, so it saves nothing and gives back no space.
-  claim Journal.append never called and folder.trim never called
+  claim Journal.append never called and Journal.note_span never called
 
   var saved = journal.open(path)
   timeline = Timeline(saved.last_mark, period, Clock.now(), Clock.monotonic())
@@ -54,7 +58,12 @@ pub fn open(path: Path, period: Duration) -> Keeper {
     _ = Hub.tick()  // Some of them may expire while the rest are read.
   })
 
-  Keeper { journal: saved, timeline, last_write: timeline.started }
+  Keeper {
+    journal: saved,
+    timeline,
+    last_write: timeline.started,
+    last_span_note: timeline.started,
+  }
 }
 
 // Saves the start's time and period, which expires for good whatever they leave out.
@@ -70,8 +79,7 @@ fn Keeper.save_start(edit self) {
   }
 
   // After a long stop, there may be a great deal to remove.
-  span = @span()
-  _ = trim(@journal.path, span)
+  if @note_span() is some(place) { _ = trim(place) }
 }
 
 // Saves scores, and gives back the space of those that expire, until it's canceled. Those are
@@ -87,14 +95,11 @@ pub fn Keeper.run(edit self) {
   }
 
   Launch.note_saved()
-  path = copy @journal.path
-  with Needed = NeededSpan { span: @span() } {
-    tasks.cancel_when(() => @keep_saving(), () => keep_trimming(path))
-  }
+  with Trimming = Errands {} { tasks.cancel_when(() => @keep_saving(), keep_trimming) }
 
   as_cleanup(() => {
     _ = @write(Clock.monotonic(), [])
-    _ = trim(path, @span())
+    if @note_span() is some(place) { _ = trim(place) }
   })
 }
 
@@ -106,7 +111,11 @@ fn Keeper.keep_saving(edit self) {
     }
 
     if Clock.monotonic() - @last_write >= mark_interval { @write_mark_if_due() }
-    Needed.set(@span())
+    if Clock.monotonic() - @last_span_note >= trim_interval
+        and @span() != Trimming.last_done()
+        and as_cleanup(() => @note_span()) is some(place) {
+      Trimming.ask(place)
+    }
   }
 }
 
@@ -140,7 +149,14 @@ fn Keeper.save(edit self, bursts: [Burst]) {
   // A repeat needs no write, unless it's of a change that may not be saved.
   needs_write = not batch.changes.is_empty()
     or bursts.any(burst => burst.changes.any(change => @journal.is_in_doubt(change)))
-  failure = if needs_write { @commit(batch.changes) } else { none }
+  failure = if needs_write {
+    @commit(batch.changes)
+  } else if outcomes.any(list => list.any(outcome => outcome is not :counts(_) | :id_used)) {
+    @check_folder()
+  } else {
+    none
+  }
+
   for at, burst in bursts {
     Saves.answer(burst.sender, match failure {
       none => outcomes[at]
@@ -169,19 +185,42 @@ fn Keeper.commit(edit self, changes: [Change]) -> NotSaved? {
   none
 }
 
-// Returns the failure, if there is one. Only the first of a series is logged.
+// Returns the failure, if there is one.
 fn Keeper.write(edit self, now: MonotonicTime, changes: [Change]) -> NotSaved? {
   count = Hub.score_count()
   (@last_write, @marked_count) = (now, none)
   @journal.append(@timeline.mark(now, Clock.now()), changes, memory.limit()) catch failure {
-    if not replace(edit @is_failing, true) { Log.line("can't save: {failure.cause}") }
+    @report(failure.cause)
     return failure
   }
 
-  if replace(edit @is_failing, false) { Log.line("saving works again") }
+  if @trouble.take() is not none { Log.line("saving works again") }
   if changes.is_empty() { @marked_count = count }
   @last_write = Clock.monotonic()
   none
+}
+
+// While the folder isn't this server's, no other refusal would be true of it.
+fn Keeper.check_folder(edit self) -> NotSaved? {
+  @journal.check() catch cause {
+    if cause.reason is not :changed { return none }
+    @report(cause)
+    return NotSaved { cause, is_certain: true }
+  }
+
+  none
+}
+
+// Only the first of a series is logged.
+fn Keeper.report(edit self, cause: io.Error) {
+  trouble: Trouble = if cause.reason is :changed { :changed_folder } else { :failing_disk }
+  if replace(edit @trouble, trouble) == trouble { return }
+  match trouble {
+    :failing_disk => Log.line("can't save: {cause}")
+    :changed_folder => Log.line(
+      "can't save: the data folder isn't as this server left it: {cause.path} is gone, changed or new"
+    )
+  }
 }
 
 // What was judged may have rested on the rest of the batch, so the answer goes by the table alone.
@@ -192,6 +231,7 @@ fn Keeper.turn_down(self, change: Change, judged: Outcome, failure: NotSaved) ->
     :score(posting) if posting.id is none and judged is :counts(_) and not failure.is_certain =>
       :in_doubt
     :score(posting) => turn_down_score(posting)
+    :removal(_) if failure.cause.reason is :changed => :not_saved
     :removal(name) => if Hub.total_of(name) is none { :no_such_player } else { :not_saved }
   }
 }
@@ -207,27 +247,41 @@ fn turn_down_score(posting: Posting) -> Outcome {
 
 // ## Giving space back
 
-// The records that the folder still has to hold.
-shared port Needed = NeededSpan { get, set }
-
-type NeededSpan { span: Span }
-
-fn NeededSpan.get(self) -> Span { @span }
-
-fn NeededSpan.set(edit self, span: Span) { @span = span }
-
 fn Keeper.span(edit self) -> Span { @journal.expire(@mark_now()) }
 
-fn keep_trimming(path: Path) {
-  var trimmed: Span? = none
-  while tasks.sleep(trim_interval) is :woke {
-    span = Needed.get()
-    if span != trimmed and trim(path, span) { trimmed = span }
+// Returns none if it failed, which leaves the folder valid. The runtime logs a disk's failure.
+fn Keeper.note_span(edit self) -> Place? {
+  @last_span_note = Clock.monotonic()
+  span = @span()
+  @journal.note_span(span) catch _ { none }
+}
+
+// The keeper asks for a trim once it has checked the folder, and again each second until it's done.
+shared port Trimming = Errands { ask, take_next, note_done, last_done }
+
+const trim_asked = tasks.Notify.new()
+
+type Errands { next: Place? = none, done: Span? = none }
+
+fn Errands.ask(edit self, place: Place) {
+  @next = place
+  trim_asked.wake_all()
+}
+
+fn Errands.take_next(edit self) -> Place? { @next.take() }
+
+fn Errands.note_done(edit self, span: Span) { @done = span }
+
+fn Errands.last_done(self) -> Span? { @done }
+
+fn keep_trimming() {
+  while trim_asked.wait_for_item(() => Trimming.take_next()) is :ok(place) {
+    if trim(place) { Trimming.note_done(place.span) }
   }
 }
 
-// Returns false if it failed, which leaves the folder valid. The runtime logs the failure.
-fn trim(path: Path, span: Span) -> Bool {
-  cores.without_blocking(() => folder.trim(path, span)) catch _ { return false }
+// Returns false if it failed, which leaves the folder valid too.
+fn trim(place: Place) -> Bool {
+  cores.without_blocking(() => place.trim()) catch _ { return false }
   true
 }
