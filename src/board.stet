@@ -265,6 +265,8 @@ fn Board.find_disturbed(edit self) {
 
   var trip_count = 0
   while trip_count < max_trips_per_call and @has_moves() {
+    invariant @index.armed.size == (old @index).armed.size - trip_count
+
     @disturbed.add((trip_next(edit @index, edit @moves) else continue).viewer)
     trip_count += 1
   }
@@ -274,6 +276,20 @@ fn Board.find_disturbed(edit self) {
 
 // Disarms a view that the moves may have disturbed, or else forgets a move that has none left.
 fn trip_next(edit index: Index, edit moves: List<Move>?) -> ViewId? {
+  claim index.armed.size == (old index).armed.size - Int(result is not none)
+  claim every id: ViewId {
+    index.armed.get(id) == if result == id { none } else { (old index).armed.get(id) }
+  }
+
+  // A move is only forgotten once it would trip nothing.
+  claim (moves?.size else 0) <= ((old moves)?.size else 0)
+  claim if moves is some(kept) {
+    every _, triggers in index.armed {
+      old moves is some(before)
+        and every move in before { kept.has(move) or not is_tripped(triggers, move) }
+    }
+  }
+
   if edit moves is some(kept) {
     id = index.trip_one(try kept.last())
     if id is none { _ = kept.pop() }

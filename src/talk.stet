@@ -52,16 +52,13 @@ pub fn handle_connection(
   claim before remove(name) { is_asked_for(:removal(name)) }
   claim before bursts.gather(_, _, first) { is_asked_for(first) }
 
-  claim before watch(_, query, detail) {
+  claim before watch(_, _, _, query, detail) {
     last protocol.parse_command returned command and command == Command.watch(query, detail)
   }
 
-  // A view is only opened once the points that had expired before its command have gone.
-  claim before watch(_, _, _) { last Hub.expire_some() returned true }
-
   claim after add_score(_) returned reply { listener.Connection.send(bytes: reply) called }
   claim after remove(_) returned reply { listener.Connection.send(bytes: reply) called }
-  claim after watch(_, _, _) returned reply {
+  claim after watch(_, _, _, _, _) returned reply {
     listener.Connection.send_while_reading(bytes: reply) called
   }
 
@@ -128,17 +125,13 @@ pub fn handle_connection(
       }
       :score(name, points, id) => add_score(postings.of_game(game, name, points, id))
       :remove(name) => remove(name)
-      :watch(query, detail) => {
-        wait_for_expiry(edit connection, is_signed_in)
-        watch(viewer, query, detail)
-      }
+      :watch(query, detail) => watch(edit connection, viewer, is_signed_in, query, detail)
       :unwatch(number) => if Hub.unwatch(ViewId { viewer, number }) {
         "ok\n"
       } else {
         "error no-such-view\n"
       }
       :sync => {
-        if Hub.is_watching(viewer) { wait_for_expiry(edit connection, is_signed_in) }
         catch_up(edit connection, viewer, is_signed_in, may_wait: true)
         "ok\n"
       }
@@ -273,6 +266,13 @@ fn catch_up(
       and Hub.settle(viewer: viewer) called
   }
 
+  // For a viewer that asked, no view is passed over while the table has points that had expired.
+  claim before Hub.stale_views(_) {
+    not may_wait
+      or Hub.is_watching(viewer: viewer) returned false
+      or last Hub.expire_some() returned true
+  }
+
   // Each batch is read from a table that has just been found to have no expired points.
   claim before next_batch(_) {
     last Hub.expire_some() returned true and Hub.expire_some.calls.size > next_batch.calls.size
@@ -294,6 +294,7 @@ fn catch_up(
     listener.Connection.flush,
   ]
 
+  if may_wait and Hub.is_watching(viewer) { wait_for_expiry(edit connection, is_signed_in) }
   stale = Hub.stale_views(viewer)
   var done = 0
   while done < stale.size {
@@ -405,9 +406,18 @@ fn save_changes(
   Saves.take_answer(viewer) else [:in_doubt]
 }
 
-fn watch(viewer: ViewerId, query: Query, detail: Detail) -> Text {
+fn watch(
+  edit connection: listener.Connection,
+  viewer: ViewerId,
+  is_signed_in: Bool,
+  query: Query,
+  detail: Detail,
+) -> Text {
+  // The view has no points that had expired before its command.
+  claim before Hub.watch(_, _, _) { last Hub.expire_some() returned true }
+
   // However little memory there is, anyone who has been let in can have one small view.
-  claim if Hub.watch never called {
+  claim if succeeds and Hub.watch never called {
     query.capacity() > 11 or (last Hub.is_watching(asker) returned true and asker == viewer)
   }
 
@@ -417,21 +427,23 @@ fn watch(viewer: ViewerId, query: Query, detail: Detail) -> Text {
     (query.capacity() <= 11 and Hub.is_watching(viewer: viewer) returned false)
       or config.has_memory_for_growth returned true
   )
-  claim query.capacity() <= 11 or config.has_memory_for_growth called
+  claim fails or query.capacity() <= 11 or config.has_memory_for_growth called
   claim before Hub.watch(owner, wanted, shown) {
     owner == viewer and wanted == query and shown == detail
   }
 
   // The reply has the view's rows, or says why there's no view.
-  claim if Hub.watch never called { result == "error full\n" }
+  claim if succeeds and Hub.watch never called { result == "error full\n" }
   claim every Hub.watch(_, _, _) returned outcome {
-    if outcome is some(notice) {
-      result == spelled("view", notice)
-    } else {
-      result == "error too-many-views\n"
-    }
+    succeeds
+      and if outcome is some(notice) {
+        result == spelled("view", notice)
+      } else {
+        result == "error too-many-views\n"
+      }
   }
 
+  wait_for_expiry(edit connection, is_signed_in)
   has_room_kept = query.capacity() <= memory.rows_per_client and not Hub.is_watching(viewer)
   if not has_room_kept and not memory.has_room_for_view() { return "error full\n" }
   protocol.view_text(Hub.watch(viewer, query, detail) else return "error too-many-views\n")
