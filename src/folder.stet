@@ -45,7 +45,7 @@ fn parse_number(text: Str) -> Size? {
 pub data Place { path: Path, identity: io.Stat, span: Span }
 
 // Fails with :changed unless the path still leads to that folder, and the span's file is there.
-pub fn Place.check(self) {
+fn Place.check(self) {
   if not (io.stat(@path) is some(stat) and stat.is_same_file(@identity)) {
     fail io.error(@path, :changed)
   }

@@ -20,7 +20,7 @@ const views_per_wake = 64
 // fast they come, and a tick's take a few milliseconds.
 const expiries_per_change = 1
 const expiries_per_turn = 64
-const expiries_per_tick_step = 1024
+const expiries_per_tick_step = 256
 
 const viewer_woken = tasks.Notify.new()
 

@@ -5,25 +5,36 @@ must only panic explicitly
 import cores
 import io
 import ./folder { Place, Span, segment_path, span_path }
+import ./turns { Turns }
 
-// Every check looks at the folder, its span and its newest segment. Looking at all of a large
-// folder would slow the scores, so that waits for this long, and a little more for each segment.
-const survey_interval = 10ms
-const survey_interval_per_segment = 100us
+// Each call on a file takes a trip to another thread, so a write can't afford a whole check. One is
+// made this often, and when a glance shows that a name in the folder has changed.
+const check_interval = 100ms
+const glance_interval = 5ms
+
+// A check sees every name, but looks at only the newest segment and the next few others.
+const older_segments_per_check = 4
 
 // A change of the server's own, which may have failed at any point. The next check sees what came
 // of it.
 type Attempt = segment(first: Size, least_size: Int) | span(Span)
 
 pub type Inventory {
+  lock: io.Lock,
   pub readonly place: Place,
-  segments: Map<Size, io.Stat>,  // Those in the span, oldest first.
+  pub readonly segments: Map<Size, io.Stat>,  // Those in the span, oldest first.
   attempt: Attempt? = none,
-  next_survey: MonotonicTime = MonotonicTime.distant_past(),
+  // It's none if that failed, or the server has made an attempt since.
+  last_check: Checked? = none,
+  last_glance: MonotonicTime = MonotonicTime.distant_past(),
+  next_older: Size = 0,
 }
 
-pub fn Inventory.new(path: Path, span: Span, firsts: [Size]) -> Inventory {
+data Checked { time: MonotonicTime, folder: io.Stat }
+
+pub fn Inventory.new(take lock: io.Lock, path: Path, span: Span, firsts: [Size]) -> Inventory {
   Inventory {
+    lock,
     place: Place { path, identity: stat(path), span },
     segments: Map.of(firsts, first => (first, stat(segment_path(path, first)))),
   }
@@ -31,60 +42,68 @@ pub fn Inventory.new(path: Path, span: Span, firsts: [Size]) -> Inventory {
 
 fn stat(path: Path) -> io.Stat { io.stat(path) else fail io.error(path, :changed) }
 
+// This is enough before adding to the newest segment, which is compared as it's opened.
+pub fn Inventory.check_if_due(edit self) fails io.Error {
+  now = Clock.monotonic()
+  if copy @last_check is some(last) and now - last.time < check_interval {
+    if now - @last_glance < glance_interval { return }
+    @last_glance = now
+    glance = cores.without_blocking(() => Disk.stat_file(@lock.file)) catch _ {
+      fail io.error(@place.path, :canceled)
+    }
+
+    if glance is :ok(found) and found == last.folder { return }
+  }
+
+  @check()
+}
+
 // Fails with :changed if the folder isn't as the server left it. Other tasks run meanwhile.
 pub fn Inventory.check(edit self) fails io.Error {
-  now = Clock.monotonic()
-  is_survey = now >= @next_survey
-  findings = cores.without_blocking(() => @look(is_survey)) catch failure {
-    @next_survey = now
-    match failure {
-      io.Error(cause) => fail cause
-      cores.Interrupted(_) => fail io.error(@place.path, :canceled)
+  Turns.make_way()
+  time = Clock.monotonic()
+  @last_check = none
+  findings = cores.without_blocking(() => @look()) catch cores.Interrupted(_) {
+    fail io.error(@place.path, :canceled)
+  }
+
+  (@attempt, @last_check) = (none, Checked { time, folder: findings.folder })
+  @set_span(findings.span)
+  if findings.written is some((first, written)) { @segments[first] = written }
+  next = Size.of(@next_older + older_segments_per_check) else 0
+  @next_older = if next + 1 < @segments.size { next } else { 0 }
+}
+
+// How the folder stood, and what came of the attempt.
+data Findings { folder: io.Stat, span: Span, written: (Size, io.Stat)? }
+
+fn Inventory.look(self) -> Findings {
+  path = @place.path
+  found = stat(path)
+  if not found.is_same_file(@place.identity) { fail io.error(path, :changed) }
+
+  listing = folder.list(path)
+  span = listing.spans.last() else @place.span
+  is_ours = span == @place.span or (@attempt is some(:span(next)) and span == next)
+  if listing.spans.is_empty() or not is_ours { fail io.error(span_path(path, span), :changed) }
+
+  attempted = if @attempt is some(:segment(first, _)) { first } else { none }
+  listed = Set.of(listing.segments)
+  for first in listing.segments + @segments.keys() {
+    if first >= span.first and first != attempted and listed.has(first) != @segments.has(first) {
+      fail io.error(segment_path(path, first), :changed)
     }
   }
 
-  if is_survey {
-    @next_survey = now + survey_interval + survey_interval_per_segment * @segments.size
-  }
-
-  @attempt = none
-  @set_span(findings.span)
-  if findings.written is some((first, written)) { @segments[first] = written }
-}
-
-// What came of the attempt.
-data Findings { span: Span, written: (Size, io.Stat)? }
-
-fn Inventory.look(self, is_survey: Bool) -> Findings {
-  path = @place.path
-  span = match @attempt {
-    some(:span(next)) if io.exists(span_path(path, next)) => next
-    else => @place.span
-  }
-
-  Place { ..@place, span }.check()
-  attempted = if @attempt is some(:segment(first, _)) { first } else { none }
-  for at in (if is_survey { 0 } else { max(@segments.size - 1, 0) })..@segments.size {
+  for at in 0..@segments.size {
     first = @segments.key_at(at)
-    if first < span.first or first == attempted { continue }
+    has_turn = at == @segments.size - 1 or 0 <= at - @next_older < older_segments_per_check
+    if not has_turn or first < span.first or first == attempted { continue }
     file = segment_path(path, first)
     if stat(file) != @segments.value_at(at) { fail io.error(file, :changed) }
   }
 
-  if is_survey {
-    listing = folder.list(path)
-    if listing.spans.last() is some(last) and last != span {
-      fail io.error(span_path(path, last), :changed)
-    }
-
-    for first in listing.segments {
-      if first >= span.first and first != attempted and not @segments.has(first) {
-        fail io.error(segment_path(path, first), :changed)
-      }
-    }
-  }
-
-  Findings { span, written: @look_at_attempt() }
+  Findings { folder: found, span, written: @look_at_attempt() }
 }
 
 fn Inventory.look_at_attempt(self) -> (Size, io.Stat)? {
@@ -97,9 +116,13 @@ fn Inventory.look_at_attempt(self) -> (Size, io.Stat)? {
   }
 }
 
-// Call this after a check, and before writing to the segment.
-pub fn Inventory.expect_segment(edit self, first: Size, least_size: Int) {
-  @attempt = :segment(first, least_size)
+pub fn Inventory.note_written(edit self, first: Size, written: io.Stat) {
+  @segments[first] = written
+}
+
+// The next check takes the segment as it finds it, if it has at least that size.
+pub fn Inventory.note_attempt(edit self, first: Size, least_size: Int) {
+  (@attempt, @last_check) = (:segment(first, least_size), none)
 }
 
 // Notes the span in the folder, if it's new. What it leaves out is then no longer looked at.
@@ -108,7 +131,7 @@ pub fn Inventory.note_span(edit self, span: Span) fails io.Error {
 
   @check()
   if span == @place.span { return }
-  @attempt = :span(span)
+  (@attempt, @last_check) = (:span(span), none)
   cores.without_blocking(() => @place.note(span)) catch cores.Interrupted(_) {
     fail io.error(@place.path, :canceled)
   }

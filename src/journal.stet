@@ -32,7 +32,6 @@ data Doubts { ids: Set<ScoreId> = Set(), removed: Set<Text> = Set() }
 
 pub type Journal {
   pub readonly path: Path,
-  lock: io.Lock,
   inventory: Inventory,
   segments: List<Segment> = [],
   last_number: Size,
@@ -73,8 +72,8 @@ pub fn open(path: Path) -> Journal {
   last_number = Size.of(span.first - 1) else fail damage(path, span.first, "is misnamed")
   if firsts.first() != span.first { fail damage(path, span.first, "is missing") }
 
-  found = Inventory(path, span, firsts)
-  var journal = Journal { path, lock, inventory: found, last_number, repair: :start_segment }
+  found = Inventory(lock, path, span, firsts)
+  var journal = Journal { path, inventory: found, last_number, repair: :start_segment }
   var is_cut_short = false
   for at, first in firsts {
     journal.note_segment(first)
@@ -193,36 +192,38 @@ pub fn Journal.append(edit self, mark: Mark, changes: [Change], memory_limit: In
       and written == bytes
   }
 
-  @mend() catch cause { fail NotSaved { cause, is_certain: true } }
+  @prepare(mark) catch cause { fail NotSaved { cause, is_certain: true } }
 
   record = Record(@next_number(), mark, changes, memory_limit)
   data = records.encode(record)
   is_new = @is_segment_done(mark)
   (first, at) = if is_new { (record.number, 0) } else { (@newest(), @size) }
-  @write_segment(first, at, data, is_new) catch failure {
+  written = write(
+    segment_path(@path, first),
+    at,
+    data,
+    @inventory.segments.get(first),
+  ) catch failure {
+    if failure.is_certain and failure.cause.reason is :changed { fail failure }
     @repair = :start_segment
+    @inventory.note_attempt(first, least_size: at)
+    @inventory.check() catch _ {}  // This sees what's left of the write.
     if failure.is_certain { fail failure }
     @doubts = doubts_of(changes)
     @mend() catch _ { fail failure }
     fail NotSaved { ..failure, is_certain: true }
   }
 
+  @inventory.note_written(first, written)
   if is_new { @note_segment(first) }
   @note_record(record)
   @size += data.size
 }
 
-// If the folder is changed meanwhile, the record may be in a file that comes back later.
-fn Journal.write_segment(edit self, first: Size, at: Size, data: [u8], is_new: Bool)
-    fails NotSaved {
-  @inventory.expect_segment(first, least_size: at)
-  write(segment_path(@path, first), at, data, is_new) catch failure {
-    @inventory.check() catch _ {}  // This notes what's left of the write.
-    fail failure
-  }
-
-  @inventory.expect_segment(first, least_size: at + data.size)
-  @inventory.check() catch cause { fail NotSaved { cause, is_certain: false } }
+// No file is started until the whole folder has been checked.
+fn Journal.prepare(edit self, mark: Mark) fails io.Error {
+  @mend()
+  if @is_segment_done(mark) { @inventory.check() } else { @inventory.check_if_due() }
 }
 
 // Fails with :changed if the folder isn't as this server left it.
@@ -240,40 +241,53 @@ pub fn Journal.is_segment_done(self, now: Mark) -> Bool {
 }
 
 // The file is opened each time, so that nothing is added to one that has been removed or replaced.
-fn write(path: Path, at: Size, data: [u8], is_new: Bool) fails NotSaved {
+// `left` is how it was left, or none if it's new. Returns how it's left now.
+fn write(path: Path, at: Size, data: [u8], left: io.Stat?) -> io.Stat fails NotSaved {
   claim if succeeds { io.File.sync returned _ }
   claim before io.File.sync(_) { io.File.write_at(at: at, data: data) returned _ }
 
   cores.without_blocking(() => {
-    file = open_at_end(path, at, is_new) catch cause { fail NotSaved { cause, is_certain: true } }
+    file = open_as_left(path, left) catch cause { fail NotSaved { cause, is_certain: true } }
     file.write_at(at, data) catch cause {
       // Part of a record never counts.
       fail NotSaved { cause, is_certain: (file.size() < at + data.size) catch _ { false } }
     }
 
-    file.sync() catch cause { fail NotSaved { cause, is_certain: false } }
+    {
+      file.sync()
+      file.stat()
+    } catch cause {
+      fail NotSaved { cause, is_certain: false }
+    }
   }) catch cores.Interrupted(_) {
     fail NotSaved { cause: io.error(path, :canceled), is_certain: false }
   }
 }
 
-fn open_at_end(path: Path, size: Size, is_new: Bool) -> io.File {
-  file = io.open_to_write(path, create: is_new)
-  if file.size() != size { fail file.error(:changed) }
+fn open_as_left(path: Path, left: io.Stat?) -> io.File {
+  file = io.open_to_write(path, create: left is none) catch io.Error { reason: :missing, .. } {
+    fail io.error(path, :changed)
+  }
+
+  found = file.stat()
+  if not (if left is some(known) { found == known } else { found.size == 0 }) {
+    fail file.error(:changed)
+  }
+
   file
 }
 
 // Fails, and changes nothing, if the folder isn't as this server left it.
 fn Journal.mend(edit self) fails io.Error {
+  repair = copy @repair else return
   @inventory.check()
-  repair = @repair else return
   (first, data) = match repair {
     :start_segment => (@next_number(), List<u8>())
     :move_to_segment(last) => (last.number, records.encode(last))
   }
 
   path = segment_path(@path, first)
-  @inventory.expect_segment(first, least_size: 0)
+  @inventory.note_attempt(first, least_size: 0)
   cores.without_blocking(() => io.save(path, data)) catch cores.Interrupted(_) {
     fail io.error(path, :canceled)
   }

@@ -1,7 +1,8 @@
 import system { FakeDisk }
 import ./postings { Posting, score_id }
+import ./turns { Turns }
 
-with Fs, Disk, FileInfo, FileControl = FakeDisk.new()
+with Fs, Disk, FileInfo, FileControl = FakeDisk.new(), Turns = turns.new()
 
 // Scores count for 10 s.
 fn mark(seconds: Int) -> Mark {
@@ -183,4 +184,16 @@ test "a removal whose sync failed is in doubt, even after a restart, until it's 
   _ = take second_run
   Disk.restart(each(0..5))
   expect saved_names() == ["a", "-a", "c"]
+}
+
+test "in a large folder, an older file that's overwritten is found within a few checks" {
+  save_runs(List.filled_by(20, i => ["{i}"]))
+  var journal = open("data")
+  journal.add("a")
+  Fs.write_file(file_of(each(1, 10, 20)), "x")
+  for _ in 0..6 {
+    journal.check() catch _ {}
+  }
+
+  expect journal.add("b") fails NotSaved { is_certain: true, .. }
 }

@@ -9,6 +9,9 @@ const time_slice = 2ms
 // This can't be 0, or the line would start again ahead of sockets that have input waiting.
 const pause = 100us
 
+// How much longer the line may stay stopped for a check of the data folder.
+const longest_way = 3ms
+
 pub shared port Turns = State {
   ask_line,
   ask_front,
@@ -16,6 +19,8 @@ pub shared port Turns = State {
   take_arrivals,
   is_slice_over,
   start_slice,
+  make_way,
+  is_making_way,
 }
 
 pub type State {
@@ -23,6 +28,7 @@ pub type State {
   front: Semaphore,  // The first in line shares this with those who skip the line.
   has_arrivals: Bool = false,
   slice_end: MonotonicTime = MonotonicTime.distant_past(),
+  way_end: MonotonicTime = MonotonicTime.distant_past(),
 }
 
 pub fn new() -> State { State { line: Semaphore(1), front: Semaphore(1) } }
@@ -45,9 +51,10 @@ fn wait_for_slice() -> Bool {
   // When a whole crowd sends at once, a score is behind all of their input. So the line stays
   // stopped until they've joined it, which each can only do once.
   _ = Turns.take_arrivals()
+  stopped = Clock.monotonic()
   loop {
     if tasks.sleep(pause) is not :woke { return false }
-    if not Turns.take_arrivals() { break }
+    if not Turns.take_arrivals() and not Turns.is_making_way(stopped) { break }
   }
 
   Turns.start_slice()
@@ -66,3 +73,11 @@ pub fn State.take_arrivals(edit self) -> Bool { replace(edit @has_arrivals, fals
 pub fn State.is_slice_over(self) -> Bool { Clock.monotonic() >= @slice_end }
 
 pub fn State.start_slice(edit self) { @slice_end = Clock.monotonic() + time_slice }
+
+// For a series of calls on files that a score is waiting for. Each would otherwise wait for a
+// slice.
+pub fn State.make_way(edit self) { @way_end = Clock.monotonic() + longest_way }
+
+pub fn State.is_making_way(self, stopped: MonotonicTime) -> Bool {
+  Clock.monotonic() < min(@way_end, stopped + longest_way)
+}
