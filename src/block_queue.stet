@@ -31,15 +31,12 @@ proof fn split_at<T>(blocks: [Deque<T>], at: Int) {
     joined(blocks),
     joined(blocks[..at]) + blocks[at].items() + joined(blocks[at + 1..]),
   )
-
-  prove identical(blocks, blocks[..at] + [blocks[at]] + blocks[at + 1..])
 }
 
 proof fn size_before<T>(blocks: [Deque<T>], at: Int) {
   require is_full_inside(blocks), 1 <= at < blocks.size
   claim joined(blocks[..at]).size == blocks[0].size + (at - 1) * block_size
 
-  split_at_ends(blocks[..at])
   if at > 1 { size_before(blocks, at - 1) }
 }
 
@@ -68,10 +65,8 @@ fn BlockQueue.locate(self, at: Size) -> (Size, Size) {
   claim result.0 < @blocks.size and result.1 < @blocks[result.0].size
   claim joined(@blocks.items()[..result.0]).size + result.1 == at
 
-  proof split_at_ends(@blocks.items())
   past_first = Size.of(at - @blocks[0].size) else return (0, at)
   proof size_before(@blocks.items(), @blocks.size - 1)
-  proof size_before(@blocks.items(), 1 + past_first / block_size)
   (1 + past_first / block_size, past_first % block_size)
 }
 
@@ -80,7 +75,6 @@ pub fn BlockQueue.get(self, at: Size) -> read T {
   claim identical(result, @items()[at])
 
   (block, place) = @locate(at)
-  proof split_at(@blocks.items(), block)
   @blocks[block][place]
 }
 

@@ -191,13 +191,11 @@ fn Ledger.links_after(self, name: Str, points: Points, chain: Chain) -> Links {
 
   end = @end()
   var shortcut = chain.newest, gained = Score(points)
-  proof awards.has_none_of(@all[shortcut + 1..], name)
   while @get(shortcut) is some(:later(behind, _, _))
       and shortcut - behind.shortcut < 2 * (end - shortcut) {
     invariant shortcut <= chain.newest and @all[shortcut].name == name
     invariant gained == points_of(@all[shortcut + 1..], name) + points
 
-    proof awards.adds_up(@all, behind.shortcut + 1, shortcut + 1, @all.size, name)
     gained = Score.of(gained + behind.gained) else break
     shortcut = behind.shortcut
   }
@@ -271,7 +269,6 @@ fn Ledger.search_back(self, name: Str, chain: Chain, time: MonotonicTime) -> Res
 
   if not @counts(chain.newest, time) { return none }
   var at = chain.newest, points_after = Score(0)
-  proof awards.has_none_of(@all[at + 1..], name)
   loop {
     invariant @oldest(chain) < at <= chain.newest and @all[at].name == name
     invariant time < @all[at].expires and points_after == points_of(@all[at + 1..], name)
@@ -282,7 +279,6 @@ fn Ledger.search_back(self, name: Str, chain: Chain, time: MonotonicTime) -> Res
       (at, points_after) = (links.shortcut, fitted(points_after + links.gained))
     } else if @counts(links.previous, time) {
       proof awards.has_none_of(@all[links.previous + 1..at], name)
-      proof awards.adds_up(@all, links.previous + 1, at, @all.size, name)
       (at, points_after) = (links.previous, fitted(points_after + points))
     } else {
       return Rest { oldest: at, points: fitted(points_after + points) }
