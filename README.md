@@ -199,9 +199,9 @@ That ticks happen and get to take their steps, that a woken viewer then catches 
 - Only a connection whose token was accepted can post a score or remove a player.
 - A `watch`, and without `--data` a `score` or a `remove`, acts on just what the parser read. Its reply is the total, the rows or the refusal that really came of it.
 - A caller without a token gets past its first line only if it's given a viewer's place. Those are at most nine tenths of the connections.
-- Any other view than a connection's one small one is only opened, and without `--data` a new score is only added, after a check of memory. The check asks for room for every open view to fill up, and for every viewer and game to stop reading, less a twentieth of the limit that's taken to be spare. The sizes of a row and of a connection are measured, so it isn't proved that this room is enough.
+- Apart from a connection's one small view, a view is only opened, and without `--data` a new score is only added, after a check of memory. The check asks for room for every open view to fill up, and for every viewer and game to stop reading, less a twentieth of the limit that's taken to be spare. The sizes of a row and of a connection are measured, so it isn't proved that this room is enough.
 
-**Checked at run time:** the clock never goes back, only an open view is refreshed, a saved score doesn't make a total too large, nor is part of a total, and counters don't overflow. A failure of one would stop the server.
+**Checked at run time:** the clock never goes back, only an open view is refreshed, a saved score doesn't make a total too large, what's left of a total after an expiry is in range, and counters don't overflow. A failure of one would stop the server.
 
 **Only tested**
 - The rest of the parser, that each command runs once and for its own connection, the other replies, and that a view's number isn't used again.

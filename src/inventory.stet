@@ -70,8 +70,8 @@ pub fn Inventory.check(edit self) fails io.Error {
   (@attempt, @last_check) = (none, Checked { time, folder: findings.folder })
   @set_span(findings.span)
   if findings.written is some((first, written)) { @segments[first] = written }
-  next = Size.of(@next_older + older_segments_per_check) else 0
-  @next_older = if next + 1 < @segments.size { next } else { 0 }
+  has_more = @next_older < @segments.size - 1 - older_segments_per_check
+  @next_older = if has_more { @next_older + older_segments_per_check } else { 0 }
 }
 
 // How the folder stood, and what came of the attempt.

@@ -239,7 +239,7 @@ fn check_recovery(port: net.Port) {
     with_server(port, "8s", "20M", game => {
       _ = fill_table(game, players, name_size)
       _ = tasks.sleep(8s)
-      _ = ask_and_sync(game, "")  // This expires the last scores without waiting for a tick.
+      _ = ask_and_sync(game, "watch friends nobody\n")  // This waits for the last to expire.
       if fill_table(game, players: 1000) < fresh * 9 / 10 {
         panic("expired scores kept their memory")
       }
