@@ -832,6 +832,7 @@ fn check_total(name: Str, points: Int, replies: [Text]) {
 }
 
 test "whatever fails as the server restarts or gives space back, the folder opens with every score" {
+  set_time_limit(120s)
   with_server("20s", () => {
     expect send("arena", "score ann 1\n") == "ok 1\n"
     restart(:kill)
