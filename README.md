@@ -73,6 +73,7 @@ With `--data`, a score gets `ok`, and viewers see it, only once it would survive
 - **A new `--period`** applies to the points that still count, from when they arrived. It never brings back expired ones.
 - **A full or failing disk.** Scores get `error not-saved` until it works again, and viewers are served as usual. A score gets `bye not-saved` if the server can't tell whether it was saved, or if the disk hasn't answered in 20 s.
 - **A folder that's changed while the server runs.** If its files are gone or aren't the ones that the server left, or the folder has been moved, new scores and removals get `error not-saved`. The log says which file, the server changes nothing there, and viewers are served as usual. Put the same files back, or restart it to use the new ones.
+- **A repeat of a saved score** still gets `ok` on a full or failing disk, and while the folder is changed.
 - **Space.** A score takes about 110 bytes with the longest name and a 36-character id. Scores are kept in files of about 1 MB, and each file goes a second or two after its last score expires. A removal is kept for a period too, and the scores that it took away keep their space until they expire.
 - **Starting.** A last write that was cut short is dropped. If the folder is otherwise damaged, is in use, can't be opened or synced, or doesn't fit in memory, or the port is taken, the server says why and exits with 1. The scores are then left as they were, whatever its `--period`. It does start on a full disk, but only with the period that it last had.
 - **Backups.** Stop the server, and copy the whole folder, including the empty file named `keep-…`. Stop it to restore one, too.
@@ -93,7 +94,7 @@ The files' contents are only checked at the start, and the disk is trusted to ke
 - Any change while it has nothing to write. It finds that at the next score or removal, and can't save again the ones that it had confirmed.
 
 ## How many fit
-There's one connection for each 256 KB of the memory limit, and viewers may take nine tenths of those. Any of them may stop reading, so 104 KB is kept for each viewer or game that's connected, and the table is smaller while there are many. When the table is already large, viewers get `bye full` sooner.
+There's one connection for each 256 KB of the memory limit, up to three quarters of the limit on open files, and viewers may take nine tenths of those. Any of them may stop reading, so 104 KB is kept for each viewer or game that's connected, and the table is smaller while there are many. When the table is already large, viewers get `bye full` sooner.
 
 | `STET_MEMORY` | Viewers | Players beside them, with the longest names |
 |-|-:|-:|
