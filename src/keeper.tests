@@ -6,11 +6,9 @@ import server/scenarios {
   start, wait, write_bytes, write_bytes_until,
 }
 import ./main
+import ./scenes { arena_token, kart_token, send, two_games, wait_until }
 
 with scenarios
-
-const arena_token = "the-token-of-the-arena"
-const kart_token = "the-token-of-the-karts"
 
 fn arguments(period: Str) -> List<Text> {
   ["--listen", "127.0.0.1:8090", "--data", "scores/live", "--period", period, "--tick", "50ms"]
@@ -18,16 +16,11 @@ fn arguments(period: Str) -> List<Text> {
 
 // Starts the server on an empty disk, and signs in the connection named "arena".
 fn with_server(period: Str, scenario: fn()) {
-  settings = arguments(period) + ["TOKENS=arena:{arena_token},kart:{kart_token}"]
+  settings = arguments(period) + [Text(two_games)]
   scenarios.run(main.main, settings: settings.map(setting => setting[..]), () => {
     sign_in("arena")
     scenario()
   })
-}
-
-// Sends text on the named connection, and returns what arrives within a second.
-fn send(connection: Str, text: Str, timeout: Duration = 1s) -> Text {
-  write_bytes(connection, text, timeout).bytes().utf8_lossy()
 }
 
 // Signs in on a new connection.
@@ -110,9 +103,6 @@ test "a burst keeps its order, and is answered whatever follows it" {
 }
 
 // ## Time
-
-// Waits until this long after `zero`, by the date.
-fn wait_until(zero: Int, time: Duration) { wait(Duration.from_ms(zero - checkpoint().at) + time) }
 
 test "time spent stopped counts toward the period, for scores and for ids" {
   with_server("10s", () => {

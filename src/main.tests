@@ -1,6 +1,7 @@
 // These tests run the real main on a simulated network and clock.
 import tasks
 import server/scenarios { checkpoint, close, send_sigterm, wait, write_bytes }
+import ./scenes { receive, send, wait_until }
 import /test/client { Cell, Client }
 
 with scenarios
@@ -23,13 +24,6 @@ fn settings_with(tick: Str, period: Str = "1m") -> List<Str> {
 }
 
 fn sign_in(connection: Str) { expect send(connection, "auth {token}\n") == "ok\n" }
-
-// Sends text on the named connection, which stays open, and returns what arrives within a second.
-fn send(connection: Str, text: Str) -> Text {
-  write_bytes(connection, text, 1s).bytes().utf8_lossy()
-}
-
-fn receive(connection: Str) -> Text { send(connection, "") }
 
 test "a player's points add up, whichever game posts them" {
   with_server(() => {
@@ -95,8 +89,6 @@ fn with_brief_points(scenario: fn(Int)) {
   })
 }
 
-fn wait_until(ms: Int) { wait(Duration.from_ms(ms - checkpoint().at)) }
-
 // The next thing that the fan hears is that ann has left, and that's just after this time.
 fn expect_ann_to_leave_at(ms: Int) {
   expect write_bytes("fan", "", 5s).bytes() == "update 1 1\nleave ann\n"
@@ -113,7 +105,7 @@ test "a viewer hears nothing until the points have had their whole period" {
 
 test "a view that's opened late in the period still has the points" {
   with_brief_points(start => {
-    wait_until(start + 2500)
+    wait_until(start, 2500ms)
     expect send("fan", "watch top 2\n") == "view 1 1\nenter 1 ann\n"
     expect_ann_to_leave_at(start + 3000)
   })
@@ -122,7 +114,7 @@ test "a view that's opened late in the period still has the points" {
 test "an update late in the period still has the points" {
   with_brief_points(start => {
     expect send("fan", "watch top 2\n") == "view 1 1\nenter 1 ann\n"
-    wait_until(start + 2500)
+    wait_until(start, 2500ms)
     expect send("game", "score bob 9\n") == "ok 9\n"
     expect receive("fan") == "update 1 2\nenter 1 bob\nchange 2 ann\n"
     expect_ann_to_leave_at(start + 3000)

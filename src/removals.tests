@@ -1,33 +1,9 @@
 // These tests run the real main on a simulated network, clock and disk, with and without --data.
 import tasks
-import server/scenarios { checkpoint, wait, write_bytes }
-import ./main
+import server/scenarios { checkpoint }
+import ./scenes { arena_token, receive, send, wait_until, with_each_server }
 
 with scenarios
-
-const arena_token = "the-token-of-the-arena"
-const kart_token = "the-token-of-the-karts"
-
-// Starts the server, with and without --data, and signs in the connections "arena" and "kart".
-fn with_each_server(scenario: fn(), period: Str = "1h", tick: Str = "50ms") {
-  var settings: List<Str> = [tokens_setting, "--listen", "127.0.0.1:8090", "--period", period]
-  settings.extend(["--tick", tick])
-  if each(false, true) { settings.extend(["--data", "scores"]) }
-  scenarios.run(main.main, settings: settings, () => {
-    expect send("arena", "auth {arena_token}\n") == "ok\n"
-    expect send("kart", "auth {kart_token}\n") == "ok\n"
-    scenario()
-  })
-}
-
-const tokens_setting = "TOKENS=arena:{arena_token},kart:{kart_token}"
-
-// Sends text on the named connection, and returns what arrives within a second.
-fn send(connection: Str, text: Str, timeout: Duration = 1s) -> Text {
-  write_bytes(connection, text, timeout).bytes().utf8_lossy()
-}
-
-fn receive(connection: Str) -> Text { send(connection, "") }
 
 test "a removed player's row leaves, and those below move up" {
   with_each_server(() => {
@@ -89,9 +65,6 @@ test "scores and removals take effect in the order that they were sent" {
   })
 }
 
-// Waits until this long after `zero`.
-fn wait_until(zero: Int, time: Duration) { wait(Duration.from_ms(zero - checkpoint().at) + time) }
-
 test "points earned after a removal last for a whole period" {
   with_each_server(period: "6s", scenario: () => {
     zero = checkpoint().at
@@ -129,35 +102,5 @@ test "when games score and remove at once, each point is either taken once or ke
     removals = replies[..2] + [send("arena", "remove mal\n")]
     taken = removals.filter(reply => reply != "error no-such-player\n").sorted()
     expect taken == if replies[2] == "ok 1\n" { ["ok 1\n", "ok 100\n"] } else { ["ok 101\n"] }
-  })
-}
-
-// ## While the table is behind
-
-// Gives ann and 3,000 others points, and lets those expire with no tick to take them away.
-fn with_backlog(scenario: fn()) {
-  with_each_server(period: "20s", tick: "1h", scenario: () => {
-    for first in 0..3000 by 1000 {
-      _ = send("arena", List.filled_by(1000, i => "score p{first + i} 9\n").join(""))
-    }
-
-    expect send("arena", "score ann 7\nscore mal 7\n") == "ok 7\nok 7\n"
-    expect send("fan", "watch-scores friends ann\n") == "view 1 1\nenter 3001 ann 7\n"
-    wait(10s)
-    expect send("arena", "score ann 2\n") == "ok 9\n"
-    wait(11s)
-    scenario()
-  })
-}
-
-test "no reply counts points that have expired, however many others are ahead of them" {
-  with_backlog(() => {
-    (name, command, expected) = each(
-      ("arena", "score ann 0\nremove ann\nremove mal\n", "ok 2\nok 2\nerror no-such-player\n"),
-      ("arena", "score mal 1\nwatch top 3\n", "ok 1\nview 1 2\nenter 1 ann\nenter 2 mal\n"),
-      ("other fan", "watch-scores top 3\n", "view 1 1\nenter 1 ann 2\n"),
-      ("fan", "sync\n", "update 1 1\nchange 1 ann 2\nok\n"),
-    )
-    expect send(name, command) == expected
   })
 }
