@@ -1,8 +1,22 @@
 // These tests run the real main with and without --data, while no tick takes expired points away.
-import server/scenarios { wait }
-import ./scenes { send, with_each_server }
+import server/scenarios { checkpoint, wait }
+import ./scenes { send, wait_until, with_each_server }
 
 with scenarios
+
+test "an id is free again as soon as its score has expired" {
+  with_each_server(period: "4s", tick: "1h", scenario: () => {
+    zero = checkpoint().at
+    expect send("arena", "score ann 5 m1\n") == "ok 5\n"
+    expect send("fan", "watch-scores top 1\n") == "view 1 1\nenter 1 ann 5\n"
+    wait_until(zero, 2s)
+    expect send("arena", "score ann 2 m2\n") == "ok 7\n"
+    wait_until(zero, 5s)
+    expect send("arena", "score ann 2 m2\n") == "ok 2\n"
+    expect send("arena", "score ann 3 m1\n") == "ok 5\n"
+    expect send("fan", "sync\n") == "ok\n"
+  })
+}
 
 // Gives ann and 3,000 others points, and lets those expire with no tick to take them away.
 fn with_backlog(scenario: fn()) {

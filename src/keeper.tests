@@ -617,6 +617,20 @@ test "scores are taken again once the folder is back, and other files in it don'
   })
 }
 
+test "while the folder is away, a used id gets its usual answer, and a refused one stays free" {
+  with_server("1h", () => {
+    expect send("arena", "score ann 90 m1\n") == "ok 90\n"
+    wait(3s)
+    move("scores/live", "scores/moved")
+    expect send("arena", "score ann 90 m1\nscore ann 1 m1\nscore bob 5 m2\nremove ann\n")
+      == "ok 90\nerror id-used\nerror not-saved\nerror not-saved\n"
+    move("scores/moved", "scores/live")
+    expect send("arena", "score bob 6 m2\n") == "ok 6\n"
+    restart(:kill)
+    expect view() == "view 1 2\nenter 1 ann 90\nenter 2 bob 6\n"
+  })
+}
+
 test "a score isn't confirmed if its file goes while it's being written" {
   with_server("1h", () => {
     set_disk_fault(:slow(2s))

@@ -1,4 +1,5 @@
 // These tests run the real main on a simulated network and clock.
+import io
 import tasks
 import server/scenarios { checkpoint, close, send_sigterm, wait, write_bytes }
 import ./scenes { receive, send, wait_until }
@@ -486,5 +487,18 @@ test "a shutdown doesn't wait for an idle client" {
     expect since.exit_codes() == [0]
     expect checkpoint().at - since.at < 1000
     expect receive("game") == "bye stopping\n"
+  })
+}
+
+test "a bad setting exits with 2 and says why, before the data folder is made" {
+  (settings, options, culprit) = each(
+    (tokens_setting, "--period 0s", "--period"),
+    (tokens_setting, "--tick 0s", "--tick"),
+    ("", "", "TOKENS"),
+  )
+  scenarios.run(main, autostart: false, scene: () => {
+    attempt = scenarios.run_command("{settings} --listen 127.0.0.1:8090 --data scores {options}")
+    expect attempt.exit_code == 2 and attempt.stderr.contains(culprit) and attempt.stdout == ""
+    expect not scenarios.main_host().run_function(() => io.exists("scores"))
   })
 }
