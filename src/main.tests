@@ -3,7 +3,7 @@ import io
 import tasks
 import server/scenarios { checkpoint, close, send_sigterm, wait, write_bytes }
 import ./scenes { receive, send, wait_until }
-import /test/client { Cell, Client }
+import /test/support/client { Cell, Client }
 
 with scenarios
 

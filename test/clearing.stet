@@ -7,8 +7,9 @@ import settings
 import system
 import tasks
 import unix
-import ./client { Client }
-import ./harness { ask, ask_and_sync, random_name, read_some, sign_in, start_server, stop }
+import ./support/client { Client }
+import ./support/harness { ask, ask_and_sync, random_name, read_some, sign_in, start_server, stop }
+import ./support/tally { Score, Tally, round_size }
 
 pub type Order = shuffled | oldest_first | newest_first | by_name | by_score
 
@@ -45,25 +46,20 @@ pub fn any_trial(seed: Int) -> Trial {
   }
 }
 
-// Scores new players until one is refused, and returns the totals of those that got in.
-fn fill_table(game: net.Conn, trial: Trial, edit rng: random.Rng) -> Map<Text, Int> {
-  var totals = Map<Text, Int>()
-  loop {
-    names = List.filled_by(1000 / trial.scores_each, _ => random_name(edit rng, trial.name_size))
-    scores = List.filled_by(1000, i => (copy names[i % names.size], rng.below(100_000)))
-    replies = ask(game, scores.map(((name, points)) => {
-      id = if trial.has_ids { random_name(edit rng, 36) } else { "" }
-      "score {name} {points} {id}\n"
-    }))
+// Scores for new players, who each get as many as the trial says.
+fn random_round(trial: Trial, edit rng: random.Rng) -> List<Score> {
+  names =
+    List.filled_by(round_size / trial.scores_each, _ => random_name(edit rng, trial.name_size))
+  var scores = List.filled_by(round_size, i => Score {
+    name: names[i % names.size],
+    points: rng.below(100_000),
+  })
 
-    for i, (name, points) in scores {
-      if replies[i] == "error full" { continue }
-      totals.get_or_insert(name, 0) += points
-      if replies[i] != "ok {totals[name]}" { panic("a total is wrong") }
-    }
-
-    if replies.has("error full") { return totals }
+  if trial.has_ids {
+    for edit score in scores { score.id = random_name(edit rng, 36) }
   }
+
+  scores
 }
 
 fn remove_all(game: net.Conn, totals: Map<Text, Int>, order: Order, edit rng: random.Rng) {
@@ -99,10 +95,10 @@ fn peak_memory(server: exec.Child) -> Int? {
 
 // Being cut off takes bad luck too. So this also fails if the removals took any memory to speak of.
 fn fill_and_clear(server: exec.Child, game: net.Conn, trial: Trial, seed: Int) {
-  var rng = random.new(seed)
-  totals = fill_table(game, trial, edit rng)
+  var rng = random.new(seed), tally = Tally()
+  tally.fill(game, _ => random_round(trial, edit rng))
   when_full = peak_memory(server)
-  remove_all(game, totals, trial.order, edit rng)
+  remove_all(game, tally.totals, trial.order, edit rng)
   if when_full is some(before)
       and peak_memory(server) is some(after)
       and after > before * 105 / 100 {

@@ -3,10 +3,10 @@ import net
 import random
 import settings
 import tasks
-import ./client { Cell, Client }
-import ./harness { ask, ask_and_sync, random_name, read_some, sign_in, with_server }
-
-const longest_wait = 250ms
+import ./support/client { Cell, Client }
+import ./support/harness {
+  ask, ask_and_sync, longest_wait, random_name, read_some, sign_in, with_server,
+}
 
 // `lag` is how long a view may take to come right, once the last of the burst has expired.
 pub data Burst { players: Size, period: Duration, lag: Duration, data: Text? = none }

@@ -2,8 +2,10 @@
 import net
 import settings
 import system
-import ./harness { ask, ask_and_sync, kill, read_some, sign_in, start_server, stop, with_server }
-import ./removals { fill_table }
+import ./support/harness {
+  ask, ask_and_sync, kill, read_some, sign_in, start_server, stop, with_server,
+}
+import ./support/tally { fill_table }
 
 fn enter_lines(names: [Text], ending: Str = "") -> Text {
   names.map(name => "enter 1 {name}{ending}\n").join("")
@@ -33,7 +35,7 @@ fn check_forty_viewers(port: net.Port) {
   arguments: List<Text> = ["--data", "forty"]
   first_run = start_server(port, "100M", arguments)
   first_game = sign_in(port)
-  players = fill_table(first_game, 64)
+  players = fill_table(first_game, 64).players()
   _first_viewers = gather_viewers(port, first_game, players)
   kill(first_run)
 
@@ -55,7 +57,7 @@ fn check_everyone(port: net.Port, memory: system.Setting, name_size: Size, early
   with_server(port, "1h", memory, game => {
     var crowd = List.filled_by(early_count, _ => net.connect("127.0.0.1", port))
     for viewer in crowd { _ = ask_and_sync(viewer, "") }
-    players = fill_table(game, name_size)
+    players = fill_table(game, name_size).players()
     loop {
       viewer = net.connect("127.0.0.1", port)
       if ask(viewer, ["sync\n"]) == ["bye full"] { break }

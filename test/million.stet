@@ -5,11 +5,10 @@ import net
 import runtime
 import settings
 import tasks
-import ./harness { ask, ask_and_sync, kill, sign_in, start_server, stop }
+import ./support/harness { ask, ask_and_sync, kill, longest_wait, sign_in, start_server, stop }
 
 const player_count = 1_000_000
 const viewer_count = 10_000
-const longest_wait = 250ms
 
 fn name(number: Int) -> Text { number.zero_pad(64) }
 

@@ -1,30 +1,11 @@
 // Runs the built server, and removes players while its memory is full or its table is large.
 import net
 import settings
-import ./harness { ask, ask_and_sync, kill, read_some, sign_in, start_server, stop, with_server }
-import ./stalls { gather, lurk, stall }
-
-const longest_wait = 250ms
-
-// Gives a point to each of many new players until one is refused, and returns those that got in.
-pub fn fill_table(game: net.Conn, name_size: Size) -> List<Text> {
-  var players = List<Text>()
-  for first in 0..2_000_000 by 1000 {
-    names = List.filled_by(1000, i => (first + i).zero_pad(name_size))
-    replies = ask(game, names.map(name => "score {name} 1\n"))
-    for i, reply in replies {
-      match reply {
-        "ok 1" => players.push(names[i])
-        "error full" => {}
-        else => panic("a score got the wrong reply")
-      }
-    }
-
-    if replies.has("error full") { return players }
-  }
-
-  panic("the scores were never refused")
+import ./support/harness {
+  ask, ask_and_sync, kill, longest_wait, read_some, sign_in, start_server, stop, with_server,
 }
+import ./stalls { gather, lurk, stall }
+import ./support/tally { fill_table }
 
 fn expect_removals(game: net.Conn, players: [Text], expected: Str) {
   if not ask(game, players.map(name => "remove {name}\n")).all(reply => reply == expected) {
@@ -42,7 +23,7 @@ fn check_full_memory(port: net.Port, name_size: Size, arguments: [Text]) {
     panic("the viewer didn't get its row")
   }
 
-  players = fill_table(game, name_size)
+  players = fill_table(game, name_size).players()
   expect_removals(game, ["mal"], "ok 50")
   if read_some(fan) != "update 1 1\nleave mal\n" { panic("the viewer wasn't told") }
   expect_removals(game, players, "ok 1")
@@ -58,7 +39,7 @@ fn check_full_memory(port: net.Port, name_size: Size, arguments: [Text]) {
 
 // The memory is as full as it gets, with a crowd that has stopped reading, and nobody is cut off.
 fn check_stalled_crowd(port: net.Port, game: net.Conn) {
-  players = fill_table(game, 64)
+  players = fill_table(game, 64).players()
   crowd = gather(port, is_signed_in: false)
   stall(crowd, game, :long_lines)
   _lurkers = lurk(port, 390 - crowd.size)

@@ -4,8 +4,8 @@ import net
 import settings
 import system
 import tasks
-import ./client { Cell, Client }
-import ./harness {
+import ./support/client { Cell, Client }
+import ./support/harness {
   ask, ask_and_sync, kill, launch, read_lines, read_some, sign_in, start_server, stop,
 }
 

@@ -4,10 +4,11 @@ import net
 import random
 import settings
 import tasks
-import ./client { Cell, Client }
-import ./harness {
+import ./support/client { Cell, Client }
+import ./support/harness {
   ask, ask_and_sync, hang_up, read_some, sign_in, take_every_connection, with_server,
 }
+import ./support/tally { fill_table }
 
 const player_count = 100_000
 const viewer_count = 500
@@ -201,31 +202,13 @@ fn check_full_memory(port: net.Port, game: net.Conn) {
   if crowd_in(port).size <= crowd.size / 2 { panic("the views of those who left were kept") }
 }
 
-// Gives a point to each of this many players in turn, until the memory is full, and returns about
-// how many scores were taken. The rest have to be refused in words, and the game stay connected.
-fn fill_table(game: net.Conn, players: Int = 1_000_000, name_size: Size = 64) -> Int {
-  for first in 0..2_000_000 by 1000 {
-    commands = List.filled_by(1000, i => "score {((first + i) % players).zero_pad(name_size)} 1\n")
-    replies = ask_and_sync(game, commands.join(""))
-    for i, reply in replies.lines()[..1000] {
-      if reply != "ok {(first + i) / players + 1}" and reply != "error full" {
-        panic("a score got the wrong reply")
-      }
-    }
-
-    if replies.contains("error full") { return first }
-  }
-
-  panic("the scores were never refused")
-}
-
 fn check_full_table(game: net.Conn) {
-  if fill_table(game) < 100_000 { panic("scores were refused too soon") }
+  if fill_table(game).room() < 100_000 { panic("scores were refused too soon") }
 }
 
 // Here it's the scores that take the memory, and not the players.
 fn check_busy_players(game: net.Conn) {
-  if fill_table(game, players: 1000, name_size: 4) < 400_000 {
+  if fill_table(game, name_size: 4, players: 1000).room() < 400_000 {
     panic("scores were refused too soon")
   }
 }
@@ -233,14 +216,14 @@ fn check_busy_players(game: net.Conn) {
 // Whatever filled the table, it has room for as many others once those scores have expired.
 fn check_recovery(port: net.Port) {
   var fresh = 0
-  with_server(port, "1h", "20M", game => { fresh = fill_table(game, players: 1000) })
+  with_server(port, "1h", "20M", game => { fresh = fill_table(game, players: 1000).room() })
 
   for (players, name_size) in [(1000, 4), (30_000, 20), (1_000_000, 6)] {
     with_server(port, "8s", "20M", game => {
-      _ = fill_table(game, players, name_size)
+      _ = fill_table(game, name_size, players)
       _ = tasks.sleep(8s)
       _ = ask_and_sync(game, "watch friends nobody\n")  // This waits for the last to expire.
-      if fill_table(game, players: 1000) < fresh * 9 / 10 {
+      if fill_table(game, players: 1000).room() < fresh * 9 / 10 {
         panic("expired scores kept their memory")
       }
     })
@@ -264,7 +247,7 @@ fn room_after_crowds(port: net.Port, copies: Size) -> Int {
       for socket in crowd { hang_up(socket) }
     }
 
-    score_count = fill_table(game, players: 1000)
+    score_count = fill_table(game, players: 1000).room()
   })
 
   score_count
@@ -298,7 +281,7 @@ fn check_growing_views(port: net.Port, game: net.Conn) {
 // Without a tick, these views fill only when they ask, after the table has taken all that it may.
 fn check_late_views(port: net.Port, game: net.Conn) {
   crowd = crowd_in(port)
-  if fill_table(game) < 50_000 { panic("the views left too little for the table") }
+  if fill_table(game).room() < 50_000 { panic("the views left too little for the table") }
   for socket in crowd {
     if ask_and_sync(socket, "").count("enter ") != 64 * 101 { panic("a view didn't fill up") }
   }

@@ -3,28 +3,15 @@
 import net
 import settings
 import tasks
-import ./client { Cell, Client }
-import ./harness { ask_and_sync, read_some, sign_in, take_every_connection, with_server }
+import ./support/client { Cell, Client }
+import ./support/harness { ask_and_sync, read_some, sign_in, take_every_connection, with_server }
+import ./support/tally { Tally, numbered_round }
 
 fn name(number: Int) -> Text { number.zero_pad(64) }
 
-// Gives a point to each of 1,000 new players. Returns false if any was refused.
-fn post_batch(game: net.Conn, edit posted: Int) -> Bool {
-  game.add(List.filled_by(1000, i => "score {name(posted + i)} 1\n").join(""))
-  posted += 1000
-  var replies = ""
-  while replies.count("\n") < 1000 { replies.add(read_some(game)) }
-  if replies.lines().any(reply => reply != "ok 1" and reply != "error full") {
-    panic("a score got the wrong reply")
-  }
-
-  not replies.contains("error full")
-}
-
-fn overfill_table(game: net.Conn, edit posted: Int) {
-  for _ in 0..30 {
-    while post_batch(game, edit posted) {}
-  }
+// A refusal may only be for the moment, so this goes on until thirty rounds have had one.
+fn keep_full(game: net.Conn, edit tally: Tally) {
+  for _ in 0..30 { tally.fill(game, first => numbered_round(first)) }
 }
 
 fn large_replies() -> Text {
@@ -45,15 +32,15 @@ fn check_burst_after(port: net.Port, game: net.Conn, player_count: Int, pause: D
   fan = net.connect("127.0.0.1", port)
   heard = ask_and_sync(fan, "watch top 10\n")
   crowd = take_every_connection(port)
-  var posted = 0
-  while posted < player_count {
-    if not post_batch(game, edit posted) { panic("scores were refused too soon") }
+  var tally = Tally()
+  while tally.sent < player_count {
+    if not tally.post(game, numbered_round(tally.sent)) { panic("scores were refused too soon") }
   }
 
   burst = large_replies()
   for socket in crowd { _ = Net.write_some(socket, burst) }
   _ = tasks.sleep(pause)
-  overfill_table(game, edit posted)
+  keep_full(game, edit tally)
   check_top_ten(heard + ask_and_sync(fan, ""))
 }
 
@@ -104,18 +91,18 @@ pub fn lurk(port: net.Port, count: Size) -> List<net.Conn> {
 
 // However the crowd stalls, and whether it comes before the table fills or after, nobody is cut.
 pub fn check_stall(port: net.Port, game: net.Conn, who: Crowd, kind: Stall) {
-  var posted = 0
-  _ = post_batch(game, edit posted)
+  var tally = Tally()
+  _ = tally.post(game, numbered_round(tally.sent))
   fan = net.connect("127.0.0.1", port)
   heard = ask_and_sync(fan, "watch top 10\n")
-  if who is :late_guests { overfill_table(game, edit posted) }
+  if who is :late_guests { keep_full(game, edit tally) }
   crowd = gather(port, who is :signed_in)
   if crowd.size < 40 { panic("too few viewers got in") }
   stall(crowd, game, kind)
-  overfill_table(game, edit posted)
+  keep_full(game, edit tally)
 
   _lurkers = lurk(port, 390 - crowd.size)  // That's nearly all the connections that are left.
-  overfill_table(game, edit posted)
+  keep_full(game, edit tally)
 
   check_top_ten(heard + ask_and_sync(fan, ""))
   if crowd.any(socket => Net.peek(socket) is :broken) { panic("the server ran out of memory") }
@@ -128,8 +115,8 @@ pub fn check_unfinished_lines(port: net.Port, game: net.Conn) {
     _ = ask_and_sync(socket, if i < 2 { "watch friends nobody\n" } else { "" })
   }
 
-  var posted = 0
-  overfill_table(game, edit posted)
+  var tally = Tally()
+  keep_full(game, edit tally)
   game.add("score an")
   for i, socket in others {
     socket.add("sync".pad_end(if i % 2 == 0 { 4 } else { 8192 }))

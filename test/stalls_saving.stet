@@ -1,6 +1,6 @@
 // Some of the crowds in stalls.stet, beside a server that saves its scores.
 import settings
-import ./harness { with_server }
+import ./support/harness { with_server }
 import ./stalls { Crowd, check_stall, check_unfinished_lines }
 
 fn main() {

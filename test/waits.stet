@@ -2,14 +2,13 @@
 import net
 import settings
 import tasks
-import ./client { Cell, Client }
-import ./harness { ask_and_sync, read_some, sign_in, with_server }
+import ./support/client { Cell, Client }
+import ./support/harness { ask_and_sync, longest_wait, read_some, sign_in, with_server }
 
 const crowd_size = 600
-const longest_wait = 250ms
 
 // Gives each of the players p1 to p1000 that many points.
-fn fill_table(game: net.Conn) {
+fn post_ladder(game: net.Conn) {
   _ = ask_and_sync(game, List.filled_by(1000, i => "score p{i + 1} {i + 1}\n").join(""))
 }
 
@@ -54,7 +53,7 @@ fn wait_for_new_leaders(socket: net.Conn, heard: Str, row_count: Size) {
 }
 
 fn check_unchanged_views(port: net.Port, game: net.Conn) {
-  fill_table(game)
+  post_ladder(game)
   crowd = List.filled_by(crowd_size, _ => net.connect("127.0.0.1", port))
   for socket in crowd { _ = open_views(socket) }
   fan = net.connect("127.0.0.1", port)
@@ -76,7 +75,7 @@ fn listen(socket: net.Conn) -> Text {
 }
 
 fn check_changing_views(port: net.Port, game: net.Conn, is_reading: Bool) {
-  fill_table(game)
+  post_ladder(game)
   crowd = List.filled_by(crowd_size, _ => net.connect("127.0.0.1", port))
   var heard = crowd.map(open_views)
   fan = net.connect("127.0.0.1", port)
@@ -116,7 +115,7 @@ fn behave(socket: net.Conn, behavior: Behavior) {
 // Whatever the crowd does, single scores and bursts are answered promptly, even for a game that has
 // a view of its own. The scores don't stop until the last viewer to arrive has had two updates.
 fn check_behavior(port: net.Port, game: net.Conn, behavior: Behavior) {
-  fill_table(game)
+  post_ladder(game)
   crowd = List.filled_by(200, _ => if behavior is :listen_signed_in {
     sign_in(port)
   } else {

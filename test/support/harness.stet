@@ -7,6 +7,9 @@ import system
 import tasks
 import unix
 
+// How long a game may wait for a reply, whatever else the server has to do.
+pub const longest_wait = 250ms
+
 // Runs `check` with a new server, and a connection to it that has signed in.
 pub fn with_server(
   port: net.Port,
