@@ -1,6 +1,6 @@
 // The trials of test/clearing.stet, many times over.
 import settings
-import /test/clearing { any_trial, check_clearing, known_trials }
+import /test/support/clearing_trials { any_trial, check_clearing, known_trials }
 
 fn main() {
   port = settings.port("PORT") else panic("PORT isn't set")

@@ -1,6 +1,6 @@
 // The burst of test/expiry.stet with --data, and then one that's three times as large.
 import settings
-import /test/expiry { Burst, check_burst, million }
+import /test/support/expiry_trials { Burst, check_burst, million }
 
 fn main() {
   port = settings.port("PORT") else panic("PORT isn't set")

@@ -6,16 +6,15 @@ import runtime
 import settings
 import tasks
 import ./support/harness { ask, ask_and_sync, kill, longest_wait, sign_in, start_server, stop }
+import ./support/tally { long_name }
 
 const player_count = 1_000_000
 const viewer_count = 10_000
 
-fn name(number: Int) -> Text { number.zero_pad(64) }
-
 fn points(number: Int) -> Int { number * 7919 % 100_003 }
 
 fn score(number: Int) -> Text {
-  "score {name(number)} {points(number)} {number.zero_pad(36)}\n"
+  "score {long_name(number)} {points(number)} {number.zero_pad(36)}\n"
 }
 
 fn post(game: net.Conn, numbers: [Int]) {
@@ -27,7 +26,7 @@ fn post(game: net.Conn, numbers: [Int]) {
 fn gather_viewers(port: net.Port) -> List<net.Conn> {
   tasks.map_index(viewer_count, max_tasks: 100, i => {
     socket = net.connect("127.0.0.1", port)
-    friends = List.filled_by(10, k => name(100 * i + k))
+    friends = List.filled_by(10, k => long_name(100 * i + k))
     if not ask_and_sync(socket, "watch friends {friends.join(" ")}\n").starts_with("view 1 10\n") {
       panic("a viewer didn't get its rows")
     }

@@ -1,10 +1,10 @@
 // Runs the built server, and removes players while its memory is full or its table is large.
 import net
 import settings
+import ./support/crowds { gather, lurk, stall }
 import ./support/harness {
   ask, ask_and_sync, kill, longest_wait, read_some, sign_in, start_server, stop, with_server,
 }
-import ./stalls { gather, lurk, stall }
 import ./support/tally { fill_table }
 
 fn expect_removals(game: net.Conn, players: [Text], expected: Str) {

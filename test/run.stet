@@ -5,9 +5,8 @@ import random
 import settings
 import tasks
 import ./support/client { Cell, Client }
-import ./support/harness {
-  ask, ask_and_sync, hang_up, read_some, sign_in, take_every_connection, with_server,
-}
+import ./support/crowds { large_replies, take_every_connection }
+import ./support/harness { ask, ask_and_sync, hang_up, read_some, sign_in, with_server }
 import ./support/tally { fill_table }
 
 const player_count = 100_000
@@ -312,10 +311,8 @@ fn check_stalled_crowd(port: net.Port, game: net.Conn) {
   fan.wait_for(sorted_table(scores))
 
   crowd = take_every_connection(port)
-  churn = List.filled_by(3000, i => "watch top 101\nunwatch {i + 4}\n").join("")
-  for socket in crowd {
-    _ = Net.write_some(socket, "watch top 101\n".repeat(2) + churn)
-  }
+  burst = large_replies()
+  for socket in crowd { _ = Net.write_some(socket, burst) }
 
   for _ in 0..20 {
     post(game, edit scores, edit rng, 1000)

@@ -1,7 +1,7 @@
 // Some of the crowds in stalls.stet, beside a server that saves its scores.
 import settings
 import ./support/harness { with_server }
-import ./stalls { Crowd, check_stall, check_unfinished_lines }
+import ./support/stall_trials { Crowd, check_stall, check_unfinished_lines }
 
 fn main() {
   port = settings.port("PORT") else panic("PORT isn't set")

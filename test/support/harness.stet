@@ -107,18 +107,3 @@ pub fn hang_up(socket: net.Conn) {
   _ = Net.shutdown(socket)
   while tasks.limit_waits(30s, () => socket.next()) is not none {}
 }
-
-// Connects viewers until one is turned away, and returns those that got in.
-pub fn take_every_connection(port: net.Port) -> List<net.Conn> {
-  var crowd = List<net.Conn>()
-  while crowd.size < 1000 {
-    socket = net.connect("127.0.0.1", port)
-    socket.add("watch friends nobody\n")
-    reply = read_some(socket)
-    if reply == "bye full\n" { return crowd }
-    if reply != "view 1 0\n" { panic("a viewer got the wrong reply") }
-    crowd.push(socket)
-  }
-
-  panic("the viewers were never turned away")
-}

@@ -12,6 +12,9 @@ pub type Tally { pub readonly sent: Size = 0, pub readonly totals: Map<Text, Int
 
 pub fn Tally.new() -> Tally { Tally {} }
 
+// The name of a numbered player, when names are as long as they may be.
+pub fn long_name(number: Int) -> Text { number.zero_pad(64) }
+
 // Gives a point to each of this many players in turn, from the score with the number `first` on.
 pub fn numbered_round(first: Size, name_size: Size = 64, players: Size = 2_000_000) -> List<Score> {
   List.filled_by(round_size, i => Score { name: ((first + i) % players).zero_pad(name_size) })
