@@ -3,7 +3,7 @@ import net
 import settings
 import system
 import ./support/harness {
-  ask, ask_and_sync, kill, read_some, sign_in, start_server, stop, with_server,
+  ask, ask_and_sync, kill, read_lines, read_some, sign_in, start_server, stop, with_server,
 }
 import ./support/tally { fill_table }
 
@@ -72,9 +72,28 @@ fn check_everyone(port: net.Port, memory: system.Setting, name_size: Size, early
   })
 }
 
+// The room that's kept for a client is for one view at a time, of up to 11 rows.
+fn check_one_small_view(port: net.Port, game: net.Conn) {
+  players = fill_table(game, 64).players()
+  viewer = net.connect("127.0.0.1", port)
+  for (command, expected) in [
+    ("watch top 12", "error full\n"),
+    ("watch top 11", "view 1 11\n{enter_lines(players[..11])}"),
+    ("watch top 1", "error full\n"),
+    ("unwatch 1\nwatch top 1", "ok\nview 2 1\n{enter_lines(players[..1])}"),
+  ] {
+    viewer.add("{command}\n")
+    if read_lines(viewer, expected.count("\n")) != expected.lines().map(line => Text(line)) {
+      panic("a viewer got the wrong reply")
+    }
+  }
+}
+
 fn main() {
   port = settings.port("PORT") else panic("PORT isn't set")
   check_forty_viewers(port)
+  with_server(port, "1h", "100M", game => check_one_small_view(port, game))
+  with_server(port, "1h", "100M", game => check_one_small_view(port, game), data: "small")
   for name_size in [8, 64] {
     for early_count in [0, 30] {
       check_everyone(port, "16M", name_size, early_count)
