@@ -5,14 +5,14 @@ import server/auth_throttle
 import server/config
 import server/listener
 import ./bursts
+import ./callers { Caller }
 import ./hub { Hub }
-import ./index { ViewId, ViewerId }
+import ./index { ViewId }
 import ./memory
 import ./postings { Change, Outcome, Posting, score_id }
 import ./protocol { Command, max_line_size, spelled }
 import ./queries { Query }
 import ./saves { Saves }
-import ./turns
 import ./updates { Detail }
 
 const idle_timeout = 60s
@@ -52,13 +52,13 @@ pub fn handle_connection(
   claim before remove(name) { is_asked_for(:removal(name)) }
   claim before bursts.gather(_, _, first) { is_asked_for(first) }
 
-  claim before watch(_, _, _, query, detail) {
+  claim before watch(_, _, query, detail) {
     last protocol.parse_command returned command and command == Command.watch(query, detail)
   }
 
   claim after add_score(_) returned reply { listener.Connection.send(bytes: reply) called }
   claim after remove(_) returned reply { listener.Connection.send(bytes: reply) called }
-  claim after watch(_, _, _, _, _) returned reply {
+  claim after watch(_, _, _, _) returned reply {
     listener.Connection.send_while_reading(bytes: reply) called
   }
 
@@ -73,75 +73,59 @@ pub fn handle_connection(
 
   // A connection that has neither a token nor a guest's place never gets to a second line.
   claim first_line.calls.size <= 1
-  claim before next_line(_, _, _) {
+  claim before next_line(_, _) {
     auth_throttle.verify_token_text returned :valid(_) or last Hub.admit_guest returned true
   }
 
   membership = Hub.join()
-  viewer = membership.viewer
-  var is_signed_in = false, is_let_in = false
-  var game = ""  // The name that goes with its token.
+  var caller = Caller(membership.viewer)
   loop {
-    invariant if is_signed_in {
+    invariant if caller.role is :game(game) {
       last auth_throttle.verify_token_text returned :valid(owner) and owner == game
     }
 
-    invariant first_line.calls.size == Int(is_let_in)
+    invariant first_line.calls.size == Int(caller.role is not :newcomer)
 
-    line = if is_let_in {
-      next_line(edit connection, viewer, is_signed_in)
-    } else {
+    line = if caller.role is :newcomer {
       first_line(edit connection)
+    } else {
+      next_line(edit connection, caller)
     }
 
     // A bad line closes the connection, since the client may be speaking some other protocol.
     command = protocol.parse_command(line) else return connection.send("bye bad-command\n")
-
-    // Until its first line has arrived, a connection gives way to a newer one if the listener is
-    // full. From then on it has to be a game or a guest.
-    if not is_signed_in and command is not :auth(_) {
-      has_room = is_let_in or memory.has_room_for_guest()
-      if not has_room or not Hub.admit_guest(viewer) { return connection.send("bye full\n") }
-      take_turn(is_signed_in)
+    if not caller.is_game() and command is not :auth(_) {
+      if not caller.admit() { return connection.send("bye full\n") }
+      caller.take_turn()
     }
 
-    reply = match command {
+    match command {
       :auth(token) => {
         match auth_throttle.verify_token_text(connection.socket, token, tokens) {
-          :valid(owner) => (is_signed_in, game) = (true, owner)
+          :valid(game) => caller.sign_in(game)
           :invalid => return connection.send("bye bad-token\n")
           :try_later => return connection.send("bye try-later\n")
         }
 
-        Hub.sign_in(viewer)
-        "ok\n"
+        send_now(edit connection, "ok\n")
       }
-      :score(_, _, _) | :remove(_) if not is_signed_in => "error denied\n"
-      :score(_, _, _) | :remove(_) if is_saving => {
-        burst = bursts.gather(edit connection, game, command.change(game) else never)
-        outcomes = save_changes(edit connection, viewer, burst)
-        if outcomes.has(:in_doubt) { return connection.send(protocol.burst_reply(outcomes)) }
-        protocol.burst_reply(outcomes)
+      :score(_, _, _) | :remove(_) => match caller.role {
+        :newcomer | :guest => send_now(edit connection, "error denied\n")
+        :game(game) if is_saving => {
+          reply = save_burst(edit connection, caller, game, command.change(game) else never)
+          if reply.is_goodbye { return connection.send(reply.text) }
+          send_now(edit connection, reply.text)
+        }
+        // With `send`, a burst's replies share a write.
+        :game(game) => connection.send(make_change(command.change(game) else never))
       }
-      :score(name, points, id) => add_score(postings.of_game(game, name, points, id))
-      :remove(name) => remove(name)
-      :watch(query, detail) => watch(edit connection, viewer, is_signed_in, query, detail)
-      :unwatch(number) => if Hub.unwatch(ViewId { viewer, number }) {
-        "ok\n"
-      } else {
-        "error no-such-view\n"
-      }
+      :watch(query, detail) =>
+        send_now(edit connection, watch(edit connection, caller, query, detail))
+      :unwatch(number) => send_now(edit connection, unwatch(caller, number))
       :sync => {
-        catch_up(edit connection, viewer, is_signed_in, may_wait: true)
-        "ok\n"
+        catch_up(edit connection, caller, may_wait: true)
+        send_now(edit connection, "ok\n")
       }
-    }
-
-    is_let_in = true
-    if is_signed_in and not is_saving and command is :score(_, _, _) | :remove(_) {
-      connection.send(reply)  // A burst's replies share a write.
-    } else {
-      send_now(edit connection, reply)
     }
   }
 }
@@ -171,14 +155,10 @@ fn first_line(edit connection: listener.Connection) -> List<u8> {
 // Waits for the client's next line, and meanwhile pushes its updates. Only this task writes to the
 // socket, so updates and replies stay in order, and a client that's slow to read delays only
 // itself.
-fn next_line(
-  edit connection: listener.Connection,
-  viewer: ViewerId,
-  is_signed_in: Bool,
-) -> List<u8> {
+fn next_line(edit connection: listener.Connection, caller: Caller) -> List<u8> {
   // A client waits for input only where its own wake-up can reach it.
   claim before listener.Connection.wait_for_more_input_or(_, key, _, _) {
-    key == hub.became_due(viewer)
+    key == hub.became_due(caller.viewer)
   }
 
   claim before listener.Connection.read_until(_, _, _) { last has_line_end returned true }
@@ -188,13 +168,15 @@ fn next_line(
     catch_up,
   ]
 
+  viewer = caller.viewer
+
   // A viewer may only listen, and a game may go a long time between scores.
-  may_be_silent = is_signed_in or Hub.is_watching(viewer)
+  may_be_silent = caller.is_game() or Hub.is_watching(viewer)
   var line = List<u8>(), time_left = if may_be_silent { forever } else { idle_timeout }
   loop {
     if Hub.is_due(viewer) {
-      take_turn(is_signed_in)
-      catch_up(edit connection, viewer, is_signed_in, may_wait: false)
+      caller.take_turn()
+      catch_up(edit connection, caller, may_wait: false)
     }
 
     // A shutdown doesn't wait for a connection that is between requests.
@@ -232,44 +214,22 @@ fn checked_size(line: [u8]) -> Size {
   size
 }
 
-// A game never waits in line, since its next score would be stuck behind the guests too.
-fn take_turn(is_signed_in: Bool) {
-  may_go_on = if is_signed_in { tasks.yield_now() } else { turns.wait_in_line() }
-  if not may_go_on { fail listener.EndReason.draining }  // A shutdown has canceled the wait.
-}
-
-// Helps to expire what's due, a turn at a time, until the table has none of it left.
-fn wait_for_expiry(edit connection: listener.Connection, is_signed_in: Bool) {
-  claim if succeeds { last Hub.expire_some() returned true }
-
-  while not Hub.expire_some() {
-    connection.flush()  // The replies to a game's earlier scores mustn't wait too.
-    may_go_on = if is_signed_in { turns.wait_at_front() } else { turns.wait_in_line() }
-    if not may_go_on { fail listener.EndReason.draining }
-  }
-}
-
 // The caller has taken a turn for the first batch. If the table is behind, updates that nobody
 // asked for are left to a later tick, since a game's next score could be waiting.
-fn catch_up(
-  edit connection: listener.Connection,
-  viewer: ViewerId,
-  is_signed_in: Bool,
-  may_wait: Bool,
-) {
+fn catch_up(edit connection: listener.Connection, caller: Caller, may_wait: Bool) {
   // Every stale view is refreshed, unless it's left in that way, and the viewer is then settled.
   claim if succeeds {
     last Hub.stale_views(asker) returned ids
-      and asker == viewer
+      and asker == caller.viewer
       and (Hub.refresh.calls.map(call => call.args.id) == ids
         or (not may_wait and last Hub.expire_some() returned false))
-      and Hub.settle(viewer: viewer) called
+      and Hub.settle(viewer: caller.viewer) called
   }
 
   // For a viewer that asked, no view is passed over while the table has points that had expired.
   claim before Hub.stale_views(_) {
     not may_wait
-      or Hub.is_watching(viewer: viewer) returned false
+      or Hub.is_watching(viewer: caller.viewer) returned false
       or last Hub.expire_some() returned true
   }
 
@@ -294,18 +254,15 @@ fn catch_up(
     listener.Connection.flush,
   ]
 
-  if may_wait and Hub.is_watching(viewer) { wait_for_expiry(edit connection, is_signed_in) }
+  viewer = caller.viewer
+  if may_wait and Hub.is_watching(viewer) { caller.wait_for_expiry(edit connection) }
   stale = Hub.stale_views(viewer)
   var done = 0
   while done < stale.size {
     invariant Hub.refresh.calls.map(call => call.args.id) == stale[..done]
 
-    if done > 0 { take_turn(is_signed_in) }
-    if may_wait {
-      wait_for_expiry(edit connection, is_signed_in)
-    } else if not Hub.expire_some() {
-      break
-    }
+    if done > 0 { caller.take_turn() }
+    if may_wait { caller.wait_for_expiry(edit connection) } else if not Hub.expire_some() { break }
 
     batch = next_batch(stale[done..])
     send_now(edit connection, batch.text)
@@ -341,6 +298,14 @@ spec fn updates_from(calls: [CallOf<Hub.refresh>]) -> [u8] {
   } else {
     []
   })
+}
+
+// Makes the change at once, and returns its reply.
+fn make_change(take change: Change) -> Text {
+  match take change {
+    :score(posting) => add_score(posting)
+    :removal(name) => remove(name)
+  }
 }
 
 fn add_score(posting: Posting) -> Text {
@@ -381,12 +346,27 @@ fn remove(name: Text) -> Text {
   )
 }
 
+data BurstReply { text: Text, is_goodbye: Bool }
+
+// Has the keeper save this change, and those that have arrived right behind it.
+fn save_burst(
+  edit connection: listener.Connection,
+  caller: Caller,
+  game: Str,
+  take first: Change,
+) -> BurstReply {
+  burst = bursts.gather(edit connection, game, first)
+  outcomes = save_changes(edit connection, caller, burst)
+  BurstReply { text: protocol.burst_reply(outcomes), is_goodbye: outcomes.has(:in_doubt) }
+}
+
 // Waits for the keeper's answers, and meanwhile pushes the game's updates.
 fn save_changes(
   edit connection: listener.Connection,
-  viewer: ViewerId,
+  caller: Caller,
   take burst: List<Change>,
 ) -> List<Outcome> {
+  viewer = caller.viewer
   _ticket = Saves.submit(viewer, burst)
   var deadline = Clock.monotonic() + save_timeout
   while Clock.monotonic() < deadline and not tasks.is_canceled() {
@@ -398,9 +378,7 @@ fn save_changes(
       deadline = min(deadline, Clock.monotonic() + save_timeout_at_shutdown)
     }
 
-    if Hub.is_due(viewer) {
-      catch_up(edit connection, viewer, is_signed_in: true, may_wait: false)
-    }
+    if Hub.is_due(viewer) { catch_up(edit connection, caller, may_wait: false) }
   }
 
   Saves.take_answer(viewer) else [:in_doubt]
@@ -408,8 +386,7 @@ fn save_changes(
 
 fn watch(
   edit connection: listener.Connection,
-  viewer: ViewerId,
-  is_signed_in: Bool,
+  caller: Caller,
   query: Query,
   detail: Detail,
 ) -> Text {
@@ -418,18 +395,18 @@ fn watch(
 
   // However little memory there is, anyone who has been let in can have one small view.
   claim if succeeds and Hub.watch never called {
-    query.capacity() > 11 or (last Hub.is_watching(asker) returned true and asker == viewer)
+    query.capacity() > 11 or (last Hub.is_watching(asker) returned true and asker == caller.viewer)
   }
 
   // The view is asked for once if it's that small one or there's memory for it, and otherwise not
   // at all.
   claim Hub.watch.calls.size == Int(
-    (query.capacity() <= 11 and Hub.is_watching(viewer: viewer) returned false)
+    (query.capacity() <= 11 and Hub.is_watching(viewer: caller.viewer) returned false)
       or config.has_memory_for_growth returned true
   )
   claim fails or query.capacity() <= 11 or config.has_memory_for_growth called
   claim before Hub.watch(owner, wanted, shown) {
-    owner == viewer and wanted == query and shown == detail
+    owner == caller.viewer and wanted == query and shown == detail
   }
 
   // The reply has the view's rows, or says why there's no view.
@@ -443,10 +420,18 @@ fn watch(
       }
   }
 
-  wait_for_expiry(edit connection, is_signed_in)
-  has_room_kept = query.capacity() <= memory.rows_per_client and not Hub.is_watching(viewer)
+  caller.wait_for_expiry(edit connection)
+  has_room_kept = query.capacity() <= memory.rows_per_client and not Hub.is_watching(caller.viewer)
   if not has_room_kept and not memory.has_room_for_view() { return "error full\n" }
-  protocol.view_text(Hub.watch(viewer, query, detail) else return "error too-many-views\n")
+  protocol.view_text(Hub.watch(caller.viewer, query, detail) else return "error too-many-views\n")
+}
+
+fn unwatch(caller: Caller, number: Size) -> Text {
+  if Hub.unwatch(ViewId { viewer: caller.viewer, number }) {
+    "ok\n"
+  } else {
+    "error no-such-view\n"
+  }
 }
 
 // The listener calls this whenever a connection ends, unless handle_connection returned normally.
