@@ -9,6 +9,7 @@ import ./callers { Caller }
 import ./hub { Hub }
 import ./index { ViewId }
 import ./memory
+import ./output { send_now }
 import ./postings { Change, Outcome, Posting, score_id }
 import ./protocol { Command, max_line_size, spelled }
 import ./queries { Query }
@@ -16,7 +17,6 @@ import ./saves { Saves }
 import ./updates { Detail }
 
 const idle_timeout = 60s
-const write_size = 16 << 10
 
 // A disk that has hung may never answer, so after this long a game is told that nobody knows.
 const save_timeout = 20s
@@ -123,7 +123,7 @@ pub fn handle_connection(
         send_now(edit connection, watch(edit connection, caller, query, detail))
       :unwatch(number) => send_now(edit connection, unwatch(caller, number))
       :sync => {
-        catch_up(edit connection, caller, may_wait: true)
+        output.sync_updates(edit connection, caller)
         send_now(edit connection, "ok\n")
       }
     }
@@ -139,12 +139,6 @@ spec fn is_asked_for(change: Change) -> Bool {
     :removal(removed) =>
       last protocol.parse_command returned some(:remove(name)) and removed == name
   }
-}
-
-// While more input is waiting, `send` would keep a copy of the text and let replies pile up, past
-// the memory that's kept for a client.
-fn send_now(edit connection: listener.Connection, text: Str) {
-  connection.send_while_reading(text, max_buffered: 0)
 }
 
 fn first_line(edit connection: listener.Connection) -> List<u8> {
@@ -165,7 +159,7 @@ fn next_line(edit connection: listener.Connection, caller: Caller) -> List<u8> {
   claim never uses network except [
     listener.Connection.wait_for_more_input_or,
     listener.Connection.read_until,
-    catch_up,
+    output.push_updates,
   ]
 
   viewer = caller.viewer
@@ -176,7 +170,7 @@ fn next_line(edit connection: listener.Connection, caller: Caller) -> List<u8> {
   loop {
     if Hub.is_due(viewer) {
       caller.take_turn()
-      catch_up(edit connection, caller, may_wait: false)
+      output.push_updates(edit connection, caller)
     }
 
     // A shutdown doesn't wait for a connection that is between requests.
@@ -212,92 +206,6 @@ fn checked_size(line: [u8]) -> Size {
   size = (line.strip_suffix("\r") else line).size
   if size > max_line_size { fail listener.EndReason.too_long }
   size
-}
-
-// The caller has taken a turn for the first batch. If the table is behind, updates that nobody
-// asked for are left to a later tick, since a game's next score could be waiting.
-fn catch_up(edit connection: listener.Connection, caller: Caller, may_wait: Bool) {
-  // Every stale view is refreshed, unless it's left in that way, and the viewer is then settled.
-  claim if succeeds {
-    last Hub.stale_views(asker) returned ids
-      and asker == caller.viewer
-      and (Hub.refresh.calls.map(call => call.args.id) == ids
-        or (not may_wait and last Hub.expire_some() returned false))
-      and Hub.settle(viewer: caller.viewer) called
-  }
-
-  // For a viewer that asked, no view is passed over while the table has points that had expired.
-  claim before Hub.stale_views(_) {
-    not may_wait
-      or Hub.is_watching(viewer: caller.viewer) returned false
-      or last Hub.expire_some() returned true
-  }
-
-  // Each batch is read from a table that has just been found to have no expired points.
-  claim before next_batch(_) {
-    last Hub.expire_some() returned true and Hub.expire_some.calls.size > next_batch.calls.size
-  }
-
-  // Each batch is sent once, before the next is made, and nothing else is sent.
-  claim before listener.Connection.send_while_reading(_, bytes, _) {
-    listener.Connection.send_while_reading.calls.size + 1 == next_batch.calls.size
-      and last next_batch returned batch
-      and bytes == batch.text
-  }
-
-  claim if succeeds {
-    listener.Connection.send_while_reading.calls.size == next_batch.calls.size
-  }
-
-  claim never uses network except [
-    listener.Connection.send_while_reading,
-    listener.Connection.flush,
-  ]
-
-  viewer = caller.viewer
-  if may_wait and Hub.is_watching(viewer) { caller.wait_for_expiry(edit connection) }
-  stale = Hub.stale_views(viewer)
-  var done = 0
-  while done < stale.size {
-    invariant Hub.refresh.calls.map(call => call.args.id) == stale[..done]
-
-    if done > 0 { caller.take_turn() }
-    if may_wait { caller.wait_for_expiry(edit connection) } else if not Hub.expire_some() { break }
-
-    batch = next_batch(stale[done..])
-    send_now(edit connection, batch.text)
-    done += batch.view_count
-  }
-
-  Hub.settle(viewer)
-}
-
-data Batch { text: Text, view_count: Size }
-
-// Refreshes the first of these views, until their updates fill a write. Small updates share one,
-// but a client that has stopped reading leaves little waiting here.
-fn next_batch(stale: [ViewId]) -> Batch {
-  claim result.view_count <= stale.size
-  claim Hub.refresh.calls.map(call => call.args.id) == stale[..result.view_count]
-  claim result.text == updates_from(Hub.refresh.calls)
-
-  var text = ""
-  for at, id in stale {
-    if text.size >= write_size { return Batch { text, view_count: at } }
-    text.add(protocol.update_text(Hub.refresh(id) else continue))
-    if text.size >= write_size { text.shrink_to_fit() }  // It may be held for as long as a minute.
-  }
-
-  Batch { text, view_count: stale.size }
-}
-
-// The lines of every update that these calls gave, in order.
-spec fn updates_from(calls: [CallOf<Hub.refresh>]) -> [u8] {
-  calls.flat_map(call => if call.result is some(some(notice)) {
-    spelled("update", notice)
-  } else {
-    []
-  })
 }
 
 // Makes the change at once, and returns its reply.
@@ -378,7 +286,7 @@ fn save_changes(
       deadline = min(deadline, Clock.monotonic() + save_timeout_at_shutdown)
     }
 
-    if Hub.is_due(viewer) { catch_up(edit connection, caller, may_wait: false) }
+    if Hub.is_due(viewer) { output.push_updates(edit connection, caller) }
   }
 
   Saves.take_answer(viewer) else [:in_doubt]
