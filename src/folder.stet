@@ -54,7 +54,7 @@ fn Place.check(self) {
   if not io.exists(marker) { fail io.error(marker, :changed) }
 }
 
-// Adds the file for a later span. A trim makes it last.
+// Adds the file for a later span. A sweep makes it last.
 pub fn Place.note(self, span: Span) {
   // A rename can hold up the core even from another thread, so it's only for a disk with no room.
   _ = io.open_to_write(
@@ -65,8 +65,8 @@ pub fn Place.note(self, span: Span) {
   }
 }
 
-// Removes the earlier spans, and the segments before this one.
-pub fn Place.trim(self) {
+// Deletes the earlier spans, and the segments before this one.
+pub fn Place.sweep(self) {
   // There may be many, so it looks again before each.
   claim before io.remove(_, _) { Place.check.calls.size > io.remove.calls.size }
 

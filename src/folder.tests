@@ -2,7 +2,7 @@ import system { FakeDisk }
 
 with Fs, Disk, FileInfo, FileControl = FakeDisk.new()
 
-test "a trim removes the segments before the span, and nothing else, even on a full disk" {
+test "a sweep deletes the segments before the span, and nothing else, even on a full disk" {
   io.make_folders("data")
   for first in [1, 9, 10] { io.save(segment_path("data", first), "x") }
   io.save(span_path("data", Span { first: 1, last: 0 }), [])
@@ -18,12 +18,12 @@ test "a trim removes the segments before the span, and nothing else, even on a f
   }
 
   place.note(span)
-  Place { ..place, span }.trim()
+  Place { ..place, span }.sweep()
   expect list("data") == Listing { segments: [9, 10], spans: [span] }
   expect io.list_names("data").size == 5
 }
 
-test "a trim leaves alone the files that have taken the place of the server's" {
+test "a sweep leaves alone the files that have taken the place of the server's" {
   io.make_folders("data")
   io.save(segment_path("data", 1), "x")
   io.save(span_path("data", Span { first: 1, last: 3 }), [])
@@ -33,6 +33,6 @@ test "a trim leaves alone the files that have taken the place of the server's" {
     span: Span { first: 9, last: 12 },
   }
 
-  expect place.trim() fails io.Error { reason: :changed, .. }
+  expect place.sweep() fails io.Error { reason: :changed, .. }
   expect io.list_names("data").size == 2
 }

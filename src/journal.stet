@@ -55,7 +55,7 @@ OpenError is Shown {
 
 // ## Reading
 
-// Locks the folder, and checks all of it. No record is changed or removed.
+// Locks the folder, and checks all of it. No record is changed or deleted.
 pub fn open(path: Path) -> Journal {
   io.make_folders(path)
   lock = io.lock(path, lock_wait) catch io.Error { reason: :busy, .. } { fail OpenError.in_use }
@@ -235,12 +235,12 @@ fn Journal.newest(self) -> Size {
   @segments.last()?.first else panic("there's always a segment")
 }
 
-// The newest segment is never removed, so another is started once it has expired scores.
+// The newest segment is never deleted, so another is started once it has expired scores.
 pub fn Journal.is_segment_done(self, now: Mark) -> Bool {
   @size >= segment_size or (@first_arrival is some(arrived) and not now.counts(arrived))
 }
 
-// The file is opened each time, so that nothing is added to one that has been removed or replaced.
+// The file is opened each time, so that nothing is added to one that has been deleted or replaced.
 // `left` is how it was left, or none if it's new. Returns how it's left now.
 fn write(path: Path, at: Size, data: [u8], left: io.Stat?) -> io.Stat fails NotSaved {
   claim if succeeds { io.File.sync returned _ }
@@ -306,7 +306,7 @@ pub fn Journal.is_in_doubt(self, change: Change) -> Bool {
   }
 }
 
-// Notes in the folder which records it still has to hold, and returns the place to trim.
+// Notes in the folder which records it still has to hold, and returns the place to sweep.
 pub fn Journal.note_span(edit self, span: Span) -> Place {
   @inventory.note_span(span)
   @inventory.place

@@ -26,9 +26,9 @@ fn Journal.add(edit self, name: Str, seconds: Int = 0) {
   @append(mark(seconds), [change_for(name)], memory_limit: 100 << 20)
 }
 
-fn Journal.trim(edit self, seconds: Int) {
+fn Journal.sweep(edit self, seconds: Int) {
   span = @expire(mark(seconds))
-  @note_span(span).trim()
+  @note_span(span).sweep()
 }
 
 // Each run gets a segment of its own.
@@ -36,7 +36,7 @@ fn save_runs(runs: [List<Text>]) {
   for names in runs {
     var journal = open("data")
     for name in names { journal.add(name) }
-    journal.trim(0)
+    journal.sweep(0)
   }
 }
 
@@ -152,7 +152,7 @@ test "a segment goes once its last score has expired" {
   var journal = open("data")
   for seconds in [0, 9, 10, 19, 20] { journal.add("{seconds}", seconds) }
   expect journal.expire(mark(18)) == Span { first: 1, last: 5 }
-  journal.trim(20)
+  journal.sweep(20)
   _ = take journal
   expect folder.list("data").segments == [3, 5] and saved_names(20) == ["19", "20"]
 }

@@ -1,6 +1,5 @@
 // Keeps the table on the disk. One task saves every game's scores and removals, many to a write,
 // and each only reaches the table once it's saved. So a write that fails leaves nothing to undo.
-import cores
 import io
 import tasks
 import ./batch { Batch }
@@ -11,12 +10,13 @@ import ./launch { Launch }
 import ./memory
 import ./postings { Change, Outcome, Posting }
 import ./saves { Burst, Saves }
+import ./sweeper { Sweeper }
 import ./timeline { Mark, Timeline }
 
 // How often an idle keeper looks at the date, and the least time from a write to a mark by itself.
 const check_interval = 100ms
 const mark_interval = 1s
-const trim_interval = 1s
+const sweep_interval = 1s
 
 // Two clocks can't be read at once, so a smaller change of date than this isn't noted.
 const date_tolerance = 20ms
@@ -72,18 +72,17 @@ fn Keeper.save_start(edit self) {
 
   // Viewers can be served from a full disk, but not by a period that a restart would forget. If a
   // restart might find the write, it's too late to give up.
-  if @write(Clock.monotonic(), []) is some(failure)
+  if @save_mark() is some(failure)
       and failure.is_certain
       and (is_new_period or failure.cause.reason is not :full | :too_large) {
     fail failure.cause
   }
 
-  // After a long stop, there may be a great deal to remove.
-  if @note_span() is some(place) { _ = trim(place) }
+  // After a long stop, there may be a great many files to delete.
+  @sweep_now()
 }
 
-// Saves scores, and gives back the space of those that expire, until it's canceled. Those are
-// separate tasks, so that no score waits for a removal.
+// Saves scores, and gives back the space of those that expire, until it's canceled.
 pub fn Keeper.run(edit self) {
   // A server that never gets its port leaves the saved scores as they were.
   claim before Journal.append(_, _, _, _) { launch.wait_for_port() returned true }
@@ -95,11 +94,11 @@ pub fn Keeper.run(edit self) {
   }
 
   Launch.note_saved()
-  with Trimming = Errands {} { tasks.cancel_when(() => @keep_saving(), keep_trimming) }
+  with Sweeper = sweeper.new() { tasks.cancel_when(() => @keep_saving(), sweeper.run) }
 
   as_cleanup(() => {
-    _ = @write(Clock.monotonic(), [])
-    if @note_span() is some(place) { _ = trim(place) }
+    _ = @save_mark()
+    @sweep_now()
   })
 }
 
@@ -110,11 +109,11 @@ fn Keeper.keep_saving(edit self) {
       as_cleanup(() => @save(Saves.take_bursts()))
     }
 
-    if Clock.monotonic() - @last_write >= mark_interval { @write_mark_if_due() }
-    if Clock.monotonic() - @last_span_note >= trim_interval
-        and @span() != Trimming.last_done()
+    if Clock.monotonic() - @last_write >= mark_interval { @save_mark_if_due() }
+    if Clock.monotonic() - @last_span_note >= sweep_interval
+        and @span() != Sweeper.last_done()
         and as_cleanup(() => @note_span()) is some(place) {
-      Trimming.ask(place)
+      Sweeper.ask(place)
     }
   }
 }
@@ -122,12 +121,12 @@ fn Keeper.keep_saving(edit self) {
 // A mark by itself keeps a change of date, and keeps expired scores from coming back if the date is
 // set back later. It also shows that the scores before it weren't the last write, so damage to them
 // can't pass for a crash.
-fn Keeper.write_mark_if_due(edit self) {
+fn Keeper.save_mark_if_due(edit self) {
   now = @mark_now()
   is_date_moved =
     @journal.last_mark is some(last) and now.date_change_since(last).abs() > date_tolerance
   if is_date_moved or @marked_count != Hub.score_count() or @journal.is_segment_done(now) {
-    _ = as_cleanup(() => @write(Clock.monotonic(), []))
+    _ = as_cleanup(() => @save_mark())
   }
 }
 
@@ -184,6 +183,9 @@ fn Keeper.commit(edit self, changes: [Change]) -> NotSaved? {
   for change in changes { Hub.apply_saved(change, arrived) }
   none
 }
+
+// Saves the time, with no changes. Returns the failure, if there is one.
+fn Keeper.save_mark(edit self) -> NotSaved? { @write(Clock.monotonic(), []) }
 
 // Returns the failure, if there is one.
 fn Keeper.write(edit self, now: MonotonicTime, changes: [Change]) -> NotSaved? {
@@ -256,32 +258,7 @@ fn Keeper.note_span(edit self) -> Place? {
   @journal.note_span(span) catch _ { none }
 }
 
-// The keeper asks for a trim once it has checked the folder, and again each second until it's done.
-shared port Trimming = Errands { ask, take_next, note_done, last_done }
-
-const trim_asked = tasks.Notify.new()
-
-type Errands { next: Place? = none, done: Span? = none }
-
-fn Errands.ask(edit self, place: Place) {
-  @next = place
-  trim_asked.wake_all()
-}
-
-fn Errands.take_next(edit self) -> Place? { @next.take() }
-
-fn Errands.note_done(edit self, span: Span) { @done = span }
-
-fn Errands.last_done(self) -> Span? { @done }
-
-fn keep_trimming() {
-  while trim_asked.wait_for_item(() => Trimming.take_next()) is :ok(place) {
-    if trim(place) { Trimming.note_done(place.span) }
-  }
-}
-
-// Returns false if it failed, which leaves the folder valid too.
-fn trim(place: Place) -> Bool {
-  cores.without_blocking(() => place.trim()) catch _ { return false }
-  true
+// Gives the space back in this task, for when no score can be waiting.
+fn Keeper.sweep_now(edit self) {
+  if @note_span() is some(place) { _ = sweeper.sweep(place) }
 }
