@@ -181,6 +181,8 @@ fn doubts_of(changes: [Change]) -> Doubts {
 // Unless `is_certain`, a restart may find the record all the same.
 pub data NotSaved { cause: io.Error, is_certain: Bool }
 
+pub fn NotSaved.is_folder_changed(self) -> Bool { @cause.reason is :changed }
+
 // Returns once the record would survive a power cut. Other tasks run meanwhile.
 pub fn Journal.append(edit self, mark: Mark, changes: [Change], memory_limit: Int) fails NotSaved {
   // A record of just these was written, and then synced.
@@ -204,7 +206,7 @@ pub fn Journal.append(edit self, mark: Mark, changes: [Change], memory_limit: In
     data,
     @inventory.segments.get(first),
   ) catch failure {
-    if failure.is_certain and failure.cause.reason is :changed { fail failure }
+    if failure.is_certain and failure.is_folder_changed() { fail failure }
     @repair = :start_segment
     @inventory.note_attempt(first, least_size: at)
     @inventory.check() catch _ {}  // This sees what's left of the write.

@@ -1,6 +1,5 @@
 // Keeps the table on the disk. One task saves every game's scores and removals, many to a write,
 // and each only reaches the table once it's saved. So a write that fails leaves nothing to undo.
-import io
 import tasks
 import ./batch { Batch }
 import ./folder { Place, Span }
@@ -8,10 +7,12 @@ import ./hub { Hub }
 import ./journal { Journal, NotSaved }
 import ./launch { Launch }
 import ./memory
-import ./postings { Change, Outcome, Posting }
+import ./postings { Change, Outcome }
+import ./refusals
 import ./saves { Burst, Saves }
 import ./sweeper { Sweeper }
 import ./timeline { Mark, Timeline }
+import ./trouble { TroubleLog }
 
 // How often an idle keeper looks at the date, and the least time from a write to a mark by itself.
 const check_interval = 100ms
@@ -27,10 +28,8 @@ pub type Keeper {
   last_write: MonotonicTime,
   marked_count: Size? = none,  // The scores in the table, if the last write was a mark by itself.
   last_span_note: MonotonicTime,
-  trouble: Trouble? = none,
+  troubles: TroubleLog = TroubleLog(),
 }
-
-type Trouble = failing_disk | changed_folder
 
 pub data TooLarge {}
 
@@ -145,15 +144,10 @@ fn Keeper.save(edit self, bursts: [Burst]) {
     :removal(name) => batch.judge_removal(name, Hub.total_of(name))
   }))
 
-  // A repeat needs no write, unless it's of a change that may not be saved.
-  needs_write = not batch.changes.is_empty()
-    or bursts.any(burst => burst.changes.any(change => @journal.is_in_doubt(change)))
-  failure = if needs_write {
-    @commit(batch.changes)
-  } else if outcomes.any(list => list.any(outcome => outcome is not :counts(_) | :id_used)) {
-    @check_folder()
-  } else {
-    none
+  failure = match @need_of(bursts, batch, outcomes) {
+    :write => @commit(batch.changes)
+    :same_folder => @check_folder()
+    :nothing => none
   }
 
   for at, burst in bursts {
@@ -161,10 +155,37 @@ fn Keeper.save(edit self, bursts: [Burst]) {
       none => outcomes[at]
       some(not_saved) => List.filled_by(
         burst.changes.size,
-        i => @turn_down(burst.changes[i], outcomes[at][i], not_saved),
+        i => refusals.turn_down(@journal, burst.changes[i], outcomes[at][i], not_saved),
       )
     })
   }
+}
+
+// What it takes for the outcomes that were judged to be true.
+type Need = write | same_folder | nothing
+
+// A repeat needs no write, unless it's of a change that may not be saved.
+fn Keeper.need_of(self, bursts: [Burst], batch: Batch, outcomes: [List<Outcome>]) -> Need {
+  if not batch.changes.is_empty()
+      or bursts.any(burst => burst.changes.any(change => @journal.is_in_doubt(change))) {
+    :write
+  } else if outcomes.any(list => list.any(refusals.needs_same_folder)) {
+    :same_folder
+  } else {
+    :nothing
+  }
+}
+
+// Returns a failure if the folder has been changed. With nothing to write, no other one matters.
+fn Keeper.check_folder(edit self) -> NotSaved? {
+  @journal.check() catch cause {
+    failure = NotSaved { cause, is_certain: true }
+    if not failure.is_folder_changed() { return none }
+    @troubles.note_failure(failure)
+    return failure
+  }
+
+  none
 }
 
 // Saves the changes, and then makes them. Returns the failure, if there is one.
@@ -192,59 +213,14 @@ fn Keeper.write(edit self, now: MonotonicTime, changes: [Change]) -> NotSaved? {
   count = Hub.score_count()
   (@last_write, @marked_count) = (now, none)
   @journal.append(@timeline.mark(now, Clock.now()), changes, memory.limit()) catch failure {
-    @report(failure.cause)
+    @troubles.note_failure(failure)
     return failure
   }
 
-  if @trouble.take() is not none { Log.line("saving works again") }
+  @troubles.note_success()
   if changes.is_empty() { @marked_count = count }
   @last_write = Clock.monotonic()
   none
-}
-
-// While the folder isn't this server's, no other refusal would be true of it.
-fn Keeper.check_folder(edit self) -> NotSaved? {
-  @journal.check() catch cause {
-    if cause.reason is not :changed { return none }
-    @report(cause)
-    return NotSaved { cause, is_certain: true }
-  }
-
-  none
-}
-
-// Only the first of a series is logged.
-fn Keeper.report(edit self, cause: io.Error) {
-  trouble: Trouble = if cause.reason is :changed { :changed_folder } else { :failing_disk }
-  if replace(edit @trouble, trouble) == trouble { return }
-  match trouble {
-    :failing_disk => Log.line("can't save: {cause}")
-    :changed_folder => Log.line(
-      "can't save: the data folder isn't as this server left it: {cause.path} is gone, changed or new"
-    )
-  }
-}
-
-// What was judged may have rested on the rest of the batch, so the answer goes by the table alone.
-// A change that a restart might find is never refused, even when it's sent again.
-fn Keeper.turn_down(self, change: Change, judged: Outcome, failure: NotSaved) -> Outcome {
-  if @journal.is_in_doubt(change) { return :in_doubt }
-  match change {
-    :score(posting) if posting.id is none and judged is :counts(_) and not failure.is_certain =>
-      :in_doubt
-    :score(posting) => turn_down_score(posting)
-    :removal(_) if failure.cause.reason is :changed => :not_saved
-    :removal(name) => if Hub.total_of(name) is none { :no_such_player } else { :not_saved }
-  }
-}
-
-fn turn_down_score(posting: Posting) -> Outcome {
-  standing = Hub.look_up(posting)
-  match standing.id_use {
-    :same_score => :counts(standing.total)
-    :other_score => :id_used
-    :unused => :not_saved
-  }
 }
 
 // ## Giving space back
