@@ -5,7 +5,6 @@ import ./batch { Batch }
 import ./folder { Place, Span }
 import ./hub { Hub }
 import ./journal { Journal, NotSaved }
-import ./launch { Launch }
 import ./memory
 import ./postings { Change, Outcome }
 import ./refusals
@@ -23,76 +22,20 @@ const sweep_interval = 1s
 const date_tolerance = 20ms
 
 pub type Keeper {
-  journal: Journal,
-  timeline: Timeline,
+  pub readonly journal: Journal,
+  pub readonly timeline: Timeline,
   last_write: MonotonicTime,
   marked_count: Size? = none,  // The scores in the table, if the last write was a mark by itself.
   last_span_note: MonotonicTime,
   troubles: TroubleLog = TroubleLog(),
 }
 
-pub data TooLarge {}
-
-TooLarge is Shown {
-  fn text(self) -> LogLine {
-    "the data folder holds more than fits in memory, so raise STET_MEMORY"
-  }
-}
-
-// Puts the saved scores that still count in the table.
-pub fn open(path: Path, period: Duration) -> Keeper {
-  // The start may yet fail, so it saves nothing and gives back no space.
-  claim Journal.append never called and Journal.note_span never called
-
-  var saved = journal.open(path)
-  timeline = Timeline(saved.last_mark, period, Clock.now(), Clock.monotonic())
-  saved.replay(timeline.start, record => {
-    arrived = timeline.clock_at(record.mark.time)
-    memory_limit = record.memory_limit
-    for change in record.changes() {
-      if change is :score(_) and not memory.has_room_to_load(memory_limit) { fail TooLarge {} }
-      Hub.apply_saved(change, arrived)
-    }
-
-    _ = Hub.tick()  // Some of them may expire while the rest are read.
-  })
-
-  Keeper {
-    journal: saved,
-    timeline,
-    last_write: timeline.started,
-    last_span_note: timeline.started,
-  }
-}
-
-// Saves the start's time and period, which expires for good whatever they leave out.
-fn Keeper.save_start(edit self) {
-  is_new_period = @journal.last_mark is some(last) and last.period != @timeline.start.period
-
-  // Viewers can be served from a full disk, but not by a period that a restart would forget. If a
-  // restart might find the write, it's too late to give up.
-  if @save_mark() is some(failure)
-      and failure.is_certain
-      and (is_new_period or failure.cause.reason is not :full | :too_large) {
-    fail failure.cause
-  }
-
-  // After a long stop, there may be a great many files to delete.
-  @sweep_now()
+pub fn Keeper.new(take journal: Journal, timeline: Timeline) -> Keeper {
+  Keeper { journal, timeline, last_write: timeline.started, last_span_note: timeline.started }
 }
 
 // Saves scores, and gives back the space of those that expire, until it's canceled.
 pub fn Keeper.run(edit self) {
-  // A server that never gets its port leaves the saved scores as they were.
-  claim before Journal.append(_, _, _, _) { launch.wait_for_port() returned true }
-
-  if not launch.wait_for_port() { return }
-  as_cleanup(() => @save_start()) catch cause {
-    Log.line("error: {cause}")
-    tasks.quit(1)
-  }
-
-  Launch.note_saved()
   with Sweeper = sweeper.new() { tasks.cancel_when(() => @keep_saving(), sweeper.run) }
 
   as_cleanup(() => {
@@ -206,7 +149,7 @@ fn Keeper.commit(edit self, changes: [Change]) -> NotSaved? {
 }
 
 // Saves the time, with no changes. Returns the failure, if there is one.
-fn Keeper.save_mark(edit self) -> NotSaved? { @write(Clock.monotonic(), []) }
+pub fn Keeper.save_mark(edit self) -> NotSaved? { @write(Clock.monotonic(), []) }
 
 // Returns the failure, if there is one.
 fn Keeper.write(edit self, now: MonotonicTime, changes: [Change]) -> NotSaved? {
@@ -235,6 +178,6 @@ fn Keeper.note_span(edit self) -> Place? {
 }
 
 // Gives the space back in this task, for when no score can be waiting.
-fn Keeper.sweep_now(edit self) {
+pub fn Keeper.sweep_now(edit self) {
   if @note_span() is some(place) { _ = sweeper.sweep(place) }
 }

@@ -7,6 +7,7 @@ import tasks
 import server/config
 import server/listener
 import ./hub { Hub }
+import ./journal
 import ./keeper
 import ./launch { Launch }
 import ./memory
@@ -18,7 +19,10 @@ import ./turns { Turns }
 claim never uses Hub.add_score except [talk.handle_connection]
 claim never uses Hub.remove except [talk.handle_connection]
 claim never uses Saves.submit except [talk.handle_connection]
-claim never uses Hub.apply_saved except [keeper.open, keeper.Keeper.commit]
+claim never uses Hub.apply_saved except [launch.load, keeper.Keeper.commit]
+
+// Every write comes after launch.run's wait for the port.
+claim never uses journal.Journal.append except [launch.run]
 
 type Interval = Duration where it > 0s, "has to be more than 0"
 
@@ -40,8 +44,8 @@ fn serve(limits: listener.Options) {
       Saves = saves.new(),
       Launch = launch.new() {
     has_listened = if options.data is some(folder) {
-      var table_keeper = keeper.open(folder.path(), options.period)
-      tasks.race(() => table_keeper.run(), () => listen(options, limits, tokens)).1
+      var table_keeper = launch.load(folder.path(), options.period)
+      tasks.race(() => launch.run(edit table_keeper), () => listen(options, limits, tokens)).1
     } else {
       listen(options, limits, tokens)
     }
