@@ -40,47 +40,3 @@ fn parse_span(text: Str) -> Span? {
 fn parse_number(text: Str) -> Size? {
   if text.size == digits { Size.of(try text.parse_digits(10)) } else { none }
 }
-
-// A folder as the server last left it. Its path may come to lead to another, or to none.
-pub data Place { path: Path, identity: io.Stat, span: Span }
-
-// Fails with :changed unless the path still leads to that folder, and the span's file is there.
-fn Place.check(self) {
-  if not (io.stat(@path) is some(stat) and stat.is_same_file(@identity)) {
-    fail io.error(@path, :changed)
-  }
-
-  marker = span_path(@path, @span)
-  if not io.exists(marker) { fail io.error(marker, :changed) }
-}
-
-// Adds the file for a later span. A sweep makes it last.
-pub fn Place.note(self, span: Span) {
-  // A rename can hold up the core even from another thread, so it's only for a disk with no room.
-  _ = io.open_to_write(
-    span_path(@path, span),
-    durable: false,
-  ) catch io.Error { reason: :full, .. } {
-    io.rename(span_path(@path, @span), span_path(@path, span), durable: false)
-  }
-}
-
-// Deletes the earlier spans, and the segments before this one.
-pub fn Place.sweep(self) {
-  // There may be many, so it looks again before each.
-  claim before io.remove(_, _) { Place.check.calls.size > io.remove.calls.size }
-
-  listing = list(@path)
-  spans = listing.spans.filter(span => (span.first, span.last) < (@span.first, @span.last))
-  segments = listing.segments.filter(first => first < @span.first)
-
-  // Otherwise a power cut could leave no span, or the old one without its segments.
-  io.sync(@path)
-  for file in spans.map(span => span_path(@path, span))
-      + segments.map(first => segment_path(@path, first)) {
-    @check()
-    io.remove(file, durable: false)
-  }
-
-  if not segments.is_empty() { io.sync(@path) }
-}

@@ -1,10 +1,17 @@
-// The files that the server has left in its folder, so that it can tell when they're gone or others
-// have taken their place. A file is known by its identity, its size and when it was last written.
+// Tells whether the data folder is still as this server left it. A file is known by its identity,
+// its size and when it was last written. Whatever changes the folder first makes one of three
+// checks, and each of them fails with :changed.
+//
+// - `Inventory.check` looks at the whole folder. It comes before any file is started, and every so
+//   often before a write.
+// - `open_as_left` looks at the one file that a write is for, so every write can afford it.
+// - `Place.check` looks at the folder and its span's file, before each file is deleted. That's done
+//   by the sweeper's task, which has only a copy of the Place.
 must only panic explicitly
 
 import cores
 import io
-import ./folder { Place, Span, segment_path, span_path }
+import ./folder { Span, segment_path, span_path }
 import ./turns { Turns }
 
 // Each call on a file takes a trip to another thread, so a write can't afford a whole check. One is
@@ -14,6 +21,9 @@ const glance_interval = 5ms
 
 // A check sees every name, but looks at only the newest segment and the next few others.
 const older_segments_per_check = 4
+
+// A folder as the server last left it. Its path may come to lead to another, or to none.
+pub data Place { path: Path, identity: io.Stat, span: Span }
 
 // A change of the server's own, which may have failed at any point. The next check sees what came
 // of it.
@@ -40,7 +50,7 @@ pub fn Inventory.new(take lock: io.Lock, path: Path, span: Span, firsts: [Size])
   }
 }
 
-fn stat(path: Path) -> io.Stat { io.stat(path) else fail io.error(path, :changed) }
+// ## The whole folder
 
 // This is enough before adding to the newest segment, which is compared as it's opened.
 pub fn Inventory.check_if_due(edit self) fails io.Error {
@@ -79,9 +89,7 @@ data Findings { folder: io.Stat, span: Span, written: (Size, io.Stat)? }
 
 fn Inventory.look(self) -> Findings {
   path = @place.path
-  found = stat(path)
-  if not found.is_same_file(@place.identity) { fail io.error(path, :changed) }
-
+  found = @place.stat_same_folder()
   listing = folder.list(path)
   span = listing.spans.last() else @place.span
   is_ours = span == @place.span or (@attempt is some(:span(next)) and span == next)
@@ -116,6 +124,39 @@ fn Inventory.look_at_attempt(self) -> (Size, io.Stat)? {
   }
 }
 
+// ## One write, and one deletion
+
+// `left` is how the file was left, or none if it's new.
+pub fn open_as_left(path: Path, left: io.Stat?) -> io.File {
+  file = io.open_to_write(path, create: left is none) catch io.Error { reason: :missing, .. } {
+    fail io.error(path, :changed)
+  }
+
+  found = file.stat()
+  if not (if left is some(known) { found == known } else { found.size == 0 }) {
+    fail file.error(:changed)
+  }
+
+  file
+}
+
+pub fn Place.check(self) {
+  _ = @stat_same_folder()
+  marker = span_path(@path, @span)
+  if not io.exists(marker) { fail io.error(marker, :changed) }
+}
+
+// Fails unless the path still leads to the folder that the server opened.
+fn Place.stat_same_folder(self) -> io.Stat {
+  found = stat(@path)
+  if not found.is_same_file(@identity) { fail io.error(@path, :changed) }
+  found
+}
+
+fn stat(path: Path) -> io.Stat { io.stat(path) else fail io.error(path, :changed) }
+
+// ## The server's own changes
+
 pub fn Inventory.note_written(edit self, first: Size, written: io.Stat) {
   @segments[first] = written
 }
@@ -138,6 +179,17 @@ pub fn Inventory.note_span(edit self, span: Span) fails io.Error {
 
   @attempt = none
   @set_span(span)
+}
+
+// Adds the file for a later span. A sweep makes it last.
+pub fn Place.note(self, span: Span) {
+  // A rename can hold up the core even from another thread, so it's only for a disk with no room.
+  _ = io.open_to_write(
+    span_path(@path, span),
+    durable: false,
+  ) catch io.Error { reason: :full, .. } {
+    io.rename(span_path(@path, @span), span_path(@path, span), durable: false)
+  }
 }
 
 fn Inventory.set_span(edit self, span: Span) {

@@ -7,8 +7,8 @@ must only panic explicitly
 import cores
 import file_changes
 import io
-import ./folder { Place, Span, segment_path, span_path }
-import ./inventory { Inventory }
+import ./folder { Span, segment_path, span_path }
+import ./inventory { Inventory, Place }
 import ./postings { Change, ScoreId }
 import ./records { Record }
 import ./timeline { Mark }
@@ -249,7 +249,10 @@ fn write(path: Path, at: Size, data: [u8], left: io.Stat?) -> io.Stat fails NotS
   claim before io.File.sync(_) { io.File.write_at(at: at, data: data) returned _ }
 
   cores.without_blocking(() => {
-    file = open_as_left(path, left) catch cause { fail NotSaved { cause, is_certain: true } }
+    file = inventory.open_as_left(path, left) catch cause {
+      fail NotSaved { cause, is_certain: true }
+    }
+
     file.write_at(at, data) catch cause {
       // Part of a record never counts.
       fail NotSaved { cause, is_certain: (file.size() < at + data.size) catch _ { false } }
@@ -264,19 +267,6 @@ fn write(path: Path, at: Size, data: [u8], left: io.Stat?) -> io.Stat fails NotS
   }) catch cores.Interrupted(_) {
     fail NotSaved { cause: io.error(path, :canceled), is_certain: false }
   }
-}
-
-fn open_as_left(path: Path, left: io.Stat?) -> io.File {
-  file = io.open_to_write(path, create: left is none) catch io.Error { reason: :missing, .. } {
-    fail io.error(path, :changed)
-  }
-
-  found = file.stat()
-  if not (if left is some(known) { found == known } else { found.size == 0 }) {
-    fail file.error(:changed)
-  }
-
-  file
 }
 
 // Fails, and changes nothing, if the folder isn't as this server left it.

@@ -1,5 +1,6 @@
 import system { FakeDisk }
 import ./postings { Posting, score_id }
+import ./sweeper
 import ./turns { Turns }
 
 with Fs, Disk, FileInfo, FileControl = FakeDisk.new(), Turns = turns.new()
@@ -28,7 +29,7 @@ fn Journal.add(edit self, name: Str, seconds: Int = 0) {
 
 fn Journal.sweep(edit self, seconds: Int) {
   span = @expire(mark(seconds))
-  @note_span(span).sweep()
+  sweeper.delete_old_files(@note_span(span))
 }
 
 // Each run gets a segment of its own.

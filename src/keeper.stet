@@ -2,8 +2,9 @@
 // and each only reaches the table once it's saved. So a write that fails leaves nothing to undo.
 import tasks
 import ./batch { Batch }
-import ./folder { Place, Span }
+import ./folder { Span }
 import ./hub { Hub }
+import ./inventory { Place }
 import ./journal { Journal, NotSaved }
 import ./memory
 import ./postings { Change, Outcome }

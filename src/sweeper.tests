@@ -1,4 +1,5 @@
 import system { FakeDisk }
+import ./folder { Listing }
 
 with Fs, Disk, FileInfo, FileControl = FakeDisk.new()
 
@@ -18,8 +19,8 @@ test "a sweep deletes the segments before the span, and nothing else, even on a 
   }
 
   place.note(span)
-  Place { ..place, span }.sweep()
-  expect list("data") == Listing { segments: [9, 10], spans: [span] }
+  delete_old_files(Place { ..place, span })
+  expect folder.list("data") == Listing { segments: [9, 10], spans: [span] }
   expect io.list_names("data").size == 5
 }
 
@@ -33,6 +34,6 @@ test "a sweep leaves alone the files that have taken the place of the server's" 
     span: Span { first: 9, last: 12 },
   }
 
-  expect place.sweep() fails io.Error { reason: :changed, .. }
+  expect delete_old_files(place) fails io.Error { reason: :changed, .. }
   expect io.list_names("data").size == 2
 }
