@@ -6,6 +6,7 @@
 // leaves several, the last one holds.
 must only panic explicitly
 
+import cores
 import io
 
 // `first` is the oldest segment that's needed, and `last` is a record that's known to be saved.
@@ -39,4 +40,10 @@ fn parse_span(text: Str) -> Span? {
 
 fn parse_number(text: Str) -> Size? {
   if text.size == digits { Size.of(try text.parse_digits(10)) } else { none }
+}
+
+// Runs `f`, while other tasks go on during its calls on files. If the task is interrupted, this
+// fails as a call on `path` that was canceled, though `f` may have changed the file.
+pub fn without_blocking<R: Owned, E>(path: Path, f: concurrent fn() -> R fails E) -> R {
+  cores.without_blocking(f) catch cores.Interrupted(_) { fail io.error(path, :canceled) }
 }

@@ -1,6 +1,6 @@
 // Tells whether the data folder is still as this server left it. A file is known by its identity,
-// its size and when it was last written. Whatever changes the folder first makes one of three
-// checks, and each of them fails with :changed.
+// its size and when it was last written. Once the folder is open, nothing in it is changed without
+// one of three checks, each of which fails with :changed.
 //
 // - `Inventory.check` looks at the whole folder. It comes before any file is started, and every so
 //   often before a write.
@@ -9,7 +9,6 @@
 //   by the sweeper's task, which has only a copy of the Place.
 must only panic explicitly
 
-import cores
 import io
 import ./folder { Span, segment_path, span_path }
 import ./turns { Turns }
@@ -58,10 +57,7 @@ pub fn Inventory.check_if_due(edit self) fails io.Error {
   if copy @last_check is some(last) and now - last.time < check_interval {
     if now - @last_glance < glance_interval { return }
     @last_glance = now
-    glance = cores.without_blocking(() => Disk.stat_file(@lock.file)) catch _ {
-      fail io.error(@place.path, :canceled)
-    }
-
+    glance = folder.without_blocking(@place.path, () => Disk.stat_file(@lock.file))
     if glance is :ok(found) and found == last.folder { return }
   }
 
@@ -73,10 +69,7 @@ pub fn Inventory.check(edit self) fails io.Error {
   Turns.make_way()
   time = Clock.monotonic()
   @last_check = none
-  findings = cores.without_blocking(() => @look()) catch cores.Interrupted(_) {
-    fail io.error(@place.path, :canceled)
-  }
-
+  findings = folder.without_blocking(@place.path, () => @look())
   (@attempt, @last_check) = (none, Checked { time, folder: findings.folder })
   @set_span(findings.span)
   if findings.written is some((first, written)) { @segments[first] = written }
@@ -166,19 +159,18 @@ pub fn Inventory.note_attempt(edit self, first: Size, least_size: Int) {
   (@attempt, @last_check) = (:segment(first, least_size), none)
 }
 
-// Notes the span in the folder, if it's new. What it leaves out is then no longer looked at.
-pub fn Inventory.note_span(edit self, span: Span) fails io.Error {
+// Notes in the folder which records it still has to hold, and returns the place to sweep. What the
+// span leaves out is then no longer looked at.
+pub fn Inventory.note_span(edit self, span: Span) -> Place fails io.Error {
   claim before Place.note(_, _) { Inventory.check returned _ }
 
   @check()
-  if span == @place.span { return }
+  if span == @place.span { return @place }
   (@attempt, @last_check) = (:span(span), none)
-  cores.without_blocking(() => @place.note(span)) catch cores.Interrupted(_) {
-    fail io.error(@place.path, :canceled)
-  }
-
+  folder.without_blocking(@place.path, () => @place.note(span))
   @attempt = none
   @set_span(span)
+  @place
 }
 
 // Adds the file for a later span. A sweep makes it last.

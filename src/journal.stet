@@ -4,11 +4,10 @@
 // file. So a write that went wrong is undone by starting a segment with its number.
 must only panic explicitly
 
-import cores
 import file_changes
 import io
 import ./folder { Span, segment_path, span_path }
-import ./inventory { Inventory, Place }
+import ./inventory { Inventory }
 import ./postings { Change, ScoreId }
 import ./records { Record }
 import ./timeline { Mark }
@@ -32,7 +31,7 @@ data Doubts { ids: Set<ScoreId> = Set(), removed: Set<Text> = Set() }
 
 pub type Journal {
   pub readonly path: Path,
-  inventory: Inventory,
+  pub inventory: Inventory,
   segments: List<Segment> = [],
   last_number: Size,
   pub readonly last_mark: Mark? = none,
@@ -200,20 +199,9 @@ pub fn Journal.append(edit self, mark: Mark, changes: [Change], memory_limit: In
   data = records.encode(record)
   is_new = @is_segment_done(mark)
   (first, at) = if is_new { (record.number, 0) } else { (@newest(), @size) }
-  written = write(
-    segment_path(@path, first),
-    at,
-    data,
-    @inventory.segments.get(first),
-  ) catch failure {
-    if failure.is_certain and failure.is_folder_changed() { fail failure }
-    @repair = :start_segment
-    @inventory.note_attempt(first, least_size: at)
-    @inventory.check() catch _ {}  // This sees what's left of the write.
-    if failure.is_certain { fail failure }
-    @doubts = doubts_of(changes)
-    @mend() catch _ { fail failure }
-    fail NotSaved { ..failure, is_certain: true }
+  path = segment_path(@path, first)
+  written = write(path, at, data, @inventory.segments.get(first)) catch failure {
+    fail @recover(failure, first, at, changes)
   }
 
   @inventory.note_written(first, written)
@@ -222,14 +210,34 @@ pub fn Journal.append(edit self, mark: Mark, changes: [Change], memory_limit: In
   @size += data.size
 }
 
+// Deals with a write of these changes that failed, at that place in the segment `first`. Returns
+// the failure as it then stands, which is certain if the write has been undone.
+fn Journal.recover(
+  edit self,
+  take failure: NotSaved,
+  first: Size,
+  at: Size,
+  changes: [Change],
+) -> NotSaved {
+  // The file wasn't the server's, so nothing was written.
+  if failure.is_certain and failure.is_folder_changed() { return failure }
+
+  @repair = :start_segment
+  @inventory.note_attempt(first, least_size: at)
+  @inventory.check() catch _ {}  // This sees what's left of the write.
+  if failure.is_certain { return failure }
+
+  // The whole record may be there, and counts until another segment starts with its number.
+  @doubts = doubts_of(changes)
+  @mend() catch _ { return failure }
+  NotSaved { ..failure, is_certain: true }
+}
+
 // No file is started until the whole folder has been checked.
 fn Journal.prepare(edit self, mark: Mark) fails io.Error {
   @mend()
   if @is_segment_done(mark) { @inventory.check() } else { @inventory.check_if_due() }
 }
-
-// Fails with :changed if the folder isn't as this server left it.
-pub fn Journal.check(edit self) fails io.Error { @inventory.check() }
 
 fn Journal.next_number(self) -> Size { Size.of(@last_number + 1) else panic("the count fits") }
 
@@ -248,7 +256,7 @@ fn write(path: Path, at: Size, data: [u8], left: io.Stat?) -> io.Stat fails NotS
   claim if succeeds { io.File.sync returned _ }
   claim before io.File.sync(_) { io.File.write_at(at: at, data: data) returned _ }
 
-  cores.without_blocking(() => {
+  folder.without_blocking(path, () => {
     file = inventory.open_as_left(path, left) catch cause {
       fail NotSaved { cause, is_certain: true }
     }
@@ -264,8 +272,8 @@ fn write(path: Path, at: Size, data: [u8], left: io.Stat?) -> io.Stat fails NotS
     } catch cause {
       fail NotSaved { cause, is_certain: false }
     }
-  }) catch cores.Interrupted(_) {
-    fail NotSaved { cause: io.error(path, :canceled), is_certain: false }
+  }) catch io.Error(interruption) {
+    fail NotSaved { cause: interruption, is_certain: false }
   }
 }
 
@@ -280,10 +288,7 @@ fn Journal.mend(edit self) fails io.Error {
 
   path = segment_path(@path, first)
   @inventory.note_attempt(first, least_size: 0)
-  cores.without_blocking(() => io.save(path, data)) catch cores.Interrupted(_) {
-    fail io.error(path, :canceled)
-  }
-
+  folder.without_blocking(path, () => io.save(path, data))
   @inventory.check()
   @note_segment(first)
   if repair is :move_to_segment(last) { @note_record(last) }
@@ -296,12 +301,6 @@ pub fn Journal.is_in_doubt(self, change: Change) -> Bool {
     :score(posting) => posting.id is some(id) and @doubts.ids.has(id)
     :removal(name) => @doubts.removed.has(name)
   }
-}
-
-// Notes in the folder which records it still has to hold, and returns the place to sweep.
-pub fn Journal.note_span(edit self, span: Span) -> Place {
-  @inventory.note_span(span)
-  @inventory.place
 }
 
 // Forgets the segments whose scores have all expired, and returns the span that's left.

@@ -29,7 +29,7 @@ fn Journal.add(edit self, name: Str, seconds: Int = 0) {
 
 fn Journal.sweep(edit self, seconds: Int) {
   span = @expire(mark(seconds))
-  sweeper.delete_old_files(@note_span(span))
+  sweeper.delete_old_files(@inventory.note_span(span))
 }
 
 // Each run gets a segment of its own.
@@ -193,7 +193,7 @@ test "in a large folder, an older file that's overwritten is found within a few 
   journal.add("a")
   Fs.write_file(file_of(each(1, 10, 20)), "x")
   for _ in 0..6 {
-    journal.check() catch _ {}
+    journal.inventory.check() catch _ {}
   }
 
   expect journal.add("b") fails NotSaved { is_certain: true, .. }

@@ -122,7 +122,7 @@ fn Keeper.need_of(self, bursts: [Burst], batch: Batch, outcomes: [List<Outcome>]
 
 // Returns a failure if the folder has been changed. With nothing to write, no other one matters.
 fn Keeper.check_folder(edit self) -> NotSaved? {
-  @journal.check() catch cause {
+  @journal.inventory.check() catch cause {
     failure = NotSaved { cause, is_certain: true }
     if not failure.is_folder_changed() { return none }
     @troubles.note_failure(failure)
@@ -175,7 +175,7 @@ fn Keeper.span(edit self) -> Span { @journal.expire(@mark_now()) }
 fn Keeper.note_span(edit self) -> Place? {
   @last_span_note = Clock.monotonic()
   span = @span()
-  @journal.note_span(span) catch _ { none }
+  @journal.inventory.note_span(span) catch _ { none }
 }
 
 // Gives the space back in this task, for when no score can be waiting.

@@ -2,6 +2,7 @@
 // the port is open. The listener lets nobody in until it has.
 import tasks
 import ./hub { Hub }
+import ./inventory { Inventory }
 import ./journal { Journal, NotSaved }
 import ./keeper { Keeper }
 import ./memory
@@ -18,7 +19,7 @@ TooLarge is Shown {
 // Puts the saved scores that still count in the table.
 pub fn load(path: Path, period: Duration) -> Keeper {
   // The start may yet fail, so it saves nothing and gives back no space.
-  claim Journal.append never called and Journal.note_span never called
+  claim Journal.append never called and Inventory.note_span never called
 
   var saved = journal.open(path)
   timeline = Timeline(saved.last_mark, period, Clock.now(), Clock.monotonic())
