@@ -19,11 +19,6 @@ import ./updates { Detail, Update, is_difference, leads_to, looks_unchanged, nam
 const max_views_per_viewer = 64
 const max_trips_per_call = 64
 
-// The moves that are kept have to fit in the memory that's kept for the views. With more than that,
-// reading every view again costs little beside the moves themselves.
-const min_moves_kept = 64
-const rows_per_move_kept = 8
-
 // An update for the viewer's view that has this number.
 pub data Notice { number: Size, detail: Detail, update: Update }
 
@@ -39,7 +34,7 @@ pub type Board {
   pub readonly row_capacity: Int = 0,  // The most rows that all the views can come to have.
   pub readonly empty_rows: Int = 0,  // How many of those they don't have now.
   is_searching: Bool = false,  // `search` has begun, and has yet to finish.
-  moves: List<Move>? = some([]),  // Those that have yet to be looked up, or none if too many have.
+  moves: Moves = :listed([]),
   index: Index = Index(),
   viewers: Map<ViewerId, Viewer> = Map(),
   viewers_joined: Size = 0,
@@ -68,10 +63,12 @@ pub type Board {
     @standings.period == (old @standings).period and @viewers_joined >= old @viewers_joined
   }
   claim every method except [advance] { @standings.time == (old @standings).time }
-  claim every method except [add_score, remove] { @standings.awards == (old @standings).awards }
+  claim every method except [add_score, remove, change_table] {
+    @standings.awards == (old @standings).awards
+  }
   // Moves don't pile up, however many come between two ticks.
   claim every method {
-    (@moves?.size else 0) <= max((old @moves)?.size else 0, 64 + old @row_capacity / 8)
+    @moves.kept_count() <= max((old @moves).kept_count(), 64 + old @row_capacity / 8)
   }
   // A search finishes, since each of its steps disarms a view, and none is armed meanwhile.
   claim every method {
@@ -79,13 +76,8 @@ pub type Board {
   }
   claim every method except [search] { @is_searching == old @is_searching }
 
-spec fn is_tracking(
-  views: Map<ViewId, View>,
-  index: Index,
-  moves: List<Move>?,
-  table: [Player],
-) -> Bool {
-  if moves is some(kept) { armed_views_are_tracked(views, index, kept, table) }
+spec fn is_tracking(views: Map<ViewId, View>, index: Index, moves: Moves, table: [Player]) -> Bool {
+  if moves is :listed(kept) { armed_views_are_tracked(views, index, kept, table) }
 }
 
 spec fn armed_views_are_tracked(
@@ -140,11 +132,7 @@ pub fn Board.add_score(edit self, name: Str, points: Points, arrived: MonotonicT
   claim identical(@views, old @views)
 
   @expire_player(name)
-  spec before = @standings.ranking.table()
-  move = try @standings.add(name, points, arrived)
-  proof recording_keeps_track(@views, @index, @moves, before, @standings.ranking.table(), move)
-  record(edit @moves, move, @row_capacity)
-  move.to
+  (try @change_table(:add(name, points, arrived))).to
 }
 
 // Returns the player's score, or none if they aren't in the table.
@@ -164,21 +152,13 @@ pub fn Board.remove(edit self, name: Str) -> Score? {
   claim identical(@views, old @views)
 
   @expire_player(name)
-  spec before = @standings.ranking.table()
-  move = try @standings.remove(name)
-  proof recording_keeps_track(@views, @index, @moves, before, @standings.ranking.table(), move)
-  record(edit @moves, move, @row_capacity)
-  move.from
+  (try @change_table(:remove(name))).from
 }
 
 fn Board.expire_player(edit self, name: Str) {
   claim @standings.is_current_for(name) and identical(@views, old @views)
 
-  if not @standings.is_behind() { return }
-  spec before = @standings.ranking.table()
-  move = @standings.expire_player(name) else return
-  proof recording_keeps_track(@views, @index, @moves, before, @standings.ranking.table(), move)
-  record(edit @moves, move, @row_capacity)
+  if @standings.is_behind() { _ = @change_table(:expire_player(name)) }
 }
 
 // Lets go of at most that many expired awards. Returns true if the table is then current.
@@ -193,38 +173,76 @@ pub fn Board.expire(edit self, limit: Size) -> Bool {
 
   for _ in 0..limit {
     if not @standings.is_behind() { return true }
-    spec before = @standings.ranking.table()
-    move = @standings.expire_oldest() else continue
-    proof recording_keeps_track(@views, @index, @moves, before, @standings.ranking.table(), move)
-    record(edit @moves, move, @row_capacity)
+    _ = @change_table(:expire_oldest)
   }
 
   not @standings.is_behind()
 }
 
-fn record(edit moves: List<Move>?, move: Move, row_capacity: Int) {
-  edit kept = moves else return
+// ## Recording moves
+
+type TableChange =
+  | add(name: Str, points: Points, arrived: MonotonicTime)
+  | remove(name: Str)
+  | expire_player(name: Str)
+  | expire_oldest
+
+// Every change to the table comes through here, so that its move is recorded. Returns none if it
+// moved nobody.
+inline fn Board.change_table(edit self, change: TableChange) -> Move? {
+  proved require change is not :expire_oldest or @standings.is_behind()
+  claim change is :add(_, _, _) | :remove(_) or @standings.awards == (old @standings).awards
+
+  spec before = @standings.ranking.table()
+  move = try match change {
+    :add(name, points, arrived) => @standings.add(name, points, arrived)
+    :remove(name) => @standings.remove(name)
+    :expire_player(name) => @standings.expire_player(name)
+    :expire_oldest => @standings.expire_oldest()
+  }
+
+  proof recording_keeps_track(@views, @index, @moves, before, @standings.ranking.table(), move)
+  @moves.record(move, @row_capacity)
+  move
+}
+
+// The moves that have yet to be looked up. Once there are too many to keep, any view may be wrong.
+type Moves = listed(List<Move>) | too_many
+
+// The moves that are kept have to fit in the memory that's kept for the views. With more than that,
+// reading every view again costs little beside the moves themselves.
+const min_moves_kept = 64
+const rows_per_move_kept = 8
+
+fn Moves.is_empty(self) -> Bool { self is :listed(kept) and kept.is_empty() }
+
+spec fn Moves.kept_count(self) -> Int {
+  if self is :listed(kept) { kept.size } else { 0 }
+}
+
+fn Moves.record(edit self, move: Move, row_capacity: Int) {
+  :listed(kept) = edit self else return
   if kept.size < min_moves_kept + row_capacity / rows_per_move_kept {
     kept.push(move)
   } else {
-    moves = none
+    self = :too_many
   }
 }
 
 proof fn recording_keeps_track(
   views: Map<ViewId, View>,
   index: Index,
-  moves: List<Move>?,
+  moves: Moves,
   before: [Player],
   after: [Player],
   move: Move,
 ) {
   require is_in_order(before), is_in_order(after), is_move(before, after, move)
   require is_tracking(views, index, moves, before)
-  claim if moves is some(kept) { armed_views_are_tracked(views, index, kept + [move], after) }
+  claim if moves is :listed(kept) { armed_views_are_tracked(views, index, kept + [move], after) }
 
   prove every id, view in views {
-    if moves is not none
+    if moves is :listed(_)
         and index.armed.get(id) is some(armed)
         and shows(before, view.query, view.rows)
         and not is_tripped(armed, move) {
@@ -251,56 +269,58 @@ pub fn Board.search(edit self) -> Bool {
   claim @is_searching == not result
 
   @find_disturbed()
-  @is_searching = @has_moves()
+  @is_searching = not @moves.is_empty()
   not @is_searching
 }
-
-fn Board.has_moves(self) -> Bool { @moves?.size != 0 }
 
 // Looks up the recorded moves, but leaves the rest for later once they've tripped enough views.
 fn Board.find_disturbed(edit self) {
   claim identical(@standings, old @standings) and identical(@views, old @views)
   claim 0 <= (old @index).armed.size - @index.armed.size <= 64
-  claim not @has_moves() or @index.armed.size < (old @index).armed.size
+  claim @moves.is_empty() or @index.armed.size < (old @index).armed.size
 
   var trip_count = 0
-  while trip_count < max_trips_per_call and @has_moves() {
+  while trip_count < max_trips_per_call and not @moves.is_empty() {
     invariant @index.armed.size == (old @index).armed.size - trip_count
 
     @disturbed.add((trip_next(edit @index, edit @moves) else continue).viewer)
     trip_count += 1
   }
 
-  if not @has_moves() { @moves = some([]) }  // This frees the list's room.
+  if @moves.is_empty() { @moves = :listed([]) }  // This frees the list's room.
 }
 
 // Disarms a view that the moves may have disturbed, or else forgets a move that has none left.
-fn trip_next(edit index: Index, edit moves: List<Move>?) -> ViewId? {
+fn trip_next(edit index: Index, edit moves: Moves) -> ViewId? {
   claim index.armed.size == (old index).armed.size - Int(result is not none)
   claim every id: ViewId {
     index.armed.get(id) == if result == id { none } else { (old index).armed.get(id) }
   }
 
   // A move is only forgotten once it would trip nothing.
-  claim (moves?.size else 0) <= ((old moves)?.size else 0)
-  claim if moves is some(kept) {
+  claim moves.kept_count() <= (old moves).kept_count()
+  claim if moves is :listed(kept) {
     every _, triggers in index.armed {
-      old moves is some(before)
+      old moves is :listed(before)
         and every move in before { kept.has(move) or not is_tripped(triggers, move) }
     }
   }
 
-  if edit moves is some(kept) {
-    id = index.trip_one(try kept.last())
-    if id is none { _ = kept.pop() }
-    id
-  } else if index.armed.is_empty() {
-    moves = some([])
-    none
-  } else {
-    id = copy index.armed.key_at(index.armed.size - 1)
-    index.disarm(id)
-    id
+  match edit moves {
+    :listed(kept) => {
+      id = index.trip_one(try kept.last())
+      if id is none { _ = kept.pop() }
+      id
+    }
+    :too_many if index.armed.is_empty() => {
+      moves = :listed([])
+      none
+    }
+    :too_many => {
+      id = copy index.armed.key_at(index.armed.size - 1)
+      index.disarm(id)
+      id
+    }
   }
 }
 
@@ -453,7 +473,7 @@ pub fn Board.stale_views(edit self, viewer: ViewerId) -> List<ViewId> {
   @find_disturbed()
   @numbers_of(viewer)
     .map(number => ViewId { viewer, number })
-    .filter(id => @has_moves() or not @index.armed.has(id))
+    .filter(id => not @moves.is_empty() or not @index.armed.has(id))
 }
 
 // Brings an open view up to date, and returns an update if it looks any different.

@@ -253,7 +253,7 @@ test "pictures also match when there are too many moves to keep" (
   var world = World()
   for at, (wish, detail) in views { world.run(:watch(at % 2, wish, detail)) }
   for _ in 0..100 { world.run(:score(:gus, 0)) }
-  expect world.board.moves is none
+  expect world.board.moves is :too_many
   for step in steps { world.run(step) }
 
   world.run(:sync(1))
