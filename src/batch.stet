@@ -3,7 +3,7 @@
 must only panic explicitly
 
 import ./players { Score, max_score }
-import ./postings { Change, IdUse, Outcome, Posting, ScoreId, Standing }
+import ./postings { Change, IdUse, Outcome, Posting, ScoreId, Lookup }
 
 // What the batch does to one player. `points` are those since any removal, or none if no score is.
 data Effect { is_removed: Bool = false, points: Score? = none }
@@ -48,22 +48,22 @@ fn Effect.on(self, start: Score?) -> Int? {
 pub fn Batch.new() -> Batch { Batch {} }
 
 // Adds the posting if it's a new score that fits. The outcome holds once the batch is saved.
-pub fn Batch.judge(edit self, posting: Posting, standing: Standing, has_room: Bool) -> Outcome {
+pub fn Batch.judge(edit self, posting: Posting, lookup: Lookup, has_room: Bool) -> Outcome {
   // A score is saved exactly if it's accepted and its id is free. So a refused one never is.
   claim @changes
-    == if result is :counts(_) and is_free(posting, standing, old @changes) {
+    == if result is :counts(_) and is_free(posting, lookup, old @changes) {
       old @changes + [Change.score(posting)]
     } else {
       old @changes
     }
 
   claim if result is :counts(total) {
-    total == (total_after(@changes, posting.name, standing.total) else 0)
+    total == (total_after(@changes, posting.name, lookup.total) else 0)
   }
 
   // A repeat is never refused, and nothing else with a used id is accepted.
-  claim if is_free(posting, standing, old @changes) {
-    total = (total_after(old @changes, posting.name, standing.total) else 0) + posting.points
+  claim if is_free(posting, lookup, old @changes) {
+    total = (total_after(old @changes, posting.name, lookup.total) else 0) + posting.points
     if not has_room {
       result is :full
     } else if total > max_score {
@@ -71,15 +71,15 @@ pub fn Batch.judge(edit self, posting: Posting, standing: Standing, has_room: Bo
     } else {
       result is :counts(_)
     }
-  } else if is_repeat(posting, standing, old @changes) {
+  } else if is_repeat(posting, lookup, old @changes) {
     result is :counts(_)
   } else {
     result is :id_used
   }
 
   effect = @effects.get(posting.name) else Effect {}
-  before = effect.on(standing.total) else 0
-  match @use_of(posting) else standing.id_use {
+  before = effect.on(lookup.total) else 0
+  match @use_of(posting) else lookup.id_use {
     :same_score => return :counts(fitted(before))
     :other_score => return :id_used
     :unused => {}
@@ -119,15 +119,15 @@ spec fn has_id_of(changes: [Change], posting: Posting) -> Bool {
   posting.id is not none and any change in changes { id_of(change) == posting.id }
 }
 
-spec fn is_free(posting: Posting, standing: Standing, earlier: [Change]) -> Bool {
-  standing.id_use is :unused and not has_id_of(earlier, posting)
+spec fn is_free(posting: Posting, lookup: Lookup, earlier: [Change]) -> Bool {
+  lookup.id_use is :unused and not has_id_of(earlier, posting)
 }
 
-spec fn is_repeat(posting: Posting, standing: Standing, earlier: [Change]) -> Bool {
+spec fn is_repeat(posting: Posting, lookup: Lookup, earlier: [Change]) -> Bool {
   if has_id_of(earlier, posting) {
     earlier.has(:score(posting))
   } else {
-    standing.id_use is :same_score
+    lookup.id_use is :same_score
   }
 }
 

@@ -1,7 +1,7 @@
 import ./players { Points }
 import ./postings { score_id }
 
-const fresh = Standing { total: 0, id_use: :unused }
+const fresh = Lookup { total: 0, id_use: :unused }
 
 fn posting(name: Str, points: Points, id: Str) -> Posting {
   Posting { name, points, id: score_id("arena", id) }
@@ -16,9 +16,9 @@ test "an id is saved once, whether its score is in the table or earlier in the b
   expect batch.judge(posting("bob", 5, "m1"), fresh, has_room) == :id_used
 
   other = posting("cy", 1, "m2")
-  expect batch.judge(other, Standing { total: max_score, id_use: :same_score }, has_room)
+  expect batch.judge(other, Lookup { total: max_score, id_use: :same_score }, has_room)
     == :counts(max_score)
-  expect batch.judge(other, Standing { total: 0, id_use: :other_score }, has_room) == :id_used
+  expect batch.judge(other, Lookup { total: 0, id_use: :other_score }, has_room) == :id_used
   expect batch.changes == [Change.score(posting("ann", 5, "m1"))]
 }
 
@@ -31,7 +31,7 @@ test "a score with no id is saved every time" {
 
 test "the batch counts toward a player's limit, and a refused score doesn't use up its id" {
   var batch = Batch()
-  high = Standing { total: max_score - 10, id_use: :unused }
+  high = Lookup { total: max_score - 10, id_use: :unused }
   expect batch.judge(posting("ann", 6, "m1"), high, true) == :counts(max_score - 4)
   expect batch.judge(posting("ann", 5, "m2"), high, true) == :too_large
   expect batch.judge(posting("ann", 3, "m2"), high, false) == :full
@@ -40,12 +40,12 @@ test "the batch counts toward a player's limit, and a refused score doesn't use 
 
 test "a removal takes what's in the table and earlier in the batch, and leaves the ids" {
   var batch = Batch()
-  high = Standing { total: max_score - 5, id_use: :unused }
+  high = Lookup { total: max_score - 5, id_use: :unused }
   expect batch.judge(posting("mal", 5, "m1"), high, true) == :counts(max_score)
   expect batch.judge_removal("mal", high.total) == :removed(max_score)
   expect batch.judge_removal("mal", high.total) == :no_such_player
   expect batch.judge(posting("mal", 5, "m1"), high, true) == :counts(0)
-  expect batch.judge(posting("mal", 1, "m0"), Standing { ..high, id_use: :same_score }, true)
+  expect batch.judge(posting("mal", 1, "m0"), Lookup { ..high, id_use: :same_score }, true)
     == :counts(0)
   expect batch.judge_removal("mal", high.total) == :no_such_player
   expect batch.judge(posting("mal", 9, "m2"), high, true) == :counts(9)

@@ -7,7 +7,7 @@ import ./awards { Award, is_total, points_at, without }
 import ./board { Board, Notice, is_opened, is_reported, view_count }
 import ./guests { Guests }
 import ./index { ViewId, ViewerId }
-import ./postings { Change, Outcome, Posting, ScoreId, Standing }
+import ./postings { Change, Outcome, Posting, ScoreId, Lookup }
 import ./queries { Query, shows }
 import ./receipts { Receipt, Receipts }
 import ./turns
@@ -180,13 +180,13 @@ pub fn State.remove(edit self, name: Str) -> Score? {
   @board.remove(name)
 }
 
-pub fn State.look_up(edit self, posting: Posting) -> Standing {
+pub fn State.look_up(edit self, posting: Posting) -> Lookup {
   claim last Clock.monotonic() returned now
     and result.total == points_at(@awards(), posting.name, now)
     and result.id_use == (old @receipts).use_of(posting, now)
 
   total = @total_of(posting.name) else 0
-  Standing { total, id_use: @receipts.use_of(posting, @board.standings.time) }
+  Lookup { total, id_use: @receipts.use_of(posting, @board.standings.time) }
 }
 
 // Returns none if the player isn't in the table.

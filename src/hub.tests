@@ -21,7 +21,7 @@ type Step =
   | remove
   | total_of
 
-test "whichever step reads the clock, points count until the last millisecond, and no longer" {
+test "whichever call comes in between, points count until the last millisecond, and no longer" {
   sim.set_max_delay(0ms)
   fan = Hub.join()
   _ = Hub.watch(fan.viewer, :top(2), :ranks)
@@ -85,9 +85,9 @@ test "a saved score and its id last for a period from when it arrived" {
   posting = Posting { name: "ann", points: 5, id: score_id("arena", "m1") }
   Hub.apply_saved(:score(posting), Clock.monotonic() - 59m)
   _ = tasks.sleep(1m - 1ms)
-  expect Hub.look_up(posting) == Standing { total: 5, id_use: :same_score }
+  expect Hub.look_up(posting) == Lookup { total: 5, id_use: :same_score }
   _ = tasks.sleep(1ms)
-  expect Hub.look_up(posting) == Standing { total: 0, id_use: :unused }
+  expect Hub.look_up(posting) == Lookup { total: 0, id_use: :unused }
 }
 
 // Stands for work that keeps the core busy, which otherwise takes no time in a test.
@@ -165,7 +165,7 @@ test "however much has expired, and whoever's it is, a call does little work and
   cost = steps_of(() => match call {
     :add_score => expect Hub.add_score(posting, true) == :counts(7)
     :repeat_score => expect post(last, 5, "late") == :counts(5)
-    :look_up => expect Hub.look_up(posting) == Standing { total: 5, id_use: :unused }
+    :look_up => expect Hub.look_up(posting) == Lookup { total: 5, id_use: :unused }
     :total_of => expect Hub.total_of(last) == 5
     :remove => expect Hub.remove(last) == 5
     :apply_saved => Hub.apply_saved(:score(posting), Clock.monotonic())

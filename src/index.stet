@@ -119,12 +119,12 @@ fn Index.find(self, move: Move) -> ViewId? {
     every _, triggers in @armed { not is_tripped(triggers, move) }
   }
 
-  span = @by_score.iter().at_least((move.low(), first_id)).less_than((move.high() + 1, first_id))
-  prove every entry in span.entries() {
+  reached = @by_score.iter().at_least((move.low(), first_id)).less_than((move.high() + 1, first_id))
+  prove every entry in reached.entries() {
     @by_score.entries().has(entry) and move.low() <= entry.key.0 <= move.high()
   }
 
-  if span.first() is some(entry) { return entry.key.1 }
+  if reached.first() is some(entry) { return entry.key.1 }
 
   named = @by_name.iter().at_least((move.name, first_id)).at_most((move.name, last_id))
   prove every entry in named.entries() {

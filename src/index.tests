@@ -20,7 +20,7 @@ fn Index.numbers_tripped(edit self, name: Str, from: Score?, to: Score?) -> List
   numbers.sorted()
 }
 
-test "a move trips only the views in its span, and only once" {
+test "a move trips only the views in its reach, and only once" {
   var index = sample()
   expect index.numbers_tripped("ann", 31, 39) == []
   expect index.numbers_tripped("ann", 30, 50) == [3, 4, 5]

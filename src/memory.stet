@@ -9,7 +9,7 @@ pub const per_row = 256
 // A row that's already there can still grow, as when a longer name takes its place.
 const growth_per_row = 128
 
-// A client that stops reading holds a buffer of input and a batch of updates, and was measured at
+// A client that stops reading holds a buffer of input and one write of updates, and was measured at
 // up to 121 KB. This covers that, less the 22 KB that a caller can hold before it's let in.
 pub const per_client = 104 << 10
 

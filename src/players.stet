@@ -21,10 +21,10 @@ pub fn Player.is_ahead_of(self, other: Player) -> Bool {
 // One change to the table. A score of none means that the player isn't in it.
 pub data Move { name: Text, from: Score?, to: Score? }
 
-// In the span of a move, a player who isn't in the table counts as having this score.
+// In the reach of a move, a player who isn't in the table counts as having this score.
 pub const below_the_table = -1
 
-// A move's span is the scores from `low` to `high`. It can't disturb a row outside of that.
+// A move's reach is the scores from `low` to `high`. It can't disturb a row outside of that.
 pub fn Move.low(self) -> Int { min(@from else below_the_table, @to else below_the_table) }
 
 pub fn Move.high(self) -> Int { max(@from else below_the_table, @to else below_the_table) }

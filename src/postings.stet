@@ -21,7 +21,7 @@ pub type Change = score(posting: Posting) | removal(name: Text)
 pub type IdUse = unused | same_score | other_score
 
 // What the table has for a posting's player and id.
-pub data Standing { total: Score, id_use: IdUse }
+pub data Lookup { total: Score, id_use: IdUse }
 
 pub type Outcome =
   | counts(total: Score)

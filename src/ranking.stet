@@ -43,7 +43,7 @@ pub spec fn has_no_repeats(rows: [Row]) -> Bool {
 
 // `after` differs from `before` by that move, and nothing else.
 pub spec fn is_move(before: [Player], after: [Player], move: Move) -> Bool {
-  changes_only_mover(before, after, move) and keeps_rows_outside_span(before, after, move)
+  changes_only_mover(before, after, move) and keeps_rows_out_of_reach(before, after, move)
 }
 
 spec fn changes_only_mover(before: [Player], after: [Player], move: Move) -> Bool {
@@ -57,7 +57,7 @@ spec fn changes_only_mover(before: [Player], after: [Player], move: Move) -> Boo
   }
 }
 
-spec fn keeps_rows_outside_span(before: [Player], after: [Player], move: Move) -> Bool {
+spec fn keeps_rows_out_of_reach(before: [Player], after: [Player], move: Move) -> Bool {
   (move.low() == players.below_the_table or after.size == before.size)
     and every at, player in before {
       if player.score < move.low() or player.score > move.high() {

@@ -34,9 +34,9 @@ fn is_in_doubt_without_id(change: Change, judged: Outcome, failure: NotSaved) ->
 }
 
 fn turn_down_score(posting: Posting) -> Outcome {
-  standing = Hub.look_up(posting)
-  match standing.id_use {
-    :same_score => :counts(standing.total)
+  lookup = Hub.look_up(posting)
+  match lookup.id_use {
+    :same_score => :counts(lookup.total)
     :other_score => :id_used
     :unused => :not_saved
   }

@@ -1,5 +1,5 @@
 // Which moves can disturb a view. A move can only change the position or the rank of a row whose
-// score is in its span, so a view needs to hear about few moves: those that reach the score of one
+// score is in its reach, so a view needs to hear about few moves: those that reach the score of one
 // of its rows, and those that could fill a place that it has empty.
 must only panic explicitly
 

@@ -8,7 +8,7 @@ import tasks
 import unix
 import ./client { Client }
 import ./harness { ask, ask_and_sync, random_name, read_some, sign_in, start_server, stop }
-import ./tally { Score, Tally, round_size }
+import ./tally { Posting, Tally, round_size }
 
 pub type Order = shuffled | oldest_first | newest_first | by_name | by_score
 
@@ -46,10 +46,10 @@ pub fn any_trial(seed: Int) -> Trial {
 }
 
 // Scores for new players, who each get as many as the trial says.
-fn random_round(trial: Trial, edit rng: random.Rng) -> List<Score> {
+fn random_round(trial: Trial, edit rng: random.Rng) -> List<Posting> {
   names =
     List.filled_by(round_size / trial.scores_each, _ => random_name(edit rng, trial.name_size))
-  var scores = List.filled_by(round_size, i => Score {
+  var scores = List.filled_by(round_size, i => Posting {
     name: names[i % names.size],
     points: rng.below(100_000),
   })

@@ -5,7 +5,7 @@ import ./harness { ask }
 // How many scores are sent before their replies are read.
 pub const round_size = 1000
 
-pub data Score { name: Text, points: Int = 1, id: Text = "" }
+pub data Posting { name: Text, points: Int = 1, id: Text = "" }
 
 // What one table has been sent, and the totals that it should have. None of its points may expire.
 pub type Tally { pub readonly sent: Size = 0, pub readonly totals: Map<Text, Int> = Map() }
@@ -16,12 +16,16 @@ pub fn Tally.new() -> Tally { Tally {} }
 pub fn long_name(number: Int) -> Text { number.zero_pad(64) }
 
 // Gives a point to each of this many players in turn, from the score with the number `first` on.
-pub fn numbered_round(first: Size, name_size: Size = 64, players: Size = 2_000_000) -> List<Score> {
-  List.filled_by(round_size, i => Score { name: ((first + i) % players).zero_pad(name_size) })
+pub fn numbered_round(
+  first: Size,
+  name_size: Size = 64,
+  players: Size = 2_000_000,
+) -> List<Posting> {
+  List.filled_by(round_size, i => Posting { name: ((first + i) % players).zero_pad(name_size) })
 }
 
 // Returns false if any was refused. That has to be in words, with the game still connected.
-pub fn Tally.post(edit self, game: net.Conn, scores: [Score]) -> Bool {
+pub fn Tally.post(edit self, game: net.Conn, scores: [Posting]) -> Bool {
   replies = ask(game, scores.map(score => "score {score.name} {score.points} {score.id}\n"))
   if replies.size != scores.size { panic("a score got two replies") }
   @sent += scores.size
@@ -35,7 +39,7 @@ pub fn Tally.post(edit self, game: net.Conn, scores: [Score]) -> Bool {
 }
 
 // Posts rounds until a score is refused. `round` is told how many scores have been sent.
-pub fn Tally.fill(edit self, game: net.Conn, round: fn(Size) -> List<Score>) {
+pub fn Tally.fill(edit self, game: net.Conn, round: fn(Size) -> List<Posting>) {
   while @sent < 2_000_000 {
     if not @post(game, round(@sent)) { return }
   }
