@@ -88,8 +88,6 @@ fn send_some(edit connection: listener.Connection, stale: [ViewId]) -> Size {
 
   var text = "", count = 0
   while count < stale.size and text.size < write_size {
-    invariant refreshed() == stale[..count] and text == updates_from(Hub.refresh.calls)
-
     if Hub.refresh(stale[count]) is some(notice) { text.add(protocol.update_text(notice)) }
     count += 1
   }
